@@ -1,0 +1,22 @@
+// Steps that the scenes share. A scene runs the real server on a simulated network, disk and clock.
+import json
+import server/scenarios { Reply, TestClient, anonymous, as_user }
+import ./main
+
+pub fn with_server(scene: fn()) { scenarios.run(main.main, scene) }
+
+fn credentials(name: Str) -> json.Writer {
+  json.object().put("name", name).put("password", "{name} has a password")
+}
+
+pub fn try_to_join(name: Str, role: Str) -> Reply {
+  anonymous().post("/join", credentials(name).put("role", role).finish())
+}
+
+pub fn join(name: Str, role: Str) -> TestClient {
+  as_user(name).with_login(try_to_join(name, role))
+}
+
+pub fn log_in(name: Str) -> TestClient {
+  as_user(name).with_login(anonymous().post("/login", credentials(name).finish()))
+}

@@ -1,0 +1,21 @@
+// These tests break each rule in `State.rules` on purpose. The routes never do, so nothing else
+// would notice if a rule were weakened or removed.
+
+// Returns the name of the rule that stops this edit, or none if it's allowed.
+fn broken_rule(before: State, take tx: Tx, make_edit: fn(edit State)) -> Text? {
+  var after = copy before
+  make_edit(edit after)
+  saved_state.run_rules(before, after, edit tx)
+  tx.broken_rule.map(failure => "{failure.text()}")
+}
+
+fn by(user_id: Str) -> Tx { saved_state.fake_tx(user_id, Moment.epoch()) }
+
+test "a role never changes" {
+  var before = State {}
+  before.people.insert("acme", Person { name: "acme", role: :supplier })
+  judge = Person { name: "acme", role: :evaluator }
+  expect broken_rule(before, by("eve"), state => state.people.put("eve", judge)) is none
+  expect broken_rule(before, by("acme"), state => state.people.put("acme", judge))
+    == "a role never changes"
+}
