@@ -1,14 +1,17 @@
 // Signing up and signing in. Accounts can't be deleted, since a tender's records have to last.
+import error
 import json { Json }
 import server/account
-import server/http { Anyone, Created, NoLimit, Reply, Request, Response, SignedIn }
+import server/http { Anyone, Created, NoLimit, Reply, Request, Response, SignedIn, Staff }
 import server/members
 import server/saved_state { Draft }
 import server/verbs { Verbs }
-import ./state { database, Person, Role }
+import ./state { administrator_rank, database, officer_rank, Person, Role }
 
 pub fn add_routes(edit router: http.Router<Text>) {
   router.write("POST /logout", log_out)
+  router.write("PUT /officers/:name", approve_officer)
+  router.write("DELETE /officers/:name", dismiss_officer)
 
   // These hash a password, so they get a longer time limit.
   router.with(members.slow, group => {
@@ -35,4 +38,37 @@ fn log_in(_: Anyone<NoLimit>, request: Request) -> Response {
 
 fn log_out(caller: SignedIn<Text>, request: Request) -> Response {
   members.log_out(request, caller, database)
+}
+
+// The administrator is an officer who also approves the other officers.
+pub fn add_administrator() {
+  members.add_admin_from_env_with(
+    "ADMIN_NAME",
+    "ADMIN_PASSWORD",
+    database,
+    role: administrator_rank,
+    (draft, admin) => draft.state.people.insert(admin.id, Person {
+      name: admin.name,
+      role: :officer,
+    }),
+  )
+}
+
+fn approve_officer(caller: Staff<Text>, request: Request, name: Str) -> Response {
+  set_rank(caller, request, name, officer_rank)
+}
+
+fn dismiss_officer(caller: Staff<Text>, request: Request, name: Str) -> Response {
+  set_rank(caller, request, name, 0)
+}
+
+fn set_rank(caller: Staff<Text>, request: Request, name: Str, rank: Int) -> Response {
+  if caller.role < administrator_rank { fail error.forbidden("only the administrator may do this") }
+  database.write(request, caller, (state, tx) => {
+    id = state.id_of(:officer, name) else fail error.not_found("no officer has that name")
+    if id == tx.user_id {}
+
+    members.set_role(edit tx, id, rank, members.as_staff(caller), database)
+    http.empty(204)
+  })
 }

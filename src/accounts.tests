@@ -21,3 +21,15 @@ test "an account survives a crash, and a token ends at logout" {
     expect acme.post("/logout", "").status() == 401
   })
 }
+
+test "only the administrator approves officers, and only those who joined as one" {
+  with_server(() => {
+    (admin, olga) = (scenes.log_in("admin"), scenes.approved_officer("olga"))
+    (otto, _) = (scenes.join("otto", "officer"), scenes.join("acme", "supplier"))
+    expect otto.put("/officers/otto", "").status() == 403
+    expect olga.put("/officers/otto", "").status() == 403
+    expect admin.put("/officers/acme", "").status() == 404
+    expect admin.delete("/officers/admin").status() == 403
+    expect admin.delete("/officers/olga").status() == 204
+  })
+}

@@ -3,7 +3,13 @@ import json
 import server/scenarios { Reply, TestClient, anonymous, as_user }
 import ./main
 
-pub fn with_server(scene: fn()) { scenarios.run(main.main, scene) }
+pub fn with_server(scene: fn()) {
+  scenarios.run(
+    main.main,
+    settings: ["ADMIN_NAME=admin", "ADMIN_PASSWORD=admin has a password"],
+    scene,
+  )
+}
 
 fn credentials(name: Str) -> json.Writer {
   json.object().put("name", name).put("password", "{name} has a password")
@@ -19,4 +25,10 @@ pub fn join(name: Str, role: Str) -> TestClient {
 
 pub fn log_in(name: Str) -> TestClient {
   as_user(name).with_login(anonymous().post("/login", credentials(name).finish()))
+}
+
+pub fn approved_officer(name: Str) -> TestClient {
+  officer = join(name, "officer")
+  expect log_in("admin").put("/officers/{name}", "").status() == 204
+  officer
 }

@@ -6,15 +6,32 @@ import server/store
 // with it. An officer has no powers until the administrator approves them.
 pub type Role = supplier | evaluator | officer
 
+// Ranks are the sign-in library's roles. Everyone starts at 0.
+pub const officer_rank = 1
+pub const administrator_rank = 2
+
 pub data Person { name: Text, role: Role }
 
+data PersonIndexes { name: store.Index<Text> }
+
+PersonIndexes is store.Indexes<Text, Person> {
+  fn add_keys(edit self, _id: Text, person: Person) { @name.add_unique(person.name) }
+}
+
 pub type State {
-  pub people: store.Table<Text, Person> = store.Table(),  // by member id
+  // By member id.
+  pub people: store.Table<Text, Person, store.InMemory, PersonIndexes> = store.Table(),
 }
 
 pub State is store.Tables
 
 pub const database = saved_state.Database<State>.new()
+
+// Returns the id of whoever has this name, if they have this role.
+pub fn State.id_of(self, role: Role, name: Str) -> Text? {
+  (id, person) = try @people.find(it => it.name, name)
+  if person.role == role { id } else { none }
+}
 
 pub State is saved_state.Stored {
   keeps_members = true
