@@ -10,9 +10,11 @@ import server/members
 import server/saved_state
 import ./accounts
 import ./state { database, officer_rank }
+import ./tenders
 
 fn add_routes(edit router: http.Router<Text>) {
   accounts.add_routes(edit router)
+  tenders.add_routes(edit router)
   router.health("/healthz", () => true)
 }
 
@@ -24,7 +26,7 @@ pub fn main() {
   system.private_file_modes()  // so that this machine's other users can't read the bids
   host = settings.host("HOST") else "127.0.0.1"
   port = settings.port("PORT") else 8080
-  http_config = http.Config { max_body: 65_536, logged_params: ["id"], staff_role: officer_rank }
+  http_config = http.Config { max_body: 1 << 20, logged_params: ["id"], staff_role: officer_rank }
 
   // Check the settings first, since opening the data may upgrade it, and that can't be undone.
   http_config.validate(host)

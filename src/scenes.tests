@@ -32,3 +32,17 @@ pub fn approved_officer(name: Str) -> TestClient {
   expect log_in("admin").put("/officers/{name}", "").status() == 204
   officer
 }
+
+// Scenes start on 2027-03-01, just after 09:00.
+pub const school_meals = """
+  \{"title": "School meals", "closes_at": "2027-03-02T09:00:00Z",
+   "lots": [\{"title": "North", "budget_cents": 1000}, \{"title": "South", "budget_cents": 1000},
+            \{"title": "East", "budget_cents": 2000}],
+   "price_weight": 60, "criteria": [\{"name": "Taste", "weight": 30}, \{"name": "Waste", "weight": 10}],
+   "tiebreaks": ["higher_quality", "lower_price"], "max_lots_per_supplier": 2}
+  """
+
+// Returns the new tender's path.
+pub fn publish(officer: TestClient) -> Text {
+  "/tenders/{officer.post("/tenders", school_meals).text_at("id")}"
+}

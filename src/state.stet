@@ -1,6 +1,8 @@
 // The stored data, and the rules that every change to it has to pass.
+import error
 import server/saved_state { Tx }
 import server/store
+import ./terms { Terms }
 
 // What an account is for. It never changes, so nobody can bid with an account and later judge
 // with it. An officer has no powers until the administrator approves them.
@@ -18,9 +20,14 @@ PersonIndexes is store.Indexes<Text, Person> {
   fn add_keys(edit self, _id: Text, person: Person) { @name.add_unique(person.name) }
 }
 
+pub type Stage = bidding | evaluating | awarded
+
+pub data Tender { terms: Terms, published_by: Text, published_at: Moment, stage: Stage }
+
 pub type State {
   // By member id.
   pub people: store.Table<Text, Person, store.InMemory, PersonIndexes> = store.Table(),
+  pub tenders: store.Table<Text, Tender> = store.Table(),
 }
 
 pub State is store.Tables
@@ -33,15 +40,24 @@ pub fn State.id_of(self, role: Role, name: Str) -> Text? {
   if person.role == role { id } else { none }
 }
 
+pub fn State.tender(self, id: Str) -> Tender { error.found(@tenders.get(id)) }
+
 pub State is saved_state.Stored {
   keeps_members = true
 
   fn rules(before: State, after: State, edit tx: Tx) {
     // A new table won't compile until it's listed here.
-    State { people } = after
+    State { people, tenders } = after
 
     kept_roles =
       tx.keeps_rule("a role never changes", people.all_old_rows(before.people, _ => false))
     proved require kept_roles
+
+    terms_are_fixed = tenders.all_changes(before.tenders, (_, was, now) => {
+      was is none or was?.terms == now?.terms
+    })
+
+    kept_terms = tx.keeps_rule("published terms never change", terms_are_fixed)
+    proved require kept_terms
   }
 }

@@ -1,5 +1,7 @@
 // These tests break each rule in `State.rules` on purpose. The routes never do, so nothing else
 // would notice if a rule were weakened or removed.
+import json
+import ./scenes
 
 // Returns the name of the rule that stops this edit, or none if it's allowed.
 fn broken_rule(before: State, take tx: Tx, make_edit: fn(edit State)) -> Text? {
@@ -18,4 +20,26 @@ test "a role never changes" {
   expect broken_rule(before, by("eve"), state => state.people.put("eve", judge)) is none
   expect broken_rule(before, by("acme"), state => state.people.put("acme", judge))
     == "a role never changes"
+}
+
+fn with_tender(stage: Stage) -> State {
+  var state = State {}
+  terms = json.decode<Terms>(scenes.school_meals)
+  state.tenders.insert("t", Tender {
+    terms,
+    published_by: "olga",
+    published_at: Moment.epoch(),
+    stage,
+  })
+
+  state
+}
+
+test "published terms never change" {
+  before = with_tender(:bidding)
+  expect broken_rule(before, by("olga"), state => state.tenders.remove("t"))
+    == "published terms never change"
+  expect broken_rule(before, by("olga"), state => {
+    _ = state.tenders.update("t", tender => tender.terms.max_lots_per_supplier = 3)
+  }) == "published terms never change"
 }

@@ -1,0 +1,57 @@
+// Publishing tenders, which anyone may read.
+import error
+import json { Json }
+import server/http { Anyone, Created, Reply, Request, Response, Staff }
+import server/verbs { Verbs }
+import ./state { database, Stage, Tender }
+import ./terms { Terms }
+
+pub fn add_routes(edit router: http.Router<Text>) {
+  router.write("POST /tenders", publish)
+  router.read("GET /tenders", list)
+  router.read("GET /tenders/:id", show)
+}
+
+data TenderView is Json { id: Text, stage: Stage, published_at: Moment, terms: Terms }
+
+fn tender_view(id: Str, tender: Tender) -> TenderView {
+  TenderView { id, stage: tender.stage, published_at: tender.published_at, terms: tender.terms }
+}
+
+fn publish(caller: Staff<Text>, request: Request, terms: Terms) -> Response {
+  database.write(request, caller, (state, tx) => {
+    if terms.closes_at <= tx.now {
+      fail error.with_field(error.bad_request("has to be in the future"), "closes_at")
+    }
+
+    id = tx.new_id()
+    tender = Tender { terms, published_by: tx.user_id, published_at: tx.now, stage: :bidding }
+    state.tenders.insert(id, tender)
+    Created(tender_view(id, tender)).respond()
+  })
+}
+
+fn show(_: Anyone, request: Request, id: Str) -> TenderView {
+  database.read(request, state => tender_view(id, state.tender(id)))
+}
+
+type PageSize = Int where 1 <= it <= 200
+data Wanted is http.Query { from: Text = "", limit: PageSize = 50 }
+data Listing { id: Text, title: Text, closes_at: Moment, stage: Stage }
+data Listings is Json { tenders: List<Listing>, next: Text? }
+
+// The newest come first.
+fn list(_: Anyone, request: Request, wanted: Wanted) -> Listings {
+  database.read(request, state => {
+    page = state.tenders.all().reversed().page(wanted.from, wanted.limit, (id, tender) => {
+      Listing {
+        id,
+        title: tender.terms.title,
+        closes_at: tender.terms.closes_at,
+        stage: tender.stage,
+      }
+    })
+
+    Listings { tenders: page.items, next: page.next }
+  })
+}

@@ -1,0 +1,59 @@
+import server/scenarios { anonymous }
+import ./scenes { approved_officer, join, log_in, school_meals, with_server }
+
+with scenarios
+
+test "anyone can read a published tender, and the newest is listed first" {
+  with_server(() => {
+    olga = approved_officer("olga")
+    (first, second) = (scenes.publish(olga), scenes.publish(olga))
+    shown = anonymous().get(first)
+    expect shown.text_at("stage") == "bidding" and shown.int_at("terms.lots.2.budget_cents") == 2000
+    expect shown.text_at("terms.tiebreaks.0") == "higher_quality"
+
+    page = anonymous().get("/tenders?limit=1")
+    expect second.ends_with(page.text_at("tenders.0.id"))
+    expect first.ends_with(
+      anonymous().get("/tenders?from={page.text_at("next")}").text_at("tenders.0.id")
+    )
+    expect anonymous().get("/tenders/nothing").status() == 404
+  })
+}
+
+test "only an approved officer publishes" {
+  with_server(() => {
+    olga = approved_officer("olga")
+    expect log_in("admin").delete("/officers/olga").status() == 204
+    for client in [
+      olga,
+      join("otto", "officer"),
+      join("acme", "supplier"),
+      join("eve", "evaluator"),
+    ] {
+      expect client.post("/tenders", school_meals).status() == 403
+    }
+
+    expect anonymous().post("/tenders", school_meals).status() == 401
+  })
+}
+
+test "terms that make no sense are refused" {
+  with_server(() => {
+    admin = log_in("admin")
+    north = `{"title": "North", "budget_cents": 1000}, `
+    for (good, bad) in [
+      ("2027-03-02", "2027-03-01"),
+      (`"price_weight": 60`, `"price_weight": 61`),
+      ("lower_price", "higher_quality"),
+      ("lower_price", "coin_toss"),
+      (`supplier": 2`, `supplier": 0`),
+      ("2000", "0"),
+      ("School meals", " "),
+    ] {
+      expect admin.post("/tenders", school_meals.replace(good, bad)).status() == 400
+    }
+
+    expect admin.post("/tenders", school_meals.replace(north, north.repeat(14))).status() == 201
+    expect admin.post("/tenders", school_meals.replace(north, north.repeat(15))).status() == 400
+  })
+}
