@@ -7,14 +7,21 @@ import server/auth
 import server/config
 import server/http
 import server/members
+import server/private_rows
 import server/saved_state
+import ./access
 import ./accounts
+import ./bids
 import ./state { database, officer_rank }
 import ./tenders
+
+// These are the only ways to look inside a private row, whichever route tries.
+claim never uses private_rows.read_as except [access.own_bid]
 
 fn add_routes(edit router: http.Router<Text>) {
   accounts.add_routes(edit router)
   tenders.add_routes(edit router)
+  bids.add_routes(edit router)
   router.health("/healthz", () => true)
 }
 

@@ -46,3 +46,16 @@ pub const school_meals = """
 pub fn publish(officer: TestClient) -> Text {
   "/tenders/{officer.post("/tenders", school_meals).text_at("id")}"
 }
+
+// Takes each lot's number and price, and the bundles as JSON.
+pub fn offer(prices: [(Int, Int)], bundles: Str = "[]") -> Text {
+  quotes = prices.map(((lot, price)) => {
+    json.object()
+      .put("lot", lot)
+      .put("price_cents", price)
+      .put("proposal", "Soup for lot {lot}")
+      .finish()
+  })
+
+  json.object().raw_list("quotes", quotes).raw("bundles", bundles).finish()
+}

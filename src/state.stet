@@ -1,7 +1,9 @@
 // The stored data, and the rules that every change to it has to pass.
 import error
+import server/private_rows { Private }
 import server/saved_state { Tx }
 import server/store
+import ./offers { Offer }
 import ./terms { Terms }
 
 // What an account is for. It never changes, so nobody can bid with an account and later judge
@@ -24,10 +26,19 @@ pub type Stage = bidding | evaluating | awarded
 
 pub data Tender { terms: Terms, published_by: Text, published_at: Moment, stage: Stage }
 
+pub fn Tender.takes_bids(self, now: Moment) -> Bool {
+  @stage is :bidding and now < @terms.closes_at
+}
+
+// Receipts sort in the order that bids were lodged.
+pub data Bid { offer: Offer, receipt: Text, lodged_at: Moment }
+
 pub type State {
   // By member id.
   pub people: store.Table<Text, Person, store.InMemory, PersonIndexes> = store.Table(),
   pub tenders: store.Table<Text, Tender> = store.Table(),
+  // By tender and supplier.
+  pub bids: store.Table<(Text, Text), Private<Bid>> = store.Table(),
 }
 
 pub State is store.Tables
@@ -47,7 +58,7 @@ pub State is saved_state.Stored {
 
   fn rules(before: State, after: State, edit tx: Tx) {
     // A new table won't compile until it's listed here.
-    State { people, tenders } = after
+    State { people, tenders, bids } = after
 
     kept_roles =
       tx.keeps_rule("a role never changes", people.all_old_rows(before.people, _ => false))
@@ -59,5 +70,21 @@ pub State is saved_state.Stored {
 
     kept_terms = tx.keeps_rule("published terms never change", terms_are_fixed)
     proved require kept_terms
+
+    bids_are_own = bids.all_changes(before.bids, ((_, supplier), _, now) => {
+      supplier == tx.user_id and (now is none or now?.owner == some(supplier))
+    })
+
+    kept_own_bids = tx.keeps_rule("only its supplier changes a bid", bids_are_own)
+    proved require kept_own_bids
+
+    bids_are_in_time = bids.all_changes(before.bids, ((id, _), _, _) => {
+      before.tenders.get(id) is some(tender)
+        and tender.stage is :bidding
+        and tx.now < tender.terms.closes_at
+    })
+
+    kept_closing = tx.keeps_rule("no bid changes after closing", bids_are_in_time)
+    proved require kept_closing
   }
 }

@@ -43,3 +43,31 @@ test "published terms never change" {
     _ = state.tenders.update("t", tender => tender.terms.max_lots_per_supplier = 3)
   }) == "published terms never change"
 }
+
+fn put_bid(edit state: State, supplier: Str, owner: Str) {
+  offer = json.decode<Offer>(scenes.offer([(1, 900)]))
+  state.bids.put(("t", supplier), Private(owner, Bid {
+    offer,
+    receipt: "r",
+    lodged_at: Moment.epoch(),
+  }))
+}
+
+test "only its supplier changes a bid" {
+  (before, rule) = (with_tender(:bidding), "only its supplier changes a bid")
+  expect broken_rule(before, by("acme"), state => put_bid(edit state, "acme", "acme")) is none
+  expect broken_rule(before, by("bolt"), state => put_bid(edit state, "acme", "acme")) == rule
+  expect broken_rule(before, by("acme"), state => put_bid(edit state, "acme", "bolt")) == rule
+}
+
+test "no bid changes after closing" {
+  rule = "no bid changes after closing"
+  var before = with_tender(:bidding)
+  on_the_dot = saved_state.fake_tx("acme", before.tender("t").terms.closes_at)
+  expect broken_rule(before, on_the_dot, state => put_bid(edit state, "acme", "acme")) == rule
+
+  // Here the clock has gone back.
+  before = with_tender(:evaluating)
+  put_bid(edit before, "acme", "acme")
+  expect broken_rule(before, by("acme"), state => state.bids.remove(("t", "acme"))) == rule
+}

@@ -1,0 +1,67 @@
+// Lodging, revising and withdrawing bids.
+import error
+import json { Json }
+import server/http { Request, Response, SignedIn }
+import server/private_rows { Private }
+import server/verbs { Verbs }
+import ./access
+import ./offers { Offer }
+import ./state { Bid, database, Tender }
+
+// This keeps the search for the award to about a minute.
+const max_bids_per_tender = 500
+
+pub fn add_routes(edit router: http.Router<Text>) {
+  router.write("PUT /tenders/:id/bid", lodge)
+  router.read("GET /tenders/:id/bid", show_own)
+  router.write("DELETE /tenders/:id/bid", withdraw)
+}
+
+data Receipt is Json { receipt: Text, lodged_at: Moment }
+
+// A revision replaces the whole bid, and takes its place in line from when it was lodged.
+fn lodge(caller: SignedIn<Text>, request: Request, id: Str, offer: Offer) -> Response {
+  database.write(request, caller, (state, tx) => {
+    tender = state.tender(id)
+    access.require_supplier(state, access.writer_for(tx))
+    require_open(tender, tx.now)
+    if offer.flaw(tender.terms) is some(flaw) {
+      fail error.bad_request("{flaw.message}", code: "{flaw}")
+    }
+
+    is_new = not state.bids.has((id, tx.user_id))
+    if is_new and state.bids.count_under(id) >= max_bids_per_tender {
+      fail error.conflict("this tender can't take any more bids", code: "too_many_bids")
+    }
+
+    bid = Bid { offer, receipt: tx.new_id(), lodged_at: tx.now }
+    state.bids.put((id, tx.user_id), Private(tx.user_id, bid))
+    http.json_of(if is_new { 201 } else { 200 }, Receipt {
+      receipt: bid.receipt,
+      lodged_at: bid.lodged_at,
+    })
+  })
+}
+
+fn withdraw(caller: SignedIn<Text>, request: Request, id: Str) -> Response {
+  database.write(request, caller, (state, tx) => {
+    require_open(state.tender(id), tx.now)
+    _ = access.own_bid(state, access.writer_for(tx), id)
+    state.bids.remove((id, tx.user_id))
+    http.empty(204)
+  })
+}
+
+fn require_open(tender: Tender, now: Moment) {
+  if not tender.takes_bids(now) { fail error.conflict("bidding has closed", code: "closed") }
+}
+
+data BidView is Json { receipt: Text, lodged_at: Moment, offer: Offer }
+
+fn bid_view(bid: Bid) -> BidView {
+  BidView { receipt: bid.receipt, lodged_at: bid.lodged_at, offer: bid.offer }
+}
+
+fn show_own(caller: SignedIn<Text>, request: Request, id: Str) -> BidView {
+  database.read(request, state => bid_view(access.own_bid(state, access.viewer_for(caller), id)))
+}

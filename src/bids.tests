@@ -1,0 +1,79 @@
+import tasks
+import server/scenarios { day, wait }
+import ./scenes { join, log_in, offer, publish, with_server }
+
+with scenarios
+
+test "a supplier lodges, revises and withdraws a bid" {
+  with_server(() => {
+    (bid, acme) = ("{publish(log_in("admin"))}/bid", join("acme", "supplier"))
+    expect acme.put(bid, offer([(1, 900)])).status() == 201
+    revised =
+      acme.put(bid, offer([(2, 800), (3, 2000)], `[{"lots": [2, 3], "discount_percent": 7.5}]`))
+    expect revised.status() == 200
+
+    shown = acme.get(bid)
+    expect shown.text_at("receipt") == revised.text_at("receipt")
+    expect shown.int_at("offer.quotes.size") == 2
+      and shown.int_at("offer.quotes.0.price_cents") == 800
+    expect shown.json_at("offer.bundles.0.discount_percent") == "7.50"
+
+    expect acme.delete(bid).status() == 204
+    expect acme.get(bid).status() == 404 and acme.delete(bid).status() == 404
+  })
+}
+
+test "a flawed bid is refused, and so is one from anyone but a supplier" {
+  with_server(() => {
+    (admin, acme) = (log_in("admin"), join("acme", "supplier"))
+    bid = "{publish(admin)}/bid"
+    all_lots = [(1, 900), (2, 900), (3, 900)]
+    for (body, code) in [
+      (offer([(4, 900)]), "unknown_lot"),
+      (offer([(1, 900), (1, 800)]), "repeated_lot"),
+      (offer([(1, 1001)]), "over_budget"),
+      (offer(all_lots, `[{"lots": [1, 1], "discount_percent": 5}]`), "repeated_lot"),
+      (offer([(1, 900)], `[{"lots": [1, 2], "discount_percent": 5}]`), "unquoted_lot"),
+      (offer(all_lots, `[{"lots": [1, 2, 3], "discount_percent": 5}]`), "bundle_over_cap"),
+    ] {
+      expect acme.put(bid, body).text_at("error") == code
+    }
+
+    for body in [
+      offer([]),
+      offer([(1, -1)]),
+      offer(all_lots, `[{"lots": [1, 2], "discount_percent": 101}]`),
+    ] {
+      expect acme.put(bid, body).status() == 400
+    }
+
+    for client in [admin, join("eve", "evaluator")] {
+      expect client.put(bid, offer(all_lots)).status() == 403
+    }
+  })
+}
+
+test "after closing, no bid is lodged, revised or withdrawn" {
+  with_server(() => {
+    (bid, acme) = ("{publish(log_in("admin"))}/bid", join("acme", "supplier"))
+    expect acme.put(bid, offer([(1, 900)])).status() == 201
+    wait(day)
+    expect join("bolt", "supplier").put(bid, offer([(1, 800)])).text_at("error") == "closed"
+    expect acme.put(bid, offer([(1, 700)])).text_at("error") == "closed"
+    expect acme.delete(bid).text_at("error") == "closed"
+    expect acme.get(bid).int_at("offer.quotes.0.price_cents") == 900
+  })
+}
+
+test "whatever fails, a bid that got a receipt is kept" {
+  with_server(() => {
+    bid = "{publish(log_in("admin"))}/bid"
+    suppliers = ["acme", "bolt"].map(name => join(name, "supplier"))
+    replies = simulate(() => tasks.map_index(2, i => suppliers[i].put(bid, offer([(1, 900 + i)]))))
+    for i, reply in replies {
+      if reply.end is :status(201) {
+        expect suppliers[i].get(bid).text_at("receipt") == reply.text_at("receipt")
+      }
+    }
+  })
+}
