@@ -1,4 +1,4 @@
-// Lodging, revising and withdrawing bids.
+// Lodging, revising and withdrawing bids, and reading them after closing.
 import error
 import json { Json }
 import server/http { Request, Response, SignedIn }
@@ -15,6 +15,8 @@ pub fn add_routes(edit router: http.Router<Text>) {
   router.write("PUT /tenders/:id/bid", lodge)
   router.read("GET /tenders/:id/bid", show_own)
   router.write("DELETE /tenders/:id/bid", withdraw)
+  router.read("GET /tenders/:id/bids", list_bidders)
+  router.read("GET /tenders/:id/bids/:supplier", show_opened)
 }
 
 data Receipt is Json { receipt: Text, lodged_at: Moment }
@@ -64,4 +66,20 @@ fn bid_view(bid: Bid) -> BidView {
 
 fn show_own(caller: SignedIn<Text>, request: Request, id: Str) -> BidView {
   database.read(request, state => bid_view(access.own_bid(state, access.viewer_for(caller), id)))
+}
+
+data Bidders is Json { suppliers: List<Text> }
+
+fn list_bidders(caller: SignedIn<Text>, request: Request, id: Str) -> Bidders {
+  database.read(request, state => {
+    ids = access.bidders(state, access.viewer_for(caller), id)
+    Bidders { suppliers: ids.map(supplier => state.name_of(supplier)).sorted() }
+  })
+}
+
+fn show_opened(caller: SignedIn<Text>, request: Request, id: Str, supplier: Str) -> BidView {
+  database.read(request, state => {
+    supplier_id = error.found(state.id_of(:supplier, supplier))
+    bid_view(access.opened_bid(state, access.viewer_for(caller), id, supplier_id))
+  })
 }

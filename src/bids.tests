@@ -1,6 +1,9 @@
+import sim
 import tasks
-import server/scenarios { day, wait }
-import ./scenes { join, log_in, offer, publish, with_server }
+import time
+import server/scenarios { anonymous, becomes_true, checkpoint, day, kill, move_clock, start, wait }
+import server/two_worlds
+import ./scenes { close_bidding, join, log_in, offer, publish, with_server }
 
 with scenarios
 
@@ -75,5 +78,73 @@ test "whatever fails, a bid that got a receipt is kept" {
         expect suppliers[i].get(bid).text_at("receipt") == reply.text_at("receipt")
       }
     }
+  })
+}
+
+test "officers read bids only after closing, and rivals never do" {
+  with_server(() => {
+    (admin, acme, bolt) = (log_in("admin"), join("acme", "supplier"), join("bolt", "supplier"))
+    tender = publish(admin)
+    _ = acme.put("{tender}/bid", offer([(1, 900)]))
+    wait(day - 1m)
+    for path in ["bids", "bids/acme", "bids/bolt"] {
+      expect admin.get("{tender}/{path}").text_at("error") == "sealed"
+    }
+
+    // The tender closes even if the server is down at the time.
+    kill()
+    wait(1h)
+    start([])
+    wait(5s)
+    expect admin.get("{tender}/bids").json_at("suppliers") == `["acme"]`
+    expect admin.get("{tender}/bids/acme").int_at("offer.quotes.0.price_cents") == 900
+    expect bolt.get("{tender}/bids").status() == 403
+      and bolt.get("{tender}/bids/acme").status() == 403
+  })
+}
+
+test "setting the clock back doesn't reopen a tender" {
+  with_server(() => {
+    (tender, acme) = (publish(log_in("admin")), join("acme", "supplier"))
+    close_bidding()
+    move_clock(-2h)
+    expect acme.put("{tender}/bid", offer([(1, 900)])).text_at("error") == "closed"
+  })
+}
+
+test "a revision that races the closing is either in the opened bid or refused" {
+  with_server(() => {
+    (admin, acme) = (log_in("admin"), join("acme", "supplier"))
+    tender = publish(admin)
+    _ = acme.put("{tender}/bid", offer([(1, 900)]))
+    closes_at = time.parse("2027-03-02T09:00:00Z") else panic("that's a time")
+    move_clock(closes_at - Moment.from_ms(checkpoint().at) - 3s)
+    (revision, opened) = simulate(
+      only: [],
+      () => tasks.all(
+        () => {
+          wait(2990ms + 1ms * Sim.below(20))
+          acme.put("{tender}/bid", offer([(1, 800)]))
+        },
+        () => {
+          expect becomes_true(10s, () => admin.get("{tender}/bids").status() == 200)
+          admin.get("{tender}/bids/acme").int_at("offer.quotes.0.price_cents")
+        },
+      ),
+    )
+
+    expect (revision.status(), opened) is (200, 800) | (409, 900)
+  })
+}
+
+test "before closing, nobody else can tell that there's a bid" {
+  two_worlds.run(with_server, worlds => {
+    (admin, acme) = (log_in("admin"), join("acme", "supplier"))
+    tender = publish(admin)
+    _ = worlds.secretly(
+      owner: acme,
+      outsiders: [admin, join("bolt", "supplier"), join("eve", "evaluator"), anonymous()],
+      () => acme.put("{tender}/bid", offer([(1, 900)])),
+    )
   })
 }

@@ -16,7 +16,7 @@ import ./state { database, officer_rank }
 import ./tenders
 
 // These are the only ways to look inside a private row, whichever route tries.
-claim never uses private_rows.read_as except [access.own_bid]
+claim never uses private_rows.read_as except [access.own_bid, access.opened_bid]
 
 fn add_routes(edit router: http.Router<Text>) {
   accounts.add_routes(edit router)

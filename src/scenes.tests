@@ -1,6 +1,6 @@
 // Steps that the scenes share. A scene runs the real server on a simulated network, disk and clock.
 import json
-import server/scenarios { Reply, TestClient, anonymous, as_user }
+import server/scenarios { Reply, TestClient, anonymous, as_user, day, move_clock, wait }
 import ./main
 
 pub fn with_server(scene: fn()) {
@@ -58,4 +58,9 @@ pub fn offer(prices: [(Int, Int)], bundles: Str = "[]") -> Text {
   })
 
   json.object().raw_list("quotes", quotes).raw("bundles", bundles).finish()
+}
+
+pub fn close_bidding() {
+  move_clock(day)
+  wait(5s)
 }

@@ -22,6 +22,8 @@ PersonIndexes is store.Indexes<Text, Person> {
   fn add_keys(edit self, _id: Text, person: Person) { @name.add_unique(person.name) }
 }
 
+// The closing is saved as a stage, and bids stay sealed until it is. If the clock alone decided,
+// setting it back would let a bid change after someone had read it.
 pub type Stage = bidding | evaluating | awarded
 
 pub data Tender { terms: Terms, published_by: Text, published_at: Moment, stage: Stage }
@@ -30,13 +32,21 @@ pub fn Tender.takes_bids(self, now: Moment) -> Bool {
   @stage is :bidding and now < @terms.closes_at
 }
 
+pub data TenderIndexes { closes: store.Due }
+
+pub TenderIndexes is store.Indexes<Text, Tender> {
+  fn add_keys(edit self, _id: Text, tender: Tender) {
+    if tender.stage is :bidding { @closes.add(tender.terms.closes_at) }
+  }
+}
+
 // Receipts sort in the order that bids were lodged.
 pub data Bid { offer: Offer, receipt: Text, lodged_at: Moment }
 
 pub type State {
   // By member id.
   pub people: store.Table<Text, Person, store.InMemory, PersonIndexes> = store.Table(),
-  pub tenders: store.Table<Text, Tender> = store.Table(),
+  pub tenders: store.Table<Text, Tender, store.InMemory, TenderIndexes> = store.Table(),
   // By tender and supplier.
   pub bids: store.Table<(Text, Text), Private<Bid>> = store.Table(),
 }
@@ -49,6 +59,16 @@ pub const database = saved_state.Database<State>.new()
 pub fn State.id_of(self, role: Role, name: Str) -> Text? {
   (id, person) = try @people.find(it => it.name, name)
   if person.role == role { id } else { none }
+}
+
+// Every id in the other tables is a person's, and people are never removed.
+pub fn State.name_of(self, id: Str) -> Text {
+  (@people.get(id) else panic("a stored id is a person's")).name
+}
+
+// The ids of the suppliers who have a bid in this tender.
+pub fn State.bidders(self, tender_id: Str) -> List<Text> {
+  @bids.all().under(tender_id).keys().map(((_, supplier)) => supplier)
 }
 
 pub fn State.tender(self, id: Str) -> Tender { error.found(@tenders.get(id)) }
@@ -70,6 +90,18 @@ pub State is saved_state.Stored {
 
     kept_terms = tx.keeps_rule("published terms never change", terms_are_fixed)
     proved require kept_terms
+
+    stages_are_in_order = tenders.all_changes(before.tenders, (_, was, now) => {
+      match (was?.stage, now?.stage) {
+        (none, some(:bidding)) | (some(:evaluating), some(:awarded)) => true
+        (some(:bidding), some(:evaluating)) =>
+          was is some(tender) and tender.terms.closes_at <= tx.now
+        (old_stage, new_stage) => old_stage == new_stage
+      }
+    })
+
+    kept_stages = tx.keeps_rule("a tender never closes early or reopens", stages_are_in_order)
+    proved require kept_stages
 
     bids_are_own = bids.all_changes(before.bids, ((_, supplier), _, now) => {
       supplier == tx.user_id and (now is none or now?.owner == some(supplier))

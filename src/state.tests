@@ -71,3 +71,19 @@ test "no bid changes after closing" {
   put_bid(edit before, "acme", "acme")
   expect broken_rule(before, by("acme"), state => state.bids.remove(("t", "acme"))) == rule
 }
+
+fn set_stage(edit state: State, stage: Stage) {
+  _ = state.tenders.update("t", tender => tender.stage = stage)
+}
+
+test "a tender never closes early or reopens" {
+  rule = "a tender never closes early or reopens"
+  before = with_tender(:bidding)
+  on_time = saved_state.fake_tx("", before.tender("t").terms.closes_at)
+  expect broken_rule(before, on_time, state => set_stage(edit state, :evaluating)) is none
+  expect broken_rule(before, by(""), state => set_stage(edit state, :evaluating)) == rule
+  for closed in [Stage.evaluating, Stage.awarded] {
+    expect broken_rule(with_tender(closed), by(""), state => set_stage(edit state, :bidding))
+      == rule
+  }
+}

@@ -1,15 +1,27 @@
-// Publishing tenders, which anyone may read.
+// Publishing tenders, which anyone may read, and closing them on time.
 import error
 import json { Json }
 import server/http { Anyone, Created, Reply, Request, Response, Staff }
+import server/jobs
+import server/saved_state { Tx }
 import server/verbs { Verbs }
-import ./state { database, Stage, Tender }
+import ./state { database, Stage, State, Tender }
 import ./terms { Terms }
 
 pub fn add_routes(edit router: http.Router<Text>) {
   router.write("POST /tenders", publish)
   router.read("GET /tenders", list)
   router.read("GET /tenders/:id", show)
+  router.background(
+    () => jobs.when_due(database, state => state.tenders.times(it => it.closes), close)
+  )
+}
+
+fn close(edit state: State, edit tx: Tx, id: Str) {
+  var tender = state.tender(id)
+  if tender.stage is not :bidding or tx.now < tender.terms.closes_at { return }
+  tender.stage = :evaluating
+  state.tenders.put(id, tender)
 }
 
 data TenderView is Json { id: Text, stage: Stage, published_at: Moment, terms: Terms }
