@@ -3,7 +3,7 @@ import error
 import server/http
 import server/private_rows
 import server/saved_state { Tx }
-import ./state { Bid, officer_rank, State }
+import ./state { Bid, officer_rank, Seat, State }
 
 // Who is asking. Only the sign-in can supply that.
 pub check Viewer { pub readonly id: Text, is_officer: Bool }
@@ -42,21 +42,62 @@ pub fn require_closed(state: State, tender_id: Str) {
   }
 }
 
-// Even who has bid is sealed until closing.
+pub fn require_unawarded(state: State, tender_id: Str) {
+  if state.tender(tender_id).stage is :awarded {
+    fail error.conflict("the award has been made", code: "awarded")
+  }
+}
+
+// Fails unless the viewer is on the panel. A panel sits from the closing until the award.
+pub fn seat(state: State, viewer: Viewer, tender_id: Str) -> Seat {
+  require_closed(state, tender_id)
+  found = state.panels.get((tender_id, viewer.id))
+    else fail error.forbidden("you aren't on this tender's panel", code: "not_on_panel")
+  require_unawarded(state, tender_id)
+  found
+}
+
+// Even who has bid is sealed until closing. The panel then needs to know, to declare conflicts.
 pub fn bidders(state: State, viewer: Viewer, tender_id: Str) -> List<Text> {
   require_closed(state, tender_id)
-  if not viewer.is_officer { fail error.forbidden() }
+  if not viewer.is_officer { _ = seat(state, viewer, tender_id) }
   state.bidders(tender_id)
 }
 
 // A whole bid, with its prices, is for officers.
 pub fn opened_bid(state: State, viewer: Viewer, tender_id: Str, supplier: Str) -> Bid {
   claim if succeeds { viewer.is_officer and has_closed(state, tender_id) }
+  claim if succeeds { state.conflicts.row((viewer.id, supplier)) is none }
 
   require_closed(state, tender_id)
   if not viewer.is_officer { fail error.forbidden() }
+  require_no_conflict(state, viewer, supplier)
   stored = error.found(state.bids.get((tender_id, supplier)))
   error.found(stored.read(private_rows.read_as(supplier)))
+}
+
+pub data Proposal { lot: Int, proposal: Text }
+
+// The part of a bid that's scored. It has no prices, so that they can't sway the marks.
+pub fn proposals(state: State, viewer: Viewer, tender_id: Str, supplier: Str) -> List<Proposal> {
+  claim if succeeds { has_closed(state, tender_id) }
+  claim if succeeds { state.panels.row((tender_id, viewer.id)) == some(:declared) }
+  claim if succeeds { state.conflicts.row((viewer.id, supplier)) is none }
+
+  if seat(state, viewer, tender_id) is not :declared {
+    fail error.forbidden("declare your conflicts first", code: "undeclared")
+  }
+
+  require_no_conflict(state, viewer, supplier)
+  stored = error.found(state.bids.get((tender_id, supplier)))
+  bid = error.found(stored.read(private_rows.read_as(supplier)))
+  bid.offer.quotes.map(quote => Proposal { lot: quote.lot, proposal: quote.proposal })
+}
+
+fn require_no_conflict(state: State, viewer: Viewer, supplier: Str) {
+  if state.has_conflict(viewer.id, supplier) {
+    fail error.forbidden("you have a conflict with this supplier", code: "conflict")
+  }
 }
 
 spec fn has_closed(state: State, tender_id: Str) -> Bool {

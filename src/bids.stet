@@ -17,6 +17,7 @@ pub fn add_routes(edit router: http.Router<Text>) {
   router.write("DELETE /tenders/:id/bid", withdraw)
   router.read("GET /tenders/:id/bids", list_bidders)
   router.read("GET /tenders/:id/bids/:supplier", show_opened)
+  router.read("GET /tenders/:id/bids/:supplier/proposals", show_proposals)
 }
 
 data Receipt is Json { receipt: Text, lodged_at: Moment }
@@ -72,8 +73,7 @@ data Bidders is Json { suppliers: List<Text> }
 
 fn list_bidders(caller: SignedIn<Text>, request: Request, id: Str) -> Bidders {
   database.read(request, state => {
-    ids = access.bidders(state, access.viewer_for(caller), id)
-    Bidders { suppliers: ids.map(supplier => state.name_of(supplier)).sorted() }
+    Bidders { suppliers: state.names_of(access.bidders(state, access.viewer_for(caller), id)) }
   })
 }
 
@@ -81,5 +81,14 @@ fn show_opened(caller: SignedIn<Text>, request: Request, id: Str, supplier: Str)
   database.read(request, state => {
     supplier_id = error.found(state.id_of(:supplier, supplier))
     bid_view(access.opened_bid(state, access.viewer_for(caller), id, supplier_id))
+  })
+}
+
+data Proposals is Json { proposals: List<access.Proposal> }
+
+fn show_proposals(caller: SignedIn<Text>, request: Request, id: Str, supplier: Str) -> Proposals {
+  database.read(request, state => {
+    supplier_id = error.found(state.id_of(:supplier, supplier))
+    Proposals { proposals: access.proposals(state, access.viewer_for(caller), id, supplier_id) }
   })
 }

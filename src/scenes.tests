@@ -64,3 +64,40 @@ pub fn close_bidding() {
   move_clock(day)
   wait(5s)
 }
+
+pub fn declare(evaluator: TestClient, tender: Str, conflicts: [Text] = []) -> Reply {
+  evaluator.post("{tender}/declaration", json.object().texts("conflicts", conflicts).finish())
+}
+
+// Everyone in a tender that has two bids, and eve and eli on its panel.
+pub data Cast {
+  admin: TestClient,
+  acme: TestClient,
+  bolt: TestClient,
+  eve: TestClient,
+  eli: TestClient,
+}
+
+pub fn Cast.new() -> Cast {
+  Cast {
+    admin: log_in("admin"),
+    acme: join("acme", "supplier"),
+    bolt: join("bolt", "supplier"),
+    eve: join("eve", "evaluator"),
+    eli: join("eli", "evaluator"),
+  }
+}
+
+// Returns the tender's path. It's still open.
+pub fn Cast.start_tender(self) -> Text {
+  tender = publish(@admin)
+  both_halves = `[{"lots": [1, 2], "discount_percent": 20}]`
+  expect @acme.put("{tender}/bid", offer([(1, 900), (2, 900), (3, 1500)], both_halves)).status()
+    == 201
+  expect @bolt.put("{tender}/bid", offer([(1, 850), (3, 1600)])).status() == 201
+  for name in ["eve", "eli"] {
+    expect @admin.put("{tender}/panel/{name}", "").status() == 204
+  }
+
+  tender
+}

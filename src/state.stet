@@ -43,12 +43,19 @@ pub TenderIndexes is store.Indexes<Text, Tender> {
 // Receipts sort in the order that bids were lodged.
 pub data Bid { offer: Offer, receipt: Text, lodged_at: Moment }
 
+// An evaluator reads no bid until they've declared their conflicts, or that they have none.
+pub type Seat = appointed | declared
+
 pub type State {
   // By member id.
   pub people: store.Table<Text, Person, store.InMemory, PersonIndexes> = store.Table(),
   pub tenders: store.Table<Text, Tender, store.InMemory, TenderIndexes> = store.Table(),
   // By tender and supplier.
   pub bids: store.Table<(Text, Text), Private<Bid>> = store.Table(),
+  // By tender and evaluator.
+  pub panels: store.Table<(Text, Text), Seat> = store.Table(),
+  // When each conflict was declared, by evaluator and supplier.
+  pub conflicts: store.Table<(Text, Text), Moment> = store.Table(),
 }
 
 pub State is store.Tables
@@ -66,6 +73,12 @@ pub fn State.name_of(self, id: Str) -> Text {
   (@people.get(id) else panic("a stored id is a person's")).name
 }
 
+pub fn State.names_of(self, ids: [Text]) -> List<Text> { ids.map(id => @name_of(id)).sorted() }
+
+pub fn State.has_conflict(self, evaluator: Str, supplier: Str) -> Bool {
+  @conflicts.has((evaluator, supplier))
+}
+
 // The ids of the suppliers who have a bid in this tender.
 pub fn State.bidders(self, tender_id: Str) -> List<Text> {
   @bids.all().under(tender_id).keys().map(((_, supplier)) => supplier)
@@ -78,7 +91,7 @@ pub State is saved_state.Stored {
 
   fn rules(before: State, after: State, edit tx: Tx) {
     // A new table won't compile until it's listed here.
-    State { people, tenders, bids } = after
+    State { people, tenders, bids, panels, conflicts } = after
 
     kept_roles =
       tx.keeps_rule("a role never changes", people.all_old_rows(before.people, _ => false))
@@ -118,5 +131,15 @@ pub State is saved_state.Stored {
 
     kept_closing = tx.keeps_rule("no bid changes after closing", bids_are_in_time)
     proved require kept_closing
+
+    panels_are_evaluators = panels.all_changes(before.panels, ((_, evaluator), _, now) => {
+      now is not some(:appointed) or people.get(evaluator)?.role == some(:evaluator)
+    })
+
+    tx.guard_rule("only an evaluator is appointed to a panel", panels_are_evaluators)
+
+    conflicts_last = conflicts.all_old_rows(before.conflicts, _ => false)
+    kept_conflicts = tx.keeps_rule("a conflict is never withdrawn", conflicts_last)
+    proved require kept_conflicts
   }
 }

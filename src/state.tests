@@ -87,3 +87,17 @@ test "a tender never closes early or reopens" {
       == rule
   }
 }
+
+test "only an evaluator is appointed to a panel" {
+  var before = with_tender(:bidding)
+  before.people.insert("acme", Person { name: "acme", role: :supplier })
+  expect broken_rule(before, by("olga"), state => state.panels.put(("t", "acme"), :appointed))
+    == "only an evaluator is appointed to a panel"
+}
+
+test "a conflict is never withdrawn" {
+  var before = State {}
+  before.conflicts.insert(("eve", "acme"), Moment.epoch())
+  expect broken_rule(before, by("eve"), state => state.conflicts.remove(("eve", "acme")))
+    == "a conflict is never withdrawn"
+}

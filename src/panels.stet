@@ -1,0 +1,74 @@
+// A tender's panel of evaluators, and their conflicts of interest.
+import error
+import json { Json }
+import server/http { Request, Response, SignedIn, Staff }
+import server/verbs { Verbs }
+import ./access
+import ./state { database, State }
+
+const max_panel_size = 20
+
+pub fn add_routes(edit router: http.Router<Text>) {
+  router.write("PUT /tenders/:id/panel/:evaluator", appoint)
+  router.write("DELETE /tenders/:id/panel/:evaluator", dismiss)
+  router.write("POST /tenders/:id/declaration", declare)
+}
+
+fn appoint(caller: Staff<Text>, request: Request, id: Str, evaluator: Str) -> Response {
+  database.write(request, caller, (state, _) => {
+    seat = seat_to_change(state, id, evaluator)
+    if not state.panels.has(seat) {
+      if state.panels.count_under(id) >= max_panel_size {
+        fail error.conflict("a panel has at most {max_panel_size} evaluators", code: "panel_full")
+      }
+
+      state.panels.insert(seat, :appointed)
+    }
+
+    http.empty(204)
+  })
+}
+
+fn dismiss(caller: Staff<Text>, request: Request, id: Str, evaluator: Str) -> Response {
+  database.write(request, caller, (state, _) => {
+    seat = seat_to_change(state, id, evaluator)
+    if not state.panels.has(seat) { fail error.not_found("they aren't on the panel") }
+    state.panels.remove(seat)
+    http.empty(204)
+  })
+}
+
+fn seat_to_change(state: State, tender_id: Str, name: Str) -> (Text, Text) {
+  access.require_unawarded(state, tender_id)
+  evaluator = state.id_of(:evaluator, name) else fail error.not_found("no evaluator has that name")
+  (tender_id, evaluator)
+}
+
+// The list has no default, so that "no conflicts" has to be said.
+data Declaration is Json { conflicts: List<Text> }
+
+// A later declaration adds to the earlier ones. The reply has all of the evaluator's conflicts with
+// this tender's bidders, including those that were declared in other tenders.
+fn declare(
+  caller: SignedIn<Text>,
+  request: Request,
+  id: Str,
+  declaration: Declaration,
+) -> Response {
+  database.write(request, caller, (state, tx) => {
+    _ = access.seat(state, access.writer_for(tx), id)
+    for name in declaration.conflicts {
+      if state.id_of(:supplier, name) is not some(supplier) or not state.bids.has((id, supplier)) {
+        fail error.with_field(error.bad_request("names someone who has no bid here"), "conflicts")
+      }
+
+      if not state.has_conflict(tx.user_id, supplier) {
+        state.conflicts.insert((tx.user_id, supplier), tx.now)
+      }
+    }
+
+    state.panels.put((id, tx.user_id), :declared)
+    conflicts = state.bidders(id).filter(supplier => state.has_conflict(tx.user_id, supplier))
+    http.json_of(200, Declaration { conflicts: state.names_of(conflicts) })
+  })
+}
