@@ -3,7 +3,7 @@ import error
 import server/http
 import server/private_rows
 import server/saved_state { Tx }
-import ./state { Bid, officer_rank, Seat, State }
+import ./state { Bid, officer_rank, Scorecard, Seat, State }
 
 // Who is asking. Only the sign-in can supply that.
 pub check Viewer { pub readonly id: Text, is_officer: Bool }
@@ -92,6 +92,12 @@ pub fn proposals(state: State, viewer: Viewer, tender_id: Str, supplier: Str) ->
   stored = error.found(state.bids.get((tender_id, supplier)))
   bid = error.found(stored.read(private_rows.read_as(supplier)))
   bid.offer.quotes.map(quote => Proposal { lot: quote.lot, proposal: quote.proposal })
+}
+
+pub fn own_scorecard(state: State, viewer: Viewer, tender_id: Str, supplier: Str) -> Scorecard {
+  _ = proposals(state, viewer, tender_id, supplier)
+  stored = error.found(state.scores.get((tender_id, viewer.id, supplier)))
+  error.found(stored.read(private_rows.read_as(viewer.id)))
 }
 
 fn require_no_conflict(state: State, viewer: Viewer, supplier: Str) {

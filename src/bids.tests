@@ -139,12 +139,14 @@ test "a revision that races the closing is either in the opened bid or refused" 
 
 test "before closing, nobody else can tell that there's a bid" {
   two_worlds.run(with_server, worlds => {
-    (admin, acme) = (log_in("admin"), join("acme", "supplier"))
+    (admin, acme, eve) = (log_in("admin"), join("acme", "supplier"), join("eve", "evaluator"))
     tender = publish(admin)
-    _ = worlds.secretly(
-      owner: acme,
-      outsiders: [admin, join("bolt", "supplier"), join("eve", "evaluator"), anonymous()],
-      () => acme.put("{tender}/bid", offer([(1, 900)])),
-    )
+    _ = admin.put("{tender}/panel/eve", "")
+    outsiders = [admin, join("bolt", "supplier"), eve, anonymous()]
+    _ = worlds.secretly(owner: acme, outsiders, () => acme.put("{tender}/bid", offer([(1, 900)])))
+    for outsider in outsiders {
+      _ = scenes.declare(outsider, tender, ["acme"])
+      _ = outsider.put("{tender}/bids/acme/scores", scenes.scorecard([1], 50, 50))
+    }
   })
 }

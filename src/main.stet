@@ -13,17 +13,24 @@ import ./access
 import ./accounts
 import ./bids
 import ./panels
+import ./scores
 import ./state { database, officer_rank }
 import ./tenders
 
 // These are the only ways to look inside a private row, whichever route tries.
-claim never uses private_rows.read_as except [access.own_bid, access.opened_bid, access.proposals]
+claim never uses private_rows.read_as except [
+  access.own_bid,
+  access.opened_bid,
+  access.proposals,
+  access.own_scorecard,
+]
 
 fn add_routes(edit router: http.Router<Text>) {
   accounts.add_routes(edit router)
   tenders.add_routes(edit router)
   bids.add_routes(edit router)
   panels.add_routes(edit router)
+  scores.add_routes(edit router)
   router.health("/healthz", () => true)
 }
 

@@ -29,11 +29,13 @@ fn appoint(caller: Staff<Text>, request: Request, id: Str, evaluator: Str) -> Re
   })
 }
 
+// Their scores go with them, so that every bid is still judged by the same panel.
 fn dismiss(caller: Staff<Text>, request: Request, id: Str, evaluator: Str) -> Response {
   database.write(request, caller, (state, _) => {
     seat = seat_to_change(state, id, evaluator)
     if not state.panels.has(seat) { fail error.not_found("they aren't on the panel") }
     state.panels.remove(seat)
+    _ = state.scores.remove_range(:under(seat))
     http.empty(204)
   })
 }

@@ -101,3 +101,9 @@ pub fn Cast.start_tender(self) -> Text {
 
   tender
 }
+
+// Gives each of these lots the same marks for taste and for waste.
+pub fn scorecard(lots: [Int], taste: Int, waste: Int) -> Text {
+  cards = lots.map(lot => json.object().put("lot", lot).ints("marks", [taste, waste]).finish())
+  json.object().raw_list("lots", cards).finish()
+}

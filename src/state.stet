@@ -1,9 +1,10 @@
 // The stored data, and the rules that every change to it has to pass.
 import error
+import json { Json }
 import server/private_rows { Private }
 import server/saved_state { Tx }
 import server/store
-import ./offers { Offer }
+import ./offers { LotNumber, Offer }
 import ./terms { Terms }
 
 // What an account is for. It never changes, so nobody can bid with an account and later judge
@@ -46,6 +47,13 @@ pub data Bid { offer: Offer, receipt: Text, lodged_at: Moment }
 // An evaluator reads no bid until they've declared their conflicts, or that they have none.
 pub type Seat = appointed | declared
 
+pub type Mark = Int where 0 <= it <= 100
+
+// The marks are in the order of the tender's criteria.
+pub data LotMarks { lot: LotNumber, marks: List<Mark> }
+pub data Scorecard { lots: List<LotMarks> }
+pub Scorecard is Json
+
 pub type State {
   // By member id.
   pub people: store.Table<Text, Person, store.InMemory, PersonIndexes> = store.Table(),
@@ -56,6 +64,8 @@ pub type State {
   pub panels: store.Table<(Text, Text), Seat> = store.Table(),
   // When each conflict was declared, by evaluator and supplier.
   pub conflicts: store.Table<(Text, Text), Moment> = store.Table(),
+  // By tender, evaluator and supplier.
+  pub scores: store.Table<(Text, Text, Text), Private<Scorecard>> = store.Table(),
 }
 
 pub State is store.Tables
@@ -84,6 +94,11 @@ pub fn State.bidders(self, tender_id: Str) -> List<Text> {
   @bids.all().under(tender_id).keys().map(((_, supplier)) => supplier)
 }
 
+// The id and the seat of each evaluator on this tender's panel.
+pub fn State.panel(self, tender_id: Str) -> List<(Text, Seat)> {
+  @panels.all().under(tender_id).to_list().map((((_, evaluator), seat)) => (evaluator, seat))
+}
+
 pub fn State.tender(self, id: Str) -> Tender { error.found(@tenders.get(id)) }
 
 pub State is saved_state.Stored {
@@ -91,7 +106,7 @@ pub State is saved_state.Stored {
 
   fn rules(before: State, after: State, edit tx: Tx) {
     // A new table won't compile until it's listed here.
-    State { people, tenders, bids, panels, conflicts } = after
+    State { people, tenders, bids, panels, conflicts, scores } = after
 
     kept_roles =
       tx.keeps_rule("a role never changes", people.all_old_rows(before.people, _ => false))
@@ -141,5 +156,16 @@ pub State is saved_state.Stored {
     conflicts_last = conflicts.all_old_rows(before.conflicts, _ => false)
     kept_conflicts = tx.keeps_rule("a conflict is never withdrawn", conflicts_last)
     proved require kept_conflicts
+
+    scores_are_fair = scores.all_changes(before.scores, ((id, evaluator, supplier), _, now) => {
+      now is none
+        or (evaluator == tx.user_id
+          and before.panels.get((id, evaluator)) == some(:declared)
+          and not conflicts.has((evaluator, supplier)))
+    })
+
+    kept_scores =
+      tx.keeps_rule("a score comes from a panel member with no conflict", scores_are_fair)
+    proved require kept_scores
   }
 }

@@ -101,3 +101,19 @@ test "a conflict is never withdrawn" {
   expect broken_rule(before, by("eve"), state => state.conflicts.remove(("eve", "acme")))
     == "a conflict is never withdrawn"
 }
+
+fn put_score(edit state: State, evaluator: Str, supplier: Str) {
+  state.scores.put(("t", evaluator, supplier), Private(evaluator, Scorecard { lots: [] }))
+}
+
+test "a score comes from a panel member with no conflict" {
+  rule = "a score comes from a panel member with no conflict"
+  var before = with_tender(:evaluating)
+  before.panels.insert(("t", "eve"), :declared)
+  before.panels.insert(("t", "eli"), :appointed)
+  before.conflicts.insert(("eve", "acme"), Moment.epoch())
+  expect broken_rule(before, by("eve"), state => put_score(edit state, "eve", "bolt")) is none
+  expect broken_rule(before, by("eve"), state => put_score(edit state, "eve", "acme")) == rule
+  expect broken_rule(before, by("eli"), state => put_score(edit state, "eli", "bolt")) == rule
+  expect broken_rule(before, by("olga"), state => put_score(edit state, "eve", "bolt")) == rule
+}
