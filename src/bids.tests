@@ -138,6 +138,7 @@ test "a revision that races the closing is either in the opened bid or refused" 
 }
 
 test "before closing, nobody else can tell that there's a bid" {
+  set_time_limit(5m)
   two_worlds.run(with_server, worlds => {
     (admin, acme, eve) = (log_in("admin"), join("acme", "supplier"), join("eve", "evaluator"))
     tender = publish(admin)

@@ -1,0 +1,117 @@
+// How price and quality combine.
+//
+// A bid earns up to 100 points on a lot: the price's weight times the part of the budget that it
+// saves, plus each criterion's weight times its mark out of 100. Its *value* is the lot's budget
+// times those points. So big lots count for more, a cent saved is worth the same on every lot, and
+// no bid's points depend on another's.
+import ./offers { LotNumber, Offer }
+import ./terms { Cents, max_lots, Terms, Tiebreak }
+
+// Bit i stands for the lot at index i, which is lot number i + 1.
+pub type LotSet = u16
+pub type LotIndex = Int where 0 <= it < max_lots
+
+pub fn holds(lots: LotSet, index: LotIndex) -> Bool { ((lots >> index) & 1) == 1 }
+
+pub fn is_within(part: LotSet, whole: LotSet) -> Bool { (part & whole) == part }
+
+pub fn lot_set(numbers: [LotNumber]) -> LotSet {
+  var lots: LotSet = 0
+  for number in numbers { lots |= u16(1) << (number - 1) }
+  lots
+}
+
+// Hundredths of a point, or of a percent.
+pub type Hundredths = Int where 0 <= it <= 10_000
+
+pub data Line { price: Cents = 0, quality: Hundredths = 0 }
+pub data Deal { lots: LotSet, discount: Hundredths }
+
+// A scored bid. Only the lines of its `lots` mean anything.
+pub data Entry { lots: LotSet, lines: [Line; max_lots], deals: List<Deal> }
+
+pub fn Entry.new(offer: Offer, quality_of: fn(LotNumber) -> Hundredths) -> Entry {
+  var lines = [Line {}; max_lots]
+  for quote in offer.quotes {
+    lines[quote.lot - 1] = Line { price: quote.price_cents, quality: quality_of(quote.lot) }
+  }
+
+  deals = offer.bundles.map(bundle => {
+    Deal { lots: lot_set(bundle.lots), discount: bundle.discount_percent.units }
+  })
+
+  Entry { lots: lot_set(offer.quotes.map(quote => quote.lot)), lines, deals }
+}
+
+// Discounts don't stack. A lot gets the largest one among the bundles that it's in and that are won
+// whole.
+pub fn Entry.discount(self, won: LotSet, index: LotIndex) -> Hundredths {
+  var largest: Hundredths = 0
+  for deal in @deals {
+    if holds(deal.lots, index) and is_within(deal.lots, won) {
+      largest = max(largest, deal.discount)
+    }
+  }
+
+  largest
+}
+
+// A discount is rounded down to a whole cent.
+pub fn Entry.net_price(self, won: LotSet, index: LotIndex) -> Cents {
+  price = @lines[index].price
+  price - price * @discount(won, index) / 10_000
+}
+
+// In ten-thousandths of a cent, so that it's exact.
+pub fn lot_value(tender: Terms, index: LotIndex, price: Cents, quality: Hundredths) -> Int {
+  budget = tender.lots[index].budget_cents
+  100 * tender.price_weight * (budget - price) + budget * quality
+}
+
+// What the award maximizes. The fields are compared in this order, and the last three are the
+// tender's tiebreaks.
+pub data Merit { lots: Int = 0, value: Int = 0, first: Int = 0, second: Int = 0, third: Int = 0 }
+pub Merit is Ordered
+
+pub fn Merit.plus(self, other: Merit) -> Merit {
+  Merit {
+    lots: @lots + other.lots,
+    value: @value + other.value,
+    first: @first + other.first,
+    second: @second + other.second,
+    third: @third + other.third,
+  }
+}
+
+// What this bid adds to an award in which it wins just these lots.
+pub fn Entry.merit(self, tender: Terms, won: LotSet) -> Merit {
+  var value = 0, price = 0, quality = 0
+  for index, lot in tender.lots {
+    if not holds(won, index) { continue }
+    net_price = @net_price(won, index)
+    value += lot_value(tender, index, net_price, @lines[index].quality)
+    price += net_price
+    quality += lot.budget_cents * @lines[index].quality
+  }
+
+  totals = Totals { price, quality, suppliers: if won == 0 { 0 } else { 1 } }
+  Merit {
+    lots: won.count_ones(),
+    value,
+    first: totals.under(tender.tiebreaks.get(0)),
+    second: totals.under(tender.tiebreaks.get(1)),
+    third: totals.under(tender.tiebreaks.get(2)),
+  }
+}
+
+data Totals { price: Int, quality: Int, suppliers: Int }
+
+// More is better.
+fn Totals.under(self, tiebreak: Tiebreak?) -> Int {
+  match tiebreak {
+    some(:lower_price) => -@price
+    some(:higher_quality) => @quality
+    some(:more_suppliers) => @suppliers
+    none => 0
+  }
+}
