@@ -100,6 +100,30 @@ pub fn own_scorecard(state: State, viewer: Viewer, tender_id: Str, supplier: Str
   error.found(stored.read(private_rows.read_as(viewer.id)))
 }
 
+// The scorecards that count toward the award, with their evaluators' ids. One that was filled in
+// before its evaluator declared a conflict doesn't count.
+pub fn counted_scorecards(
+  state: State,
+  viewer: Viewer,
+  tender_id: Str,
+  supplier: Str,
+) -> List<(Text, Scorecard)> {
+  claim if succeeds { viewer.is_officer }
+  claim if succeeds {
+    every counted in result { state.conflicts.row((counted.0, supplier)) is none }
+  }
+
+  if not viewer.is_officer { fail error.forbidden() }
+  var cards = List<(Text, Scorecard)>()
+  for (evaluator, _) in state.panel(tender_id) {
+    if state.has_conflict(evaluator, supplier) { continue }
+    stored = error.found(state.scores.get((tender_id, evaluator, supplier)))
+    cards.push((evaluator, error.found(stored.read(private_rows.read_as(evaluator)))))
+  }
+
+  cards
+}
+
 fn require_no_conflict(state: State, viewer: Viewer, supplier: Str) {
   if state.has_conflict(viewer.id, supplier) {
     fail error.forbidden("you have a conflict with this supplier", code: "conflict")

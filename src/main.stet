@@ -11,6 +11,7 @@ import server/private_rows
 import server/saved_state
 import ./access
 import ./accounts
+import ./awards
 import ./bids
 import ./panels
 import ./scores
@@ -23,6 +24,7 @@ claim never uses private_rows.read_as except [
   access.opened_bid,
   access.proposals,
   access.own_scorecard,
+  access.counted_scorecards,
 ]
 
 fn add_routes(edit router: http.Router<Text>) {
@@ -31,6 +33,7 @@ fn add_routes(edit router: http.Router<Text>) {
   bids.add_routes(edit router)
   panels.add_routes(edit router)
   scores.add_routes(edit router)
+  awards.add_routes(edit router)
   router.health("/healthz", () => true)
 }
 

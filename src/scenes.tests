@@ -107,3 +107,13 @@ pub fn scorecard(lots: [Int], taste: Int, waste: Int) -> Text {
   cards = lots.map(lot => json.object().put("lot", lot).ints("marks", [taste, waste]).finish())
   json.object().raw_list("lots", cards).finish()
 }
+
+// Closes the tender, and has both evaluators give 50 for everything.
+pub fn Cast.score_evenly(self, tender: Str) {
+  close_bidding()
+  for evaluator in [@eve, @eli] {
+    _ = declare(evaluator, tender)
+    expect evaluator.put("{tender}/bids/acme/scores", scorecard([1, 2, 3], 50, 50)).status() == 204
+    expect evaluator.put("{tender}/bids/bolt/scores", scorecard([1, 3], 50, 50)).status() == 204
+  }
+}

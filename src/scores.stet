@@ -56,6 +56,10 @@ pub data Progress is Json {
   bids_with_no_evaluator: List<Text>,
 }
 
+pub fn Progress.is_complete(self) -> Bool {
+  @bids_with_no_evaluator.is_empty() and @evaluators.all(each => each.unscored.is_empty())
+}
+
 pub fn progress(state: State, tender_id: Str, bidders: [Text]) -> Progress {
   panel = state.panel(tender_id)
   evaluators = panel.map(((evaluator, seat)) => {

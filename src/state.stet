@@ -54,6 +54,9 @@ pub data LotMarks { lot: LotNumber, marks: List<Mark> }
 pub data Scorecard { lots: List<LotMarks> }
 pub Scorecard is Json
 
+// It has the id of each lot's winner, or none for a lot that wasn't awarded.
+pub data Award { winners: List<Text?>, made_by: Text, made_at: Moment }
+
 pub type State {
   // By member id.
   pub people: store.Table<Text, Person, store.InMemory, PersonIndexes> = store.Table(),
@@ -66,6 +69,8 @@ pub type State {
   pub conflicts: store.Table<(Text, Text), Moment> = store.Table(),
   // By tender, evaluator and supplier.
   pub scores: store.Table<(Text, Text, Text), Private<Scorecard>> = store.Table(),
+  // By tender.
+  pub awards: store.Table<Text, Award> = store.Table(),
 }
 
 pub State is store.Tables
@@ -106,7 +111,7 @@ pub State is saved_state.Stored {
 
   fn rules(before: State, after: State, edit tx: Tx) {
     // A new table won't compile until it's listed here.
-    State { people, tenders, bids, panels, conflicts, scores } = after
+    State { people, tenders, bids, panels, conflicts, scores, awards } = after
 
     kept_roles =
       tx.keeps_rule("a role never changes", people.all_old_rows(before.people, _ => false))
@@ -167,5 +172,13 @@ pub State is saved_state.Stored {
     kept_scores =
       tx.keeps_rule("a score comes from a panel member with no conflict", scores_are_fair)
     proved require kept_scores
+
+    award_is_final = awards.all_old_rows(before.awards, _ => false)
+      and scores.all_changes(
+        before.scores,
+        ((id, _, _), _, _) => before.tenders.get(id)?.stage != some(:awarded),
+      )
+    kept_awards = tx.keeps_rule("an award and its scores are final", award_is_final)
+    proved require kept_awards
   }
 }

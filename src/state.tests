@@ -117,3 +117,12 @@ test "a score comes from a panel member with no conflict" {
   expect broken_rule(before, by("eli"), state => put_score(edit state, "eli", "bolt")) == rule
   expect broken_rule(before, by("olga"), state => put_score(edit state, "eve", "bolt")) == rule
 }
+
+test "an award and its scores are final" {
+  rule = "an award and its scores are final"
+  var before = with_tender(:awarded)
+  before.awards.insert("t", Award { winners: [none], made_by: "olga", made_at: Moment.epoch() })
+  put_score(edit before, "eve", "acme")
+  expect broken_rule(before, by("olga"), state => state.awards.remove("t")) == rule
+  expect broken_rule(before, by("olga"), state => state.scores.remove(("t", "eve", "acme"))) == rule
+}

@@ -1,0 +1,73 @@
+// Making the award, and announcing it.
+import error
+import json { Json }
+import server/http { Anyone, Request, Response, Staff }
+import server/verbs { Verbs }
+import ./access
+import ./contest { Contest }
+import ./merit { LotSet }
+import ./search
+import ./state { Award, database, State }
+
+pub fn add_routes(edit router: http.Router<Text>) {
+  router.read("GET /tenders/:id/award", show)
+  router.with(http.Options { time_limit: 10m, cpu: 60s }, group => {
+    group.write("POST /tenders/:id/award", make)
+  })
+}
+
+// The search can be long, so it runs before the change, which then checks that nothing has moved.
+// Asking again returns the award that was made.
+fn make(caller: Staff<Text>, request: Request, id: Str) -> Response {
+  if database.state().awards.has(id) { return http.json_of(200, notice(database.state(), id)) }
+
+  officer = access.viewer_for(http.caller_of_staff(caller))
+  judged = database.read(request, state => contest.gather(state, officer, id))
+  shares = request.compute(() => search.best_award(judged.terms, judged.entries()))
+  database.write(request, caller, (state, tx) => {
+    if state.awards.has(id) { return http.json_of(200, notice(state, id)) }
+    if contest.gather(state, access.writer_for(tx), id) != judged {
+      fail error.conflict(
+        "the scores changed during the search, so ask again",
+        code: "scores_changed",
+      )
+    }
+
+    var tender = state.tender(id)
+    tender.stage = :awarded
+    state.tenders.put(id, tender)
+    state.awards.insert(id, Award {
+      winners: winners(judged, shares),
+      made_by: tx.user_id,
+      made_at: tx.now,
+    })
+
+    http.json_of(201, notice(state, id))
+  })
+}
+
+fn winners(judged: Contest, shares: [LotSet]) -> List<Text?> {
+  List.filled_by(judged.terms.lots.size, index => {
+    shares.find_where(share => merit.holds(share, index)).map(at => judged.contenders[at].supplier)
+  })
+}
+
+// The notice is public, so it has nothing from inside a bid.
+data LotNotice { lot: Int, title: Text, winner: Text? }
+LotNotice is Json { writes_null = true }
+data Notice is Json { awarded_at: Moment, lots: List<LotNotice> }
+
+fn notice(state: State, tender_id: Str) -> Notice {
+  award = error.found(state.awards.get(tender_id))
+  var lots = List<LotNotice>()
+  for index, lot in state.tender(tender_id).terms.lots {
+    winner = award.winners[index].map(supplier => state.name_of(supplier))
+    lots.push(LotNotice { lot: index + 1, title: lot.title, winner })
+  }
+
+  Notice { awarded_at: award.made_at, lots }
+}
+
+fn show(_: Anyone, request: Request, id: Str) -> Notice {
+  database.read(request, state => notice(state, id))
+}

@@ -1,0 +1,127 @@
+import tasks
+import server/scenarios { Reply, anonymous, kill, start }
+import ./scenes { Cast, close_bidding, declare, offer, scorecard, with_server }
+
+with scenarios
+
+fn winners_in(reply: Reply) -> Text {
+  List.filled_by(3, lot => reply.json_at("lots.{lot}.winner").replace(`"`, "")).join(" ")
+}
+
+// With even scores, acme's bundle costs 3,040 in all, and its other pairs cost 3,250.
+const with_bundle = "acme acme bolt"
+
+test "the award is made once, is public, and freezes the scores and the panel" {
+  with_server(() => {
+    cast = Cast()
+    tender = cast.start_tender()
+    award = "{tender}/award"
+    expect cast.admin.post(award, "").text_at("error") == "sealed"
+    cast.score_evenly(tender)
+    expect anonymous().get(award).status() == 404 and cast.eve.post(award, "").status() == 403
+
+    made = cast.admin.post(award, "")
+    expect made.status() == 201 and winners_in(made) == with_bundle
+    kill()
+    start([])
+    again = cast.admin.post(award, "")
+    expect again.status() == 200
+      and again.body == made.body
+      and anonymous().get(award).body == made.body
+    expect anonymous().get(tender).text_at("stage") == "awarded"
+    expect cast.eve.put("{tender}/bids/bolt/scores", scorecard([1, 3], 0, 0)).text_at("error")
+      == "awarded"
+    expect cast.admin.delete("{tender}/panel/eve").text_at("error") == "awarded"
+  })
+}
+
+test "the award waits until each bid has been scored by everyone who may, and by someone" {
+  with_server(() => {
+    cast = Cast()
+    tender = cast.start_tender()
+    award = "{tender}/award"
+    close_bidding()
+    _ = declare(cast.eve, tender, ["acme"])
+    _ = cast.eve.put("{tender}/bids/bolt/scores", scorecard([1, 3], 50, 50))
+    expect cast.admin.post(award, "").text_at("error") == "scoring_incomplete"
+    _ = declare(cast.eli, tender, ["acme", "bolt"])
+    expect cast.admin.post(award, "").text_at("error") == "scoring_incomplete"
+
+    ella = scenes.join("ella", "evaluator")
+    _ = cast.admin.put("{tender}/panel/ella", "")
+    _ = declare(ella, tender, ["bolt"])
+    _ = ella.put("{tender}/bids/acme/scores", scorecard([1, 2, 3], 50, 50))
+    expect winners_in(cast.admin.post(award, "")) == with_bundle
+  })
+}
+
+// Eve's marks for acme are enough to win it lot 3, at the cost of its bundle.
+fn favor_acme(cast: Cast, tender: Str) -> Reply {
+  marks = `{"lots": [{"lot": 1, "marks": [50, 50]}, {"lot": 2, "marks": [50, 50]}, {"lot": 3, "marks": [100, 100]}]}`
+  cast.eve.put("{tender}/bids/acme/scores", marks)
+}
+
+test "scores stop counting once their evaluator declares a conflict, even in another tender" {
+  with_server(() => {
+    cast = Cast()
+    tenders = List.filled_by(3, _ => cast.start_tender())
+    for tender in tenders {
+      cast.score_evenly(tender)
+      _ = favor_acme(cast, tender)
+    }
+
+    expect winners_in(cast.admin.post("{tenders[0]}/award", "")) == "bolt acme acme"
+    _ = declare(cast.eve, tenders[1], ["acme"])
+    for tender in tenders[1..] {
+      expect winners_in(cast.admin.post("{tender}/award", "")) == with_bundle
+    }
+  })
+}
+
+test "a score that races the award is either counted or refused" {
+  with_server(() => {
+    cast = Cast()
+    tender = cast.start_tender()
+    cast.score_evenly(tender)
+    award = "{tender}/award"
+    (first, second, revision) = simulate(only: [], () => {
+      tasks.all(
+        () => cast.admin.post(award, ""),
+        () => cast.admin.post(award, ""),
+        () => favor_acme(cast, tender),
+      )
+    })
+
+    replies = [first, second, cast.admin.post(award, "")]
+    expect replies.count(reply => reply.status() == 201) == 1
+    for reply in replies {
+      if reply.status() == 409 {
+        expect reply.text_at("error") == "scores_changed"
+      } else {
+        expect (revision.status(), winners_in(reply)) is (204, "bolt acme acme")
+          | (409, "acme acme bolt")
+      }
+    }
+  })
+}
+
+test "a revised bid loses its place in a tie, and a lot with no bids isn't awarded" {
+  with_server(() => {
+    cast = Cast()
+    (tender, unwanted) = (cast.start_tender(), scenes.publish(cast.admin))
+    for supplier in [cast.acme, cast.bolt, cast.acme] {
+      _ = supplier.put("{tender}/bid", offer([(1, 900)]))
+    }
+
+    close_bidding()
+    for evaluator in [cast.eve, cast.eli] {
+      _ = declare(evaluator, tender)
+      for name in ["acme", "bolt"] {
+        _ = evaluator.put("{tender}/bids/{name}/scores", scorecard([1], 50, 50))
+      }
+    }
+
+    expect winners_in(cast.admin.post("{tender}/award", "")) == "bolt null null"
+    expect winners_in(cast.admin.post("{unwanted}/award", "")) == "null null null"
+  })
+}

@@ -1,0 +1,52 @@
+// Gathers what an award depends on: the terms, the bids and the scores that count.
+import error
+import ./access { Viewer }
+import ./merit { Entry, Hundredths }
+import ./scores
+import ./state { Scorecard, State }
+import ./terms { Terms }
+
+pub data Contender { supplier: Text, entry: Entry }
+
+// The contenders are in the order that their bids were lodged.
+pub data Contest { terms: Terms, contenders: List<Contender> }
+
+pub fn gather(state: State, officer: Viewer, tender_id: Str) -> Contest {
+  suppliers = access.bidders(state, officer, tender_id)
+  if not scores.progress(state, tender_id, suppliers).is_complete() {
+    fail error.conflict("the panel hasn't scored every bid", code: "scoring_incomplete")
+  }
+
+  tender = state.tender(tender_id).terms
+  var by_receipt = suppliers.map(supplier => {
+    bid = access.opened_bid(state, officer, tender_id, supplier)
+    cards = access.counted_scorecards(state, officer, tender_id, supplier).map(((_, card)) => card)
+    entry = Entry(bid.offer, lot => quality(tender, cards, lot))
+    (bid.receipt, Contender { supplier, entry })
+  })
+
+  by_receipt.sort_by(((receipt, _)) => receipt[..])
+  Contest { terms: tender, contenders: by_receipt.map(((_, contender)) => contender) }
+}
+
+pub fn Contest.entries(self) -> List<Entry> { @contenders.map(contender => contender.entry) }
+
+// The panel's mean of the weighted marks, to the nearest hundredth of a point.
+fn quality(tender: Terms, cards: [Scorecard], lot: Int) -> Hundredths {
+  var total = 0
+  for at, criterion in tender.criteria { total += criterion.weight * total_mark(cards, lot, at) }
+  mean(total, cards.size)
+}
+
+fn total_mark(cards: [Scorecard], lot: Int, criterion: Int) -> Int {
+  cards.sum(card => {
+    scored =
+      card.lots.first_where(each => each.lot == lot) else panic("a card covers its whole bid")
+    Int(scored.marks[criterion])
+  })
+}
+
+// A half rounds up.
+fn mean(total: Int, count: Int) -> Int { (2 * total + count) / (2 * count) }
+
+expect [mean(1, 3), mean(1, 2), mean(2, 3), mean(9, 3)] == [0, 1, 1, 3]
