@@ -3,6 +3,7 @@ import error
 import server/http
 import server/private_rows
 import server/saved_state { Tx }
+import ./debriefs { Debrief }
 import ./state { Bid, officer_rank, Scorecard, Seat, State }
 
 // Who is asking. Only the sign-in can supply that.
@@ -122,6 +123,16 @@ pub fn counted_scorecards(
   }
 
   cards
+}
+
+pub fn debrief(state: State, viewer: Viewer, tender_id: Str, supplier: Str) -> Debrief {
+  claim if succeeds { viewer.id == supplier or viewer.is_officer }
+  claim if succeeds { state.conflicts.row((viewer.id, supplier)) is none }
+
+  if viewer.id != supplier and not viewer.is_officer { fail error.forbidden() }
+  require_no_conflict(state, viewer, supplier)
+  stored = error.found(state.debriefs.get((tender_id, supplier)))
+  error.found(stored.read(private_rows.read_as(supplier)))
 }
 
 fn require_no_conflict(state: State, viewer: Viewer, supplier: Str) {

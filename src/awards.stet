@@ -1,16 +1,19 @@
-// Making the award, and announcing it.
+// Making the award, announcing it and explaining it.
 import error
 import json { Json }
-import server/http { Anyone, Request, Response, Staff }
+import server/http { Anyone, Request, Response, SignedIn, Staff }
+import server/private_rows { Private }
 import server/verbs { Verbs }
 import ./access
 import ./contest { Contest }
+import ./debriefs { Debrief }
 import ./merit { LotSet }
 import ./search
 import ./state { Award, database, State }
 
 pub fn add_routes(edit router: http.Router<Text>) {
   router.read("GET /tenders/:id/award", show)
+  router.read("GET /tenders/:id/bids/:supplier/debrief", show_debrief)
   router.with(http.Options { time_limit: 10m, cpu: 60s }, group => {
     group.write("POST /tenders/:id/award", make)
   })
@@ -31,6 +34,11 @@ fn make(caller: Staff<Text>, request: Request, id: Str) -> Response {
         "the scores changed during the search, so ask again",
         code: "scores_changed",
       )
+    }
+
+    for at, contender in judged.contenders {
+      debrief = debriefs.debrief(judged, shares, at)
+      state.debriefs.insert((id, contender.supplier), Private(contender.supplier, debrief))
     }
 
     var tender = state.tender(id)
@@ -70,4 +78,11 @@ fn notice(state: State, tender_id: Str) -> Notice {
 
 fn show(_: Anyone, request: Request, id: Str) -> Notice {
   database.read(request, state => notice(state, id))
+}
+
+fn show_debrief(caller: SignedIn<Text>, request: Request, id: Str, supplier: Str) -> Debrief {
+  database.read(request, state => {
+    supplier_id = error.found(state.id_of(:supplier, supplier))
+    access.debrief(state, access.viewer_for(caller), id, supplier_id)
+  })
 }

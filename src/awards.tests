@@ -125,3 +125,29 @@ test "a revised bid loses its place in a tie, and a lot with no bids isn't award
     expect winners_in(cast.admin.post("{unwanted}/award", "")) == "null null null"
   })
 }
+
+test "each bidder gets its own debrief, which officers can read too" {
+  with_server(() => {
+    cast = Cast()
+    tender = cast.start_tender()
+    (of_acme, of_bolt) = ("{tender}/bids/acme/debrief", "{tender}/bids/bolt/debrief")
+    cast.score_evenly(tender)
+    _ = cast.eli.put("{tender}/bids/bolt/scores", scorecard([1, 3], 51, 60))
+    expect cast.bolt.get(of_bolt).status() == 404
+    _ = cast.admin.post("{tender}/award", "")
+
+    lost = cast.bolt.get(of_bolt)
+    expect lost.text_at("lots.0.outcome") == "outscored"
+      and lost.int_at("lots.0.price_cents") == 850
+    expect lost.json_at("lots.0.mean_marks") == "[50.50,55.00]"
+    expect lost.json_at("lots.0.quality_points") == "20.65"
+      and lost.json_at("lots.0.points") == "29.65"
+    expect lost.json_at("lots.0.winner") == `{"name":"acme","points":36.80}`
+
+    won = cast.admin.get(of_acme)
+    expect won.text_at("lots.0.outcome") == "won" and won.int_at("lots.0.price_cents") == 720
+    expect won.text_at("lots.2.outcome") == "cap_reached"
+    expect won.json_at("bundles.0") == `{"lots":[1,2],"discount_percent":20.00,"won_whole":true}`
+    expect cast.bolt.get(of_acme).status() == 403 and cast.eve.get(of_acme).status() == 403
+  })
+}

@@ -6,7 +6,8 @@ import ./scores
 import ./state { Scorecard, State }
 import ./terms { Terms }
 
-pub data Contender { supplier: Text, entry: Entry }
+// `mean_marks` is by lot and then by criterion, in hundredths of a mark.
+pub data Contender { supplier: Text, name: Text, entry: Entry, mean_marks: List<List<Int>> }
 
 // The contenders are in the order that their bids were lodged.
 pub data Contest { terms: Terms, contenders: List<Contender> }
@@ -22,7 +23,9 @@ pub fn gather(state: State, officer: Viewer, tender_id: Str) -> Contest {
     bid = access.opened_bid(state, officer, tender_id, supplier)
     cards = access.counted_scorecards(state, officer, tender_id, supplier).map(((_, card)) => card)
     entry = Entry(bid.offer, lot => quality(tender, cards, lot))
-    (bid.receipt, Contender { supplier, entry })
+    var marks = List.filled(tender.lots.size, List<Int>())
+    for quote in bid.offer.quotes { marks[quote.lot - 1] = mean_marks(tender, cards, quote.lot) }
+    (bid.receipt, Contender { supplier, name: state.name_of(supplier), entry, mean_marks: marks })
   })
 
   by_receipt.sort_by(((receipt, _)) => receipt[..])
@@ -36,6 +39,10 @@ fn quality(tender: Terms, cards: [Scorecard], lot: Int) -> Hundredths {
   var total = 0
   for at, criterion in tender.criteria { total += criterion.weight * total_mark(cards, lot, at) }
   mean(total, cards.size)
+}
+
+fn mean_marks(tender: Terms, cards: [Scorecard], lot: Int) -> List<Int> {
+  List.filled_by(tender.criteria.size, at => mean(100 * total_mark(cards, lot, at), cards.size))
 }
 
 fn total_mark(cards: [Scorecard], lot: Int, criterion: Int) -> Int {

@@ -25,6 +25,7 @@ claim never uses private_rows.read_as except [
   access.proposals,
   access.own_scorecard,
   access.counted_scorecards,
+  access.debrief,
 ]
 
 fn add_routes(edit router: http.Router<Text>) {

@@ -21,6 +21,10 @@ pub fn lot_set(numbers: [LotNumber]) -> LotSet {
   lots
 }
 
+pub fn indexes(lots: LotSet) -> List<LotIndex> {
+  List.filled_by(max_lots, index => LotIndex(index)).filter(index => holds(lots, index))
+}
+
 // Hundredths of a point, or of a percent.
 pub type Hundredths = Int where 0 <= it <= 10_000
 

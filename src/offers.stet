@@ -5,8 +5,8 @@ import ./terms { Cents, max_lots, Prose, Terms }
 // Lots are numbered from 1, in the order that they were published.
 pub type LotNumber = Int where 1 <= it <= max_lots
 
-pub type Hundredths = Decimal(2)
-pub type Discount = Hundredths where 0 < it <= 100
+pub type TwoPlaces = Decimal(2)
+pub type Discount = TwoPlaces where 0 < it <= 100
 
 pub data Quote { lot: LotNumber, price_cents: Cents, proposal: Prose }
 

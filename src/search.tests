@@ -1,33 +1,12 @@
 // The search is compared with a model that tries every way to hand out the lots. The model is
 // written from the published rules, and calls nothing in merit.stet or search.stet.
 import random
-import ./offers { Bundle, Discount, Offer, Quote }
-import ./terms { Criterion, Lot, Tiebreak }
-
-data Bidder { offer: Offer, qualities: List<Int> }
-
-fn tender_of(budgets: [Int], cap: Int, tiebreaks: [Tiebreak] = []) -> Terms {
-  Terms {
-    title: "Test",
-    closes_at: Moment.epoch(),
-    lots: budgets.map(budget => Lot { title: "Lot", budget_cents: budget }),
-    price_weight: 50,
-    criteria: [Criterion { name: "Quality", weight: 50 }],
-    tiebreaks: copy tiebreaks,
-    max_lots_per_supplier: cap,
-  }
-}
-
-fn quote(lot: Int, price_cents: Int) -> Quote { Quote { lot, price_cents, proposal: "" } }
-
-fn bidder(prices: [(Int, Int)], take bundles: List<Bundle> = [], quality: Int = 0) -> Bidder {
-  quotes = prices.map(((lot, price)) => quote(lot, price))
-  Bidder { offer: Offer { quotes, bundles }, qualities: List.filled(16, quality) }
-}
+import ./offers { Bundle }
+import ./samples { Bidder, bidder, random_bidder, random_tender, tender_of }
 
 // Returns each bidder's lot numbers.
 fn searched(tender: Terms, bidders: [Bidder]) -> List<List<Int>> {
-  entries = bidders.map(each => Entry(each.offer, lot => each.qualities[lot - 1]))
+  entries = bidders.map(each => each.entry())
   best_award(tender, entries).map(share => {
     List.filled_by(16, i => i + 1).filter(lot => merit.holds(share, lot - 1))
   })
@@ -88,32 +67,10 @@ fn model_award(tender: Terms, bidders: [Bidder]) -> List<List<Int>> {
   best
 }
 
-// Prices and qualities come in a few round steps, so that ties are common.
-fn random_bidder(edit rng: random.Rng, tender: Terms) -> Bidder {
-  var lots = List.filled_by(tender.lots.size, i => i + 1), bundles = List<Bundle>()
-  rng.shuffle(edit lots)
-  lots.truncate(max(1 + rng.below(lots.size), 1 + rng.below(lots.size)))
-  quotes = lots.map(lot => quote(lot, tender.lots[lot - 1].budget_cents * (2 + rng.below(3)) / 4))
-  for _ in 0..if lots.size < 2 { 0 } else { rng.below(4) } {
-    rng.shuffle(edit lots)
-    percents: [Discount; 4] = [25, 50, 100, 3.33]
-    bundled = lots[..2 + rng.below(lots.size - 1)].map(lot => offers.LotNumber(lot))
-    bundles.push(Bundle { lots: bundled, discount_percent: percents[rng.below(4)] })
-  }
-
-  Bidder {
-    offer: Offer { quotes, bundles },
-    qualities: List.filled_by(16, _ => 1_250 * rng.below(3)),
-  }
-}
-
 test "the search agrees with trying every award" {
   var rng = random.new(1)
   for _ in 0..1_500 {
-    var tiebreaks: List<Tiebreak> = [:lower_price, :higher_quality, :more_suppliers]
-    rng.shuffle(edit tiebreaks)
-    budgets = List.filled_by(1 + rng.below(5), _ => 400 * (1 + rng.below(2)))
-    tender = tender_of(budgets, 1 + rng.below(budgets.size), tiebreaks[..rng.below(4)])
+    tender = random_tender(edit rng)
     bidders = List.filled_by(rng.below(5), _ => random_bidder(edit rng, tender))
     expect searched(tender, bidders) == model_award(tender, bidders)
   }

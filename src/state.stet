@@ -4,6 +4,7 @@ import json { Json }
 import server/private_rows { Private }
 import server/saved_state { Tx }
 import server/store
+import ./debriefs { Debrief }
 import ./offers { LotNumber, Offer }
 import ./terms { Terms }
 
@@ -71,6 +72,8 @@ pub type State {
   pub scores: store.Table<(Text, Text, Text), Private<Scorecard>> = store.Table(),
   // By tender.
   pub awards: store.Table<Text, Award> = store.Table(),
+  // By tender and supplier. They're saved with the award, since later conflicts would change them.
+  pub debriefs: store.Table<(Text, Text), Private<Debrief>> = store.Table(),
 }
 
 pub State is store.Tables
@@ -111,7 +114,7 @@ pub State is saved_state.Stored {
 
   fn rules(before: State, after: State, edit tx: Tx) {
     // A new table won't compile until it's listed here.
-    State { people, tenders, bids, panels, conflicts, scores, awards } = after
+    State { people, tenders, bids, panels, conflicts, scores, awards, debriefs } = after
 
     kept_roles =
       tx.keeps_rule("a role never changes", people.all_old_rows(before.people, _ => false))
@@ -174,6 +177,7 @@ pub State is saved_state.Stored {
     proved require kept_scores
 
     award_is_final = awards.all_old_rows(before.awards, _ => false)
+      and debriefs.all_changes(before.debriefs, ((id, _), _, _) => not before.awards.has(id))
       and scores.all_changes(
         before.scores,
         ((id, _, _), _, _) => before.tenders.get(id)?.stage != some(:awarded),

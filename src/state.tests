@@ -123,6 +123,8 @@ test "an award and its scores are final" {
   var before = with_tender(:awarded)
   before.awards.insert("t", Award { winners: [none], made_by: "olga", made_at: Moment.epoch() })
   put_score(edit before, "eve", "acme")
+  blank = Private("acme", Debrief { lots: [], bundles: [] })
+  expect broken_rule(before, by("olga"), state => state.debriefs.put(("t", "acme"), blank)) == rule
   expect broken_rule(before, by("olga"), state => state.awards.remove("t")) == rule
   expect broken_rule(before, by("olga"), state => state.scores.remove(("t", "eve", "acme"))) == rule
 }

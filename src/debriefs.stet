@@ -1,0 +1,110 @@
+// Explains an award to each bidder. A debrief has the bidder's own figures, and of a rival only its
+// name and its total points on the lots that it won.
+import json { Json }
+import ./contest { Contest }
+import ./merit { Entry, LotIndex, LotSet, Merit }
+import ./offers { TwoPlaces }
+import ./terms { Terms, Tiebreak }
+
+pub table Outcome | explanation: Str {
+  won             | "You won this lot."
+  outscored       | "The winner earned more points on this lot."
+  cap_reached     | "You won as many lots as one supplier may, and the best award gave you the others."
+  winners_bundle  | "The winner's discount on other lots depends on this one, and outweighs any lead of yours."
+  lower_price     | "An award with you on this lot was worth the same, and lost the tiebreak on price."
+  higher_quality  | "An award with you on this lot was worth the same, and lost the tiebreak on quality."
+  more_suppliers  | "An award with you on this lot was worth the same, and had fewer suppliers."
+  earlier_bid     | "An award with you on this lot tied on everything, and the winner's bid came first."
+}
+
+pub data Winner { name: Text, points: TwoPlaces }
+
+// The price is after any discount that counted, so for a lot that was won it's the contract's
+// price.
+pub data LotResult {
+  lot: Int,
+  outcome: Outcome,
+  explanation: Text,
+  price_cents: Int,
+  mean_marks: List<TwoPlaces>,
+  quality_points: TwoPlaces,
+  points: TwoPlaces,
+  winner: Winner?,
+}
+
+pub data BundleResult { lots: List<Int>, discount_percent: TwoPlaces, won_whole: Bool }
+pub data Debrief { lots: List<LotResult>, bundles: List<BundleResult> }
+pub Debrief is Json
+
+// One bid, and the lots that it won.
+data Standing { entry: read Entry, won: LotSet }
+
+pub fn debrief(judged: Contest, shares: [LotSet], bidder: Int) -> Debrief {
+  (tender, contender) = (judged.terms, judged.contenders[bidder])
+  own = Standing { entry: contender.entry, won: shares[bidder] }
+  lots = merit.indexes(own.entry.lots).map(index => {
+    at = shares.find_where(share => merit.holds(share, index))
+    rival = at.map(i => Standing { entry: judged.contenders[i].entry, won: shares[i] })
+    outcome = outcome_of(tender, index, own, rival)
+    LotResult {
+      lot: index + 1,
+      outcome,
+      explanation: outcome.explanation,
+      price_cents: own.entry.net_price(own.won, index),
+      mean_marks: contender.mean_marks[index].map(mark => TwoPlaces.units(mark)),
+      quality_points: TwoPlaces.units(own.entry.lines[index].quality),
+      points: own.points(tender, index),
+      winner: if at is some(i) and rival is some(winner) {
+        Winner { name: judged.contenders[i].name, points: winner.points(tender, index) }
+      } else {
+        none
+      },
+    }
+  })
+
+  bundles = own.entry.deals.map(deal => BundleResult {
+    lots: merit.indexes(deal.lots).map(index => index + 1),
+    discount_percent: TwoPlaces.units(deal.discount),
+    won_whole: merit.is_within(deal.lots, own.won),
+  })
+
+  Debrief { lots, bundles }
+}
+
+fn Standing.value(self, tender: Terms, index: LotIndex) -> Int {
+  merit.lot_value(tender, index, @entry.net_price(@won, index), @entry.lines[index].quality)
+}
+
+// This rounds down, and is only for show.
+fn Standing.points(self, tender: Terms, index: LotIndex) -> TwoPlaces {
+  TwoPlaces.units(@value(tender, index) / tender.lots[index].budget_cents)
+}
+
+// Finds the first rule by which the award beats the same award with this lot moved to the bidder.
+fn outcome_of(tender: Terms, index: LotIndex, own: Standing, winner: Standing?) -> Outcome {
+  if merit.holds(own.won, index) { return :won }
+  is_outscored = winner is some(other) and other.value(tender, index) > own.value(tender, index)
+  if own.won.count_ones() >= tender.max_lots_per_supplier {
+    return if is_outscored { :outscored } else { :cap_reached }
+  }
+
+  rival = winner else panic("a lot is awarded if one of its bidders has room for it")
+  lot = merit.lot_set([index + 1])
+  made = own.entry.merit(tender, own.won).plus(rival.entry.merit(tender, rival.won))
+  moved = own.entry.merit(tender, own.won | lot).plus(rival.entry.merit(tender, rival.won ^ lot))
+  if moved.value < made.value {
+    return if is_outscored { :outscored } else { :winners_bundle }
+  }
+
+  match deciding_tiebreak(tender, made, moved) {
+    some(:lower_price) => :lower_price
+    some(:higher_quality) => :higher_quality
+    some(:more_suppliers) => :more_suppliers
+    none => :earlier_bid
+  }
+}
+
+fn deciding_tiebreak(tender: Terms, a: Merit, b: Merit) -> Tiebreak? {
+  differences = [a.first != b.first, a.second != b.second, a.third != b.third]
+  tender.tiebreaks[try differences.find(true)]
+}

@@ -1,0 +1,71 @@
+import random
+import ./contest { Contender }
+import ./offers { Bundle }
+import ./samples { Bidder, bidder, tender_of }
+import ./search
+
+fn debriefs_of(tender: Terms, bidders: [Bidder]) -> List<Debrief> {
+  contenders = List.filled_by(bidders.size, at => Contender {
+    supplier: "{at}",
+    name: "{at}",
+    entry: bidders[at].entry(),
+    mean_marks: List.filled(tender.lots.size, List<Int>()),
+  })
+
+  judged = Contest { terms: tender, contenders }
+  shares = search.best_award(tender, judged.entries())
+  List.filled_by(bidders.size, at => debrief(judged, shares, at))
+}
+
+// The last bidder's outcomes.
+fn outcomes(tender: Terms, bidders: [Bidder]) -> List<Outcome> {
+  debriefs_of(tender, bidders)[bidders.size - 1].lots.map(each => each.outcome)
+}
+
+test "a bidder with more points is told when a bundle or the cap decided" {
+  bundled = bidder([(1, 60), (2, 60)], [Bundle { lots: [1, 2], discount_percent: 25 }])
+  expect outcomes(tender_of([100, 100], 2), [bundled, bidder([(1, 40)])]) == [:winners_bundle]
+  expect outcomes(tender_of([100, 100], 1), [bidder([(1, 60), (2, 50)])]) == [:cap_reached, :won]
+}
+
+test "the loser of a tie is told which tiebreak decided" {
+  (cheap, good) = (bidder([(1, 40)]), bidder([(1, 60)], quality: 1_000))
+  expect outcomes(tender_of([100], 1, [:more_suppliers, :lower_price]), [cheap, good])
+    == [:lower_price]
+  expect outcomes(tender_of([100], 1, [:higher_quality]), [good, cheap]) == [:higher_quality]
+  expect outcomes(tender_of([100], 1), [good, cheap]) == [:earlier_bid]
+
+  both = bidder([(1, 50), (2, 50)])
+  expect outcomes(tender_of([100, 100], 2, [:more_suppliers]), [both, both])
+    == [:won, :more_suppliers]
+}
+
+test "an explanation never contradicts the figures beside it" {
+  var rng = random.new(2)
+  for _ in 0..1_500 {
+    tender = samples.random_tender(edit rng)
+    bidders = List.filled_by(1 + rng.below(4), _ => samples.random_bidder(edit rng, tender))
+    all = debriefs_of(tender, bidders)
+    for at, each in all {
+      wins = each.lots.count(result => result.outcome is :won)
+      for result in each.lots {
+        winner = result.winner else {
+          expect result.outcome is :cap_reached
+          continue
+        }
+
+        winner_at = winner.name.to_int() else panic("a bidder is named by its position")
+        expect match result.outcome {
+          :won => winner_at == at
+          :outscored => winner.points > result.points
+          :cap_reached => wins == tender.max_lots_per_supplier and result.points >= winner.points
+          :winners_bundle =>
+            all[winner_at].bundles.any(bundle => bundle.won_whole and bundle.lots.has(result.lot))
+          :earlier_bid => winner_at < at
+          :lower_price | :higher_quality | :more_suppliers =>
+            tender.tiebreaks.any(rule => rule.name == result.outcome.name)
+        }
+      }
+    }
+  }
+}
