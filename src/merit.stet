@@ -4,6 +4,7 @@
 // saves, plus each criterion's weight times its mark out of 100. Its *value* is the lot's budget
 // times those points. So big lots count for more, a cent saved is worth the same on every lot, and
 // no bid's points depend on another's.
+import ./award_rules { exact, has, is_subset }
 import ./offers { LotNumber, Offer }
 import ./terms { Cents, max_lots, Terms, Tiebreak }
 
@@ -16,8 +17,15 @@ pub fn holds(lots: LotSet, index: LotIndex) -> Bool { ((lots >> index) & 1) == 1
 pub fn is_within(part: LotSet, whole: LotSet) -> Bool { (part & whole) == part }
 
 pub fn lot_set(numbers: [LotNumber]) -> LotSet {
+  claim every index in 0..max_lots { has(result, index) == numbers.has(index + 1) }
+
   var lots: LotSet = 0
-  for number in numbers { lots |= u16(1) << (number - 1) }
+  for at, number in numbers {
+    invariant every index in 0..max_lots { has(lots, index) == numbers[..at].has(index + 1) }
+
+    lots |= u16(1) << (number - 1)
+  }
+
   lots
 }
 
@@ -35,8 +43,33 @@ pub data Deal { lots: LotSet, discount: Hundredths }
 pub data Entry { lots: LotSet, lines: [Line; max_lots], deals: List<Deal> }
 
 pub fn Entry.new(offer: Offer, quality_of: fn(LotNumber) -> Hundredths) -> Entry {
+  claim every index in 0..max_lots {
+    has(result.lots, index) == offer.quotes.any(quote => quote.lot == index + 1)
+  }
+
+  claim every index in 0..max_lots {
+    if has(result.lots, index) {
+      offer.quotes.any(
+        quote => quote.lot == index + 1 and quote.price_cents == result.lines[index].price
+      )
+    }
+  }
+
+  claim result.deals.size == offer.bundles.size
+  claim every at, bundle in offer.bundles {
+    result.deals[at].discount == bundle.discount_percent.units and every index in 0..max_lots {
+      has(result.deals[at].lots, index) == bundle.lots.has(index + 1)
+    }
+  }
+
   var lines = [Line {}; max_lots]
-  for quote in offer.quotes {
+  for at, quote in offer.quotes {
+    invariant every done in offer.quotes[..at] {
+      offer.quotes.any(
+        each => each.lot == done.lot and each.price_cents == lines[done.lot - 1].price
+      )
+    }
+
     lines[quote.lot - 1] = Line { price: quote.price_cents, quality: quality_of(quote.lot) }
   }
 
@@ -50,8 +83,12 @@ pub fn Entry.new(offer: Offer, quality_of: fn(LotNumber) -> Hundredths) -> Entry
 // Discounts don't stack. A lot gets the largest one among the bundles that it's in and that are won
 // whole.
 pub fn Entry.discount(self, won: LotSet, index: LotIndex) -> Hundredths {
+  claim result == award_rules.earned(@deals, won, index)
+
   var largest: Hundredths = 0
-  for deal in @deals {
+  for at, deal in @deals {
+    invariant largest == award_rules.earned(@deals[..at], won, index)
+
     if holds(deal.lots, index) and is_within(deal.lots, won) {
       largest = max(largest, deal.discount)
     }
@@ -62,6 +99,13 @@ pub fn Entry.discount(self, won: LotSet, index: LotIndex) -> Hundredths {
 
 // A discount is rounded down to a whole cent.
 pub fn Entry.net_price(self, won: LotSet, index: LotIndex) -> Cents {
+  claim if has(won, index) { result == award_rules.paid(self, won, index) }
+
+  // A supplier is never paid less than its quote unless it won a whole bundle with that lot in it.
+  claim result == @lines[index].price
+    or any deal in @deals { has(deal.lots, index) and is_subset(deal.lots, won) }
+  claim result <= @lines[index].price
+
   price = @lines[index].price
   price - price * @discount(won, index) / 10_000
 }
@@ -89,8 +133,14 @@ pub fn Merit.plus(self, other: Merit) -> Merit {
 
 // What this bid adds to an award in which it wins just these lots.
 pub fn Entry.merit(self, tender: Terms, won: LotSet) -> Merit {
+  claim exact(result) == award_rules.worth(tender, self, won)
+
   var value = 0, price = 0, quality = 0
   for index, lot in tender.lots {
+    invariant value == range_list(0, index).sum(i => award_rules.value(tender, self, won, i))
+    invariant price == range_list(0, index).sum(i => award_rules.paid(self, won, i))
+    invariant quality == range_list(0, index).sum(i => award_rules.quality(tender, self, won, i))
+
     if not holds(won, index) { continue }
     net_price = @net_price(won, index)
     value += lot_value(tender, index, net_price, @lines[index].quality)
