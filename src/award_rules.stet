@@ -68,3 +68,60 @@ pub spec fn worth(tender: Terms, entry: Entry, won: LotSet) -> Worth {
 pub spec fn exact(of: Merit) -> Worth {
   Worth { lots: of.lots, value: of.value, first: of.first, second: of.second, third: of.third }
 }
+
+pub spec fn sum(a: Worth, b: Worth) -> Worth {
+  Worth {
+    lots: a.lots + b.lots,
+    value: a.value + b.value,
+    first: a.first + b.first,
+    second: a.second + b.second,
+    third: a.third + b.third,
+  }
+}
+
+pub spec fn exceeds(a: Worth, b: Worth) -> Bool {
+  if a.lots != b.lots { return a.lots > b.lots }
+  if a.value != b.value { return a.value > b.value }
+  if a.first != b.first { return a.first > b.first }
+  if a.second != b.second { return a.second > b.second }
+  a.third > b.third
+}
+
+// An award lists the lots that each entry wins.
+pub spec fn total(tender: Terms, entries: [Entry], award: [LotSet]) -> Worth {
+  if entries.size == 0 or award.size == 0 { return exact(Merit {}) }
+  sum(worth(tender, entries[0], award[0]), total(tender, entries[1..], award[1..]))
+}
+
+// The last tiebreak: the earliest bid that two awards treat differently should get the
+// highest-numbered lot on which they differ.
+pub spec fn favors_earlier_bid(a: [LotSet], b: [LotSet]) -> Bool {
+  if a.size == 0 or b.size == 0 { return false }
+  if a[0] != b[0] { a[0] > b[0] } else { favors_earlier_bid(a[1..], b[1..]) }
+}
+
+pub spec fn beats(tender: Terms, entries: [Entry], a: [LotSet], b: [LotSet]) -> Bool {
+  (worth_a, worth_b) = (total(tender, entries, a), total(tender, entries, b))
+  exceeds(worth_a, worth_b) or (worth_a == worth_b and favors_earlier_bid(a, b))
+}
+
+// The entry bid for all of these lots, they're on offer, and they're within the cap.
+pub spec fn may_take(tender: Terms, entry: Entry, on_offer: LotSet, won: LotSet) -> Bool {
+  is_subset(won, entry.lots)
+    and is_subset(won, on_offer)
+    and won.count_ones() <= tender.max_lots_per_supplier
+}
+
+pub spec fn is_allowed(tender: Terms, entries: [Entry], on_offer: LotSet, award: [LotSet]) -> Bool {
+  award.size == entries.size
+    and (every i in 0..award.size { may_take(tender, entries[i], on_offer, award[i]) })
+    and (every i in 0..award.size {
+      every j in 0..i { (award[i] & award[j]) == 0 }
+    })
+}
+
+pub spec fn is_best(tender: Terms, entries: [Entry], on_offer: LotSet, award: [LotSet]) -> Bool {
+  is_allowed(tender, entries, on_offer, award) and every rival: [LotSet] {
+    if is_allowed(tender, entries, on_offer, rival) { not beats(tender, entries, rival, award) }
+  }
+}

@@ -33,6 +33,12 @@ pub fn indexes(lots: LotSet) -> List<LotIndex> {
   List.filled_by(max_lots, index => LotIndex(index)).filter(index => holds(lots, index))
 }
 
+pub fn all_lots(tender: Terms) -> LotSet {
+  claim every index in 0..max_lots { has(result, index) == (index < tender.lots.size) }
+
+  LotSet((1 << tender.lots.size) - 1)
+}
+
 // Hundredths of a point, or of a percent.
 pub type Hundredths = Int where 0 <= it <= 10_000
 
