@@ -20,11 +20,7 @@ pub fn lot_set(numbers: [LotNumber]) -> LotSet {
   claim every index in 0..max_lots { has(result, index) == numbers.has(index + 1) }
 
   var lots: LotSet = 0
-  for at, number in numbers {
-    invariant every index in 0..max_lots { has(lots, index) == numbers[..at].has(index + 1) }
-
-    lots |= u16(1) << (number - 1)
-  }
+  for number in numbers { lots |= u16(1) << (number - 1) }
 
   lots
 }
@@ -92,9 +88,7 @@ pub fn Entry.discount(self, won: LotSet, index: LotIndex) -> Hundredths {
   claim result == award_rules.earned(@deals, won, index)
 
   var largest: Hundredths = 0
-  for at, deal in @deals {
-    invariant largest == award_rules.earned(@deals[..at], won, index)
-
+  for deal in @deals {
     if holds(deal.lots, index) and is_within(deal.lots, won) {
       largest = max(largest, deal.discount)
     }

@@ -16,7 +16,6 @@ pub fn best_award(tender: Terms, entries: [Entry]) -> List<LotSet> {
   // `merits[free]` is the most that the entries so far can make of the lots in `free`. They're
   // added from last to first, so that the first has the first choice in a tie.
   var merits = List.filled(Int(all_lots) + 1, Merit {}), choices = List<List<LotSet>>()
-  proof no_entries_are_solved(tender, merits)
   for at, entry in reverse entries {
     invariant merits.size == Int(all_lots) + 1 and is_solved(tender, entries[at..], choices, merits)
 

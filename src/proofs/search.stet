@@ -90,17 +90,10 @@ proof fn skips_no_subset(share: LotSet, wanted: LotSet) {
 proof fn no_lots_are_worth_nothing(tender: Terms, entry: Entry) {
   claim worth(tender, entry, 0) == exact(Merit {})
 
-  prove every index: Int { not award_rules.has(0, index) }
-
   lots = range_list(0, tender.lots.size)
   prove lots.sum(index => award_rules.value(tender, entry, 0, index)) == 0
   prove lots.sum(index => award_rules.paid(entry, 0, index)) == 0
   prove lots.sum(index => award_rules.quality(tender, entry, 0, index)) == 0
-}
-
-proof fn no_entries_are_solved(tender: Terms, merits: [Merit]) {
-  require every each in merits { each == Merit {} }
-  claim is_solved(tender, [], [], merits)
 }
 
 proof fn allowed_by_first(tender: Terms, entries: [Entry], free: LotSet, award: [LotSet]) {
@@ -147,10 +140,8 @@ proof fn best_split_is_best(
   chosen = round.shares[free]
   award = follow([round.shares] + choices, free)
   prove is_best_split(tender, entries[0], merits, free, round.merits[free], chosen)
-  prove (free ^ chosen) <= free
   prove is_solved_for(tender, entries[1..], choices, free ^ chosen, merits[free ^ chosen])
   prove award.size > 0 and award[0] == chosen and award[1..] == follow(choices, free ^ chosen)
-  allowed_by_first(tender, entries, free, award)
   prove total(tender, entries, award) == split(tender, entries[0], merits, free, chosen)
   prove every rival: [LotSet] {
     if is_allowed(tender, entries, free, rival) {
@@ -160,7 +151,6 @@ proof fn best_split_is_best(
     if is_allowed(tender, entries, free, rival) {
       allowed_by_first(tender, entries, free, rival)
       rest = free ^ rival[0]
-      prove rest <= free
       prove is_solved_for(tender, entries[1..], choices, rest, merits[rest])
       prove not award_rules.beats(tender, entries[1..], rival[1..], follow(choices, rest))
       prove is_no_better(tender, entries[0], merits, free, rival[0], chosen)
