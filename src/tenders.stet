@@ -24,10 +24,32 @@ fn close(edit state: State, edit tx: Tx, id: Str) {
   state.tenders.put(id, tender)
 }
 
-data TenderView is Json { id: Text, stage: Stage, published_at: Moment, terms: Terms }
+// The rules that every tender shares. award_rules.stet states them for the prover.
+const method: List<Text> = [
+  "A bid earns up to 100 points on a lot: the price weight times the part of the budget that it saves, plus each criterion's weight times its mark out of 100. The panel's mean of the quality points is rounded to the nearest hundredth.",
+  "A discount counts only if its whole bundle is won, and is rounded down to a cent on each lot. A lot in several such bundles gets the largest discount.",
+  "Each lot has at most one winner, and no supplier wins more than max_lots_per_supplier.",
+  "The award covers as many lots as possible. Among those awards, it has the highest sum of each lot's budget times its winner's points.",
+  "Ties follow the tiebreaks in order. lower_price is the total price, higher_quality is the sum of each lot's budget times its quality points, and more_suppliers is the number of winners.",
+  "If awards are still tied, the earliest bid that they treat differently gets the highest-numbered lot on which they differ for it. A revised bid counts from its last revision.",
+]
+
+data TenderView is Json {
+  id: Text,
+  stage: Stage,
+  published_at: Moment,
+  terms: Terms,
+  method: List<Text>,
+}
 
 fn tender_view(id: Str, tender: Tender) -> TenderView {
-  TenderView { id, stage: tender.stage, published_at: tender.published_at, terms: tender.terms }
+  TenderView {
+    id,
+    stage: tender.stage,
+    published_at: tender.published_at,
+    terms: tender.terms,
+    method,
+  }
 }
 
 fn publish(caller: Staff<Text>, request: Request, terms: Terms) -> Response {

@@ -10,6 +10,8 @@ test "anyone can read a published tender, and the newest is listed first" {
     shown = anonymous().get(first)
     expect shown.text_at("stage") == "bidding" and shown.int_at("terms.lots.2.budget_cents") == 2000
     expect shown.text_at("terms.tiebreaks.0") == "higher_quality"
+    expect shown.text_at("method.1")
+      .starts_with("A discount counts only if its whole bundle is won")
 
     page = anonymous().get("/tenders?limit=1")
     expect second.ends_with(page.text_at("tenders.0.id"))
