@@ -1,0 +1,101 @@
+// These tests find every route by themselves, including any that's added later.
+import server/access_test { Customer }
+import server/request_search
+import server/scenarios
+import server/two_worlds
+import ./scenes { Cast, close_bidding, declare, join, log_in, offer, scorecard, with_server }
+
+with scenarios
+
+// A supplier with one tender at each stage: awarded, being scored and still open.
+fn set_up_supplier(name: Str) -> Customer {
+  (admin, supplier, evaluator) =
+    (log_in("admin"), join(name, "supplier"), join("judge-{name}", "evaluator"))
+  _ = scenes.approved_officer("buyer-{name}")
+  _ = admin.delete("/officers/buyer-{name}")
+
+  closing = scenes.school_meals.replace(
+    "2027-03-02T09:00:00Z",
+    "{Moment.from_ms(scenarios.checkpoint().at) + 1m}",
+  )
+  tenders = [closing, closing, scenes.school_meals].map(
+    terms => "/tenders/{admin.post("/tenders", terms).text_at("id")}"
+  )
+  bid = offer([(1, 900), (2, 900)], `[{"lots": [1, 2], "discount_percent": 5}]`)
+    .replace("Soup", "Soup by {name}")
+  for tender in tenders {
+    expect supplier.put("{tender}/bid", bid).status() == 201
+    expect admin.put("{tender}/panel/judge-{name}", "").status() == 204
+  }
+
+  scenarios.move_clock(1m)
+  scenarios.wait(5s)
+  for tender in tenders[..2] {
+    _ = declare(evaluator, tender)
+    _ = evaluator.get("{tender}/bids/{name}/proposals")
+    expect evaluator.put("{tender}/bids/{name}/scores", scorecard([1, 2], 50, 50)).status() == 204
+    _ = evaluator.get("{tender}/bids/{name}/scores")
+  }
+
+  expect admin.post("{tenders[0]}/award", "").status() == 201
+  _ = supplier.get("{tenders[0]}/bids/{name}/debrief")
+  expect supplier.delete("{tenders[2]}/bid").status() == 204
+  _ = supplier.put("{tenders[2]}/bid", bid)
+  spare = log_in(name)
+  Customer {
+    people: [supplier],
+    staff: [admin, evaluator],
+    staff_only: [
+      "/officers/*",
+      "POST /tenders",
+      "POST /tenders/:id/award",
+      "/tenders/:id/panel/*",
+      "/tenders/:id/declaration",
+      "/tenders/:id/bids",
+      "/tenders/:id/bids/:supplier",
+      "/tenders/:id/bids/:supplier/proposals",
+      "/tenders/:id/bids/:supplier/scores",
+    ],
+    leavers: [(spare, spare.new_request("POST", "/logout", ""))],
+  }
+}
+
+test "each route keeps suppliers apart" {
+  set_time_limit(5m)
+
+  // Tenders and their winners are public, and any supplier may bid in any tender.
+  access_test.run(with_server, set_up_supplier, [
+    :shared_input("/tenders/*", "id"),
+    :shared("GET /tenders"),
+    :shared("GET /tenders/:id"),
+    :shared("GET /tenders/:id/award"),
+    :outlives_removal("GET /tenders/:id"),
+    :outlives_removal("GET /tenders/:id/award"),
+  ])
+}
+
+test "no sequence of requests breaks a rule or causes a panic" (seed: request_search.Seed) {
+  set_time_limit(5m)
+  request_search.run(with_server, seed, set_up_supplier)
+}
+
+test "after closing, neither a rival nor an evaluator with a conflict can tell what's in a bid" {
+  set_time_limit(5m)
+  two_worlds.run(with_server, worlds => {
+    cast = Cast()
+    tender = cast.start_tender()
+    _ = worlds.secretly_either(
+      owner: cast.acme,
+      outsiders: [cast.eve, cast.bolt],
+      () => cast.acme.put("{tender}/bid", offer([(1, 900)])),
+      () => cast.acme.put("{tender}/bid", offer([(2, 700), (3, 800)])),
+    )
+
+    close_bidding()
+    for outsider in [cast.eve, cast.bolt] {
+      _ = declare(outsider, tender, ["acme"])
+      _ = outsider.delete("{tender}/bid")
+      _ = outsider.put("{tender}/bids/acme/scores", scorecard([1], 50, 50))
+    }
+  })
+}
