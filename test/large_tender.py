@@ -1,0 +1,116 @@
+#!/usr/bin/env python3
+"""Runs one tender through the built server, with the most lots, criteria, bundles and text allowed.
+
+Usage: PROGRAM=server PORT=8080 large_tender.py [BIDS [EVALUATORS [SECONDS_TO_BID]]]
+"""
+import datetime
+import json
+import os
+import random
+import subprocess
+import sys
+import tempfile
+import time
+import urllib.request
+from concurrent.futures import ThreadPoolExecutor
+
+LOTS = range(1, 17)
+MAX_CENTS = 10**13
+PASSWORD = "a long password"
+
+
+def start(data):
+    settings = {"DATA": data, "ADMIN_NAME": "admin", "ADMIN_PASSWORD": PASSWORD}
+    server = subprocess.Popen([os.environ["PROGRAM"]], env=os.environ | settings, stdout=subprocess.PIPE)
+    assert server.stdout.readline(), "the server didn't start"
+    return server
+
+
+def call(method, path, token=None, body=None):
+    headers = {"Content-Type": "application/json"}
+    if token:
+        headers["Authorization"] = f"Bearer {token}"
+    data = None if body is None else json.dumps(body).encode()
+    request = urllib.request.Request(f"http://127.0.0.1:{os.environ['PORT']}{path}", data, headers, method=method)
+    with urllib.request.urlopen(request, timeout=600) as reply:
+        return json.loads(reply.read() or "null")
+
+
+def join(name, role):
+    return call("POST", "/join", body={"name": name, "password": PASSWORD, "role": role})["token"]
+
+
+def publish(admin, seconds_to_bid):
+    closes_at = datetime.datetime.now(datetime.timezone.utc) + datetime.timedelta(seconds=seconds_to_bid)
+    terms = {
+        "title": "t" * 500,
+        "closes_at": closes_at.isoformat(),
+        "lots": [{"title": "l" * 500, "description": "d" * 10_000, "budget_cents": MAX_CENTS} for _ in LOTS],
+        "price_weight": 40,
+        "criteria": [{"name": "c" * 500, "weight": 3}] * 20,
+        "tiebreaks": ["lower_price", "higher_quality", "more_suppliers"],
+        "max_lots_per_supplier": 16,
+    }
+    return "/tenders/" + call("POST", "/tenders", admin, terms)["id"]
+
+
+def offer(supplier, is_cheapest):
+    """The cheapest bid has the highest quotes, and only wins by its discount for all 16 lots."""
+    rng = random.Random(supplier)
+    prices = [MAX_CENTS if is_cheapest else rng.randrange(MAX_CENTS // 2, MAX_CENTS) for _ in LOTS]
+    bundles = [{"lots": rng.sample(LOTS, rng.randint(2, 8)), "discount_percent": rng.randint(1, 10)} for _ in range(50)]
+    if is_cheapest:
+        bundles[0] = {"lots": list(LOTS), "discount_percent": 60}
+    quotes = [{"lot": lot, "price_cents": price, "proposal": "p" * 10_000} for lot, price in zip(LOTS, prices)]
+    return {"quotes": quotes, "bundles": bundles}
+
+
+def run_tender(bids, evaluators, seconds_to_bid):
+    admin = call("POST", "/login", body={"name": "admin", "password": PASSWORD})["token"]
+    suppliers = {f"supplier{i}": join(f"supplier{i}", "supplier") for i in range(bids)}
+    panel = {f"evaluator{i}": join(f"evaluator{i}", "evaluator") for i in range(evaluators)}
+    cheapest = f"supplier{bids // 2}"
+
+    tender = publish(admin, seconds_to_bid)
+    for name, token in suppliers.items():
+        call("PUT", f"{tender}/bid", token, offer(name, name == cheapest))
+    while call("GET", tender)["stage"] == "bidding":
+        time.sleep(0.5)
+
+    def evaluate(name):
+        call("PUT", f"{tender}/panel/{name}", admin)
+        call("POST", f"{tender}/declaration", panel[name], {"conflicts": []})
+        assert len(call("GET", f"{tender}/bids/{cheapest}/proposals", panel[name])["proposals"]) == 16
+        card = {"lots": [{"lot": lot, "marks": [100] * 20} for lot in LOTS]}
+        for supplier in call("GET", f"{tender}/bids", panel[name])["suppliers"]:
+            call("PUT", f"{tender}/bids/{supplier}/scores", panel[name], card)
+
+    with ThreadPoolExecutor(4) as pool:
+        list(pool.map(evaluate, panel))
+    assert not any(each["unscored"] for each in call("GET", f"{tender}/panel", admin)["evaluators"])
+
+    began = time.monotonic()
+    notice = call("POST", f"{tender}/award", admin)
+    print(f"{bids} bids and {evaluators} evaluators: the award took {time.monotonic() - began:.1f} s")
+    assert [lot["winner"] for lot in notice["lots"]] == [cheapest] * 16
+    debrief = call("GET", f"{tender}/bids/{cheapest}/debrief", suppliers[cheapest])
+    assert [lot["price_cents"] for lot in debrief["lots"]] == [MAX_CENTS * 40 // 100] * 16
+    return tender, notice
+
+
+def main(bids=20, evaluators=3, seconds_to_bid=15):
+    with tempfile.TemporaryDirectory(dir=".") as data:
+        server = start(data)
+        try:
+            tender, notice = run_tender(bids, evaluators, seconds_to_bid)
+            server.kill()
+            server.wait()
+            server = start(data)
+            assert call("GET", f"{tender}/award") == notice, "the award didn't survive a kill"
+        finally:
+            server.terminate()
+            code = server.wait()
+        assert code == 0, "the server didn't stop cleanly"
+
+
+main(*map(int, sys.argv[1:]))
