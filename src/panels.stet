@@ -59,6 +59,7 @@ fn declare(
 ) -> Response {
   database.write(request, caller, (state, tx) => {
     _ = access.seat(state, access.writer_for(tx), id)
+    tx.allow_when_full()  // A full store mustn't keep a conflict from being recorded.
     for name in declaration.conflicts {
       if state.id_of(:supplier, name) is not some(supplier) or not state.bids.has((id, supplier)) {
         fail error.with_field(error.bad_request("names someone who has no bid here"), "conflicts")

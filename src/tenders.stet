@@ -20,6 +20,7 @@ pub fn add_routes(edit router: http.Router<Text>) {
 fn close(edit state: State, edit tx: Tx, id: Str) {
   var tender = state.tender(id)
   if tender.stage is not :bidding or tx.now < tender.terms.closes_at { return }
+  tx.allow_when_full()
   tender.stage = :evaluating
   state.tenders.put(id, tender)
 }
