@@ -126,9 +126,13 @@ pub fn counted_scorecards(
 }
 
 pub fn debrief(state: State, viewer: Viewer, tender_id: Str, supplier: Str) -> Debrief {
-  claim if succeeds { viewer.id == supplier or viewer.is_officer }
+  claim if succeeds {
+    has_closed(state, tender_id) and (viewer.id == supplier or viewer.is_officer)
+  }
+
   claim if succeeds { state.conflicts.row((viewer.id, supplier)) is none }
 
+  require_closed(state, tender_id)
   if viewer.id != supplier and not viewer.is_officer { fail error.forbidden() }
   require_no_conflict(state, viewer, supplier)
   stored = error.found(state.debriefs.get((tender_id, supplier)))
