@@ -10,6 +10,10 @@
 - **How far does a conflict reach?** We take it to be between a person and a supplier, so it covers
   that supplier's bids in every tender, and can't be withdrawn. The service only knows of the
   conflicts that evaluators declare.
+- **Who may be a supplier?** We let anyone sign up and bid, and there's no way to disqualify a bid or
+  to set a minimum quality. So a poor bid wins a lot that nobody else can take, and someone with many
+  accounts could get around the cap, or use up a tender's 500 bids. If that matters, suppliers need
+  to be approved as officers are.
 
 ## Rules that must always hold
 1. Until closing, nobody but me can see my bid, or tell what's in it.
@@ -19,3 +23,26 @@
 5. No other combination beats the award under the published rules, with ties settled as published.
 6. My discount only counts if I win the whole bundle.
 7. The rules don't change once they're published, and nor does an award once it's made.
+
+## Other rules
+- An account's role is fixed when it joins, and accounts aren't deleted. Routes take a name exactly
+  as it was spelled at joining.
+- There's one buyer, so any approved officer may act on any tender. A tender can't be canceled.
+- The weights of the price and of 1 to 20 criteria add up to 100. Amounts are whole cents, up to 10^13.
+- A price can't be over its lot's budget. A bundle has at least two lots, all quoted, and no more
+  than the cap.
+- A bid has at most 50 bundles, and 10,000 bytes of proposal for each lot. A tender takes at most 500
+  bids, and a supplier who is refused for that learns that it's full. A panel has at most 20 people.
+- Bids are refused from the closing time exactly. They can be read once the closing has been saved,
+  which is usually within two seconds.
+- An evaluator reads nothing in a bid until they've made a declaration, which may be empty. They can
+  add conflicts and revise marks until the award, when their access ends.
+- A conflict that's declared late takes that evaluator's marks for the supplier out of every award
+  that's still to be made. Awards that were already made stand.
+- Dismissing an evaluator deletes their marks in that tender. Nobody else ever sees one evaluator's
+  marks, apart from the panel's means in the debriefs.
+- The award waits until each evaluator has scored every bid that they have no conflict with, and each
+  bid has at least one scorecard. A tender with no bids can be awarded to nobody.
+- If the scores change during the search, the request gets 409 `scores_changed` and can be repeated.
+  Asking for an award that has been made returns it.
+- The public notice has no prices. A debrief shows only a winner's name and total points.
