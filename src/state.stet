@@ -177,6 +177,7 @@ pub State is saved_state.Stored {
     proved require kept_scores
 
     award_is_final = awards.all_old_rows(before.awards, _ => false)
+      and awards.all_changes(before.awards, (id, _, _) => tenders.get(id)?.stage == some(:awarded))
       and debriefs.all_changes(before.debriefs, ((id, _), _, _) => not before.awards.has(id))
       and scores.all_changes(
         before.scores,

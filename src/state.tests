@@ -121,7 +121,11 @@ test "a score comes from a panel member with no conflict" {
 test "an award and its scores are final" {
   rule = "an award and its scores are final"
   var before = with_tender(:awarded)
-  before.awards.insert("t", Award { winners: [none], made_by: "olga", made_at: Moment.epoch() })
+  award = Award { winners: [none], made_by: "olga", made_at: Moment.epoch() }
+  expect broken_rule(with_tender(:evaluating), by("olga"), state => state.awards.put("t", award))
+    == rule
+
+  before.awards.insert("t", award)
   put_score(edit before, "eve", "acme")
   blank = Private("acme", Debrief { lots: [], bundles: [] })
   expect broken_rule(before, by("olga"), state => state.debriefs.put(("t", "acme"), blank)) == rule
