@@ -155,11 +155,38 @@ pub State is saved_state.Stored {
     kept_closing = tx.keeps_rule("no bid changes after closing", bids_are_in_time)
     proved require kept_closing
 
-    panels_are_evaluators = panels.all_changes(before.panels, ((_, evaluator), _, now) => {
-      now is not some(:appointed) or people.get(evaluator)?.role == some(:evaluator)
+    // A seat that's already there was checked when it was added, and roles never change.
+    panels_are_evaluators = panels.all_changes(before.panels, ((_, evaluator), was, _) => {
+      was is not none or people.get(evaluator)?.role == some(:evaluator)
     })
 
-    tx.guard_rule("only an evaluator is appointed to a panel", panels_are_evaluators)
+    kept_panels = tx.keeps_rule("only an evaluator is seated on a panel", panels_are_evaluators)
+    proved require kept_panels
+
+    officers_pick_panels = panels.all_changes(before.panels, ((id, _), _, now) => {
+      (now == some(:declared) or tx.role >= officer_rank)
+        and before.tenders.get(id)?.stage != some(:awarded)
+    })
+
+    kept_appointments =
+      tx.keeps_rule("only an officer changes a panel, until the award", officers_pick_panels)
+    proved require kept_appointments
+
+    declarations_are_own = panels.all_changes(before.panels, ((id, evaluator), was, now) => {
+      now != some(:declared)
+        or (was is not none
+          and evaluator == tx.user_id
+          and before.tenders.get(id)?.stage == some(:evaluating))
+    })
+
+    kept_declarations =
+      tx.keeps_rule("only its holder declares a seat, after closing", declarations_are_own)
+    proved require kept_declarations
+
+    conflicts_are_own =
+      conflicts.all_changes(before.conflicts, ((evaluator, _), _, _) => evaluator == tx.user_id)
+    kept_own_conflicts = tx.keeps_rule("nobody declares another's conflict", conflicts_are_own)
+    proved require kept_own_conflicts
 
     conflicts_last = conflicts.all_old_rows(before.conflicts, _ => false)
     kept_conflicts = tx.keeps_rule("a conflict is never withdrawn", conflicts_last)

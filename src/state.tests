@@ -88,11 +88,57 @@ test "a tender never closes early or reopens" {
   }
 }
 
-test "only an evaluator is appointed to a panel" {
-  var before = with_tender(:bidding)
-  before.people.insert("acme", Person { name: "acme", role: :supplier })
-  expect broken_rule(before, by("olga"), state => state.panels.put(("t", "acme"), :appointed))
-    == "only an evaluator is appointed to a panel"
+fn by_officer() -> Tx { saved_state.fake_tx("olga", Moment.epoch(), officer_rank) }
+
+// Eve has been appointed, and eli hasn't.
+fn with_panel(stage: Stage) -> State {
+  var state = with_tender(stage)
+  state.people.insert("acme", Person { name: "acme", role: :supplier })
+  for name in ["eve", "eli"] { state.people.insert(name, Person { name, role: :evaluator }) }
+
+  state.panels.insert(("t", "eve"), :appointed)
+  state
+}
+
+test "only an evaluator is seated on a panel" {
+  (before, seat) = (with_panel(:evaluating), each(Seat.all))
+  expect broken_rule(
+    before,
+    by_officer(),
+    state => state.panels.put(("t", each("acme", "nobody")), seat),
+  ) == "only an evaluator is seated on a panel"
+}
+
+test "only an officer changes a panel, until the award" {
+  rule = "only an officer changes a panel, until the award"
+  for stage in Stage.all {
+    (before, for_officer) = (with_panel(stage), if stage is :awarded { some(rule) } else { none })
+    expect broken_rule(before, by_officer(), state => state.panels.put(("t", "eli"), :appointed))
+      == for_officer
+    expect broken_rule(before, by_officer(), state => state.panels.remove(("t", "eve")))
+      == for_officer
+    expect broken_rule(before, by("eli"), state => state.panels.put(("t", "eli"), :appointed))
+      == rule
+    expect broken_rule(before, by("acme"), state => state.panels.remove(("t", "eve"))) == rule
+  }
+}
+
+fn declare(edit state: State, evaluator: Str) { state.panels.put(("t", evaluator), :declared) }
+
+test "only its holder declares a seat, after closing" {
+  (before, rule) = (with_panel(:evaluating), "only its holder declares a seat, after closing")
+  expect broken_rule(before, by("eve"), state => declare(edit state, "eve")) is none
+  expect broken_rule(before, by_officer(), state => declare(edit state, "eve")) == rule
+  expect broken_rule(before, by("eli"), state => declare(edit state, "eli")) == rule
+  expect broken_rule(with_panel(:bidding), by("eve"), state => declare(edit state, "eve")) == rule
+}
+
+fn put_conflict(edit state: State) { state.conflicts.put(("eve", "acme"), Moment.epoch()) }
+
+test "nobody declares another's conflict" {
+  rule = "nobody declares another's conflict"
+  expect broken_rule(State {}, by("eve"), state => put_conflict(edit state)) is none
+  expect broken_rule(State {}, by_officer(), state => put_conflict(edit state)) == rule
 }
 
 test "a conflict is never withdrawn" {
