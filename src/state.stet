@@ -195,6 +195,7 @@ pub State is saved_state.Stored {
     scores_are_fair = scores.all_changes(before.scores, ((id, evaluator, supplier), _, now) => {
       now is none
         or (evaluator == tx.user_id
+          and now?.owner == some(evaluator)
           and before.panels.get((id, evaluator)) == some(:declared)
           and not conflicts.has((evaluator, supplier)))
     })
@@ -202,6 +203,20 @@ pub State is saved_state.Stored {
     kept_scores =
       tx.keeps_rule("a score comes from a panel member with no conflict", scores_are_fair)
     proved require kept_scores
+
+    marks_last = scores.all_changes(before.scores, ((id, evaluator, _), _, now) => {
+      now is not none or (before.panels.has((id, evaluator)) and not panels.has((id, evaluator)))
+    })
+
+    kept_marks = tx.keeps_rule("marks only go when their evaluator is dismissed", marks_last)
+    proved require kept_marks
+
+    marks_go_with_seat = panels.all_changes(before.panels, (seat, _, now) => {
+      now is not none or scores.count_under(seat) == 0
+    })
+
+    kept_dismissals = tx.keeps_rule("a dismissed evaluator's marks all go", marks_go_with_seat)
+    proved require kept_dismissals
 
     award_is_final = awards.all_old_rows(before.awards, _ => false)
       and awards.all_changes(before.awards, (id, _, _) => tenders.get(id)?.stage == some(:awarded))

@@ -162,6 +162,47 @@ test "a score comes from a panel member with no conflict" {
   expect broken_rule(before, by("eve"), state => put_score(edit state, "eve", "acme")) == rule
   expect broken_rule(before, by("eli"), state => put_score(edit state, "eli", "bolt")) == rule
   expect broken_rule(before, by("olga"), state => put_score(edit state, "eve", "bolt")) == rule
+
+  for_acme = Private("acme", Scorecard { lots: [] })
+  expect broken_rule(before, by("eve"), state => state.scores.put(("t", "eve", "bolt"), for_acme))
+    == rule
+}
+
+// Eve has scored acme and bolt, and eli has scored acme.
+fn with_marks() -> State {
+  var state = with_panel(:evaluating)
+  for (evaluator, supplier) in [("eve", "acme"), ("eve", "bolt"), ("eli", "acme")] {
+    declare(edit state, evaluator)
+    put_score(edit state, evaluator, supplier)
+  }
+
+  state
+}
+
+fn dismiss_eve(edit state: State, removed_cards: [(Str, Str)]) {
+  state.panels.remove(("t", "eve"))
+  for (evaluator, supplier) in removed_cards { state.scores.remove(("t", evaluator, supplier)) }
+}
+
+test "marks only go when their evaluator is dismissed" {
+  rule = "marks only go when their evaluator is dismissed"
+  for tx in take [by("eve"), by_officer()] {
+    expect broken_rule(with_marks(), tx, state => state.scores.remove(("t", "eve", "acme"))) == rule
+  }
+
+  expect broken_rule(with_marks(), by_officer(), state => {
+    dismiss_eve(edit state, [("eve", "acme"), ("eve", "bolt"), ("eli", "acme")])
+  }) == rule
+}
+
+test "a dismissed evaluator's marks all go" {
+  expect broken_rule(with_marks(), by_officer(), state => {
+    dismiss_eve(edit state, [("eve", "acme"), ("eve", "bolt")])
+  }) is none
+
+  expect broken_rule(with_marks(), by_officer(), state => dismiss_eve(edit state, [
+    ("eve", "acme"),
+  ])) == "a dismissed evaluator's marks all go"
 }
 
 test "an award and its scores are final" {
@@ -172,9 +213,12 @@ test "an award and its scores are final" {
     == rule
 
   before.awards.insert("t", award)
+  declare(edit before, "eve")
   put_score(edit before, "eve", "acme")
   blank = Private("acme", Debrief { lots: [], bundles: [] })
   expect broken_rule(before, by("olga"), state => state.debriefs.put(("t", "acme"), blank)) == rule
   expect broken_rule(before, by("olga"), state => state.awards.remove("t")) == rule
-  expect broken_rule(before, by("olga"), state => state.scores.remove(("t", "eve", "acme"))) == rule
+  expect broken_rule(before, by("eve"), state => put_score(edit state, "eve", "bolt")) == rule
+  expect broken_rule(before, by("olga"), state => state.scores.remove(("t", "eve", "acme")))
+    == "marks only go when their evaluator is dismissed"
 }
