@@ -3,6 +3,7 @@ import error
 import server/http
 import server/private_rows
 import server/saved_state { Tx }
+import ./contest_rules
 import ./debriefs { Debrief }
 import ./state { Bid, officer_rank, Scorecard, Seat, State }
 
@@ -114,9 +115,20 @@ pub fn counted_scorecards(
     every counted in result { state.conflicts.row((counted.0, supplier)) is none }
   }
 
+  claim if succeeds {
+    contest_rules.are_counted(state, tender_id, supplier, result)
+  }
+
   if not viewer.is_officer { fail error.forbidden() }
   var cards = List<(Text, Scorecard)>()
-  for (evaluator, _) in state.panel(tender_id) {
+  panel = state.panel(tender_id)
+  for at, (evaluator, _) in panel {
+    invariant cards.all_distinct(counted => counted.0)
+    invariant every counted in cards { any i in 0..at { panel[i].0 == counted.0 } }
+    invariant every i in 0..at {
+      state.has_conflict(panel[i].0, supplier) or any counted in cards { counted.0 == panel[i].0 }
+    }
+
     if state.has_conflict(evaluator, supplier) { continue }
     stored = error.found(state.scores.get((tender_id, evaluator, supplier)))
     cards.push((evaluator, error.found(stored.read(private_rows.read_as(evaluator)))))

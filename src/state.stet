@@ -99,11 +99,26 @@ pub fn State.has_conflict(self, evaluator: Str, supplier: Str) -> Bool {
 
 // The ids of the suppliers who have a bid in this tender.
 pub fn State.bidders(self, tender_id: Str) -> List<Text> {
+  claim every supplier: Text {
+    result.has(supplier) == (@bids.row((tender_id, supplier)) is not none)
+  }
+
+  claim result.strictly_sorted((a, b) => a < b)
+
   @bids.all().under(tender_id).keys().map(((_, supplier)) => supplier)
 }
 
 // The id and the seat of each evaluator on this tender's panel.
 pub fn State.panel(self, tender_id: Str) -> List<(Text, Seat)> {
+  claim every (evaluator, seat) in result { @panels.row((tender_id, evaluator)) == some(seat) }
+  claim every evaluator: Text {
+    if @panels.row((tender_id, evaluator)) is not none {
+      any member in result { member.0 == evaluator }
+    }
+  }
+
+  claim result.all_distinct(member => member.0)
+
   @panels.all().under(tender_id).to_list().map((((_, evaluator), seat)) => (evaluator, seat))
 }
 
