@@ -124,7 +124,10 @@ pub fn counted_scorecards(
   panel = state.panel(tender_id)
   for at, (evaluator, _) in panel {
     invariant cards.all_distinct(counted => counted.0)
-    invariant every counted in cards { any i in 0..at { panel[i].0 == counted.0 } }
+    invariant every counted in cards {
+      any i in 0..at { panel[i].0 == counted.0 }
+    }
+
     invariant every i in 0..at {
       state.has_conflict(panel[i].0, supplier) or any counted in cards { counted.0 == panel[i].0 }
     }

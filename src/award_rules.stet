@@ -1,11 +1,32 @@
 // The published rules of an award, as the claims in merit.stet and search.stet state them. None of
 // this is built. It repeats the code's arithmetic on purpose, so that one slip can't change both.
 import ./merit { Deal, Entry, LotSet, Merit }
+import ./offers { Offer }
 import ./terms { Terms }
 
 pub spec fn has(lots: LotSet, index: Int) -> Bool { 0 <= index < 16 and ((lots >> index) & 1) == 1 }
 
 pub spec fn is_subset(part: LotSet, whole: LotSet) -> Bool { (part & ~whole) == 0 }
+
+// The entry has just this offer's lots, prices and bundles.
+pub spec fn states_offer(entry: Entry, offer: Offer) -> Bool {
+  (every index in 0..16 {
+    has(entry.lots, index) == offer.quotes.any(quote => quote.lot == index + 1)
+  })
+    and (every index in 0..16 {
+      if has(entry.lots, index) {
+        offer.quotes.any(
+          quote => quote.lot == index + 1 and quote.price_cents == entry.lines[index].price
+        )
+      }
+    })
+    and entry.deals.size == offer.bundles.size
+    and (every at, bundle in offer.bundles {
+      entry.deals[at].discount == bundle.discount_percent.units and every index in 0..16 {
+        has(entry.deals[at].lots, index) == bundle.lots.has(index + 1)
+      }
+    })
+}
 
 pub spec fn applies(deal: Deal, won: LotSet, index: Int) -> Bool {
   has(deal.lots, index) and is_subset(deal.lots, won)

@@ -1,7 +1,10 @@
 // Gathers what an award depends on: the terms, the bids and the scores that count.
 import error
 import ./access { Viewer }
+import ./award_rules
+import ./contest_rules
 import ./merit { Entry, Hundredths }
+import ./offers { Offer }
 import ./scores
 import ./state { Scorecard, State }
 import ./terms { Terms }
@@ -21,8 +24,8 @@ pub fn gather(state: State, officer: Viewer, tender_id: Str) -> Contest {
   tender = state.tender(tender_id).terms
   var by_receipt = suppliers.map(supplier => {
     bid = access.opened_bid(state, officer, tender_id, supplier)
-    cards = access.counted_scorecards(state, officer, tender_id, supplier).map(((_, card)) => card)
-    entry = Entry(bid.offer, lot => quality(tender, cards, lot))
+    cards = access.counted_scorecards(state, officer, tender_id, supplier)
+    entry = scored_entry(tender, bid.offer, cards)
     var marks = List.filled(tender.lots.size, List<Int>())
     for quote in bid.offer.quotes { marks[quote.lot - 1] = mean_marks(tender, cards, quote.lot) }
     (bid.receipt, Contender { supplier, name: state.name_of(supplier), entry, mean_marks: marks })
@@ -34,19 +37,37 @@ pub fn gather(state: State, officer: Viewer, tender_id: Str) -> Contest {
 
 pub fn Contest.entries(self) -> List<Entry> { @contenders.map(contender => contender.entry) }
 
+fn scored_entry(tender: Terms, offer: Offer, cards: [(Text, Scorecard)]) -> Entry {
+  claim award_rules.states_offer(result, offer)
+  claim contest_rules.has_mean_quality(tender, result, cards)
+
+  Entry(offer, lot => quality(tender, cards, lot))
+}
+
 // The panel's mean of the weighted marks, to the nearest hundredth of a point.
-fn quality(tender: Terms, cards: [Scorecard], lot: Int) -> Hundredths {
+fn quality(tender: Terms, cards: [(Text, Scorecard)], lot: Int) -> Hundredths {
+  claim contest_rules.is_mean(result, contest_rules.weighted_marks(tender, cards, lot), cards.size)
+
   var total = 0
-  for at, criterion in tender.criteria { total += criterion.weight * total_mark(cards, lot, at) }
+  for at, criterion in tender.criteria {
+    invariant total == range_list(0, at).sum(i => contest_rules.weighted(tender, cards, lot, i))
+    invariant total >= 0
+
+    total += criterion.weight * total_mark(cards, lot, at)
+  }
+
   mean(total, cards.size)
 }
 
-fn mean_marks(tender: Terms, cards: [Scorecard], lot: Int) -> List<Int> {
+fn mean_marks(tender: Terms, cards: [(Text, Scorecard)], lot: Int) -> List<Int> {
   List.filled_by(tender.criteria.size, at => mean(100 * total_mark(cards, lot, at), cards.size))
 }
 
-fn total_mark(cards: [Scorecard], lot: Int, criterion: Int) -> Int {
-  cards.sum(card => {
+fn total_mark(cards: [(Text, Scorecard)], lot: Int, criterion: Int) -> Int {
+  claim result == cards.sum(counted => contest_rules.mark(counted.1, lot, criterion))
+  claim result >= 0
+
+  cards.sum(((_, card)) => {
     scored =
       card.lots.first_where(each => each.lot == lot) else panic("a card covers its whole bid")
     Int(scored.marks[criterion])
@@ -54,6 +75,10 @@ fn total_mark(cards: [Scorecard], lot: Int, criterion: Int) -> Int {
 }
 
 // A half rounds up.
-fn mean(total: Int, count: Int) -> Int { (2 * total + count) / (2 * count) }
+fn mean(total: Int, count: Int) -> Int {
+  claim if total >= 0 and count >= 0 { contest_rules.is_mean(result, total, count) }
+
+  (2 * total + count) / (2 * count)
+}
 
 expect [mean(1, 3), mean(1, 2), mean(2, 3), mean(9, 3)] == [0, 1, 1, 3]

@@ -1,7 +1,10 @@
 // Which stored bids and marks an award has to be made from, as the claims in access.stet and
 // contest.stet state it. None of this is built, so it may look inside private rows.
 import server/private_rows
+import ./award_rules
+import ./merit { Entry }
 import ./state { Scorecard, State }
+import ./terms { Terms }
 
 spec fn stored_card(state: State, tender_id: Str, evaluator: Str, supplier: Str) -> Scorecard? {
   stored = try state.scores.row((tender_id, evaluator, supplier))
@@ -31,4 +34,32 @@ pub spec fn are_counted(
         any counted in cards { counted.0 == evaluator }
       }
     })
+}
+
+pub spec fn mark(card: Scorecard, lot: Int, criterion: Int) -> Int {
+  scored = card.lots.first_where(each => each.lot == lot) else return 0
+  scored.marks.get(criterion) else 0
+}
+
+// Each criterion's weight times the marks that it got, which is in hundredths of a point.
+pub spec fn weighted_marks(tender: Terms, cards: [(Text, Scorecard)], lot: Int) -> Int {
+  range_list(0, tender.criteria.size).sum(at => weighted(tender, cards, lot, at))
+}
+
+pub spec fn weighted(tender: Terms, cards: [(Text, Scorecard)], lot: Int, criterion: Int) -> Int {
+  (tender.criteria.get(criterion)?.weight else 0)
+    * cards.sum(counted => mark(counted.1, lot, criterion))
+}
+
+// It's the nearest whole number to total / count, and a half rounds up.
+pub spec fn is_mean(mean: Int, total: Int, count: Int) -> Bool {
+  count > 0 and -count < 2 * (mean * count - total) <= count
+}
+
+pub spec fn has_mean_quality(tender: Terms, entry: Entry, cards: [(Text, Scorecard)]) -> Bool {
+  every index in 0..16 {
+    if award_rules.has(entry.lots, index) {
+      is_mean(entry.lines[index].quality, weighted_marks(tender, cards, index + 1), cards.size)
+    }
+  }
 }

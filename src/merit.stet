@@ -45,23 +45,9 @@ pub data Deal { lots: LotSet, discount: Hundredths }
 pub data Entry { lots: LotSet, lines: [Line; max_lots], deals: List<Deal> }
 
 pub fn Entry.new(offer: Offer, quality_of: fn(LotNumber) -> Hundredths) -> Entry {
+  claim award_rules.states_offer(result, offer)
   claim every index in 0..max_lots {
-    has(result.lots, index) == offer.quotes.any(quote => quote.lot == index + 1)
-  }
-
-  claim every index in 0..max_lots {
-    if has(result.lots, index) {
-      offer.quotes.any(
-        quote => quote.lot == index + 1 and quote.price_cents == result.lines[index].price
-      )
-    }
-  }
-
-  claim result.deals.size == offer.bundles.size
-  claim every at, bundle in offer.bundles {
-    result.deals[at].discount == bundle.discount_percent.units and every index in 0..max_lots {
-      has(result.deals[at].lots, index) == bundle.lots.has(index + 1)
-    }
+    if has(result.lots, index) { result.lines[index].quality == quality_of(index + 1) }
   }
 
   var lines = [Line {}; max_lots]
@@ -70,6 +56,10 @@ pub fn Entry.new(offer: Offer, quality_of: fn(LotNumber) -> Hundredths) -> Entry
       offer.quotes.any(
         each => each.lot == done.lot and each.price_cents == lines[done.lot - 1].price
       )
+    }
+
+    invariant every done in offer.quotes[..at] {
+      lines[done.lot - 1].quality == quality_of(done.lot)
     }
 
     lines[quote.lot - 1] = Line { price: quote.price_cents, quality: quality_of(quote.lot) }
