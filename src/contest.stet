@@ -16,23 +16,40 @@ pub data Contender { supplier: Text, name: Text, entry: Entry, mean_marks: List<
 pub data Contest { terms: Terms, contenders: List<Contender> }
 
 pub fn gather(state: State, officer: Viewer, tender_id: Str) -> Contest {
+  claim if succeeds { contest_rules.is_contest(state, tender_id, result) }
+
   suppliers = access.bidders(state, officer, tender_id)
   if not scores.progress(state, tender_id, suppliers).is_complete() {
     fail error.conflict("the panel hasn't scored every bid", code: "scoring_incomplete")
   }
 
   tender = state.tender(tender_id).terms
-  var by_receipt = suppliers.map(supplier => {
-    bid = access.opened_bid(state, officer, tender_id, supplier)
-    cards = access.counted_scorecards(state, officer, tender_id, supplier)
-    entry = scored_entry(tender, bid.offer, cards)
-    var marks = List.filled(tender.lots.size, List<Int>())
-    for quote in bid.offer.quotes { marks[quote.lot - 1] = mean_marks(tender, cards, quote.lot) }
-    (bid.receipt, Contender { supplier, name: state.name_of(supplier), entry, mean_marks: marks })
-  })
-
+  var by_receipt =
+    suppliers.map(supplier => contender_for(state, officer, tender_id, tender, supplier))
   by_receipt.sort_by(((receipt, _)) => receipt[..])
   Contest { terms: tender, contenders: by_receipt.map(((_, contender)) => contender) }
+}
+
+// Returns the bid's receipt too.
+fn contender_for(
+  state: State,
+  officer: Viewer,
+  tender_id: Str,
+  tender: Terms,
+  supplier: Str,
+) -> (Text, Contender) {
+  claim if succeeds {
+    result.1.supplier == supplier
+      and result.0 == contest_rules.receipt(state, tender_id, result.1)
+      and contest_rules.is_scored_bid(state, tender_id, tender, result.1)
+  }
+
+  bid = access.opened_bid(state, officer, tender_id, supplier)
+  cards = access.counted_scorecards(state, officer, tender_id, supplier)
+  entry = scored_entry(tender, bid.offer, cards)
+  var marks = List.filled(tender.lots.size, List<Int>())
+  for quote in bid.offer.quotes { marks[quote.lot - 1] = mean_marks(tender, cards, quote.lot) }
+  (bid.receipt, Contender { supplier, name: state.name_of(supplier), entry, mean_marks: marks })
 }
 
 pub fn Contest.entries(self) -> List<Entry> { @contenders.map(contender => contender.entry) }

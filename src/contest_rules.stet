@@ -2,9 +2,15 @@
 // contest.stet state it. None of this is built, so it may look inside private rows.
 import server/private_rows
 import ./award_rules
+import ./contest { Contender, Contest }
 import ./merit { Entry }
-import ./state { Scorecard, State }
+import ./state { Bid, Scorecard, State }
 import ./terms { Terms }
+
+pub spec fn stored_bid(state: State, tender_id: Str, supplier: Str) -> Bid? {
+  stored = try state.bids.row((tender_id, supplier))
+  stored.read(private_rows.read_as(stored.owner))
+}
 
 spec fn stored_card(state: State, tender_id: Str, evaluator: Str, supplier: Str) -> Scorecard? {
   stored = try state.scores.row((tender_id, evaluator, supplier))
@@ -62,4 +68,43 @@ pub spec fn has_mean_quality(tender: Terms, entry: Entry, cards: [(Text, Scoreca
       is_mean(entry.lines[index].quality, weighted_marks(tender, cards, index + 1), cards.size)
     }
   }
+}
+
+// The contender has its supplier's bid as it was lodged, and the marks that count for it.
+pub spec fn is_scored_bid(
+  state: State,
+  tender_id: Str,
+  tender: Terms,
+  contender: Contender,
+) -> Bool {
+  opaque
+  stored_bid(state, tender_id, contender.supplier) is some(bid)
+    and award_rules.states_offer(contender.entry, bid.offer)
+    and any cards: [(Text, Scorecard)] {
+      are_counted(state, tender_id, contender.supplier, cards)
+        and has_mean_quality(tender, contender.entry, cards)
+    }
+}
+
+pub spec fn receipt(state: State, tender_id: Str, contender: Contender) -> Text {
+  stored_bid(state, tender_id, contender.supplier)?.receipt else ""
+}
+
+// The contest has the published terms, and every bid that was lodged, once each and in order of
+// receipt.
+pub spec fn is_contest(state: State, tender_id: Str, judged: Contest) -> Bool {
+  contenders = judged.contenders
+  state.tenders.row(tender_id)?.terms == some(judged.terms)
+    and (every contender in contenders { is_scored_bid(state, tender_id, judged.terms, contender) })
+    and (every supplier: Text {
+      if state.bids.row((tender_id, supplier)) is not none {
+        any contender in contenders { contender.supplier == supplier }
+      }
+    })
+    and contenders.all_distinct(contender => contender.supplier)
+    and (every j in 0..contenders.size {
+      every i in 0..j {
+        receipt(state, tender_id, contenders[i]) <= receipt(state, tender_id, contenders[j])
+      }
+    })
 }
