@@ -5,10 +5,8 @@ import server/http { Anyone, Request, Response, SignedIn, Staff }
 import server/private_rows { Private }
 import server/verbs { Verbs }
 import ./access
-import ./contest { Contest }
+import ./contest
 import ./debriefs { Debrief }
-import ./merit { LotSet }
-import ./search
 import ./state { Award, database, State }
 
 pub fn add_routes(edit router: http.Router<Text>) {
@@ -26,18 +24,18 @@ fn make(caller: Staff<Text>, request: Request, id: Str) -> Response {
 
   officer = access.viewer_for(http.caller_of_staff(caller))
   judged = database.read(request, state => contest.gather(state, officer, id))
-  shares = request.compute(() => search.best_award(judged.terms, judged.entries()))
+  decision = request.compute(() => contest.decide(judged))
   database.write(request, caller, (state, tx) => {
     if state.awards.has(id) { return http.json_of(200, notice(state, id)) }
-    if contest.gather(state, access.writer_for(tx), id) != judged {
+    if contest.gather(state, access.writer_for(tx), id) != decision.judged {
       fail error.conflict(
         "the scores changed during the search, so ask again",
         code: "scores_changed",
       )
     }
 
-    for at, contender in judged.contenders {
-      debrief = debriefs.debrief(judged, shares, at)
+    for at, contender in decision.judged.contenders {
+      debrief = debriefs.debrief(decision.judged, decision.shares, at)
       state.debriefs.insert((id, contender.supplier), Private(contender.supplier, debrief))
     }
 
@@ -45,18 +43,12 @@ fn make(caller: Staff<Text>, request: Request, id: Str) -> Response {
     tender.stage = :awarded
     state.tenders.put(id, tender)
     state.awards.insert(id, Award {
-      winners: winners(judged, shares),
+      winners: decision.winners(),
       made_by: tx.user_id,
       made_at: tx.now,
     })
 
     http.json_of(201, notice(state, id))
-  })
-}
-
-fn winners(judged: Contest, shares: [LotSet]) -> List<Text?> {
-  List.filled_by(judged.terms.lots.size, index => {
-    shares.find_where(share => merit.holds(share, index)).map(at => judged.contenders[at].supplier)
   })
 }
 

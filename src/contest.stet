@@ -1,11 +1,12 @@
-// Gathers what an award depends on: the terms, the bids and the scores that count.
+// Gathers what an award depends on: the terms, the bids and the scores that count. Then decides it.
 import error
 import ./access { Viewer }
 import ./award_rules
 import ./contest_rules
-import ./merit { Entry, Hundredths }
+import ./merit { Entry, Hundredths, LotSet }
 import ./offers { Offer }
 import ./scores
+import ./search
 import ./state { Scorecard, State }
 import ./terms { Terms }
 
@@ -53,6 +54,26 @@ fn contender_for(
 }
 
 pub fn Contest.entries(self) -> List<Entry> { @contenders.map(contender => contender.entry) }
+
+// A contest, and the lots that each of its contenders wins.
+pub type Decision { pub readonly judged: Contest, pub readonly shares: List<LotSet> }
+  claim contest_rules.is_decided(@judged, @shares)
+
+pub fn decide(judged: Contest) -> Decision {
+  claim result.judged == judged
+
+  Decision { judged, shares: search.best_award(judged.terms, judged.entries()) }
+}
+
+pub fn Decision.winners(self) -> List<Text?> {
+  claim contest_rules.names_winners(@judged, @shares, result)
+
+  List.filled_by(@judged.terms.lots.size, index => {
+    @shares
+      .find_where(share => merit.holds(share, index))
+      .map(at => @judged.contenders[at].supplier)
+  })
+}
 
 fn scored_entry(tender: Terms, offer: Offer, cards: [(Text, Scorecard)]) -> Entry {
   claim award_rules.states_offer(result, offer)

@@ -3,7 +3,7 @@
 import server/private_rows
 import ./award_rules
 import ./contest { Contender, Contest }
-import ./merit { Entry }
+import ./merit { Entry, LotSet }
 import ./state { Bid, Scorecard, State }
 import ./terms { Terms }
 
@@ -107,4 +107,32 @@ pub spec fn is_contest(state: State, tender_id: Str, judged: Contest) -> Bool {
         receipt(state, tender_id, contenders[i]) <= receipt(state, tender_id, contenders[j])
       }
     })
+}
+
+// `shares` has the lots that each contender wins, and no allowed combination beats it.
+pub spec fn is_decided(judged: Contest, shares: [LotSet]) -> Bool {
+  entries = judged.contenders.map(contender => contender.entry)
+  award_rules.is_best(judged.terms, entries, merit.all_lots(judged.terms), shares)
+}
+
+// Each lot has the supplier whose share it's in, or none if it's in no share.
+pub spec fn names_winners(judged: Contest, shares: [LotSet], winners: [Text?]) -> Bool {
+  shares.size == judged.contenders.size
+    and winners.size == judged.terms.lots.size
+    and every index, winner in winners {
+      (winner is none or any share in shares { award_rules.has(share, index) })
+        and every at, share in shares {
+          if award_rules.has(share, index) { winner == some(judged.contenders[at].supplier) }
+        }
+    }
+}
+
+// These winners are the best combination of the bids and the marks in this state.
+pub spec fn are_best_winners(state: State, tender_id: Str, winners: [Text?]) -> Bool {
+  opaque
+  any judged: Contest {
+    is_contest(state, tender_id, judged) and any shares: [LotSet] {
+      is_decided(judged, shares) and names_winners(judged, shares, winners)
+    }
+  }
 }

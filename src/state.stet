@@ -4,6 +4,7 @@ import json { Json }
 import server/private_rows { Private }
 import server/saved_state { Tx }
 import server/store
+import ./contest_rules
 import ./debriefs { Debrief }
 import ./offers { LotNumber, Offer }
 import ./terms { Terms }
@@ -242,5 +243,14 @@ pub State is saved_state.Stored {
       )
     kept_awards = tx.keeps_rule("an award and its scores are final", award_is_final)
     proved require kept_awards
+
+    // Checking this would take another search, so it's only proved.
+    if not tx.skips_proof {
+      proved require every id: Text {
+        if before.awards.row(id) is none and awards.row(id) is some(award) {
+          contest_rules.are_best_winners(before, id, award.winners)
+        }
+      }
+    }
   }
 }
