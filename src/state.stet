@@ -244,6 +244,19 @@ pub State is saved_state.Stored {
     kept_awards = tx.keeps_rule("an award and its scores are final", award_is_final)
     proved require kept_awards
 
+    awards_are_saved = tenders.all_changes(before.tenders, (id, _, now) => {
+      now?.stage != some(:awarded) or awards.has(id)
+    })
+
+    kept_saved_awards = tx.keeps_rule("an awarded tender has its award", awards_are_saved)
+    proved require kept_saved_awards
+
+    officers_decide = tx.role >= officer_rank
+      or (tenders.all_changes(before.tenders, (_, was, _) => was is not none)
+        and awards.all_changes(before.awards, (_, _, _) => false))
+    kept_officers = tx.keeps_rule("only an officer publishes or awards", officers_decide)
+    proved require kept_officers
+
     // Checking this would take another search, so it's only proved.
     if not tx.skips_proof {
       proved require every id: Text {

@@ -222,3 +222,22 @@ test "an award and its scores are final" {
   expect broken_rule(before, by("olga"), state => state.scores.remove(("t", "eve", "acme")))
     == "marks only go when their evaluator is dismissed"
 }
+
+fn make_award(edit state: State) {
+  set_stage(edit state, :awarded)
+  state.awards.insert("t", Award { winners: [none], made_by: "olga", made_at: Moment.epoch() })
+}
+
+test "an awarded tender has its award" {
+  before = with_tender(:evaluating)
+  expect broken_rule(before, by_officer(), state => make_award(edit state)) is none
+  expect broken_rule(before, by_officer(), state => set_stage(edit state, :awarded))
+    == "an awarded tender has its award"
+}
+
+test "only an officer publishes or awards" {
+  (rule, tender) = ("only an officer publishes or awards", with_tender(:bidding).tender("t"))
+  expect broken_rule(State {}, by_officer(), state => state.tenders.insert("t", tender)) is none
+  expect broken_rule(State {}, by("acme"), state => state.tenders.insert("t", tender)) == rule
+  expect broken_rule(with_tender(:evaluating), by("acme"), state => make_award(edit state)) == rule
+}
