@@ -5,7 +5,8 @@ import server/http { Anyone, Request, Response, SignedIn, Staff }
 import server/private_rows { Private }
 import server/verbs { Verbs }
 import ./access
-import ./contest
+import ./contest { Decision }
+import ./contest_rules
 import ./debriefs { Debrief }
 import ./state { Award, database, State }
 
@@ -26,6 +27,7 @@ fn make(caller: Staff<Text>, request: Request, id: Str) -> Response {
   judged = database.read(request, state => contest.gather(state, officer, id))
   decision = request.compute(() => contest.decide(judged))
   database.write(request, caller, (state, tx) => {
+    spec before = state
     if state.awards.has(id) { return http.json_of(200, notice(state, id)) }
     if contest.gather(state, access.writer_for(tx), id) != decision.judged {
       fail error.conflict(
@@ -34,22 +36,37 @@ fn make(caller: Staff<Text>, request: Request, id: Str) -> Response {
       )
     }
 
-    for at, contender in decision.judged.contenders {
-      debrief = debriefs.debrief(decision.judged, decision.shares, at)
-      state.debriefs.insert((id, contender.supplier), Private(contender.supplier, debrief))
-    }
-
+    save_debriefs(edit state, id, decision)
     var tender = state.tender(id)
     tender.stage = :awarded
     state.tenders.put(id, tender)
-    state.awards.insert(id, Award {
-      winners: decision.winners(),
-      made_by: tx.user_id,
-      made_at: tx.now,
-    })
+    winners = decision.winners()
+    state.awards.insert(id, Award { winners, made_by: tx.user_id, made_at: tx.now })
+    prove state.awards.row(id) is some(award)
+      and contest_rules.is_right_award(before, state, id, award.winners)
 
     http.json_of(201, notice(state, id))
   })
+}
+
+fn save_debriefs(edit state: State, tender_id: Str, decision: Decision) {
+  claim every at, contender in decision.judged.contenders {
+    contest_rules.is_debriefed(state, tender_id, contender, decision.shares[at])
+  }
+
+  for at, contender in decision.judged.contenders {
+    invariant every done in 0..at {
+      contest_rules.is_debriefed(
+        state,
+        tender_id,
+        decision.judged.contenders[done],
+        decision.shares[done],
+      )
+    }
+
+    debrief = debriefs.debrief(decision.judged, decision.shares, at)
+    state.debriefs.insert((tender_id, contender.supplier), Private(contender.supplier, debrief))
+  }
 }
 
 // The notice is public, so it has nothing from inside a bid.
@@ -58,6 +75,18 @@ LotNotice is Json { writes_null = true }
 data Notice is Json { awarded_at: Moment, lots: List<LotNotice> }
 
 fn notice(state: State, tender_id: Str) -> Notice {
+  claim if succeeds {
+    state.awards.row(tender_id) is some(award)
+      and result.lots.size == state.tenders.row(tender_id)?.terms.lots.size
+      and every index, shown in result.lots {
+        shown.lot == index + 1 and index < award.winners.size and match award.winners[index] {
+          some(supplier) =>
+            shown.winner is not none and shown.winner == state.people.row(supplier)?.name
+          none => shown.winner is none
+        }
+      }
+  }
+
   award = error.found(state.awards.get(tender_id))
   var lots = List<LotNotice>()
   for index, lot in state.tender(tender_id).terms.lots {

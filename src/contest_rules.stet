@@ -3,6 +3,7 @@
 import server/private_rows
 import ./award_rules
 import ./contest { Contender, Contest }
+import ./debriefs { Debrief }
 import ./merit { Entry, LotSet }
 import ./state { Bid, Scorecard, State }
 import ./terms { Terms }
@@ -127,12 +128,45 @@ pub spec fn names_winners(judged: Contest, shares: [LotSet], winners: [Text?]) -
     }
 }
 
-// These winners are the best combination of the bids and the marks in this state.
-pub spec fn are_best_winners(state: State, tender_id: Str, winners: [Text?]) -> Bool {
+// The debrief has each lot of the bid, and says that just those in `won` were won. Each price is
+// the quote, less the discount that those lots earn.
+pub spec fn states_prices(debrief: Debrief, entry: Entry, won: LotSet) -> Bool {
+  opaque
+  (every index in 0..16 {
+    if award_rules.has(entry.lots, index) {
+      any each in debrief.lots { each.lot == index + 1 }
+    }
+  })
+    and every each in debrief.lots {
+      index = each.lot - 1
+      is_won = award_rules.has(won, index)
+      award_rules.has(entry.lots, index)
+        and (each.outcome is :won) == is_won
+        and each.price_cents
+          == if is_won { award_rules.paid(entry, won, index) } else { entry.lines[index].price }
+    }
+}
+
+spec fn stored_debrief(state: State, tender_id: Str, supplier: Str) -> Debrief? {
+  (try state.debriefs.row((tender_id, supplier))).read(private_rows.read_as(supplier))
+}
+
+pub spec fn is_debriefed(state: State, tender_id: Str, contender: Contender, won: LotSet) -> Bool {
+  stored_debrief(state, tender_id, contender.supplier) is some(debrief)
+    and states_prices(debrief, contender.entry, won)
+}
+
+// The winners are the best combination of the bids and the marks that were stored before the
+// change, and after it each bidder has a debrief that agrees with them.
+pub spec fn is_right_award(before: State, after: State, tender_id: Str, winners: [Text?]) -> Bool {
   opaque
   any judged: Contest {
-    is_contest(state, tender_id, judged) and any shares: [LotSet] {
-      is_decided(judged, shares) and names_winners(judged, shares, winners)
+    is_contest(before, tender_id, judged) and any shares: [LotSet] {
+      is_decided(judged, shares)
+        and names_winners(judged, shares, winners)
+        and every at, contender in judged.contenders {
+          is_debriefed(after, tender_id, contender, shares[at])
+        }
     }
   }
 }

@@ -2,6 +2,7 @@
 // name and its total points on the lots that it won.
 import json { Json }
 import ./contest { Contest }
+import ./contest_rules
 import ./merit { Entry, LotIndex, LotSet, Merit }
 import ./offers { TwoPlaces }
 import ./terms { Terms, Tiebreak }
@@ -40,6 +41,8 @@ pub Debrief is Json
 data Standing { entry: read Entry, won: LotSet }
 
 pub fn debrief(judged: Contest, shares: [LotSet], bidder: Int) -> Debrief {
+  claim contest_rules.states_prices(result, judged.contenders[bidder].entry, shares[bidder])
+
   (tender, contender) = (judged.terms, judged.contenders[bidder])
   own = Standing { entry: contender.entry, won: shares[bidder] }
   lots = merit.indexes(own.entry.lots).map(index => {

@@ -236,7 +236,10 @@ pub State is saved_state.Stored {
 
     award_is_final = awards.all_old_rows(before.awards, _ => false)
       and awards.all_changes(before.awards, (id, _, _) => tenders.get(id)?.stage == some(:awarded))
-      and debriefs.all_changes(before.debriefs, ((id, _), _, _) => not before.awards.has(id))
+      and debriefs.all_changes(
+        before.debriefs,
+        ((id, _), _, _) => awards.has(id) and not before.awards.has(id),
+      )
       and scores.all_changes(
         before.scores,
         ((id, _, _), _, _) => before.tenders.get(id)?.stage != some(:awarded),
@@ -261,7 +264,7 @@ pub State is saved_state.Stored {
     if not tx.skips_proof {
       proved require every id: Text {
         if before.awards.row(id) is none and awards.row(id) is some(award) {
-          contest_rules.are_best_winners(before, id, award.winners)
+          contest_rules.is_right_award(before, after, id, award.winners)
         }
       }
     }

@@ -217,6 +217,11 @@ test "an award and its scores are final" {
   put_score(edit before, "eve", "acme")
   blank = Private("acme", Debrief { lots: [], bundles: [] })
   expect broken_rule(before, by("olga"), state => state.debriefs.put(("t", "acme"), blank)) == rule
+  expect broken_rule(
+    with_tender(:evaluating),
+    by_officer(),
+    state => state.debriefs.put(("t", "acme"), blank),
+  ) == rule
   expect broken_rule(before, by("olga"), state => state.awards.remove("t")) == rule
   expect broken_rule(before, by("eve"), state => put_score(edit state, "eve", "bolt")) == rule
   expect broken_rule(before, by("olga"), state => state.scores.remove(("t", "eve", "acme")))
