@@ -3,10 +3,12 @@ import error
 import json { Json }
 import server/http { Request, Response, SignedIn }
 import server/private_rows { Private }
+import server/saved_state { Tx }
 import server/verbs { Verbs }
 import ./access
+import ./contest_rules
 import ./offers { Offer }
-import ./state { Bid, database, Tender }
+import ./state { Bid, database, State, Tender }
 
 // This keeps the search for the award to about a minute.
 const max_bids_per_tender = 500
@@ -22,28 +24,45 @@ pub fn add_routes(edit router: http.Router<Text>) {
 
 data Receipt is Json { receipt: Text, lodged_at: Moment }
 
-// A revision replaces the whole bid, and takes its place in line from when it was lodged.
 fn lodge(caller: SignedIn<Text>, request: Request, id: Str, offer: Offer) -> Response {
-  database.write(request, caller, (state, tx) => {
-    tender = state.tender(id)
-    access.require_supplier(state, access.writer_for(tx))
-    require_open(tender, tx.now)
-    if offer.flaw(tender.terms) is some(flaw) {
-      fail error.bad_request("{flaw.message}", code: "{flaw}")
-    }
+  database.write(request, caller, (state, tx) => save_bid(edit state, edit tx, id, offer))
+}
 
-    is_new = not state.bids.has((id, tx.user_id))
-    if is_new and state.bids.count_under(id) >= max_bids_per_tender {
-      fail error.conflict("this tender can't take any more bids", code: "too_many_bids")
-    }
+// A revision replaces the whole bid, and takes its place in line from when it was lodged.
+pub fn save_bid(edit state: State, edit tx: Tx, id: Str, offer: Offer) -> Response {
+  claim succeeds == may_lodge(old state, old tx.user_id, old tx.now, id, offer)
+  claim if succeeds {
+    contest_rules.stored_bid(state, id, old tx.user_id)?.offer == some(offer)
+  }
 
-    bid = Bid { offer, receipt: tx.new_id(), lodged_at: tx.now }
-    state.bids.put((id, tx.user_id), Private(tx.user_id, bid))
-    http.json_of(if is_new { 201 } else { 200 }, Receipt {
-      receipt: bid.receipt,
-      lodged_at: bid.lodged_at,
-    })
+  tender = state.tender(id)
+  access.require_supplier(state, access.writer_for(tx))
+  require_open(tender, tx.now)
+  if offer.flaw(tender.terms) is some(flaw) {
+    fail error.bad_request("{flaw.message}", code: "{flaw}")
+  }
+
+  is_new = not state.bids.has((id, tx.user_id))
+  if is_new and state.bids.count_under(id) >= max_bids_per_tender {
+    fail error.conflict("this tender can't take any more bids", code: "too_many_bids")
+  }
+
+  bid = Bid { offer, receipt: tx.new_id(), lodged_at: tx.now }
+  state.bids.put((id, tx.user_id), Private(tx.user_id, bid))
+  http.json_of(if is_new { 201 } else { 200 }, Receipt {
+    receipt: bid.receipt,
+    lodged_at: bid.lodged_at,
   })
+}
+
+// Any supplier may lodge a sound bid until closing. A full tender only takes revisions.
+spec fn may_lodge(state: State, supplier: Str, now: Moment, id: Str, offer: Offer) -> Bool {
+  state.people.row(supplier)?.role == some(:supplier)
+    and state.tenders.row(id) is some(tender)
+    and tender.stage is :bidding
+    and now < tender.terms.closes_at
+    and offers.is_sound(offer, tender.terms)
+    and (state.bids.row((id, supplier)) is not none or state.bids.count_in(:under(id)) < 500)
 }
 
 fn withdraw(caller: SignedIn<Text>, request: Request, id: Str) -> Response {

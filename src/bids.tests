@@ -56,6 +56,30 @@ test "a flawed bid is refused, and so is one from anyone but a supplier" {
   })
 }
 
+test "a full tender refuses a 501st bid, and still lets its bidders revise and withdraw" {
+  set_time_limit(5m)
+  with_server(() => {
+    admin = log_in("admin")
+    (bid, elsewhere) = ("{publish(admin)}/bid", "{publish(admin)}/bid")
+    bidders = List.filled_by(500, i => join("supplier{i}", "supplier"))
+    for bidder in bidders { expect bidder.put(bid, offer([(1, 900)])).status() == 201 }
+
+    late = join("late", "supplier")
+    refusal = late.put(bid, offer([(1, 800)]))
+    expect refusal.status() == 409 and refusal.text_at("error") == "too_many_bids"
+    expect late.get(bid).status() == 404
+    expect late.put(elsewhere, offer([(1, 800)])).status() == 201
+
+    expect bidders[0].put(bid, offer([(1, 700)])).status() == 200
+    expect bidders[0].get(bid).int_at("offer.quotes.0.price_cents") == 700
+
+    // Two suppliers race for the place that a withdrawal frees.
+    expect bidders[1].delete(bid).status() == 204
+    statuses = tasks.map([late, bidders[1]], rival => rival.put(bid, offer([(1, 800)])).status())
+    expect statuses.sorted() == [201, 409]
+  })
+}
+
 test "after closing, no bid is lodged, revised or withdrawn" {
   with_server(() => {
     (bid, acme) = ("{publish(log_in("admin"))}/bid", join("acme", "supplier"))

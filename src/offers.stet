@@ -26,8 +26,24 @@ pub table Flaw    | message: Literal {
   bundle_over_cap | "a bundle has more lots than one supplier may win"
 }
 
+// Each quote is for a different lot of the tender, within its budget. Each bundle has only quoted
+// lots, once each, and no more than one supplier may win.
+pub spec fn is_sound(offer: Offer, tender: Terms) -> Bool {
+  offer.quotes.all_distinct(quote => quote.lot)
+    and (every quote in offer.quotes {
+      tender.lots.get(quote.lot - 1) is some(lot) and quote.price_cents <= lot.budget_cents
+    })
+    and every bundle in offer.bundles {
+      bundle.lots.all_distinct(lot => lot)
+        and bundle.lots.size <= tender.max_lots_per_supplier
+        and every lot in bundle.lots { offer.quotes.any(quote => quote.lot == lot) }
+    }
+}
+
 // Returns why this offer can't be lodged under these terms.
 pub fn Offer.flaw(self, tender: Terms) -> Flaw? {
+  claim (result is none) == is_sound(self, tender)
+
   var quoted = Set<Int>()
   for quote in @quotes {
     lot = tender.lots.get(quote.lot - 1) else return :unknown_lot
