@@ -13,7 +13,7 @@ pub spec fn stored_bid(state: State, tender_id: Str, supplier: Str) -> Bid? {
   stored.read(private_rows.read_as(stored.owner))
 }
 
-spec fn stored_card(state: State, tender_id: Str, evaluator: Str, supplier: Str) -> Scorecard? {
+pub spec fn stored_card(state: State, tender_id: Str, evaluator: Str, supplier: Str) -> Scorecard? {
   stored = try state.scores.row((tender_id, evaluator, supplier))
   stored.read(private_rows.read_as(stored.owner))
 }

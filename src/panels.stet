@@ -2,6 +2,7 @@
 import error
 import json { Json }
 import server/http { Request, Response, SignedIn, Staff }
+import server/saved_state { Tx }
 import server/verbs { Verbs }
 import ./access
 import ./state { database, State }
@@ -57,21 +58,35 @@ fn declare(
   id: Str,
   declaration: Declaration,
 ) -> Response {
-  database.write(request, caller, (state, tx) => {
-    _ = access.seat(state, access.writer_for(tx), id)
-    tx.allow_when_full()  // A full store mustn't keep a conflict from being recorded.
-    for name in declaration.conflicts {
-      if state.id_of(:supplier, name) is not some(supplier) or not state.bids.has((id, supplier)) {
-        fail error.with_field(error.bad_request("names someone who has no bid here"), "conflicts")
-      }
+  database.write(
+    request,
+    caller,
+    (state, tx) => save_declaration(edit state, edit tx, id, declaration.conflicts),
+  )
+}
 
-      if not state.has_conflict(tx.user_id, supplier) {
-        state.conflicts.insert((tx.user_id, supplier), tx.now)
-      }
+pub fn save_declaration(edit state: State, edit tx: Tx, id: Str, names: [Text]) -> Response {
+  // A declaration is never accepted with one of its conflicts left out.
+  claim if succeeds {
+    every name in names {
+      state.id_of(:supplier, name) is some(supplier)
+        and state.conflicts.row((old tx.user_id, supplier)) is not none
+    }
+  }
+
+  _ = access.seat(state, access.writer_for(tx), id)
+  tx.allow_when_full()  // A full store mustn't keep a conflict from being recorded.
+  for name in names {
+    if state.id_of(:supplier, name) is not some(supplier) or not state.bids.has((id, supplier)) {
+      fail error.with_field(error.bad_request("names someone who has no bid here"), "conflicts")
     }
 
-    state.panels.put((id, tx.user_id), :declared)
-    conflicts = state.bidders(id).filter(supplier => state.has_conflict(tx.user_id, supplier))
-    http.json_of(200, Declaration { conflicts: state.names_of(conflicts) })
-  })
+    if not state.has_conflict(tx.user_id, supplier) {
+      state.conflicts.insert((tx.user_id, supplier), tx.now)
+    }
+  }
+
+  state.panels.put((id, tx.user_id), :declared)
+  conflicts = state.bidders(id).filter(supplier => state.has_conflict(tx.user_id, supplier))
+  http.json_of(200, Declaration { conflicts: state.names_of(conflicts) })
 }

@@ -3,8 +3,10 @@ import error
 import json { Json }
 import server/http { Request, Response, SignedIn, Staff }
 import server/private_rows { Private }
+import server/saved_state { Tx }
 import server/verbs { Verbs }
 import ./access
+import ./contest_rules
 import ./state { database, Scorecard, Seat, State }
 
 pub fn add_routes(edit router: http.Router<Text>) {
@@ -21,24 +23,37 @@ fn score(
   supplier: Str,
   card: Scorecard,
 ) -> Response {
-  database.write(request, caller, (state, tx) => {
-    supplier_id = error.found(state.id_of(:supplier, supplier))
-    proposals = access.proposals(state, access.writer_for(tx), id, supplier_id)
-    if card.lots.map(each => Int(each.lot)).sorted() != proposals.map(each => each.lot).sorted() {
-      fail error.bad_request("score each lot of the bid once, and no others", code: "wrong_lots")
-    }
+  database.write(request, caller, (state, tx) => save_scorecard(edit state, tx, id, supplier, card))
+}
 
-    criteria = state.tender(id).terms.criteria.size
-    if card.lots.any(each => each.marks.size != criteria) {
-      fail error.bad_request(
-        "give each lot {criteria} marks, one for each criterion",
-        code: "wrong_marks",
-      )
-    }
+pub fn save_scorecard(
+  edit state: State,
+  tx: Tx,
+  id: Str,
+  supplier: Str,
+  card: Scorecard,
+) -> Response {
+  claim if succeeds {
+    state.id_of(:supplier, supplier) is some(scored)
+      and contest_rules.stored_card(state, id, tx.user_id, scored) == some(card)
+  }
 
-    state.scores.put((id, tx.user_id, supplier_id), Private(tx.user_id, card))
-    http.empty(204)
-  })
+  supplier_id = error.found(state.id_of(:supplier, supplier))
+  proposals = access.proposals(state, access.writer_for(tx), id, supplier_id)
+  if card.lots.map(each => Int(each.lot)).sorted() != proposals.map(each => each.lot).sorted() {
+    fail error.bad_request("score each lot of the bid once, and no others", code: "wrong_lots")
+  }
+
+  criteria = state.tender(id).terms.criteria.size
+  if card.lots.any(each => each.marks.size != criteria) {
+    fail error.bad_request(
+      "give each lot {criteria} marks, one for each criterion",
+      code: "wrong_marks",
+    )
+  }
+
+  state.scores.put((id, tx.user_id, supplier_id), Private(tx.user_id, card))
+  http.empty(204)
 }
 
 fn show_own(caller: SignedIn<Text>, request: Request, id: Str, supplier: Str) -> Scorecard {

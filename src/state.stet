@@ -83,6 +83,10 @@ pub const database = saved_state.Database<State>.new()
 
 // Returns the id of whoever has this name, if they have this role.
 pub fn State.id_of(self, role: Role, name: Str) -> Text? {
+  claim if result is some(id) {
+    @people.row(id) is some(person) and person.name == name and person.role == role
+  }
+
   (id, person) = try @people.find(it => it.name, name)
   if person.role == role { id } else { none }
 }
