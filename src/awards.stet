@@ -4,7 +4,7 @@ import json { Json }
 import server/http { Anyone, Request, Response, SignedIn, Staff }
 import server/private_rows { Private }
 import server/verbs { Verbs }
-import ./access
+import ./access { Viewer }
 import ./contest { Decision }
 import ./contest_rules
 import ./debriefs { Debrief }
@@ -72,9 +72,9 @@ fn save_debriefs(edit state: State, tender_id: Str, decision: Decision) {
 // The notice is public, so it has nothing from inside a bid.
 data LotNotice { lot: Int, title: Text, winner: Text? }
 LotNotice is Json { writes_null = true }
-data Notice is Json { awarded_at: Moment, lots: List<LotNotice> }
+pub data Notice is Json { awarded_at: Moment, lots: List<LotNotice> }
 
-fn notice(state: State, tender_id: Str) -> Notice {
+pub fn notice(state: State, tender_id: Str) -> Notice {
   claim if succeeds {
     state.awards.row(tender_id) is some(award)
       and result.lots.size == state.tenders.row(tender_id)?.terms.lots.size
@@ -102,8 +102,10 @@ fn show(_: Anyone, request: Request, id: Str) -> Notice {
 }
 
 fn show_debrief(caller: SignedIn<Text>, request: Request, id: Str, supplier: Str) -> Debrief {
-  database.read(request, state => {
-    supplier_id = error.found(state.id_of(:supplier, supplier))
-    access.debrief(state, access.viewer_for(caller), id, supplier_id)
-  })
+  database.read(request, state => debrief_reply(state, access.viewer_for(caller), id, supplier))
+}
+
+pub fn debrief_reply(state: State, viewer: Viewer, id: Str, supplier: Str) -> Debrief {
+  supplier_id = error.found(state.id_of(:supplier, supplier))
+  access.debrief(state, viewer, id, supplier_id)
 }

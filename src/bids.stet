@@ -5,7 +5,7 @@ import server/http { Request, Response, SignedIn }
 import server/private_rows { Private }
 import server/saved_state { Tx }
 import server/verbs { Verbs }
-import ./access
+import ./access { Viewer }
 import ./contest_rules
 import ./offers { Offer }
 import ./state { Bid, database, State, Tender }
@@ -78,36 +78,46 @@ fn require_open(tender: Tender, now: Moment) {
   if not tender.takes_bids(now) { fail error.conflict("bidding has closed", code: "closed") }
 }
 
-data BidView is Json { receipt: Text, lodged_at: Moment, offer: Offer }
+pub data BidView is Json { receipt: Text, lodged_at: Moment, offer: Offer }
 
 fn bid_view(bid: Bid) -> BidView {
   BidView { receipt: bid.receipt, lodged_at: bid.lodged_at, offer: bid.offer }
 }
 
 fn show_own(caller: SignedIn<Text>, request: Request, id: Str) -> BidView {
-  database.read(request, state => bid_view(access.own_bid(state, access.viewer_for(caller), id)))
+  database.read(request, state => own_reply(state, access.viewer_for(caller), id))
 }
 
-data Bidders is Json { suppliers: List<Text> }
+pub fn own_reply(state: State, viewer: Viewer, id: Str) -> BidView {
+  bid_view(access.own_bid(state, viewer, id))
+}
+
+pub data Bidders is Json { suppliers: List<Text> }
 
 fn list_bidders(caller: SignedIn<Text>, request: Request, id: Str) -> Bidders {
-  database.read(request, state => {
-    Bidders { suppliers: state.names_of(access.bidders(state, access.viewer_for(caller), id)) }
-  })
+  database.read(request, state => bidders_reply(state, access.viewer_for(caller), id))
+}
+
+pub fn bidders_reply(state: State, viewer: Viewer, id: Str) -> Bidders {
+  Bidders { suppliers: state.names_of(access.bidders(state, viewer, id)) }
 }
 
 fn show_opened(caller: SignedIn<Text>, request: Request, id: Str, supplier: Str) -> BidView {
-  database.read(request, state => {
-    supplier_id = error.found(state.id_of(:supplier, supplier))
-    bid_view(access.opened_bid(state, access.viewer_for(caller), id, supplier_id))
-  })
+  database.read(request, state => opened_reply(state, access.viewer_for(caller), id, supplier))
 }
 
-data Proposals is Json { proposals: List<access.Proposal> }
+pub fn opened_reply(state: State, viewer: Viewer, id: Str, supplier: Str) -> BidView {
+  supplier_id = error.found(state.id_of(:supplier, supplier))
+  bid_view(access.opened_bid(state, viewer, id, supplier_id))
+}
+
+pub data Proposals is Json { proposals: List<access.Proposal> }
 
 fn show_proposals(caller: SignedIn<Text>, request: Request, id: Str, supplier: Str) -> Proposals {
-  database.read(request, state => {
-    supplier_id = error.found(state.id_of(:supplier, supplier))
-    Proposals { proposals: access.proposals(state, access.viewer_for(caller), id, supplier_id) }
-  })
+  database.read(request, state => proposals_reply(state, access.viewer_for(caller), id, supplier))
+}
+
+pub fn proposals_reply(state: State, viewer: Viewer, id: Str, supplier: Str) -> Proposals {
+  supplier_id = error.found(state.id_of(:supplier, supplier))
+  Proposals { proposals: access.proposals(state, viewer, id, supplier_id) }
 }

@@ -15,6 +15,7 @@ import ./awards
 import ./bids
 import ./panels
 import ./scores
+import ./secrecy
 import ./state { database, officer_rank }
 import ./tenders
 

@@ -5,7 +5,7 @@ import server/http { Request, Response, SignedIn, Staff }
 import server/private_rows { Private }
 import server/saved_state { Tx }
 import server/verbs { Verbs }
-import ./access
+import ./access { Viewer }
 import ./contest_rules
 import ./state { database, Scorecard, Seat, State }
 
@@ -57,10 +57,12 @@ pub fn save_scorecard(
 }
 
 fn show_own(caller: SignedIn<Text>, request: Request, id: Str, supplier: Str) -> Scorecard {
-  database.read(request, state => {
-    supplier_id = error.found(state.id_of(:supplier, supplier))
-    access.own_scorecard(state, access.viewer_for(caller), id, supplier_id)
-  })
+  database.read(request, state => own_reply(state, access.viewer_for(caller), id, supplier))
+}
+
+pub fn own_reply(state: State, viewer: Viewer, id: Str, supplier: Str) -> Scorecard {
+  supplier_id = error.found(state.id_of(:supplier, supplier))
+  access.own_scorecard(state, viewer, id, supplier_id)
 }
 
 data EvaluatorProgress { name: Text, seat: Seat, conflicts: List<Text>, unscored: List<Text> }
@@ -102,8 +104,10 @@ pub fn progress(state: State, tender_id: Str, bidders: [Text]) -> Progress {
 
 fn show_progress(caller: Staff<Text>, request: Request, id: Str) -> Progress {
   viewer = access.viewer_for(http.caller_of_staff(caller))
-  database.read(request, state => {
-    is_sealed = state.tender(id).stage is :bidding
-    progress(state, id, if is_sealed { List<Text>() } else { access.bidders(state, viewer, id) })
-  })
+  database.read(request, state => progress_reply(state, viewer, id))
+}
+
+pub fn progress_reply(state: State, viewer: Viewer, id: Str) -> Progress {
+  is_sealed = state.tender(id).stage is :bidding
+  progress(state, id, if is_sealed { List<Text>() } else { access.bidders(state, viewer, id) })
 }

@@ -35,7 +35,7 @@ const method: List<Text> = [
   "If awards are still tied, the earliest bid that they treat differently gets the highest-numbered lot on which they differ for it. A revised bid counts from its last revision.",
 ]
 
-data TenderView is Json {
+pub data TenderView is Json {
   id: Text,
   stage: Stage,
   published_at: Moment,
@@ -67,26 +67,30 @@ fn publish(caller: Staff<Text>, request: Request, terms: Terms) -> Response {
 }
 
 fn show(_: Anyone, request: Request, id: Str) -> TenderView {
-  database.read(request, state => tender_view(id, state.tender(id)))
+  database.read(request, state => tender_reply(state, id))
 }
 
+pub fn tender_reply(state: State, id: Str) -> TenderView { tender_view(id, state.tender(id)) }
+
 type PageSize = Int where 1 <= it <= 200
-data Wanted is http.Query { from: Text = "", limit: PageSize = 50 }
+pub data Wanted is http.Query { from: Text = "", limit: PageSize = 50 }
 data Listing { id: Text, title: Text, closes_at: Moment, stage: Stage }
-data Listings is Json { tenders: List<Listing>, next: Text? }
+pub data Listings is Json { tenders: List<Listing>, next: Text? }
 
 // The newest come first.
 fn list(_: Anyone, request: Request, wanted: Wanted) -> Listings {
-  database.read(request, state => {
-    page = state.tenders.all().reversed().page(wanted.from, wanted.limit, (id, tender) => {
-      Listing {
-        id,
-        title: tender.terms.title,
-        closes_at: tender.terms.closes_at,
-        stage: tender.stage,
-      }
-    })
+  database.read(request, state => list_reply(state, wanted))
+}
 
-    Listings { tenders: page.items, next: page.next }
+pub fn list_reply(state: State, wanted: Wanted) -> Listings {
+  page = state.tenders.all().reversed().page(wanted.from, wanted.limit, (id, tender) => {
+    Listing {
+      id,
+      title: tender.terms.title,
+      closes_at: tender.terms.closes_at,
+      stage: tender.stage,
+    }
   })
+
+  Listings { tenders: page.items, next: page.next }
 }

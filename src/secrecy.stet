@@ -1,0 +1,91 @@
+// Proves that no reply depends on someone else's sealed bid. Nothing calls this code.
+import error
+import server/http { Response }
+import server/private_rows { Private }
+import ./access { Viewer }
+import ./awards
+import ./bids
+import ./scores
+import ./state { Bid, State }
+import ./tenders
+
+// A supplier's bid in a tender, or none for no bid, as it might have been.
+pub data OtherBid { tender_id: Text, supplier: Text, bid: Private<Bid>? }
+
+fn OtherBid.is_sealed_from(self, state: State, user_id: Str) -> Bool {
+  state.tenders.get(@tender_id)?.stage == some(:bidding) and @supplier != user_id
+}
+
+fn OtherBid.put_in(self, edit state: State) {
+  if @bid is some(bid) {
+    state.bids.put((@tender_id, @supplier), bid)
+  } else {
+    state.bids.remove((@tender_id, @supplier))
+  }
+}
+
+// Every GET route that reads the stored data, with its inputs. Add a case for each new one.
+pub type Read =
+  | tender_list(tenders.Wanted)
+  | tender(id: Text)
+  | own_bid(id: Text)
+  | bidders(id: Text)
+  | opened_bid(id: Text, supplier: Text)
+  | proposals(id: Text, supplier: Text)
+  | own_scorecard(id: Text, supplier: Text)
+  | progress(id: Text)
+  | notice(id: Text)
+  | debrief(id: Text, supplier: Text)
+
+type Outcome = replied(Response) | refused(error.Error)
+
+fn Read.reply(self, state: State, viewer: Viewer) -> Response {
+  match self {
+    :tender_list(wanted) => http.json_of(200, tenders.list_reply(state, wanted))
+    :tender(id) => http.json_of(200, tenders.tender_reply(state, id))
+    :own_bid(id) => http.json_of(200, bids.own_reply(state, viewer, id))
+    :bidders(id) => http.json_of(200, bids.bidders_reply(state, viewer, id))
+    :opened_bid(id, supplier) => http.json_of(200, bids.opened_reply(state, viewer, id, supplier))
+    :proposals(id, supplier) => http.json_of(200, bids.proposals_reply(state, viewer, id, supplier))
+    :own_scorecard(id, supplier) => http.json_of(200, scores.own_reply(state, viewer, id, supplier))
+    :progress(id) => http.json_of(200, scores.progress_reply(state, viewer, id))
+    :notice(id) => http.json_of(200, awards.notice(state, id))
+    :debrief(id, supplier) => http.json_of(200, awards.debrief_reply(state, viewer, id, supplier))
+  }
+}
+
+fn Read.outcome(self, state: State, viewer: Viewer) -> Outcome {
+  :replied(@reply(state, viewer) catch refusal { return :refused(refusal) })
+}
+
+// Lodging, revising or withdrawing a sealed bid makes no difference to what anyone else reads, in
+// any tender. `fails nothing` makes sure that refusals are compared too.
+pub fn sealed_bid_changes_no_read(
+  edit state: State,
+  viewer: Viewer,
+  asked: Read,
+  other: OtherBid,
+) -> ProofOnly<Bool> fails nothing {
+  claim result
+
+  if not other.is_sealed_from(state, viewer.id) { return proof_only(true) }
+  spec was = state
+  before = asked.outcome(state, viewer)
+  other.put_in(edit state)
+  proof if asked is :bidders(id) | :progress(id) and id != other.tender_id {
+    same_bidders(was, state, id)
+  }
+
+  after = asked.outcome(state, viewer)
+  proof_only(identical(before, after))
+}
+
+proof fn same_bidders(a: State, b: State, id: Str) {
+  require every supplier: Text {
+    (a.bids.row((id, supplier)) is none) == (b.bids.row((id, supplier)) is none)
+  }
+
+  claim identical(a.bidders(id), b.bidders(id))
+
+  same_members_sorted(a.bidders(id), b.bidders(id), (x, y) => x < y)
+}
