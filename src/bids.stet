@@ -31,6 +31,7 @@ fn lodge(caller: SignedIn<Text>, request: Request, id: Str, offer: Offer) -> Res
 // A revision replaces the whole bid, and takes its place in line from when it was lodged.
 pub fn save_bid(edit state: State, edit tx: Tx, id: Str, offer: Offer) -> Response {
   claim succeeds == may_lodge(old state, old tx.user_id, old tx.now, id, offer)
+  claim only_bid_differs(state, old state, id, old tx.user_id)
   claim if succeeds {
     contest_rules.stored_bid(state, id, old tx.user_id)?.offer == some(offer)
   }
@@ -66,12 +67,23 @@ spec fn may_lodge(state: State, supplier: Str, now: Moment, id: Str, offer: Offe
 }
 
 fn withdraw(caller: SignedIn<Text>, request: Request, id: Str) -> Response {
-  database.write(request, caller, (state, tx) => {
-    require_open(state.tender(id), tx.now)
-    _ = access.own_bid(state, access.writer_for(tx), id)
-    state.bids.remove((id, tx.user_id))
-    http.empty(204)
-  })
+  database.write(request, caller, (state, tx) => remove_bid(edit state, tx, id))
+}
+
+pub fn remove_bid(edit state: State, tx: Tx, id: Str) -> Response {
+  claim only_bid_differs(state, old state, id, tx.user_id)
+  claim if succeeds { state.bids.row((id, tx.user_id)) is none }
+
+  require_open(state.tender(id), tx.now)
+  _ = access.own_bid(state, access.writer_for(tx), id)
+  state.bids.remove((id, tx.user_id))
+  http.empty(204)
+}
+
+// A bid leaves no trace in any other row, where secrecy.stet wouldn't look for it.
+spec fn only_bid_differs(state: State, was: State, id: Str, supplier: Str) -> Bool {
+  identical(state, State { ..was, bids: state.bids })
+    and state.bids.differs_only_at(was.bids, (id, supplier))
 }
 
 fn require_open(tender: Tender, now: Moment) {

@@ -3,6 +3,7 @@ import error
 import json { Json }
 import server/http { Request, Response, SignedIn, Staff }
 import server/saved_state { Tx }
+import server/store
 import server/verbs { Verbs }
 import ./access
 import ./state { database, State }
@@ -16,29 +17,33 @@ pub fn add_routes(edit router: http.Router<Text>) {
 }
 
 fn appoint(caller: Staff<Text>, request: Request, id: Str, evaluator: Str) -> Response {
-  database.write(request, caller, (state, _) => {
-    seat = seat_to_change(state, id, evaluator)
-    if not state.panels.has(seat) {
-      if state.panels.count_under(id) >= max_panel_size {
-        fail error.conflict("a panel has at most {max_panel_size} evaluators", code: "panel_full")
-      }
+  database.write(request, caller, (state, _) => add_seat(edit state, id, evaluator))
+}
 
-      state.panels.insert(seat, :appointed)
+pub fn add_seat(edit state: State, id: Str, evaluator: Str) -> Response {
+  seat = seat_to_change(state, id, evaluator)
+  if not state.panels.has(seat) {
+    if state.panels.count_under(id) >= max_panel_size {
+      fail error.conflict("a panel has at most {max_panel_size} evaluators", code: "panel_full")
     }
 
-    http.empty(204)
-  })
+    state.panels.insert(seat, :appointed)
+  }
+
+  http.empty(204)
+}
+
+fn dismiss(caller: Staff<Text>, request: Request, id: Str, evaluator: Str) -> Response {
+  database.write(request, caller, (state, _) => remove_seat(edit state, id, evaluator))
 }
 
 // Their scores go with them, so that every bid is still judged by the same panel.
-fn dismiss(caller: Staff<Text>, request: Request, id: Str, evaluator: Str) -> Response {
-  database.write(request, caller, (state, _) => {
-    seat = seat_to_change(state, id, evaluator)
-    if not state.panels.has(seat) { fail error.not_found("they aren't on the panel") }
-    state.panels.remove(seat)
-    _ = state.scores.remove_range(:under(seat))
-    http.empty(204)
-  })
+pub fn remove_seat(edit state: State, id: Str, evaluator: Str) -> Response {
+  seat = seat_to_change(state, id, evaluator)
+  if not state.panels.has(seat) { fail error.not_found("they aren't on the panel") }
+  state.panels.remove(seat)
+  _ = state.scores.remove_range(:under(seat))
+  http.empty(204)
 }
 
 fn seat_to_change(state: State, tender_id: Str, name: Str) -> (Text, Text) {
@@ -76,17 +81,40 @@ pub fn save_declaration(edit state: State, edit tx: Tx, id: Str, names: [Text]) 
 
   _ = access.seat(state, access.writer_for(tx), id)
   tx.allow_when_full()  // A full store mustn't keep a conflict from being recorded.
-  for name in names {
-    if state.id_of(:supplier, name) is not some(supplier) or not state.bids.has((id, supplier)) {
-      fail error.with_field(error.bad_request("names someone who has no bid here"), "conflicts")
-    }
-
-    if not state.has_conflict(tx.user_id, supplier) {
-      state.conflicts.insert((tx.user_id, supplier), tx.now)
-    }
-  }
-
+  suppliers = bidders_named(state, id, names)
+  bidders = state.bidders(id)
+  add_conflicts(edit state.conflicts, tx.user_id, suppliers, tx.now)
   state.panels.put((id, tx.user_id), :declared)
-  conflicts = state.bidders(id).filter(supplier => state.has_conflict(tx.user_id, supplier))
+  conflicts = conflicts_among(state.conflicts, tx.user_id, bidders)
   http.json_of(200, Declaration { conflicts: state.names_of(conflicts) })
+}
+
+fn bidders_named(state: State, tender_id: Str, names: [Text]) -> List<Text> {
+  names.map(name => {
+    if state.id_of(:supplier, name) is some(supplier) and state.bids.has((tender_id, supplier)) {
+      return supplier
+    }
+
+    fail error.with_field(error.bad_request("names someone who has no bid here"), "conflicts")
+  })
+}
+
+// This and `add_conflicts` take just their table, so that secrecy.stet needn't follow their loops.
+fn conflicts_among(
+  conflicts: store.Table<(Text, Text), Moment>,
+  evaluator: Str,
+  suppliers: [Text],
+) -> List<Text> {
+  suppliers.filter(supplier => conflicts.has((evaluator, supplier)))
+}
+
+fn add_conflicts(
+  edit conflicts: store.Table<(Text, Text), Moment>,
+  evaluator: Str,
+  suppliers: [Text],
+  now: Moment,
+) {
+  for supplier in suppliers {
+    if not conflicts.has((evaluator, supplier)) { conflicts.insert((evaluator, supplier), now) }
+  }
 }

@@ -2,12 +2,16 @@
 import error
 import server/http { Response }
 import server/private_rows { Private }
+import server/saved_state { Tx }
 import ./access { Viewer }
 import ./awards
 import ./bids
+import ./offers { Offer }
+import ./panels
 import ./scores
-import ./state { Bid, State }
+import ./state { Bid, Scorecard, State }
 import ./tenders
+import ./terms { Terms }
 
 // A supplier's bid in a tender, or none for no bid, as it might have been.
 pub data OtherBid { tender_id: Text, supplier: Text, bid: Private<Bid>? }
@@ -77,6 +81,87 @@ pub fn sealed_bid_changes_no_read(
   }
 
   after = asked.outcome(state, viewer)
+  proof_only(identical(before, after))
+}
+
+// Every route that changes a tender's records, apart from lodging a bid and making the award.
+pub type Write =
+  | publish(Terms)
+  | withdraw(id: Text)
+  | appoint(id: Text, evaluator: Text)
+  | dismiss(id: Text, evaluator: Text)
+  | declare(id: Text, conflicts: List<Text>)
+  | score(id: Text, supplier: Text, card: Scorecard)
+
+fn Write.reply(self, edit state: State, edit tx: Tx) -> Response {
+  match self {
+    :publish(terms) => tenders.save_tender(edit state, edit tx, terms)
+    :withdraw(id) => bids.remove_bid(edit state, tx, id)
+    :appoint(id, evaluator) => panels.add_seat(edit state, id, evaluator)
+    :dismiss(id, evaluator) => panels.remove_seat(edit state, id, evaluator)
+    :declare(id, conflicts) => panels.save_declaration(edit state, edit tx, id, conflicts)
+    :score(id, supplier, card) => scores.save_scorecard(edit state, tx, id, supplier, card)
+  }
+}
+
+// Makes the change on a copy.
+fn dry_run(
+  state: State,
+  tx: Tx,
+  change: fn(edit State, edit Tx) -> Response fails error.Error,
+) -> Outcome {
+  var draft = copy state, draft_tx = copy tx
+
+  // allow(lost-edit): only the reply matters
+  :replied(change(edit draft, edit draft_tx) catch refusal { return :refused(refusal) })
+}
+
+// Nor does a sealed bid make a difference to the reply to anyone else's write.
+pub fn sealed_bid_changes_no_write(
+  edit state: State,
+  tx: Tx,
+  asked: Write,
+  other: OtherBid,
+) -> ProofOnly<Bool> fails nothing {
+  claim result
+
+  if not other.is_sealed_from(state, tx.user_id) { return proof_only(true) }
+  spec was = state
+  before = dry_run(state, tx, (draft, draft_tx) => asked.reply(edit draft, edit draft_tx))
+  other.put_in(edit state)
+  proof if asked is :declare(id, _) and id != other.tender_id { same_bidders(was, state, id) }
+  after = dry_run(state, tx, (draft, draft_tx) => asked.reply(edit draft, edit draft_tx))
+  proof_only(identical(before, after))
+}
+
+// A supplier who lodges a bid can learn just one thing about its rivals: whether they've filled the
+// tender.
+pub fn sealed_bid_changes_no_receipt(
+  edit state: State,
+  tx: Tx,
+  id: Str,
+  offer: Offer,
+  other: OtherBid,
+) -> ProofOnly<Bool> fails nothing {
+  claim result
+
+  if not other.is_sealed_from(state, tx.user_id) { return proof_only(true) }
+  was_full = state.bids.count_under(id) >= 500
+  before =
+    dry_run(state, tx, (draft, draft_tx) => bids.save_bid(edit draft, edit draft_tx, id, offer))
+  other.put_in(edit state)
+  if id == other.tender_id and was_full != (state.bids.count_under(id) >= 500) {
+    return proof_only(true)
+  }
+
+  prove was_full == (state.bids.count_in(:under(id)) >= 500)
+  after =
+    dry_run(state, tx, (draft, draft_tx) => bids.save_bid(edit draft, edit draft_tx, id, offer))
+
+  // Taking the cases one at a time makes this proof much quicker.
+  prove (before is :replied(_)) == (after is :replied(_))
+  prove if before is :replied(_) { identical(before, after) }
+  prove if before is :refused(_) { identical(before, after) }
   proof_only(identical(before, after))
 }
 

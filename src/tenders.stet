@@ -54,16 +54,18 @@ fn tender_view(id: Str, tender: Tender) -> TenderView {
 }
 
 fn publish(caller: Staff<Text>, request: Request, terms: Terms) -> Response {
-  database.write(request, caller, (state, tx) => {
-    if terms.closes_at <= tx.now {
-      fail error.with_field(error.bad_request("has to be in the future"), "closes_at")
-    }
+  database.write(request, caller, (state, tx) => save_tender(edit state, edit tx, terms))
+}
 
-    id = tx.new_id()
-    tender = Tender { terms, published_by: tx.user_id, published_at: tx.now, stage: :bidding }
-    state.tenders.insert(id, tender)
-    Created(tender_view(id, tender)).respond()
-  })
+pub fn save_tender(edit state: State, edit tx: Tx, terms: Terms) -> Response {
+  if terms.closes_at <= tx.now {
+    fail error.with_field(error.bad_request("has to be in the future"), "closes_at")
+  }
+
+  id = tx.new_id()
+  tender = Tender { terms, published_by: tx.user_id, published_at: tx.now, stage: :bidding }
+  state.tenders.insert(id, tender)
+  Created(tender_view(id, tender)).respond()
 }
 
 fn show(_: Anyone, request: Request, id: Str) -> TenderView {
