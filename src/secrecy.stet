@@ -3,9 +3,11 @@ import error
 import server/http { Response }
 import server/private_rows { Private }
 import server/saved_state { Tx }
+import server/store
 import ./access { Viewer }
 import ./awards
 import ./bids
+import ./contest { Contest }
 import ./offers { Offer }
 import ./panels
 import ./scores
@@ -41,7 +43,7 @@ pub type Read =
   | notice(id: Text)
   | debrief(id: Text, supplier: Text)
 
-type Outcome = replied(Response) | refused(error.Error)
+type Outcome<T> = replied(T) | refused(error.Error)
 
 fn Read.reply(self, state: State, viewer: Viewer) -> Response {
   match self {
@@ -58,7 +60,7 @@ fn Read.reply(self, state: State, viewer: Viewer) -> Response {
   }
 }
 
-fn Read.outcome(self, state: State, viewer: Viewer) -> Outcome {
+fn Read.outcome(self, state: State, viewer: Viewer) -> Outcome<Response> {
   :replied(@reply(state, viewer) catch refusal { return :refused(refusal) })
 }
 
@@ -104,19 +106,22 @@ fn Write.reply(self, edit state: State, edit tx: Tx) -> Response {
   }
 }
 
-// Makes the change on a copy.
+// Makes the change on a copy. The outcome has every table but the bids, so that a change can't
+// copy a sealed bid to where it may be read.
 fn dry_run(
   state: State,
   tx: Tx,
   change: fn(edit State, edit Tx) -> Response fails error.Error,
-) -> Outcome {
+) -> Outcome<(Response, State)> {
   var draft = copy state, draft_tx = copy tx
 
-  // allow(lost-edit): only the reply matters
-  :replied(change(edit draft, edit draft_tx) catch refusal { return :refused(refusal) })
+  // allow(lost-edit): nothing is meant to be saved
+  reply = change(edit draft, edit draft_tx) catch refusal { return :refused(refusal) }
+  draft.bids = store.Table()
+  :replied((reply, draft))
 }
 
-// Nor does a sealed bid make a difference to the reply to anyone else's write.
+// Nor does a sealed bid make a difference to anyone else's write, or to its reply.
 pub fn sealed_bid_changes_no_write(
   edit state: State,
   tx: Tx,
@@ -147,6 +152,7 @@ pub fn sealed_bid_changes_no_receipt(
 
   if not other.is_sealed_from(state, tx.user_id) { return proof_only(true) }
   was_full = state.bids.count_under(id) >= 500
+  spec own_bid = state.bids.row((id, tx.user_id))
   before =
     dry_run(state, tx, (draft, draft_tx) => bids.save_bid(edit draft, edit draft_tx, id, offer))
   other.put_in(edit state)
@@ -154,15 +160,37 @@ pub fn sealed_bid_changes_no_receipt(
     return proof_only(true)
   }
 
+  prove identical(own_bid, state.bids.row((id, tx.user_id)))
   prove was_full == (state.bids.count_in(:under(id)) >= 500)
   after =
     dry_run(state, tx, (draft, draft_tx) => bids.save_bid(edit draft, edit draft_tx, id, offer))
 
-  // Taking the cases one at a time makes this proof much quicker.
+  // Taking the cases one at a time makes this proof quicker.
   prove (before is :replied(_)) == (after is :replied(_))
-  prove if before is :replied(_) { identical(before, after) }
+  prove if before is :replied(a) and after is :replied(b) { identical(a.0, b.0) }
+  prove if before is :replied(a) and after is :replied(b) { identical(a.1, b.1) }
   prove if before is :refused(_) { identical(before, after) }
   proof_only(identical(before, after))
+}
+
+fn gathered(state: State, officer: Viewer, id: Str) -> Outcome<Contest> {
+  :replied(contest.gather(state, officer, id) catch refusal { return :refused(refusal) })
+}
+
+// Asking for the award too early gives nothing away. This doesn't cover another tender's award,
+// whose winners `State.rules` ties to that tender's own bids.
+pub fn sealed_bid_changes_no_early_award(
+  edit state: State,
+  officer: Viewer,
+  other: OtherBid,
+) -> ProofOnly<Bool> fails nothing {
+  claim result
+
+  if not other.is_sealed_from(state, officer.id) { return proof_only(true) }
+  before = gathered(state, officer, other.tender_id)
+  other.put_in(edit state)
+  after = gathered(state, officer, other.tender_id)
+  proof_only(before is :refused(_) and identical(before, after))
 }
 
 proof fn same_bidders(a: State, b: State, id: Str) {
