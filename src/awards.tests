@@ -1,5 +1,5 @@
 import tasks
-import server/scenarios { Reply, anonymous, kill, start }
+import server/scenarios { Reply, anonymous, kill, start, wait }
 import ./scenes { Cast, close_bidding, declare, offer, scorecard, with_server }
 
 with scenarios
@@ -80,28 +80,55 @@ test "scores stop counting once their evaluator declares a conflict, even in ano
 
 test "a score that races the award is either counted or refused" {
   with_server(() => {
-    cast = Cast()
-    tender = cast.start_tender()
-    cast.score_evenly(tender)
+    (admin, eve) = (scenes.log_in("admin"), scenes.join("eve", "evaluator"))
+    (acme, bolt) = (scenes.join("acme", "supplier"), scenes.join("bolt", "supplier"))
+    tender = scenes.publish_until(admin, scenes.now() + 100ms)
+    for supplier in [acme, bolt] { _ = supplier.put("{tender}/bid", offer([(1, 900)])) }
+    _ = admin.put("{tender}/panel/eve", "")
+    wait(100ms)
+    _ = declare(eve, tender)
+    for name in ["acme", "bolt"] {
+      _ = eve.put("{tender}/bids/{name}/scores", scorecard([1], 50, 50))
+    }
+
     award = "{tender}/award"
     (first, second, revision) = simulate(only: [], () => {
       tasks.all(
-        () => cast.admin.post(award, ""),
-        () => cast.admin.post(award, ""),
-        () => favor_acme(cast, tender),
+        () => admin.post(award, ""),
+        () => admin.post(award, ""),
+        () => eve.put("{tender}/bids/bolt/scores", scorecard([1], 60, 50)),
       )
     })
 
-    replies = [first, second, cast.admin.post(award, "")]
+    replies = [first, second, admin.post(award, "")]
     expect replies.count(reply => reply.status() == 201) == 1
     for reply in replies {
       if reply.status() == 409 {
         expect reply.text_at("error") == "scores_changed"
       } else {
-        expect (revision.status(), winners_in(reply)) is (204, "bolt acme acme")
-          | (409, "acme acme bolt")
+        expect (revision.status(), winners_in(reply)) is (204, "bolt null null")
+          | (409, "acme null null")
       }
     }
+  })
+}
+
+// This is much shorter than the test above, so it's tried in many more orders.
+test "a conflict that races the award either keeps its marks out or is refused" {
+  with_server(() => {
+    (admin, acme, eve) =
+      (scenes.log_in("admin"), scenes.join("acme", "supplier"), scenes.join("eve", "evaluator"))
+    tender = scenes.publish_until(admin, scenes.now() + 100ms)
+    _ = acme.put("{tender}/bid", offer([(1, 900)]))
+    _ = admin.put("{tender}/panel/eve", "")
+    wait(200ms)
+    _ = declare(eve, tender)
+    expect eve.put("{tender}/bids/acme/scores", scorecard([1], 50, 50)).status() == 204
+    (award, conflict) = simulate(only: [], () => {
+      tasks.all(() => admin.post("{tender}/award", ""), () => declare(eve, tender, ["acme"]))
+    })
+
+    expect (award.status(), conflict.status()) is (201, 409) | (409, 200)
   })
 }
 

@@ -1,7 +1,6 @@
 import sim
 import tasks
-import time
-import server/scenarios { anonymous, becomes_true, checkpoint, day, kill, move_clock, start, wait }
+import server/scenarios { anonymous, day, kill, move_clock, start, wait }
 import server/two_worlds
 import ./scenes { close_bidding, join, log_in, offer, publish, with_server }
 
@@ -137,22 +136,27 @@ test "setting the clock back doesn't reopen a tender" {
 }
 
 test "a revision that races the closing is either in the opened bid or refused" {
+  delay = 1ms * each(0..20)  // The tender closes about halfway through these.
   with_server(() => {
     (admin, acme) = (log_in("admin"), join("acme", "supplier"))
-    tender = publish(admin)
-    _ = acme.put("{tender}/bid", offer([(1, 900)]))
-    closes_at = time.parse("2027-03-02T09:00:00Z") else panic("that's a time")
-    move_clock(closes_at - Moment.from_ms(checkpoint().at) - 3s)
+    tender = scenes.publish_until(admin, scenes.now() + 30ms)
+    expect acme.put("{tender}/bid", offer([(1, 900)])).status() == 201
     (revision, opened) = simulate(
       only: [],
       () => tasks.all(
         () => {
-          wait(2990ms + 1ms * Sim.below(20))
+          wait(delay)
           acme.put("{tender}/bid", offer([(1, 800)]))
         },
         () => {
-          expect becomes_true(10s, () => admin.get("{tender}/bids").status() == 200)
-          admin.get("{tender}/bids/acme").int_at("offer.quotes.0.price_cents")
+          var reply = admin.get("{tender}/bids/acme")
+          for _ in 0..1_000 {
+            if reply.status() != 403 { break }
+            wait(10ms)
+            reply = admin.get("{tender}/bids/acme")
+          }
+
+          reply.int_at("offer.quotes.0.price_cents")
         },
       ),
     )

@@ -1,6 +1,6 @@
 // Steps that the scenes share. A scene runs the real server on a simulated network, disk and clock.
 import json
-import server/scenarios { Reply, TestClient, anonymous, as_user, day, move_clock, wait }
+import server/scenarios { Reply, TestClient, anonymous, as_user, checkpoint, day, move_clock, wait }
 import ./main
 
 pub fn with_server(scene: fn()) {
@@ -45,6 +45,18 @@ pub const school_meals = """
 // Returns the new tender's path.
 pub fn publish(officer: TestClient) -> Text {
   "/tenders/{officer.post("/tenders", school_meals).text_at("id")}"
+}
+
+pub fn now() -> Moment { Moment.from_ms(checkpoint().at) }
+
+pub fn school_meals_until(closes_at: Moment) -> Text {
+  school_meals.replace("2027-03-02T09:00:00Z", "{closes_at}")
+}
+
+// A simulation repeats its whole scene for each order that it tries, so it gets more of them with a
+// tender that closes soon.
+pub fn publish_until(officer: TestClient, closes_at: Moment) -> Text {
+  "/tenders/{officer.post("/tenders", school_meals_until(closes_at)).text_at("id")}"
 }
 
 // Takes each lot's number and price, and the bundles as JSON.
