@@ -14,19 +14,23 @@ fn set_up_supplier(name: Str) -> Customer {
   _ = scenes.approved_officer("buyer-{name}")
   _ = admin.delete("/officers/buyer-{name}")
 
-  closing = scenes.school_meals.replace(
-    "2027-03-02T09:00:00Z",
-    "{Moment.from_ms(scenarios.checkpoint().at) + 1m}",
-  )
-  tenders = [closing, closing, scenes.school_meals].map(
+  closing = scenes.school_meals_until(scenes.now() + 1m)
+  described = scenes.school_meals
+    .replace(`"closes_at"`, `"description": "Lunches", "closes_at"`)
+    .replace(`"budget_cents"`, `"description": "Ten schools", "budget_cents"`)
+    .replace(`"higher_quality"`, `"more_suppliers"`)
+  tenders = [closing, closing, described].map(
     terms => "/tenders/{admin.post("/tenders", terms).text_at("id")}"
   )
-  bid = offer([(1, 900), (2, 900)], `[{"lots": [1, 2], "discount_percent": 5}]`)
-    .replace("Soup", "Soup by {name}")
+  bundled = offer([(1, 900), (2, 900)], `[{"lots": [1, 2], "discount_percent": 5}]`)
+  bid = bundled.replace("Soup", "Soup by {name}")
   for tender in tenders {
     expect supplier.put("{tender}/bid", bid).status() == 201
     expect admin.put("{tender}/panel/judge-{name}", "").status() == 204
   }
+
+  rivals = ["rival-{name}", "other-rival-{name}"]
+  for rival in rivals { _ = join(rival, "supplier").put("{tenders[1]}/bid", bundled) }
 
   scenarios.move_clock(1m)
   scenarios.wait(5s)
@@ -37,6 +41,7 @@ fn set_up_supplier(name: Str) -> Customer {
     _ = evaluator.get("{tender}/bids/{name}/scores")
   }
 
+  expect declare(evaluator, tenders[1], rivals).status() == 200
   expect admin.post("{tenders[0]}/award", "").status() == 201
   _ = supplier.get("{tenders[0]}/bids/{name}/debrief")
   expect supplier.delete("{tenders[2]}/bid").status() == 204
@@ -65,7 +70,7 @@ test "each route keeps suppliers apart" {
 
   // Tenders and their winners are public, and any supplier may bid in any tender.
   access_test.run(with_server, set_up_supplier, [
-    :shared_input("/tenders/*", "id"),
+    :shared_input("PUT /tenders/:id/bid", "id"),
     :shared("GET /tenders"),
     :shared("GET /tenders/:id"),
     :shared("GET /tenders/:id/award"),
