@@ -179,3 +179,33 @@ test "before closing, nobody else can tell that there's a bid" {
     }
   })
 }
+
+// secrecy.stet's proofs leave out the award of another tender.
+test "another tender's award doesn't show whether a sealed bid was revised or withdrawn" {
+  set_time_limit(5m)
+  two_worlds.run(with_server, worlds => {
+    cast = scenes.Cast()
+    closed = cast.start_tender()
+    cast.score_evenly(closed)
+    open = scenes.publish_until(cast.admin, scenes.now() + day)
+    for supplier in [cast.acme, cast.bolt] {
+      expect supplier.put("{open}/bid", offer([(1, 900)])).status() == 201
+    }
+
+    bundled = offer([(2, 700), (3, 800)], `[{"lots": [2, 3], "discount_percent": 10}]`)
+    _ = worlds.secretly_either(
+      owner: cast.acme,
+      outsiders: [cast.admin, cast.bolt],
+      () => cast.acme.put("{open}/bid", bundled),
+      () => cast.acme.delete("{open}/bid"),
+    )
+
+    expect cast.admin.post("{closed}/award", "").status() == 201
+    expect cast.bolt.put("{open}/bid", offer([(2, 800)])).status() == 200
+    expect cast.admin.put("{open}/panel/eve", "").status() == 204
+    for outsider in [cast.admin, cast.bolt] {
+      _ = outsider.delete("{open}/bid")
+      _ = outsider.delete("{open}/panel/eve")
+    }
+  })
+}
