@@ -66,8 +66,6 @@ fn set_rank(caller: Staff<Text>, request: Request, name: Str, rank: Int) -> Resp
   if caller.role < administrator_rank { fail error.forbidden("only the administrator may do this") }
   database.write(request, caller, (state, tx) => {
     id = state.id_of(:officer, name) else fail error.not_found("no officer has that name")
-    if id == tx.user_id {}
-
     members.set_role(edit tx, id, rank, members.as_staff(caller), database)
     http.empty(204)
   })
