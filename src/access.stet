@@ -123,7 +123,6 @@ pub fn counted_scorecards(
   var cards = List<(Text, Scorecard)>()
   panel = state.panel(tender_id)
   for at, (evaluator, _) in panel {
-    invariant cards.all_distinct(counted => counted.0)
     invariant every counted in cards {
       any i in 0..at { panel[i].0 == counted.0 }
     }

@@ -42,6 +42,8 @@ fn make(caller: Staff<Text>, request: Request, id: Str) -> Response {
     state.tenders.put(id, tender)
     winners = decision.winners()
     state.awards.insert(id, Award { winners, made_by: tx.user_id, made_at: tx.now })
+
+    // `State.rules` requires this of any change that saves an award.
     prove state.awards.row(id) is some(award)
       and contest_rules.is_right_award(before, state, id, award.winners)
 

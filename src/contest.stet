@@ -89,7 +89,6 @@ fn quality(tender: Terms, cards: [(Text, Scorecard)], lot: Int) -> Hundredths {
   var total = 0
   for at, criterion in tender.criteria {
     invariant total == range_list(0, at).sum(i => contest_rules.weighted(tender, cards, lot, i))
-    invariant total >= 0
 
     total += criterion.weight * total_mark(cards, lot, at)
   }

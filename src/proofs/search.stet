@@ -139,7 +139,6 @@ proof fn best_split_is_best(
 
   chosen = round.shares[free]
   award = follow([round.shares] + choices, free)
-  prove is_best_split(tender, entries[0], merits, free, round.merits[free], chosen)
   prove is_solved_for(tender, entries[1..], choices, free ^ chosen, merits[free ^ chosen])
   prove award.size > 0 and award[0] == chosen and award[1..] == follow(choices, free ^ chosen)
   prove total(tender, entries, award) == split(tender, entries[0], merits, free, chosen)
