@@ -14,6 +14,11 @@
   to set a minimum quality. So a poor bid wins a lot that nobody else can take, and someone with many
   accounts could get around the cap, or use up a tender's 500 bids. If that matters, suppliers need
   to be approved as officers are.
+- **Is the number of bids a secret?** We keep it from everyone until closing, with two exceptions. A
+  supplier who is refused learns that the tender is full. And a receipt starts with the time, or with
+  a counter if the clock hasn't moved on since the last one. So after the clock is set back, a
+  supplier who revises twice can count the bids, tenders and accounts that were made in between. That
+  doesn't say whose they were, in which tender, or what was in them.
 
 ## Rules that must always hold
 1. Until closing, nobody but me can see my bid, or tell what's in it.

@@ -73,25 +73,52 @@ Each tender's `method` gives the exact rules. The search is exact. At the larges
 bids for all of 16 lots, it takes a little over a minute, and 20 such bids take about 3 seconds.
 
 ## What's proved, and what's tested
-These are proved, taking the sign-in and the store on trust:
-- Before closing, a stored bid can only be opened for its own supplier. Afterward it can also be
-  opened for an officer, or for a panel member who has made a declaration.
-- Neither of those opens it for someone with a recorded conflict with its supplier. Such a person
-  can't save a score for it, their earlier scores aren't among those fetched for the award, and a
-  conflict is never withdrawn.
+The proofs take the sign-in, the store and the HTTP library on trust. They're about requests that
+end without a panic.
+
+### Proved of every change, whichever route or job makes it
 - Only its supplier changes a bid, and no bid changes from the closing time on. A tender never
   closes early or reopens.
-- Published terms never change. Nor do an award, its scores or its debriefs.
-- Given the scored bids, the search's answer gives no lot twice, gives only lots that were bid for,
-  and respects the cap. No other such combination beats it under the four rules above.
-- A price is only discounted when a whole bundle that has its lot is won, by the largest such
-  discount.
+- Only an officer publishes a tender, makes its award, or appoints and dismisses its panel.
+- Only evaluators sit on panels. A seat can only be declared by its holder, between the closing and
+  the award. Nobody records another person's conflict, and a conflict is never withdrawn.
+- A score is only saved by a panel member who has made a declaration, and has no recorded conflict
+  with that supplier. Marks are deleted when their evaluator is dismissed, and at no other time.
+- Published terms never change. Nor do an award, its panel, its scores or its debriefs.
+- An award is made from every bid in its tender, once each, as lodged and in order of receipt. A
+  bid's quality is the rounded mean of the weighted marks from all of the panel who have no conflict
+  with its supplier.
+- The saved winners get no lot twice, get only lots that they bid for, and are within the cap. No
+  other such combination beats them under the four rules above.
+- Each bidder gets a debrief with the award. It says truly which lots were won, and their prices. A
+  price is only discounted when a whole bundle that has its lot is won, by the largest such discount.
 
-These are only tested:
-- That replies give nothing else away, such as who has bid before closing.
-- Averaging the marks, putting bids in order of receipt, and saving and announcing the search's answer.
-- The debriefs' figures and reasons, the checks on input, and the officers' rights.
+The last three are only proved. The others are also checked as each change is saved.
+
+### Proved of today's routes
+- Before closing, a stored bid can only be opened for its own supplier. Afterward it can also be
+  opened for an officer, or for a panel member who has made a declaration. Neither of those opens it
+  for someone with a recorded conflict with its supplier.
+- Whether a supplier has a sealed bid, and what's in it, makes no difference to anyone else's reply
+  or refusal, or to what their request saves in the other tables. The exception is that a new bidder
+  is told if a tender is full. This covers the routes that src/secrecy.stet lists, which leave out
+  accounts and making another tender's award. It trusts each handler to pass on its real caller, and
+  says nothing of timing, or of the ids that the store hands out (see NOTES.md).
+- A supplier's bid is accepted exactly when the tender is open, the bid fits its terms, and it's a
+  revision or there are fewer than 500 bids. That's once its JSON has been read, and if the store has
+  room.
+- The offer, marks and conflicts that an accepted request sends are the ones that are saved.
+- The public notice names the saved winners.
+
+### Only tested
+- That an award is made once scoring is complete, and that tenders close on time. The proofs only say
+  that neither happens wrongly.
+- That receipts sort in the order that bids were lodged, and that a revision gets a new one.
+- That the routes which the secrecy proof leaves out don't give a sealed bid away, and that after
+  closing, a rival or an evaluator with a conflict can't infer what's in a bid before the award.
+- The debriefs' points, mean marks, bundles and reasons.
+- The checks on terms and scorecards, the limit on a panel's size, and who may approve officers.
 - That bids survive crashes, and that races with the closing or the award end consistently.
 
-That only evaluators are appointed to panels is checked on every change. The tests also compare the
-search with trying every combination. slow/largest_tender.sh runs the largest tender.
+The tests also compare the search with trying every combination, and break each checked rule on
+purpose. slow/largest_tender.sh runs the largest tender.
