@@ -1,4 +1,5 @@
-// Proves that no reply depends on someone else's sealed bid. Nothing calls this code.
+// Proves that the replies of the routes listed here don't depend on someone else's sealed bid. Each
+// proof makes a reply twice, and changes that bid in between. Nothing calls this code.
 import error
 import server/http { Response }
 import server/private_rows { Private }
@@ -139,8 +140,8 @@ pub fn sealed_bid_changes_no_write(
   proof_only(identical(before, after))
 }
 
-// A supplier who lodges a bid can learn just one thing about its rivals: whether they've filled the
-// tender.
+// Lodging a new bid can show just one thing about its rivals: whether they've filled the tender.
+// Revising one shows nothing.
 pub fn sealed_bid_changes_no_receipt(
   edit state: State,
   tx: Tx,
@@ -156,12 +157,11 @@ pub fn sealed_bid_changes_no_receipt(
   before =
     dry_run(state, tx, (draft, draft_tx) => bids.save_bid(edit draft, edit draft_tx, id, offer))
   other.put_in(edit state)
-  if id == other.tender_id and was_full != (state.bids.count_under(id) >= 500) {
-    return proof_only(true)
-  }
+  is_newcomer = id == other.tender_id and not state.bids.has((id, tx.user_id))
+  if is_newcomer and was_full != (state.bids.count_under(id) >= 500) { return proof_only(true) }
 
   prove identical(own_bid, state.bids.row((id, tx.user_id)))
-  prove was_full == (state.bids.count_in(:under(id)) >= 500)
+  prove own_bid is not none or was_full == (state.bids.count_in(:under(id)) >= 500)
   after =
     dry_run(state, tx, (draft, draft_tx) => bids.save_bid(edit draft, edit draft_tx, id, offer))
 
