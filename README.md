@@ -70,7 +70,8 @@ Among the combinations that respect the cap, the award is the one with:
 4. then the advantage to the earlier bid.
 
 Each tender's `method` gives the exact rules. The search is exact. At the largest size, which is 500
-bids for all of 16 lots, it takes a little over a minute, and 20 such bids take about 3 seconds.
+bids for all of 16 lots, it has taken 65 to 150 seconds, depending on the machine. 20 such bids take
+3 to 6 seconds.
 
 ## What's proved, and what's tested
 The proofs take the sign-in, the store and the HTTP library on trust. They're about requests that
