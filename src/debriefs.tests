@@ -40,6 +40,11 @@ test "the loser of a tie is told which tiebreak decided" {
     == [:won, :more_suppliers]
 }
 
+test "a bidder whose bundle would have matched the winner isn't told that it was outscored" {
+  twin = bidder([(1, 100), (2, 100)], [Bundle { lots: [1, 2], discount_percent: 20 }])
+  expect not outcomes(tender_of([100, 100], 2), [twin, twin]).has(:outscored)
+}
+
 test "an explanation never contradicts the figures beside it" {
   var rng = random.new(2)
   for _ in 0..1_500 {
