@@ -147,6 +147,29 @@ pub spec fn states_prices(debrief: Debrief, entry: Entry, won: LotSet) -> Bool {
     }
 }
 
+// The lot's winner earned more on it than this bidder could have, with any of its discounts.
+pub spec fn is_outscored(judged: Contest, shares: [LotSet], bidder: Int, index: Int) -> Bool {
+  any at, winner in judged.contenders {
+    shares.get(at) is some(share)
+      and award_rules.has(share, index)
+      and judged.contenders.get(bidder) is some(own)
+      and falls_short(
+        judged.terms,
+        own.entry,
+        index,
+        award_rules.value(judged.terms, winner.entry, share, index),
+      )
+  }
+}
+
+pub spec fn falls_short(tender: Terms, entry: Entry, index: Int, target: Int) -> Bool {
+  every won: LotSet {
+    if award_rules.has(won, index) and award_rules.is_subset(won, entry.lots) {
+      award_rules.value(tender, entry, won, index) < target
+    }
+  }
+}
+
 spec fn stored_debrief(state: State, tender_id: Str, supplier: Str) -> Debrief? {
   (try state.debriefs.row((tender_id, supplier))).read(private_rows.read_as(supplier))
 }

@@ -42,6 +42,11 @@ data Standing { entry: read Entry, won: LotSet }
 
 pub fn debrief(judged: Contest, shares: [LotSet], bidder: Int) -> Debrief {
   claim contest_rules.states_prices(result, judged.contenders[bidder].entry, shares[bidder])
+  claim every each in result.lots {
+    if each.outcome is :outscored {
+      contest_rules.is_outscored(judged, shares, bidder, each.lot - 1)
+    }
+  }
 
   (tender, contender) = (judged.terms, judged.contenders[bidder])
   own = Standing { entry: contender.entry, won: shares[bidder] }
