@@ -51,3 +51,5 @@
 - If the scores change during the search, the request gets 409 `scores_changed` and can be repeated.
   Asking for an award that has been made returns it.
 - The public notice has no prices. A debrief shows only a winner's name and total points.
+- A bidder whose bundle would have matched the winner on a lot is told that the bundle lost as a
+  whole. It isn't told which rule decided that, since finding out would take another search.

@@ -7,15 +7,16 @@ import ./merit { Entry, LotIndex, LotSet, Merit }
 import ./offers { TwoPlaces }
 import ./terms { Terms, Tiebreak }
 
-pub table Outcome | explanation: Str {
-  won             | "You won this lot."
-  outscored       | "The winner earned more points on this lot."
-  cap_reached     | "You won as many lots as one supplier may, and the best award gave you the others."
-  winners_bundle  | "The winner's discount on other lots depends on this one, and outweighs any lead of yours."
-  lower_price     | "An award with you on this lot was worth the same, and lost the tiebreak on price."
-  higher_quality  | "An award with you on this lot was worth the same, and lost the tiebreak on quality."
-  more_suppliers  | "An award with you on this lot was worth the same, and had fewer suppliers."
-  earlier_bid     | "An award with you on this lot tied on everything, and the winner's bid came first."
+pub table Outcome   | explanation: Str {
+  won               | "You won this lot."
+  outscored         | "The winner earned more points on this lot."
+  cap_reached       | "You won as many lots as one supplier may, and the best award gave you the others."
+  winners_bundle    | "The winner's discount on other lots depends on this one, and outweighs any lead of yours."
+  lower_price       | "An award with you on this lot was worth the same, and lost the tiebreak on price."
+  higher_quality    | "An award with you on this lot was worth the same, and lost the tiebreak on quality."
+  more_suppliers    | "An award with you on this lot was worth the same, and had fewer suppliers."
+  earlier_bid       | "An award with you on this lot tied on everything, and the winner's bid came first."
+  incomplete_bundle | "A bundle's discount would have given you at least the winner's points on this lot, but any award that gave you that whole bundle was worse or lost a tie."
 }
 
 pub data Winner { name: Text, points: TwoPlaces }
@@ -88,21 +89,31 @@ fn Standing.points(self, tender: Terms, index: LotIndex) -> TwoPlaces {
   TwoPlaces.units(@value(tender, index) / tender.lots[index].budget_cents)
 }
 
+// Says how this bid is behind the winner on a lot, or returns none if it isn't.
+fn Standing.shortfall(self, tender: Terms, index: LotIndex, winner: Standing) -> Outcome? {
+  claim result != some(:won)
+  claim if result == some(:outscored) {
+    contest_rules.falls_short(tender, @entry, index, winner.value(tender, index))
+  }
+
+  target = winner.value(tender, index)
+  if @value(tender, index) >= target { return none }
+  with_every_discount = Standing { entry: @entry, won: @entry.lots }
+  if with_every_discount.value(tender, index) >= target { return :incomplete_bundle }
+  :outscored
+}
+
 // Finds the first rule by which the award beats the same award with this lot moved to the bidder.
 fn outcome_of(tender: Terms, index: LotIndex, own: Standing, winner: Standing?) -> Outcome {
   if merit.holds(own.won, index) { return :won }
-  is_outscored = winner is some(other) and other.value(tender, index) > own.value(tender, index)
-  if own.won.count_ones() >= tender.max_lots_per_supplier {
-    return if is_outscored { :outscored } else { :cap_reached }
-  }
+  shortfall = if winner is some(other) { own.shortfall(tender, index, other) } else { none }
+  if own.won.count_ones() >= tender.max_lots_per_supplier { return shortfall else :cap_reached }
 
   rival = winner else panic("a lot is awarded if one of its bidders has room for it")
   lot = merit.lot_set([index + 1])
   made = own.entry.merit(tender, own.won).plus(rival.entry.merit(tender, rival.won))
   moved = own.entry.merit(tender, own.won | lot).plus(rival.entry.merit(tender, rival.won ^ lot))
-  if moved.value < made.value {
-    return if is_outscored { :outscored } else { :winners_bundle }
-  }
+  if moved.value < made.value { return shortfall else :winners_bundle }
 
   match deciding_tiebreak(tender, made, moved) {
     some(:lower_price) => :lower_price

@@ -42,7 +42,9 @@ test "the loser of a tie is told which tiebreak decided" {
 
 test "a bidder whose bundle would have matched the winner isn't told that it was outscored" {
   twin = bidder([(1, 100), (2, 100)], [Bundle { lots: [1, 2], discount_percent: 20 }])
-  expect not outcomes(tender_of([100, 100], 2), [twin, twin]).has(:outscored)
+  tender = tender_of([100, 100], 2)
+  expect outcomes(tender, [twin, twin]) == [:incomplete_bundle, :incomplete_bundle]
+  expect outcomes(tender, [bidder([(1, 81), (2, 70)]), twin]) == [:incomplete_bundle, :outscored]
 }
 
 test "an explanation never contradicts the figures beside it" {
@@ -66,6 +68,8 @@ test "an explanation never contradicts the figures beside it" {
           :cap_reached => wins == tender.max_lots_per_supplier and result.points >= winner.points
           :winners_bundle =>
             all[winner_at].bundles.any(bundle => bundle.won_whole and bundle.lots.has(result.lot))
+          :incomplete_bundle => winner.points >= result.points
+            and each.bundles.any(bundle => not bundle.won_whole and bundle.lots.has(result.lot))
           :earlier_bid => winner_at < at
           :lower_price | :higher_quality | :more_suppliers =>
             tender.tiebreaks.any(rule => rule.name == result.outcome.name)
