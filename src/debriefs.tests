@@ -47,6 +47,13 @@ test "a bidder whose bundle would have matched the winner isn't told that it was
   expect outcomes(tender, [bidder([(1, 81), (2, 70)]), twin]) == [:incomplete_bundle, :outscored]
 }
 
+test "a lead that's too small to show in the points is explained" {
+  bidders = [bidder([(1, 89_990_000)]), bidder([(1, 90_000_000)])]
+  lost = debriefs_of(tender_of([100_000_000], 1), bidders)[1].lots[0]
+  expect lost.winner?.points == some(lost.points)
+  expect lost.outcome is not :outscored
+}
+
 test "an explanation never contradicts the figures beside it" {
   var rng = random.new(2)
   for _ in 0..1_500 {
