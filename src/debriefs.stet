@@ -49,6 +49,11 @@ pub fn debrief(judged: Contest, shares: [LotSet], bidder: Int) -> Debrief {
     }
   }
 
+  // Whoever is told that the winner had more points can see it in the figures.
+  claim every each in result.lots {
+    if each.outcome is :outscored { each.winner is some(winner) and winner.points > each.points }
+  }
+
   (tender, contender) = (judged.terms, judged.contenders[bidder])
   own = Standing { entry: contender.entry, won: shares[bidder] }
   lots = merit.indexes(own.entry.lots).map(index => {
