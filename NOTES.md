@@ -53,3 +53,4 @@
 - The public notice has no prices. A debrief shows only a winner's name and total points.
 - A bidder whose bundle would have matched the winner on a lot is told that the bundle lost as a
   whole. It isn't told which rule decided that, since finding out would take another search.
+- A debrief's points are rounded down to a hundredth. If that hides the winner's lead, it says so.

@@ -7,16 +7,17 @@ import ./merit { Entry, LotIndex, LotSet, Merit }
 import ./offers { TwoPlaces }
 import ./terms { Terms, Tiebreak }
 
-pub table Outcome   | explanation: Str {
-  won               | "You won this lot."
-  outscored         | "The winner earned more points on this lot."
-  cap_reached       | "You won as many lots as one supplier may, and the best award gave you the others."
-  winners_bundle    | "The winner's discount on other lots depends on this one, and outweighs any lead of yours."
-  lower_price       | "An award with you on this lot was worth the same, and lost the tiebreak on price."
-  higher_quality    | "An award with you on this lot was worth the same, and lost the tiebreak on quality."
-  more_suppliers    | "An award with you on this lot was worth the same, and had fewer suppliers."
-  earlier_bid       | "An award with you on this lot tied on everything, and the winner's bid came first."
-  incomplete_bundle | "A bundle's discount would have given you at least the winner's points on this lot, but any award that gave you that whole bundle was worse or lost a tie."
+pub table Outcome    | explanation: Str {
+  won                | "You won this lot."
+  outscored          | "The winner earned more points on this lot."
+  cap_reached        | "You won as many lots as one supplier may, and the best award gave you the others."
+  winners_bundle     | "The winner's discount on other lots depends on this one, and outweighs any lead of yours."
+  lower_price        | "An award with you on this lot was worth the same, and lost the tiebreak on price."
+  higher_quality     | "An award with you on this lot was worth the same, and lost the tiebreak on quality."
+  more_suppliers     | "An award with you on this lot was worth the same, and had fewer suppliers."
+  earlier_bid        | "An award with you on this lot tied on everything, and the winner's bid came first."
+  incomplete_bundle  | "A bundle's discount would have given you at least the winner's points on this lot, but any award that gave you that whole bundle was worse or lost a tie."
+  narrowly_outscored | "The winner earned more points on this lot, by less than the hundredth of a point that's shown."
 }
 
 pub data Winner { name: Text, points: TwoPlaces }
@@ -99,13 +100,18 @@ fn Standing.shortfall(self, tender: Terms, index: LotIndex, winner: Standing) ->
   claim result != some(:won)
   claim if result == some(:outscored) {
     contest_rules.falls_short(tender, @entry, index, winner.value(tender, index))
+      and winner.points(tender, index) > @points(tender, index)
   }
 
   target = winner.value(tender, index)
   if @value(tender, index) >= target { return none }
   with_every_discount = Standing { entry: @entry, won: @entry.lots }
   if with_every_discount.value(tender, index) >= target { return :incomplete_bundle }
-  :outscored
+  if winner.points(tender, index) > @points(tender, index) {
+    :outscored
+  } else {
+    :narrowly_outscored
+  }
 }
 
 // Finds the first rule by which the award beats the same award with this lot moved to the bidder.

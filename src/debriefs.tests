@@ -51,7 +51,7 @@ test "a lead that's too small to show in the points is explained" {
   bidders = [bidder([(1, 89_990_000)]), bidder([(1, 90_000_000)])]
   lost = debriefs_of(tender_of([100_000_000], 1), bidders)[1].lots[0]
   expect lost.winner?.points == some(lost.points)
-  expect lost.outcome is not :outscored
+  expect lost.outcome is :narrowly_outscored
 }
 
 test "an explanation never contradicts the figures beside it" {
@@ -72,6 +72,7 @@ test "an explanation never contradicts the figures beside it" {
         expect match result.outcome {
           :won => winner_at == at
           :outscored => winner.points > result.points
+          :narrowly_outscored => winner.points == result.points
           :cap_reached => wins == tender.max_lots_per_supplier and result.points >= winner.points
           :winners_bundle =>
             all[winner_at].bundles.any(bundle => bundle.won_whole and bundle.lots.has(result.lot))
