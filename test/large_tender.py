@@ -65,7 +65,8 @@ def offer(supplier, is_cheapest):
     return {"quotes": quotes, "bundles": bundles}
 
 
-def run_tender(bids, evaluators, seconds_to_bid):
+def score_tender(bids, evaluators, seconds_to_bid):
+    """Returns a tender that's ready for its award, the officer's and suppliers' tokens, and who should win."""
     admin = call("POST", "/login", body={"name": "admin", "password": PASSWORD})["token"]
     suppliers = {f"supplier{i}": join(f"supplier{i}", "supplier") for i in range(bids)}
     panel = {f"evaluator{i}": join(f"evaluator{i}", "evaluator") for i in range(evaluators)}
@@ -88,7 +89,11 @@ def run_tender(bids, evaluators, seconds_to_bid):
     with ThreadPoolExecutor(4) as pool:
         list(pool.map(evaluate, panel))
     assert not any(each["unscored"] for each in call("GET", f"{tender}/panel", admin)["evaluators"])
+    return tender, admin, suppliers, cheapest
 
+
+def run_tender(bids, evaluators, seconds_to_bid):
+    tender, admin, suppliers, cheapest = score_tender(bids, evaluators, seconds_to_bid)
     began = time.monotonic()
     notice = call("POST", f"{tender}/award", admin)
     print(f"{bids} bids and {evaluators} evaluators: the award took {time.monotonic() - began:.1f} s")
@@ -113,4 +118,5 @@ def main(bids=20, evaluators=3, seconds_to_bid=15):
         assert code == 0, "the server didn't stop cleanly"
 
 
-main(*map(int, sys.argv[1:]))
+if __name__ == "__main__":
+    main(*map(int, sys.argv[1:]))
