@@ -9,12 +9,14 @@ import server/http
 import server/members
 import server/private_rows
 import server/saved_state
+import server/slots
 import ./access
 import ./accounts
 import ./awards
 import ./bids
 import ./panels
 import ./scores
+import ./search
 import ./secrecy
 import ./state { database, officer_rank }
 import ./tenders
@@ -28,6 +30,9 @@ claim never uses private_rows.read_as except [
   access.counted_scorecards,
   access.debrief,
 ]
+
+// A search can take minutes, so whichever route starts one has to wait for its turn.
+claim before search.best_award(_, _) inside slots.run_when_free { true }
 
 fn add_routes(edit router: http.Router<Text>) {
   accounts.add_routes(edit router)
