@@ -49,7 +49,7 @@
 - The award waits until each evaluator has scored every bid that they have no conflict with, and each
   bid has at least one scorecard. A tender with no bids can be awarded to nobody.
 - If the scores change during the search, the request gets 409 `scores_changed` and can be repeated.
-  Asking for an award that has been made returns it.
+  Asking for an award that has been made returns it, and asking during its search waits for it.
 - The public notice has no prices. A debrief shows only a winner's name and total points.
 - A bidder whose bundle would have matched the winner on a lot is told that the bundle lost as a
   whole. It isn't told which rule decided that, since finding out would take another search.

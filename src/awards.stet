@@ -3,6 +3,7 @@ import error
 import json { Json }
 import server/http { Anyone, Request, Response, SignedIn, Staff }
 import server/private_rows { Private }
+import server/slots
 import server/verbs { Verbs }
 import ./access { Viewer }
 import ./contest { Decision }
@@ -10,17 +11,26 @@ import ./contest_rules
 import ./debriefs { Debrief }
 import ./state { Award, database, State }
 
+const time_limit = 10m
+
 pub fn add_routes(edit router: http.Router<Text>) {
   router.read("GET /tenders/:id/award", show)
   router.read("GET /tenders/:id/bids/:supplier/debrief", show_debrief)
-  router.with(http.Options { time_limit: 10m, cpu: 60s }, group => {
+  router.with(http.Options { time_limit, cpu: 60s }, group => {
     group.write("POST /tenders/:id/award", make)
   })
 }
 
+// A tender's requests take turns, so that a repeat waits for the first one's award, and doesn't
+// slow it down with a search of its own.
+fn make(caller: Staff<Text>, request: Request, id: Str) -> Response {
+  slots.run_when_free("award {id}", () => 1, time_limit, () => search_and_save(caller, request, id))
+    else fail error.unavailable()
+}
+
 // The search can be long, so it runs before the change, which then checks that nothing has moved.
 // Asking again returns the award that was made.
-fn make(caller: Staff<Text>, request: Request, id: Str) -> Response {
+fn search_and_save(caller: Staff<Text>, request: Request, id: Str) -> Response {
   if database.state().awards.has(id) { return http.json_of(200, notice(database.state(), id)) }
 
   officer = access.viewer_for(http.caller_of_staff(caller))

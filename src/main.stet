@@ -56,7 +56,7 @@ pub fn main() {
 
   // Check the settings first, since opening the data may upgrade it, and that can't be undone.
   http_config.validate(host)
-  with saved_state.Store = database.open() {
+  with saved_state.Store = database.open(), slots.Slots = slots.SlotTable.new() {
     accounts.add_administrator()
     cores.each(config.core_count(port), _ => {
       http.serve(
