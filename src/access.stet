@@ -32,6 +32,7 @@ pub fn require_supplier(state: State, viewer: Viewer) {
 pub fn own_bid(state: State, viewer: Viewer, tender_id: Str) -> Bid {
   claim if succeeds {
     state.bids.row((tender_id, viewer.id))?.owner == some(viewer.id)
+      and contest_rules.stored_bid(state, tender_id, viewer.id) == some(result)
   }
 
   stored = error.found(state.bids.get((tender_id, viewer.id)))
@@ -70,6 +71,9 @@ pub fn bidders(state: State, viewer: Viewer, tender_id: Str) -> List<Text> {
 pub fn opened_bid(state: State, viewer: Viewer, tender_id: Str, supplier: Str) -> Bid {
   claim if succeeds { viewer.is_officer and has_closed(state, tender_id) }
   claim if succeeds { state.conflicts.row((viewer.id, supplier)) is none }
+  claim if succeeds {
+    contest_rules.stored_bid(state, tender_id, supplier) == some(result)
+  }
 
   require_closed(state, tender_id)
   if not viewer.is_officer { fail error.forbidden() }
@@ -85,6 +89,13 @@ pub fn proposals(state: State, viewer: Viewer, tender_id: Str, supplier: Str) ->
   claim if succeeds { has_closed(state, tender_id) }
   claim if succeeds { state.panels.row((tender_id, viewer.id)) == some(:declared) }
   claim if succeeds { state.conflicts.row((viewer.id, supplier)) is none }
+  claim if succeeds {
+    contest_rules.stored_bid(state, tender_id, supplier) is some(bid)
+      and result.size == bid.offer.quotes.size
+      and every at, quote in bid.offer.quotes {
+        result[at].lot == quote.lot and result[at].proposal == quote.proposal
+      }
+  }
 
   if seat(state, viewer, tender_id) is not :declared {
     fail error.forbidden("declare your conflicts first", code: "undeclared")
@@ -97,6 +108,10 @@ pub fn proposals(state: State, viewer: Viewer, tender_id: Str, supplier: Str) ->
 }
 
 pub fn own_scorecard(state: State, viewer: Viewer, tender_id: Str, supplier: Str) -> Scorecard {
+  claim if succeeds {
+    contest_rules.stored_card(state, tender_id, viewer.id, supplier) == some(result)
+  }
+
   _ = proposals(state, viewer, tender_id, supplier)
   stored = error.found(state.scores.get((tender_id, viewer.id, supplier)))
   error.found(stored.read(private_rows.read_as(viewer.id)))
@@ -145,6 +160,9 @@ pub fn debrief(state: State, viewer: Viewer, tender_id: Str, supplier: Str) -> D
   }
 
   claim if succeeds { state.conflicts.row((viewer.id, supplier)) is none }
+  claim if succeeds {
+    contest_rules.stored_debrief(state, tender_id, supplier) == some(result)
+  }
 
   require_closed(state, tender_id)
   if viewer.id != supplier and not viewer.is_officer { fail error.forbidden() }

@@ -170,7 +170,7 @@ pub spec fn falls_short(tender: Terms, entry: Entry, index: Int, target: Int) ->
   }
 }
 
-spec fn stored_debrief(state: State, tender_id: Str, supplier: Str) -> Debrief? {
+pub spec fn stored_debrief(state: State, tender_id: Str, supplier: Str) -> Debrief? {
   (try state.debriefs.row((tender_id, supplier))).read(private_rows.read_as(supplier))
 }
 
