@@ -3,7 +3,8 @@
 ## Open questions about the spec
 - **Is a combination that leaves a lot unawarded ever "the best"?** A cap can force a choice between
   buying every lot and getting more value from fewer. We assume that the buyer needs every lot, so
-  the number of lots awarded comes first, and value second.
+  the number of lots awarded comes first, and value second. That can be costly: with a cap of one,
+  the only bidder for a tiny lot gets it, even if it was far the cheapest for a huge one.
 - **How many lots can a tender have?** With bundles, the work of finding the exact best combination
   can triple with each lot, and a search that may give up could leave a closed tender with no award.
   So a tender with more than 16 lots is refused when it's published.
@@ -12,13 +13,18 @@
   conflicts that evaluators declare.
 - **Who may be a supplier?** We let anyone sign up and bid, and there's no way to disqualify a bid or
   to set a minimum quality. So a poor bid wins a lot that nobody else can take, and someone with many
-  accounts could get around the cap, or use up a tender's 500 bids. If that matters, suppliers need
-  to be approved as officers are.
+  accounts could get around the cap, or use up a tender's 500 bids in seconds, which shuts out every
+  real supplier. They could also store 80 MB in each open tender, and once memory is full, nobody
+  can bid. If strangers can reach the service, suppliers need to be approved as officers are.
 - **Is the number of bids a secret?** We keep it from everyone until closing, with two exceptions. A
   supplier who is refused learns that the tender is full. And a receipt starts with the time, or with
-  a counter if the clock hasn't moved on since the last one. So after the clock is set back, a
-  supplier who revises twice can count the bids, tenders and accounts that were made in between. That
+  a counter if the clock hasn't moved on since the last one. So it counts the bids, tenders and
+  accounts that were made earlier in the same millisecond, or since the clock was set back. That
   doesn't say whose they were, in which tender, or what was in them.
+- **Is a winner's price a secret after the award?** We don't publish it. But a debrief has the
+  winner's points, from which a loser can estimate the price, or work it out if only price counts.
+- **How is an administrator replaced?** Starting with a new `ADMIN_NAME` adds another, but can't
+  remove the first. No account's password can be changed, even by a new `ADMIN_PASSWORD`.
 
 ## Rules that must always hold
 1. Until closing, nobody but me can see my bid, or tell what's in it.

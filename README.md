@@ -8,7 +8,8 @@ have no conflict, and awards the best combination of lots under the published ru
     ADMIN_NAME=admin ADMIN_PASSWORD='a long password' tmp/main
 
 It listens on `HOST` and `PORT` (127.0.0.1:8080), and keeps its records in the folder `DATA` (data).
-The administrator is an officer who also approves the other officers.
+The administrator is an officer who also approves the other officers. All of the records stay in
+memory, and the largest tender has about 80 MB of them.
 
 This runs a whole tender, from another shell:
 
@@ -85,7 +86,8 @@ end without a panic.
   the award. Nobody records another person's conflict, and a conflict is never withdrawn.
 - A score is only saved by a panel member who has made a declaration, and has no recorded conflict
   with that supplier. Marks are deleted when their evaluator is dismissed, and at no other time.
-- Published terms never change. Nor do an award, its panel, its scores or its debriefs.
+- Published terms never change. Nor do an award, its panel, its scores or its debriefs. A tender's
+  `method` isn't stored, so a release that changed it would change it for existing tenders too.
 - An award is made from every bid in its tender, once each, as lodged and in order of receipt. A
   bid's quality is the rounded mean of the weighted marks from all of the panel who have no conflict
   with its supplier.
@@ -108,8 +110,10 @@ The last three are only proved. The others are also checked as each change is sa
 - A supplier's bid is accepted exactly when the tender is open, the bid fits its terms, and it's a
   revision or there are fewer than 500 bids. That's once its JSON has been read, and if the store has
   room.
-- The offer, marks and conflicts that an accepted request sends are the ones that are saved.
+- An accepted request saves its offer or marks as they were sent, or every conflict that it names.
 - The public notice names the saved winners.
+- A debrief only says `outscored` if it shows the winner with more points, and none of the bidder's
+  discounts would have closed the gap.
 
 ### Only tested
 - That an award is made once scoring is complete, and that tenders close on time. The proofs only say
@@ -117,7 +121,9 @@ The last three are only proved. The others are also checked as each change is sa
 - That receipts sort in the order that bids were lodged, and that a revision gets a new one.
 - That the routes which the secrecy proof leaves out don't give a sealed bid away, and that after
   closing, a rival or an evaluator with a conflict can't infer what's in a bid before the award.
-- The debriefs' points, mean marks, bundles and reasons.
+- That a declaration records no conflict that it doesn't name.
+- The debriefs' points, mean marks, bundles and other reasons.
+- That asking for an award again during its search doesn't start another.
 - The checks on terms and scorecards, the limit on a panel's size, and who may approve officers.
 - That bids survive crashes, and that races with the closing or the award end consistently.
 
