@@ -71,7 +71,7 @@ Among the combinations that respect the cap, the award is the one with:
 4. then the advantage to the earlier bid.
 
 Each tender's `method` gives the exact rules. The search is exact. At the largest size, which is 500
-bids for all of 16 lots, it has taken 65 to 150 seconds, depending on the machine. 20 such bids take
+bids for all of 16 lots, it has taken 65 to 180 seconds, depending on the machine. 20 such bids take
 3 to 6 seconds.
 
 ## What's proved, and what's tested
