@@ -1,28 +1,11 @@
 # Notes
 
 ## Open questions about the spec
-- **Is a combination that leaves a lot unawarded ever "the best"?** A cap can force a choice between
-  buying every lot and getting more value from fewer. We assume that the buyer needs every lot, so
-  the number of lots awarded comes first, and value second. That can be costly: with a cap of one,
-  the only bidder for a tiny lot gets it, even if it was far the cheapest for a huge one.
-- **How many lots can a tender have?** With bundles, the work of finding the exact best combination
-  can triple with each lot, and a search that may give up could leave a closed tender with no award.
-  So a tender with more than 16 lots is refused when it's published.
-- **How far does a conflict reach?** We take it to be between a person and a supplier, so it covers
-  that supplier's bids in every tender, and can't be withdrawn. The service only knows of the
-  conflicts that evaluators declare.
 - **Who may be a supplier?** We let anyone sign up and bid, and there's no way to disqualify a bid or
   to set a minimum quality. So a poor bid wins a lot that nobody else can take, and someone with many
   accounts could get around the cap, or use up a tender's 500 bids in seconds, which shuts out every
   real supplier. They could also store 80 MB in each open tender, and once memory is full, nobody
   can bid. If strangers can reach the service, suppliers need to be approved as officers are.
-- **Is the number of bids a secret?** We keep it from everyone until closing, with two exceptions. A
-  supplier who is refused learns that the tender is full. And a receipt starts with the time, or with
-  a counter if the clock hasn't moved on since the last one. So it counts the bids, tenders and
-  accounts that were made earlier in the same millisecond, or since the clock was set back. That
-  doesn't say whose they were, in which tender, or what was in them.
-- **Is a winner's price a secret after the award?** We don't publish it. But a debrief has the
-  winner's points, from which a loser can estimate the price, or work it out if only price counts.
 - **How is an administrator replaced?** Starting with a new `ADMIN_NAME` adds another, but can't
   remove the first. No account's password can be changed, even by a new `ADMIN_PASSWORD`.
 
@@ -39,15 +22,25 @@
 - An account's role is fixed when it joins, and accounts aren't deleted. Routes take a name exactly
   as it was spelled at joining.
 - There's one buyer, so any approved officer may act on any tender. A tender can't be canceled.
+- A tender has 16 lots at most, since the search for the award can triple with each lot.
+- Awarding the most lots comes before value, since the budget says what the buyer will pay. So with
+  a cap of one, the only bidder for a tiny lot gets it, even if it was the cheapest for a huge one.
 - The weights of the price and of 1 to 20 criteria add up to 100. Amounts are whole cents, up to 10^13.
 - A price can't be over its lot's budget. A bundle has at least two lots, all quoted, and no more
   than the cap.
 - A bid has at most 50 bundles, and 10,000 bytes of proposal for each lot. A tender takes at most 500
   bids, and a supplier who is refused for that learns that it's full. A panel has at most 20 people.
+- The number of bids is secret until closing, with two accepted limits. One is that a full tender
+  says so. The other is that a receipt starts with the time, or with a counter if the clock hasn't
+  moved on since the last one. So it counts the bids, tenders and accounts that were made earlier in
+  the same millisecond, or since the clock was set back. That doesn't say whose they were, in which
+  tender, or what was in them.
 - Bids are refused from the closing time exactly. They can be read once the closing has been saved,
   which is usually within two seconds.
 - An evaluator reads nothing in a bid until they've made a declaration, which may be empty. They can
   add conflicts and revise marks until the award, when their access ends.
+- A conflict is between a person and a supplier. It's permanent, and covers every tender. The service
+  only knows of the conflicts that evaluators declare.
 - A conflict that's declared late takes that evaluator's marks for the supplier out of every award
   that's still to be made. Awards that were already made stand.
 - Dismissing an evaluator deletes their marks in that tender. Nobody else ever sees one evaluator's
@@ -56,7 +49,8 @@
   bid has at least one scorecard. A tender with no bids can be awarded to nobody.
 - If the scores change during the search, the request gets 409 `scores_changed` and can be repeated.
   Asking for an award that has been made returns it, and asking during its search waits for it.
-- The public notice has no prices. A debrief shows only a winner's name and total points.
+- The public notice has no prices. A debrief shows only a winner's name and total points. It keeps
+  those points even where they give the winner's price away, as when only price counts.
 - A bidder whose bundle would have matched the winner on a lot is told that the bundle lost as a
   whole. It isn't told which rule decided that, since finding out would take another search.
 - A debrief's points are rounded down to a hundredth. If that hides the winner's lead, it says so.
