@@ -25,7 +25,9 @@ fn close(edit state: State, edit tx: Tx, id: Str) {
   state.tenders.put(id, tender)
 }
 
-// The rules that every tender shares. award_rules.stet states them for the prover.
+// The rules that every tender shares. award_rules.stet states them for the prover. Tenders that
+// are already published show these words too, so tenders.tests fails if they change. To publish
+// under other words, first store which method each tender has.
 const method: List<Text> = [
   "A bid earns up to 100 points on a lot: the price weight times the part of the budget that it saves, plus each criterion's weight times its mark out of 100. The panel's mean of the quality points is rounded to the nearest hundredth.",
   "A discount counts only if its whole bundle is won, and is rounded down to a cent on each lot. A lot in several such bundles gets the largest discount.",

@@ -1,4 +1,5 @@
-import server/scenarios { anonymous }
+import json
+import server/scenarios { anonymous, start }
 import ./scenes { approved_officer, join, log_in, school_meals, with_server }
 
 with scenarios
@@ -19,6 +20,29 @@ test "anyone can read a published tender, and the newest is listed first" {
       anonymous().get("/tenders?from={page.text_at("next")}").text_at("tenders.0.id")
     )
     expect anonymous().get("/tenders/nothing").status() == 404
+  })
+}
+
+// Real tenders were published with these words, so don't edit them to make a test pass.
+const published_method: [u8] = embed "../test/data/published_method.txt"
+
+fn expect_published_method(shown: scenarios.Reply, stage: Str) {
+  expect shown.text_at("stage") == stage
+  entries = published_method.utf8_lossy().lines().map(line => copy line)
+  expect json.decode<List<Text>>(shown.json_at("method")) == entries
+}
+
+test "a tender shows the method that it was published with, word for word, at every stage" {
+  with_server(() => {
+    cast = scenes.Cast()
+    expect_published_method(cast.admin.post("/tenders", school_meals), "bidding")
+    tender = cast.start_tender()
+    start([])
+    expect_published_method(anonymous().get(tender), "bidding")
+    cast.score_evenly(tender)
+    expect_published_method(anonymous().get(tender), "evaluating")
+    expect cast.admin.post("{tender}/award", "").status() == 201
+    expect_published_method(anonymous().get(tender), "awarded")
   })
 }
 
