@@ -79,6 +79,26 @@ test "a full tender refuses a 501st bid, and still lets its bidders revise and w
   })
 }
 
+test "500 strangers can't shut out an approved supplier" {
+  set_time_limit(5m)
+  with_server(() => {
+    (admin, acme) = (log_in("admin"), join("acme", "supplier"))
+    _ = admin.put("/suppliers/acme", "")
+    tender = scenes.publish_one_lot(admin)
+    replies = List.filled_by(500, i => {
+      join("stranger{i}", "supplier").put("{tender}/bid", offer([(1, 90_000)]))
+    })
+
+    expect acme.put("{tender}/bid", offer([(1, 80_000)])).status() == 201
+    for reply in replies {
+      expect reply.status() == 403 and reply.text_at("error") == "not_approved"
+    }
+
+    close_bidding()
+    expect admin.get("{tender}/bids").json_at("suppliers") == `["acme"]`
+  })
+}
+
 test "after closing, no bid is lodged, revised or withdrawn" {
   with_server(() => {
     (bid, acme) = ("{publish(log_in("admin"))}/bid", join("acme", "supplier"))

@@ -47,6 +47,17 @@ pub fn publish(officer: TestClient) -> Text {
   "/tenders/{officer.post("/tenders", school_meals).text_at("id")}"
 }
 
+const one_lot = """
+  \{"title": "School meals", "closes_at": "2027-03-02T09:00:00Z",
+   "lots": [\{"title": "North", "budget_cents": 100000}],
+   "price_weight": 60, "criteria": [\{"name": "Taste", "weight": 40}],
+   "tiebreaks": [], "max_lots_per_supplier": 1}
+  """
+
+pub fn publish_one_lot(officer: TestClient) -> Text {
+  "/tenders/{officer.post("/tenders", one_lot).text_at("id")}"
+}
+
 pub fn now() -> Moment { Moment.from_ms(checkpoint().at) }
 
 pub fn school_meals_until(closes_at: Moment) -> Text {
