@@ -56,9 +56,10 @@ pub fn save_bid(edit state: State, edit tx: Tx, id: Str, offer: Offer) -> Respon
   })
 }
 
-// Any supplier may lodge a sound bid until closing. A full tender only takes revisions.
+// An approved supplier may lodge a sound bid until closing. A full tender only takes revisions.
 spec fn may_lodge(state: State, supplier: Str, now: Moment, id: Str, offer: Offer) -> Bool {
   state.people.row(supplier)?.role == some(:supplier)
+    and state.people.row(supplier)?.may_bid == some(true)
     and state.tenders.row(id) is some(tender)
     and tender.stage is :bidding
     and now < tender.terms.closes_at

@@ -17,7 +17,19 @@ pub type Role = supplier | evaluator | officer
 pub const officer_rank = 1
 pub const administrator_rank = 2
 
-pub data Person { name: Text, role: Role }
+// A supplier may bid from when an officer approves it until one suspends it.
+pub data Person { name: Text, role: Role, may_bid: Bool = false }
+
+// Suppliers who joined before they needed approval all count as approved.
+pub Person is store.Row {
+  version = 2
+  fn upgrade(take old: PersonV1) -> Person {
+    Person { name: old.name, role: old.role, may_bid: old.role is :supplier }
+  }
+}
+
+data PersonV1 { name: Text, role: Role }
+pub PersonV1 is store.Row
 
 data PersonIndexes { name: store.Index<Text> }
 
@@ -136,9 +148,21 @@ pub State is saved_state.Stored {
     // A new table won't compile until it's listed here.
     State { people, tenders, bids, panels, conflicts, scores, awards, debriefs } = after
 
-    kept_roles =
-      tx.keeps_rule("a role never changes", people.all_old_rows(before.people, _ => false))
+    roles_are_fixed = people.all_changes(before.people, (_, was, now) => {
+      was is none or (was?.name == now?.name and was?.role == now?.role)
+    })
+
+    kept_roles = tx.keeps_rule("a name or a role never changes", roles_are_fixed)
     proved require kept_roles
+
+    officers_approve = tx.role >= officer_rank
+      or people.all_changes(before.people, (_, was, now) => {
+        (was?.may_bid == some(true)) == (now?.may_bid == some(true))
+      })
+
+    kept_approvals =
+      tx.keeps_rule("only an officer approves or suspends a supplier", officers_approve)
+    proved require kept_approvals
 
     terms_are_fixed = tenders.all_changes(before.tenders, (_, was, now) => {
       was is none or was?.terms == now?.terms
@@ -174,6 +198,17 @@ pub State is saved_state.Stored {
 
     kept_closing = tx.keeps_rule("no bid changes after closing", bids_are_in_time)
     proved require kept_closing
+
+    bidders_are_approved = bids.all_changes(before.bids, ((_, supplier), _, now) => {
+      now is none
+        or (before.people.get(supplier) is some(person)
+          and person.role is :supplier
+          and person.may_bid)
+    })
+
+    kept_bidders =
+      tx.keeps_rule("only an approved supplier lodges or revises a bid", bidders_are_approved)
+    proved require kept_bidders
 
     // A seat that's already there was checked when it was added, and roles never change.
     panels_are_evaluators = panels.all_changes(before.panels, ((_, evaluator), was, _) => {

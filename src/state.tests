@@ -13,13 +13,32 @@ fn broken_rule(before: State, take tx: Tx, make_edit: fn(edit State)) -> Text? {
 
 fn by(user_id: Str) -> Tx { saved_state.fake_tx(user_id, Moment.epoch()) }
 
-test "a role never changes" {
+test "a name or a role never changes" {
+  rule = "a name or a role never changes"
   var before = State {}
   before.people.insert("acme", Person { name: "acme", role: :supplier })
   judge = Person { name: "acme", role: :evaluator }
+  renamed = Person { name: "bolt", role: :supplier }
   expect broken_rule(before, by("eve"), state => state.people.put("eve", judge)) is none
-  expect broken_rule(before, by("acme"), state => state.people.put("acme", judge))
-    == "a role never changes"
+  expect broken_rule(before, by("acme"), state => state.people.put("acme", judge)) == rule
+  expect broken_rule(before, by("acme"), state => state.people.put("acme", renamed)) == rule
+  expect broken_rule(before, by_officer(), state => state.people.remove("acme")) == rule
+}
+
+fn put_acme(edit state: State, may_bid: Bool) {
+  state.people.put("acme", Person { name: "acme", role: :supplier, may_bid })
+}
+
+test "only an officer approves or suspends a supplier" {
+  (rule, may_bid) = ("only an officer approves or suspends a supplier", each(false, true))
+  var before = State {}
+  expect broken_rule(before, by("acme"), state => put_acme(edit state, may_bid: false)) is none
+  expect broken_rule(before, by("acme"), state => put_acme(edit state, may_bid: true)) == rule
+
+  put_acme(edit before, not may_bid)
+  expect broken_rule(before, by_officer(), state => put_acme(edit state, may_bid)) is none
+  expect broken_rule(before, by(each("acme", "bolt", "")), state => put_acme(edit state, may_bid))
+    == rule
 }
 
 fn with_tender(stage: Stage) -> State {
@@ -44,8 +63,8 @@ test "published terms never change" {
   }) == "published terms never change"
 }
 
-fn put_bid(edit state: State, supplier: Str, owner: Str) {
-  offer = json.decode<Offer>(scenes.offer([(1, 900)]))
+fn put_bid(edit state: State, supplier: Str, owner: Str, price: Int = 900) {
+  offer = json.decode<Offer>(scenes.offer([(1, price)]))
   state.bids.put(("t", supplier), Private(owner, Bid {
     offer,
     receipt: "r",
@@ -54,7 +73,9 @@ fn put_bid(edit state: State, supplier: Str, owner: Str) {
 }
 
 test "only its supplier changes a bid" {
-  (before, rule) = (with_tender(:bidding), "only its supplier changes a bid")
+  rule = "only its supplier changes a bid"
+  var before = with_tender(:bidding)
+  put_acme(edit before, may_bid: true)
   expect broken_rule(before, by("acme"), state => put_bid(edit state, "acme", "acme")) is none
   expect broken_rule(before, by("bolt"), state => put_bid(edit state, "acme", "acme")) == rule
   expect broken_rule(before, by("acme"), state => put_bid(edit state, "acme", "bolt")) == rule
@@ -70,6 +91,20 @@ test "no bid changes after closing" {
   before = with_tender(:evaluating)
   put_bid(edit before, "acme", "acme")
   expect broken_rule(before, by("acme"), state => state.bids.remove(("t", "acme"))) == rule
+}
+
+test "only an approved supplier lodges or revises a bid" {
+  rule = "only an approved supplier lodges or revises a bid"
+  var before = with_tender(:bidding)
+  expect broken_rule(before, by("acme"), state => put_bid(edit state, "acme", "acme")) == rule
+  before.people.insert("eve", Person { name: "eve", role: :evaluator, may_bid: true })
+  expect broken_rule(before, by("eve"), state => put_bid(edit state, "eve", "eve")) == rule
+  put_acme(edit before, may_bid: false)
+  expect broken_rule(before, by("acme"), state => put_bid(edit state, "acme", "acme")) == rule
+
+  put_bid(edit before, "acme", "acme")
+  expect broken_rule(before, by("acme"), state => put_bid(edit state, "acme", "acme", 800)) == rule
+  expect broken_rule(before, by("acme"), state => state.bids.remove(("t", "acme"))) is none
 }
 
 fn set_stage(edit state: State, stage: Stage) {
