@@ -1,11 +1,6 @@
 # Notes
 
 ## Open questions about the spec
-- **Who may be a supplier?** We let anyone sign up and bid, and there's no way to disqualify a bid or
-  to set a minimum quality. So a poor bid wins a lot that nobody else can take, and someone with many
-  accounts could get around the cap, or use up a tender's 500 bids in seconds, which shuts out every
-  real supplier. They could also store 80 MB in each open tender, and once memory is full, nobody
-  can bid. If strangers can reach the service, suppliers need to be approved as officers are.
 - **How is an administrator replaced?** Starting with a new `ADMIN_NAME` adds another, but can't
   remove the first. No account's password can be changed, even by a new `ADMIN_PASSWORD`.
 
@@ -17,10 +12,20 @@
 5. No other combination beats the award under the published rules, with ties settled as published.
 6. My discount only counts if I win the whole bundle.
 7. The rules don't change once they're published, and nor does an award once it's made.
+8. Only a supplier who is approved at that moment can lodge or revise a bid, and only an officer can
+   approve or suspend one.
+9. Approving, suspending or listing suppliers never changes a bid, or tells anyone whether a supplier
+   has a sealed one.
 
 ## Other rules
 - An account's role is fixed when it joins, and accounts aren't deleted. Routes take a name exactly
   as it was spelled at joining.
+- A supplier starts unapproved, and suspending one makes it unapproved again. Those who joined before
+  approval was needed count as approved. An approval stands if its officer is dismissed.
+- An unapproved supplier's bid gets 403 `not_approved`, even if the tender is closed or full.
+- Suspension leaves a lodged bid standing: it's scored, and can win. Its supplier can still read it,
+  withdraw it until closing, and read its debrief. There's no way to disqualify a bid, or to set a
+  minimum quality.
 - There's one buyer, so any approved officer may act on any tender. A tender can't be canceled.
 - A tender has 16 lots at most, since the search for the award can triple with each lot.
 - Awarding the most lots comes before value, since the budget says what the buyer will pay. So with

@@ -11,6 +11,10 @@ It listens on `HOST` and `PORT` (127.0.0.1:8080), and keeps its records in the f
 The administrator is an officer who also approves the other officers. All of the records stay in
 memory, and the largest tender has about 80 MB of them.
 
+Anyone can join as a supplier, but can't bid until an officer approves them. The service can't tell
+that two accounts are one firm, so the officer has to check that first. A firm with two approved
+accounts could get around the cap.
+
 This runs a whole tender, from another shell:
 
 ```sh
@@ -21,6 +25,7 @@ enter() { curl -sS "127.0.0.1:8080/$1" --json "{\"password\": \"a long password\
 officer=$(enter login '"name": "admin"')
 acme=$(enter join '"name": "acme", "role": "supplier"')
 eve=$(enter join '"name": "eve", "role": "evaluator"')
+send PUT /suppliers/acme "$officer"
 
 tender=/tenders/$(send POST /tenders "$officer" '{
   "title": "School meals", "closes_at": "'"$(date -u -d '+5 seconds' +%FT%TZ)"'",
@@ -45,9 +50,10 @@ send GET "$tender/bids/acme/debrief" "$acme"
 | `POST /join`, `POST /login` | anyone | Returns a bearer token. A role is `supplier`, `evaluator` or `officer` |
 | `POST /logout` | signed in | Ends the token |
 | `PUT`, `DELETE /officers/:name` | administrator | Approves or dismisses someone who joined as an officer |
+| `PUT`, `DELETE /suppliers/:name` | officer | Approves or suspends a supplier, for every tender |
 | `POST /tenders` | officer | Publishes a tender |
 | `GET /tenders`, `GET /tenders/:id` | anyone | Lists tenders (`?from=&limit=`), or shows one and its method |
-| `PUT`, `GET`, `DELETE /tenders/:id/bid` | supplier | Lodges or revises, shows, or withdraws its own bid |
+| `PUT`, `GET`, `DELETE /tenders/:id/bid` | supplier | Lodges or revises (if it's approved), shows, or withdraws its own bid |
 | `PUT`, `DELETE /tenders/:id/panel/:name` | officer | Appoints or dismisses an evaluator |
 | `GET /tenders/:id/panel` | officer | Shows conflicts, and what's left to score |
 | `GET /tenders/:id/bids` | officer, panel | Names the bidders, after closing |

@@ -23,9 +23,14 @@ pub fn writer_for(tx: Tx) -> Viewer {
   Viewer { id: tx.user_id, is_officer: tx.role >= officer_rank }
 }
 
-pub fn require_supplier(state: State, viewer: Viewer) {
-  if state.people.get(viewer.id)?.role != some(:supplier) {
+pub fn require_approved_supplier(state: State, viewer: Viewer) {
+  person = state.people.get(viewer.id)
+  if person?.role != some(:supplier) {
     fail error.forbidden("only a supplier may bid", code: "not_a_supplier")
+  }
+
+  if person?.may_bid != some(true) {
+    fail error.forbidden("an officer has to approve you before you bid", code: "not_approved")
   }
 }
 

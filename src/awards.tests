@@ -81,7 +81,7 @@ test "scores stop counting once their evaluator declares a conflict, even in ano
 test "a score that races the award is either counted or refused" {
   with_server(() => {
     (admin, eve) = (scenes.log_in("admin"), scenes.join("eve", "evaluator"))
-    (acme, bolt) = (scenes.join("acme", "supplier"), scenes.join("bolt", "supplier"))
+    (acme, bolt) = (scenes.approved_supplier("acme"), scenes.approved_supplier("bolt"))
     tender = scenes.publish_until(admin, scenes.now() + 100ms)
     for supplier in [acme, bolt] { _ = supplier.put("{tender}/bid", offer([(1, 900)])) }
     _ = admin.put("{tender}/panel/eve", "")
@@ -117,7 +117,7 @@ test "a score that races the award is either counted or refused" {
 test "a conflict that races the award either keeps its marks out or is refused" {
   with_server(() => {
     (admin, acme, eve) =
-      (scenes.log_in("admin"), scenes.join("acme", "supplier"), scenes.join("eve", "evaluator"))
+      (scenes.log_in("admin"), scenes.approved_supplier("acme"), scenes.join("eve", "evaluator"))
     tender = scenes.publish_until(admin, scenes.now() + 100ms)
     _ = acme.put("{tender}/bid", offer([(1, 900)]))
     _ = admin.put("{tender}/panel/eve", "")

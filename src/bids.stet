@@ -37,7 +37,7 @@ pub fn save_bid(edit state: State, edit tx: Tx, id: Str, offer: Offer) -> Respon
   }
 
   tender = state.tender(id)
-  access.require_supplier(state, access.writer_for(tx))
+  access.require_approved_supplier(state, access.writer_for(tx))
   require_open(tender, tx.now)
   if offer.flaw(tender.terms) is some(flaw) {
     fail error.bad_request("{flaw.message}", code: "{flaw}")

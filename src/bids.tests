@@ -2,13 +2,13 @@ import sim
 import tasks
 import server/scenarios { anonymous, day, kill, move_clock, start, wait }
 import server/two_worlds
-import ./scenes { close_bidding, join, log_in, offer, publish, with_server }
+import ./scenes { approved_supplier, close_bidding, join, log_in, offer, publish, with_server }
 
 with scenarios
 
 test "a supplier lodges, revises and withdraws a bid" {
   with_server(() => {
-    (bid, acme) = ("{publish(log_in("admin"))}/bid", join("acme", "supplier"))
+    (bid, acme) = ("{publish(log_in("admin"))}/bid", approved_supplier("acme"))
     expect acme.put(bid, offer([(1, 900)])).status() == 201
     revised =
       acme.put(bid, offer([(2, 800), (3, 2000)], `[{"lots": [2, 3], "discount_percent": 7.5}]`))
@@ -27,7 +27,7 @@ test "a supplier lodges, revises and withdraws a bid" {
 
 test "a flawed bid is refused, and so is one from anyone but a supplier" {
   with_server(() => {
-    (admin, acme) = (log_in("admin"), join("acme", "supplier"))
+    (admin, acme) = (log_in("admin"), approved_supplier("acme"))
     bid = "{publish(admin)}/bid"
     all_lots = [(1, 900), (2, 900), (3, 900)]
     for (body, code) in [
@@ -60,13 +60,15 @@ test "a full tender refuses a 501st bid, and still lets its bidders revise and w
   with_server(() => {
     admin = log_in("admin")
     (bid, elsewhere) = ("{publish(admin)}/bid", "{publish(admin)}/bid")
-    bidders = List.filled_by(500, i => join("supplier{i}", "supplier"))
+    bidders = List.filled_by(500, i => approved_supplier("supplier{i}"))
     for bidder in bidders { expect bidder.put(bid, offer([(1, 900)])).status() == 201 }
 
-    late = join("late", "supplier")
+    late = approved_supplier("late")
     refusal = late.put(bid, offer([(1, 800)]))
     expect refusal.status() == 409 and refusal.text_at("error") == "too_many_bids"
     expect late.get(bid).status() == 404
+    stranger = join("stranger", "supplier")
+    expect stranger.put(bid, offer([(1, 800)])).text_at("error") == "not_approved"
     expect late.put(elsewhere, offer([(1, 800)])).status() == 201
 
     expect bidders[0].put(bid, offer([(1, 700)])).status() == 200
@@ -82,8 +84,7 @@ test "a full tender refuses a 501st bid, and still lets its bidders revise and w
 test "500 strangers can't shut out an approved supplier" {
   set_time_limit(5m)
   with_server(() => {
-    (admin, acme) = (log_in("admin"), join("acme", "supplier"))
-    _ = admin.put("/suppliers/acme", "")
+    (admin, acme) = (log_in("admin"), approved_supplier("acme"))
     tender = scenes.publish_one_lot(admin)
     replies = List.filled_by(500, i => {
       join("stranger{i}", "supplier").put("{tender}/bid", offer([(1, 90_000)]))
@@ -101,10 +102,10 @@ test "500 strangers can't shut out an approved supplier" {
 
 test "after closing, no bid is lodged, revised or withdrawn" {
   with_server(() => {
-    (bid, acme) = ("{publish(log_in("admin"))}/bid", join("acme", "supplier"))
+    (bid, acme) = ("{publish(log_in("admin"))}/bid", approved_supplier("acme"))
     expect acme.put(bid, offer([(1, 900)])).status() == 201
     wait(day)
-    expect join("bolt", "supplier").put(bid, offer([(1, 800)])).text_at("error") == "closed"
+    expect approved_supplier("bolt").put(bid, offer([(1, 800)])).text_at("error") == "closed"
     expect acme.put(bid, offer([(1, 700)])).text_at("error") == "closed"
     expect acme.delete(bid).text_at("error") == "closed"
     expect acme.get(bid).int_at("offer.quotes.0.price_cents") == 900
@@ -114,7 +115,7 @@ test "after closing, no bid is lodged, revised or withdrawn" {
 test "whatever fails, a bid that got a receipt is kept" {
   with_server(() => {
     bid = "{publish(log_in("admin"))}/bid"
-    suppliers = ["acme", "bolt"].map(name => join(name, "supplier"))
+    suppliers = ["acme", "bolt"].map(name => approved_supplier(name))
     replies = simulate(() => tasks.map_index(2, i => suppliers[i].put(bid, offer([(1, 900 + i)]))))
     for i, reply in replies {
       if reply.end is :status(201) {
@@ -126,7 +127,7 @@ test "whatever fails, a bid that got a receipt is kept" {
 
 test "officers read bids only after closing, and rivals never do" {
   with_server(() => {
-    (admin, acme, bolt) = (log_in("admin"), join("acme", "supplier"), join("bolt", "supplier"))
+    (admin, acme, bolt) = (log_in("admin"), approved_supplier("acme"), approved_supplier("bolt"))
     tender = publish(admin)
     _ = acme.put("{tender}/bid", offer([(1, 900)]))
     wait(day - 1m)
@@ -148,7 +149,7 @@ test "officers read bids only after closing, and rivals never do" {
 
 test "setting the clock back doesn't reopen a tender" {
   with_server(() => {
-    (tender, acme) = (publish(log_in("admin")), join("acme", "supplier"))
+    (tender, acme) = (publish(log_in("admin")), approved_supplier("acme"))
     close_bidding()
     move_clock(-2h)
     expect acme.put("{tender}/bid", offer([(1, 900)])).text_at("error") == "closed"
@@ -158,7 +159,7 @@ test "setting the clock back doesn't reopen a tender" {
 test "a revision that races the closing is either in the opened bid or refused" {
   delay = 1ms * each(0..20)  // The tender closes about halfway through these.
   with_server(() => {
-    (admin, acme) = (log_in("admin"), join("acme", "supplier"))
+    (admin, acme) = (log_in("admin"), approved_supplier("acme"))
     tender = scenes.publish_until(admin, scenes.now() + 30ms)
     expect acme.put("{tender}/bid", offer([(1, 900)])).status() == 201
     (revision, opened) = simulate(
@@ -188,14 +189,15 @@ test "a revision that races the closing is either in the opened bid or refused" 
 test "before closing, nobody else can tell that there's a bid" {
   set_time_limit(5m)
   two_worlds.run(with_server, worlds => {
-    (admin, acme, eve) = (log_in("admin"), join("acme", "supplier"), join("eve", "evaluator"))
+    (admin, acme, eve) = (log_in("admin"), approved_supplier("acme"), join("eve", "evaluator"))
     tender = publish(admin)
     _ = admin.put("{tender}/panel/eve", "")
-    outsiders = [admin, join("bolt", "supplier"), eve, anonymous()]
+    outsiders = [admin, approved_supplier("bolt"), eve, anonymous()]
     _ = worlds.secretly(owner: acme, outsiders, () => acme.put("{tender}/bid", offer([(1, 900)])))
     for outsider in outsiders {
       _ = scenes.declare(outsider, tender, ["acme"])
       _ = outsider.put("{tender}/bids/acme/scores", scenes.scorecard([1], 50, 50))
+      _ = outsider.delete("/suppliers/acme")
     }
   })
 }

@@ -19,6 +19,7 @@ import ./scores
 import ./search
 import ./secrecy
 import ./state { database, officer_rank }
+import ./suppliers
 import ./tenders
 
 // These are the only ways to look inside a private row, whichever route tries.
@@ -36,6 +37,7 @@ claim before search.best_award(_, _) inside slots.run_when_free { true }
 
 fn add_routes(edit router: http.Router<Text>) {
   accounts.add_routes(edit router)
+  suppliers.add_routes(edit router)
   tenders.add_routes(edit router)
   bids.add_routes(edit router)
   panels.add_routes(edit router)

@@ -3,14 +3,16 @@ import server/access_test { Customer }
 import server/request_search
 import server/scenarios
 import server/two_worlds
-import ./scenes { Cast, close_bidding, declare, join, log_in, offer, scorecard, with_server }
+import ./scenes {
+  Cast, approved_supplier, close_bidding, declare, join, log_in, offer, scorecard, with_server,
+}
 
 with scenarios
 
 // A supplier with one tender at each stage: awarded, being scored and still open.
 fn set_up_supplier(name: Str) -> Customer {
   (admin, supplier, evaluator) =
-    (log_in("admin"), join(name, "supplier"), join("judge-{name}", "evaluator"))
+    (log_in("admin"), approved_supplier(name), join("judge-{name}", "evaluator"))
   _ = scenes.approved_officer("buyer-{name}")
   _ = admin.delete("/officers/buyer-{name}")
 
@@ -30,7 +32,11 @@ fn set_up_supplier(name: Str) -> Customer {
   }
 
   rivals = ["rival-{name}", "other-rival-{name}"]
-  for rival in rivals { _ = join(rival, "supplier").put("{tenders[1]}/bid", bundled) }
+  for rival in rivals {
+    _ = approved_supplier(rival).put("{tenders[1]}/bid", bundled)
+  }
+
+  expect admin.delete("/suppliers/{rivals[0]}").status() == 204
 
   scenarios.move_clock(1m)
   scenarios.wait(5s)
@@ -52,6 +58,7 @@ fn set_up_supplier(name: Str) -> Customer {
     staff: [admin, evaluator],
     staff_only: [
       "/officers/*",
+      "/suppliers/*",
       "POST /tenders",
       "POST /tenders/:id/award",
       "/tenders/:id/panel/*",
@@ -68,7 +75,7 @@ fn set_up_supplier(name: Str) -> Customer {
 test "each route keeps suppliers apart" {
   set_time_limit(5m)
 
-  // Tenders and their winners are public, and any supplier may bid in any tender.
+  // Tenders and their winners are public, and any approved supplier may bid in any tender.
   access_test.run(with_server, set_up_supplier, [
     :shared_input("PUT /tenders/:id/bid", "id"),
     :shared("GET /tenders"),

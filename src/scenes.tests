@@ -33,6 +33,12 @@ pub fn approved_officer(name: Str) -> TestClient {
   officer
 }
 
+pub fn approved_supplier(name: Str) -> TestClient {
+  supplier = join(name, "supplier")
+  expect log_in("admin").put("/suppliers/{name}", "").status() == 204
+  supplier
+}
+
 // Scenes start on 2027-03-01, just after 09:00.
 pub const school_meals = """
   \{"title": "School meals", "closes_at": "2027-03-02T09:00:00Z",
@@ -104,8 +110,8 @@ pub data Cast {
 pub fn Cast.new() -> Cast {
   Cast {
     admin: log_in("admin"),
-    acme: join("acme", "supplier"),
-    bolt: join("bolt", "supplier"),
+    acme: approved_supplier("acme"),
+    bolt: approved_supplier("bolt"),
     eve: join("eve", "evaluator"),
     eli: join("eli", "evaluator"),
   }

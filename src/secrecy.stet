@@ -13,6 +13,7 @@ import ./offers { Offer }
 import ./panels
 import ./scores
 import ./state { Bid, Scorecard, State }
+import ./suppliers
 import ./tenders
 import ./terms { Terms }
 
@@ -87,8 +88,10 @@ pub fn sealed_bid_changes_no_read(
   proof_only(identical(before, after))
 }
 
-// Every route that changes a tender's records, apart from lodging a bid and making the award.
+// Every route that changes a supplier's approval or a tender's records, apart from lodging a bid
+// and making the award.
 pub type Write =
+  | set_approval(supplier: Text, may_bid: Bool)
   | publish(Terms)
   | withdraw(id: Text)
   | appoint(id: Text, evaluator: Text)
@@ -98,6 +101,7 @@ pub type Write =
 
 fn Write.reply(self, edit state: State, edit tx: Tx) -> Response {
   match self {
+    :set_approval(supplier, may_bid) => suppliers.set_approval(edit state, supplier, may_bid)
     :publish(terms) => tenders.save_tender(edit state, edit tx, terms)
     :withdraw(id) => bids.remove_bid(edit state, tx, id)
     :appoint(id, evaluator) => panels.add_seat(edit state, id, evaluator)

@@ -69,6 +69,8 @@ def score_tender(bids, evaluators, seconds_to_bid):
     """Returns a tender that's ready for its award, the officer's and suppliers' tokens, and who should win."""
     admin = call("POST", "/login", body={"name": "admin", "password": PASSWORD})["token"]
     suppliers = {f"supplier{i}": join(f"supplier{i}", "supplier") for i in range(bids)}
+    for name in suppliers:
+        call("PUT", f"/suppliers/{name}", admin)
     panel = {f"evaluator{i}": join(f"evaluator{i}", "evaluator") for i in range(evaluators)}
     cheapest = f"supplier{bids // 2}"
 
