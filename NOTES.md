@@ -37,9 +37,9 @@
   bids, and a supplier who is refused for that learns that it's full. A panel has at most 20 people.
 - The number of bids is secret until closing, with two accepted limits. One is that a full tender
   says so. The other is that a receipt starts with the time, or with a counter if the clock hasn't
-  moved on since the last one. So it counts the bids, tenders and accounts that were made earlier in
-  the same millisecond, or since the clock was set back. That doesn't say whose they were, in which
-  tender, or what was in them.
+  moved on since the last one. So it counts the bids and tenders that were made earlier in the same
+  millisecond, or since the clock was set back. That doesn't say whose they were, in which tender, or
+  what was in them.
 - Bids are refused from the closing time exactly. They can be read once the closing has been saved,
   which is usually within two seconds.
 - An evaluator reads nothing in a bid until they've made a declaration, which may be empty. They can

@@ -51,6 +51,7 @@ send GET "$tender/bids/acme/debrief" "$acme"
 | `POST /logout` | signed in | Ends the token |
 | `PUT`, `DELETE /officers/:name` | administrator | Approves or dismisses someone who joined as an officer |
 | `PUT`, `DELETE /suppliers/:name` | officer | Approves or suspends a supplier, for every tender |
+| `GET /suppliers` | officer | Lists suppliers, newest first (`?from=&limit=`), and whether each is approved |
 | `POST /tenders` | officer | Publishes a tender |
 | `GET /tenders`, `GET /tenders/:id` | anyone | Lists tenders (`?from=&limit=`), or shows one and its method |
 | `PUT`, `GET`, `DELETE /tenders/:id/bid` | supplier | Lodges or revises (if it's approved), shows, or withdraws its own bid |

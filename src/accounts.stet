@@ -6,7 +6,7 @@ import server/http { Anyone, Created, NoLimit, Reply, Request, Response, SignedI
 import server/members
 import server/saved_state { Draft }
 import server/verbs { Verbs }
-import ./state { administrator_rank, database, officer_rank, Person, Role }
+import ./state { administrator_rank, database, officer_rank, Role }
 
 pub fn add_routes(edit router: http.Router<Text>) {
   router.write("POST /logout", log_out)
@@ -27,7 +27,7 @@ data Joined is Json { name: Text, role: Role }
 fn join(_: Anyone<NoLimit>, request: Request, form: Application) -> Response {
   login = members.Login(form.name, form.password)
   members.sign_up_and_log_in(request, login, database, (Draft { state, .. }, member) => {
-    state.people.insert(member.id, Person { name: member.name, role: form.role })
+    state.add_person(member.id, member.name, form.role)
     Created(Joined { name: member.name, role: form.role }).respond()
   })
 }
@@ -47,10 +47,7 @@ pub fn add_administrator() {
     "ADMIN_PASSWORD",
     database,
     role: administrator_rank,
-    (draft, admin) => draft.state.people.insert(admin.id, Person {
-      name: admin.name,
-      role: :officer,
-    }),
+    (draft, admin) => draft.state.add_person(admin.id, admin.name, :officer),
   )
 }
 

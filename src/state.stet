@@ -17,8 +17,15 @@ pub type Role = supplier | evaluator | officer
 pub const officer_rank = 1
 pub const administrator_rank = 2
 
-// A supplier may bid from when an officer approves it until one suspends it.
-pub data Person { name: Text, role: Role, may_bid: Bool = false }
+pub data Person {
+  name: Text,
+  role: Role,
+  // A supplier may bid from when an officer approves it until one suspends it.
+  may_bid: Bool = false,
+  // The order of joining. Member ids follow the clock, which may be set back, so they only settle
+  // the order of those who were saved without a position.
+  position: Int = 0,
+}
 
 // Suppliers who joined before they needed approval all count as approved.
 pub Person is store.Row {
@@ -31,10 +38,13 @@ pub Person is store.Row {
 data PersonV1 { name: Text, role: Role }
 pub PersonV1 is store.Row
 
-data PersonIndexes { name: store.Index<Text> }
+pub data PersonIndexes { name: store.Index<Text>, suppliers: store.Index<Int> }
 
-PersonIndexes is store.Indexes<Text, Person> {
-  fn add_keys(edit self, _id: Text, person: Person) { @name.add_unique(person.name) }
+pub PersonIndexes is store.Indexes<Text, Person> {
+  fn add_keys(edit self, _id: Text, person: Person) {
+    @name.add_unique(person.name)
+    if person.role is :supplier { @suppliers.add(person.position) }
+  }
 }
 
 // The closing is saved as a stage, and bids stay sealed until it is. If the clock alone decided,
@@ -92,6 +102,10 @@ pub type State {
 pub State is store.Tables
 
 pub const database = saved_state.Database<State>.new()
+
+pub fn State.add_person(edit self, id: Str, name: Str, role: Role) {
+  @people.insert(id, Person { name, role, position: @people.size() })
+}
 
 // Returns the id of whoever has this name, if they have this role.
 pub fn State.id_of(self, role: Role, name: Str) -> Text? {

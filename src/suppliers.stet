@@ -1,12 +1,15 @@
-// Approving and suspending suppliers. An approval covers every tender.
+// Approving, suspending and listing suppliers. An approval covers every tender.
 import error
+import json { Json }
 import server/http { Request, Response, Staff }
 import server/verbs { Verbs }
 import ./state { database, State }
+import ./tenders { Wanted }
 
 pub fn add_routes(edit router: http.Router<Text>) {
   claim before http.Router.adds(_, route, _) { route.entry is :staff }
 
+  router.read("GET /suppliers", list)
   router.write("PUT /suppliers/:name", approve)
   router.write("DELETE /suppliers/:name", suspend)
 }
@@ -31,4 +34,20 @@ pub fn set_approval(edit state: State, name: Str, may_bid: Bool) -> Response {
   id = state.id_of(:supplier, name) else fail error.not_found("no supplier has that name")
   _ = state.people.update(id, person => person.may_bid = may_bid)
   http.empty(204)
+}
+
+data Listing { name: Text, approved: Bool }
+pub data Listings is Json { suppliers: List<Listing>, next: Text? }
+
+fn list(_: Staff<Text>, request: Request, wanted: Wanted) -> Listings {
+  database.read(request, state => list_reply(state, wanted))
+}
+
+pub fn list_reply(state: State, wanted: Wanted) -> Listings {
+  newest_first = state.people.all_by(it => it.suppliers).reversed()
+  page = newest_first.page(wanted.from, wanted.limit, (_, person) => {
+    Listing { name: person.name, approved: person.may_bid }
+  })
+
+  Listings { suppliers: page.items, next: page.next }
 }

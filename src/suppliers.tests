@@ -27,7 +27,7 @@ test "a supplier can bid in every tender once an officer has approved it" {
   })
 }
 
-test "only an approved officer approves or suspends, and only a supplier" {
+test "only an approved officer lists, approves or suspends, and only suppliers" {
   with_server(() => {
     (olga, bolt) = (approved_officer("olga"), approved_supplier("bolt"))
     dismissed = approved_officer("omar")
@@ -40,6 +40,7 @@ test "only an approved officer approves or suspends, and only a supplier" {
       (dismissed, 403),
       (anonymous(), 401),
     ] {
+      expect client.get("/suppliers").status() == status
       expect client.put("/suppliers/acme", "").status() == status
       expect client.delete("/suppliers/bolt").status() == status
     }
@@ -110,5 +111,33 @@ test "a revision that races a suspension is either saved before it or refused" {
 
     expect (revision.status(), once_suspended) is (200, 60_000) | (403, 80_000)
     expect acme.get(bid).int_at("offer.quotes.0.price_cents") == once_suspended
+  })
+}
+
+test "suppliers are listed in pages, newest first, whoever has bid" {
+  with_server(() => {
+    olga = approved_officer("olga")
+    (_, bolt, _) = (join("acme", "supplier"), approved_supplier("bolt"), join("cork", "supplier"))
+    _ = join("eve", "evaluator")
+    first = olga.get("/suppliers?limit=2")
+    expect first.json_at("suppliers")
+      == `[{"name":"cork","approved":false},{"name":"bolt","approved":true}]`
+    rest = "/suppliers?limit=2&from={first.text_at("next")}"
+    second = olga.get(rest)
+    expect second.body == `{"suppliers":[{"name":"acme","approved":false}]}`
+
+    expect bolt.put("{publish_one_lot(olga)}/bid", offer([(1, 90_000)])).status() == 201
+    expect olga.get("/suppliers?limit=2").body == first.body and olga.get(rest).body == second.body
+    expect olga.get("/suppliers?limit=2&from=nonsense").body == first.body
+    for limit in [0, 201] { expect olga.get("/suppliers?limit={limit}").status() == 400 }
+  })
+}
+
+test "the newest supplier is listed first even if the clock has been set back" {
+  with_server(() => {
+    _ = join("acme", "supplier")
+    scenarios.move_clock(-1h)
+    _ = join("bolt", "supplier")
+    expect log_in("admin").get("/suppliers").text_at("suppliers.0.name") == "bolt"
   })
 }
