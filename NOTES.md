@@ -2,7 +2,10 @@
 
 ## Open questions about the spec
 - **How is an administrator replaced?** Starting with a new `ADMIN_NAME` adds another, but can't
-  remove the first. No account's password can be changed, even by a new `ADMIN_PASSWORD`.
+  remove the first.
+- **What if a thief changes the password first, or it's forgotten?** Nobody can set another person's
+  password, so its owner is shut out for good. An officer can suspend that account and approve a new
+  one, but a thief can still read and withdraw the bids that the old one had lodged.
 
 ## Rules that must always hold
 1. Until closing, nobody but me can see my bid, or tell what's in it.
@@ -16,10 +19,13 @@
    approve or suspend one.
 9. Approving, suspending or listing suppliers never changes a bid, or tells anyone whether a supplier
    has a sealed one.
+10. Once I've changed my password, nobody gets in by the old one or by an earlier token.
 
 ## Other rules
 - An account's role is fixed when it joins, and accounts aren't deleted. Routes take a name exactly
   as it was spelled at joining.
+- A change of password gets 403 if the old one is wrong, and 400 if joining would refuse the new one.
+  If the two are the same, the password stays, and the earlier tokens still end.
 - A supplier starts unapproved, and suspending one makes it unapproved again. Those who joined before
   approval was needed count as approved. An approval stands if its officer is dismissed.
 - An unapproved supplier's bid gets 403 `not_approved`, even if the tender is closed or full.

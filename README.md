@@ -49,6 +49,7 @@ send GET "$tender/bids/acme/debrief" "$acme"
 |-|-|-|
 | `POST /join`, `POST /login` | anyone | Returns a bearer token. A role is `supplier`, `evaluator` or `officer` |
 | `POST /logout` | signed in | Ends the token |
+| `POST /password` | signed in | Takes `old_password` and `new_password`, ends all of the caller's tokens, and returns a new one |
 | `PUT`, `DELETE /officers/:name` | administrator | Approves or dismisses someone who joined as an officer |
 | `PUT`, `DELETE /suppliers/:name` | officer | Approves or suspends a supplier, for every tender |
 | `GET /suppliers` | officer | Lists suppliers, newest first (`?from=&limit=`), and whether each is approved |

@@ -17,6 +17,7 @@ pub fn add_routes(edit router: http.Router<Text>) {
   router.with(members.slow, group => {
     group.write("POST /join", join)
     group.write("POST /login", log_in)
+    group.write("POST /password", change_password)
   })
 }
 
@@ -38,6 +39,20 @@ fn log_in(_: Anyone<NoLimit>, request: Request) -> Response {
 
 fn log_out(caller: SignedIn<Text>, request: Request) -> Response {
   members.log_out(request, caller, database)
+}
+
+data PasswordChange is Json { old_password: account.Password, new_password: account.Password }
+
+// server/members ends all of the caller's sessions, and adds a new one's token to the reply.
+fn change_password(caller: SignedIn<Text>, request: Request, form: PasswordChange) -> Response {
+  members.new_password(
+    request,
+    caller,
+    form.old_password,
+    form.new_password,
+    database,
+    (_, member) => { member.to_response() },
+  )
 }
 
 // The administrator is an officer who also approves the other officers.

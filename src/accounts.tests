@@ -1,6 +1,7 @@
 import json
+import tasks
 import server/scenarios { TestClient, anonymous, as_user, kill, power_loss, start }
-import ./scenes { try_to_join, with_server }
+import ./scenes { post_password, try_to_join, with_server }
 
 with scenarios
 
@@ -42,11 +43,6 @@ fn try_password(name: Str, password: Str) -> scenarios.Reply {
   anonymous().post("/login", json.object().put("name", name).put("password", password).finish())
 }
 
-fn post_password(client: TestClient, old_password: Str, new_password: Str) -> scenarios.Reply {
-  form = json.object().put("old_password", old_password).put("new_password", new_password)
-  client.post("/password", form.finish())
-}
-
 test "a new password ends the old one and every earlier token, for good" {
   with_server(() => {
     bid = "{scenes.publish_one_lot(scenes.log_in("admin"))}/bid"
@@ -66,6 +62,70 @@ test "a new password ends the old one and every earlier token, for good" {
       expect try_password("acme", first_password).status() == 401
       expect try_to_join("acme", "supplier").status() == 409
       expect try_password("acme", second_password).status() == 200
+    }
+  })
+}
+
+test "a wrong old password is refused, and so is a new one that joining would refuse" {
+  with_server(() => {
+    acme = scenes.join("acme", "supplier")
+    expect post_password(acme, "not the password", second_password).status() == 403
+    expect acme.post("/password", `{"new_password": "another long password"}`).status() == 400
+    for unfit in ["", "abc", "password", "xy".repeat(2_049)] {
+      application = json.object().put("name", "bolt").put("password", unfit).put("role", "supplier")
+      expect anonymous().post("/join", application.finish()).status() == 400
+      expect post_password(acme, first_password, unfit).status() == 400
+    }
+
+    expect try_password("acme", second_password).status() == 401
+    expect try_password("acme", first_password).status() == 200
+    expect acme.post("/logout", "").status() == 204
+  })
+}
+
+test "nobody sets another person's password" {
+  with_server(() => {
+    (admin, acme) = (scenes.log_in("admin"), scenes.join("acme", "supplier"))
+    expect post_password(anonymous(), first_password, second_password).status() == 401
+    expect post_password(admin, first_password, second_password).status() == 403
+    for_acme = `{"name": "acme", "old_password": "admin has a password", "new_password": "another long password"}`
+    expect admin.post("/password", for_acme).status() == 400
+
+    expect post_password(admin, "admin has a password", second_password).status() == 200
+    expect try_password("acme", first_password).status() == 200
+    expect acme.post("/logout", "").status() == 204
+  })
+}
+
+test "a login that races a change of password leaves no token that works" {
+  with_server(() => {
+    acme = scenes.join("acme", "supplier")
+    (changed, stolen) = simulate(
+      only: [],
+      () => tasks.all(
+        () => post_password(acme, first_password, second_password),
+        () => try_password("acme", first_password),
+      ),
+    )
+
+    expect changed.status() == 200
+    if stolen.status() != 401 {
+      expect as_user("thief").with_login(stolen).post("/logout", "").status() == 401
+    }
+  })
+}
+
+test "of two changes of password that race, just one is made" {
+  with_server(() => {
+    clients = [scenes.join("acme", "supplier"), scenes.log_in("acme")]
+    replies = simulate(only: [], () => {
+      tasks.map_index(2, i => post_password(clients[i], first_password, "new password {i}"))
+    })
+
+    expect replies.count(reply => reply.status() == 200) == 1
+    for i, reply in replies {
+      expect try_password("acme", "new password {i}").status()
+        == if reply.status() == 200 { 200 } else { 401 }
     }
   })
 }

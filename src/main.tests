@@ -11,8 +11,9 @@ with scenarios
 
 // A supplier with one tender at each stage: awarded, being scored and still open.
 fn set_up_supplier(name: Str) -> Customer {
-  (admin, supplier, evaluator) =
-    (log_in("admin"), approved_supplier(name), join("judge-{name}", "evaluator"))
+  password = "{name} has a password"
+  expect scenes.post_password(approved_supplier(name), password, password).status() == 200
+  (admin, supplier, evaluator) = (log_in("admin"), log_in(name), join("judge-{name}", "evaluator"))
   _ = scenes.approved_officer("buyer-{name}")
   _ = admin.delete("/officers/buyer-{name}")
 

@@ -27,6 +27,11 @@ pub fn log_in(name: Str) -> TestClient {
   as_user(name).with_login(anonymous().post("/login", credentials(name).finish()))
 }
 
+pub fn post_password(client: TestClient, old_password: Str, new_password: Str) -> Reply {
+  form = json.object().put("old_password", old_password).put("new_password", new_password)
+  client.post("/password", form.finish())
+}
+
 pub fn approved_officer(name: Str) -> TestClient {
   officer = join(name, "officer")
   expect log_in("admin").put("/officers/{name}", "").status() == 204
