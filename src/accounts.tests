@@ -129,3 +129,33 @@ test "of two changes of password that race, just one is made" {
     }
   })
 }
+
+fn restart_with_administrator(name: Str) {
+  start(["ADMIN_NAME={name}", "ADMIN_PASSWORD={name} has a password"])
+}
+
+test "a new administrator dismisses an earlier one, and the old settings bring nothing back" {
+  with_server(() => {
+    (admin, olga) = (scenes.log_in("admin"), scenes.approved_officer("olga"))
+    tender = scenes.publish_one_lot(admin)
+    published = anonymous().get(tender).body
+    restart_with_administrator("chief")
+    chief = scenes.log_in("chief")
+    for client in [admin, chief] { expect client.delete("/officers/chief").status() == 403 }
+    expect chief.delete("/officers/admin").status() == 204
+
+    for setting in [none, some("admin"), some("Admin")] {
+      if setting is some(name) { restart_with_administrator(name) }
+      expect admin.post("/tenders", scenes.school_meals).status() == 403
+      expect admin.delete("/officers/olga").status() == 403
+    }
+
+    expect anonymous().get(tender).body == published
+    expect olga.post("/tenders", scenes.school_meals).status() == 201
+
+    expect post_password(chief, "chief has a password", second_password).status() == 200
+    restart_with_administrator("chief")
+    expect try_password("chief", "chief has a password").status() == 401
+    expect try_password("chief", second_password).status() == 200
+  })
+}
