@@ -1,4 +1,5 @@
 import json
+import random
 import tasks
 import server/scenarios { TestClient, anonymous, as_user, kill, power_loss, start }
 import ./scenes { post_password, try_to_join, with_server }
@@ -157,5 +158,45 @@ test "a new administrator dismisses an earlier one, and the old settings bring n
     restart_with_administrator("chief")
     expect try_password("chief", "chief has a password").status() == 401
     expect try_password("chief", second_password).status() == 200
+  })
+}
+
+type Powers = administrator | officer | dismissed
+
+fn expect_powers(client: TestClient, powers: Powers) {
+  expect client.get("/suppliers").status() == if powers is :dismissed { 403 } else { 200 }
+  expect client.put("/officers/nobody", "").status()
+    == if powers is :administrator { 404 } else { 403 }
+}
+
+test "an administrator only loses office to a later one, and never gets it back" (seed: u64) {
+  set_time_limit(5m)
+  with_server(() => {
+    // These are in the order that the administrators were added.
+    var clients = List<TestClient>(), powers = List<Powers>()
+    var rng = random.new(seed)
+    for _ in 0..10 {
+      named = if rng.below(2) == 0 { clients.size } else { rng.below(clients.size + 1) }
+      restart_with_administrator("admin{named}")
+      if named == clients.size {
+        clients.push(scenes.log_in("admin{named}"))
+        powers.push(:administrator)
+      }
+
+      for _ in 0..4 {
+        (actor, target) = (rng.below(clients.size), rng.below(clients.size))
+        is_dismissal = rng.below(2) == 0
+        is_allowed = powers[actor] is :administrator
+          and (powers[target] is not :administrator or (is_dismissal and target < actor))
+        verb = if is_dismissal { "DELETE" } else { "PUT" }
+        reply = clients[actor].call(verb, "/officers/admin{target}", "")
+        expect reply.status() == if is_allowed { 204 } else { 403 }
+        if is_allowed {
+          powers[target] = if is_dismissal { :dismissed } else { :officer }
+        }
+      }
+
+      for at, client in clients { expect_powers(client, powers[at]) }
+    }
   })
 }
