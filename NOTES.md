@@ -1,8 +1,6 @@
 # Notes
 
 ## Open questions about the spec
-- **How is an administrator replaced?** Starting with a new `ADMIN_NAME` adds another, but can't
-  remove the first.
 - **What if a thief changes the password first, or it's forgotten?** Nobody can set another person's
   password, so its owner is shut out for good. An officer can suspend that account and approve a new
   one, but a thief can still read and withdraw the bids that the old one had lodged.
@@ -26,6 +24,10 @@
   as it was spelled at joining.
 - A change of password gets 403 if the old one is wrong, and 400 if joining would refuse the new one.
   If the two are the same, the password stays, and the earlier tokens still end.
+- No administrator can dismiss themselves or a later one. Those who were added before administrators
+  could be dismissed can't dismiss each other. Approving an administrator as an officer gets 403.
+- A dismissed administrator is like any dismissed officer: what they did stands, and they can be
+  approved again, as an ordinary officer. A restart with the old settings doesn't bring them back.
 - A supplier starts unapproved, and suspending one makes it unapproved again. Those who joined before
   approval was needed count as approved. An approval stands if its officer is dismissed.
 - An unapproved supplier's bid gets 403 `not_approved`, even if the tender is closed or full.

@@ -8,8 +8,11 @@ have no conflict, and awards the best combination of lots under the published ru
     ADMIN_NAME=admin ADMIN_PASSWORD='a long password' tmp/main
 
 It listens on `HOST` and `PORT` (127.0.0.1:8080), and keeps its records in the folder `DATA` (data).
-The administrator is an officer who also approves the other officers. All of the records stay in
-memory, and the largest tender has about 80 MB of them.
+All of the records stay in memory, and the largest tender has about 80 MB of them.
+
+An administrator is an officer who also approves the other officers. To replace one, restart with an
+`ADMIN_NAME` that no account has, and have the new administrator dismiss the earlier one. A name
+that's in use adds nobody and changes no password.
 
 Anyone can join as a supplier, but can't bid until an officer approves them. The service can't tell
 that two accounts are one firm, so the officer has to check that first. A firm with two approved
@@ -50,7 +53,7 @@ send GET "$tender/bids/acme/debrief" "$acme"
 | `POST /join`, `POST /login` | anyone | Returns a bearer token. A role is `supplier`, `evaluator` or `officer` |
 | `POST /logout` | signed in | Ends the token |
 | `POST /password` | signed in | Takes `old_password` and `new_password`, ends all of the caller's tokens, and returns a new one |
-| `PUT`, `DELETE /officers/:name` | administrator | Approves or dismisses someone who joined as an officer |
+| `PUT`, `DELETE /officers/:name` | administrator | Approves or dismisses an officer, or dismisses an earlier administrator |
 | `PUT`, `DELETE /suppliers/:name` | officer | Approves or suspends a supplier, for every tender |
 | `GET /suppliers` | officer | Lists suppliers, newest first (`?from=&limit=`), and whether each is approved |
 | `POST /tenders` | officer | Publishes a tender |

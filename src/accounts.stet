@@ -55,13 +55,15 @@ fn change_password(caller: SignedIn<Text>, request: Request, form: PasswordChang
   )
 }
 
-// The administrator is an officer who also approves the other officers.
+// An administrator is an officer who also approves the other officers. A new one outranks everyone,
+// and so can dismiss any earlier one.
 pub fn add_administrator() {
+  highest_rank = database.members().list().items.map(member => member.role).max() else 0
   members.add_admin_from_env_with(
     "ADMIN_NAME",
     "ADMIN_PASSWORD",
     database,
-    role: administrator_rank,
+    role: max(administrator_rank, highest_rank + 1),
     (draft, admin) => draft.state.add_person(admin.id, admin.name, :officer),
   )
 }
@@ -78,6 +80,14 @@ fn set_rank(caller: Staff<Text>, request: Request, name: Str, rank: Int) -> Resp
   if caller.role < administrator_rank { fail error.forbidden("only the administrator may do this") }
   database.write(request, caller, (state, tx) => {
     id = state.id_of(:officer, name) else fail error.not_found("no officer has that name")
+
+    // Approving an administrator as an officer would demote them.
+    if rank == officer_rank
+        and tx.members.get(id) is some(member)
+        and member.role >= administrator_rank {
+      fail error.forbidden("they're an administrator", code: "outranked")
+    }
+
     members.set_role(edit tx, id, rank, members.as_staff(caller), database)
     http.empty(204)
   })

@@ -13,7 +13,8 @@ import ./terms { Terms }
 // with it. An officer has no powers until the administrator approves them.
 pub type Role = supplier | evaluator | officer
 
-// Ranks are the sign-in library's roles. Everyone starts at 0.
+// Ranks are the sign-in library's roles. Everyone who joins starts at 0. The first administrator
+// has `administrator_rank`, and each later one has a higher rank.
 pub const officer_rank = 1
 pub const administrator_rank = 2
 
