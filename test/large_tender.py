@@ -3,6 +3,7 @@
 
 Usage: PROGRAM=server PORT=8080 large_tender.py [BIDS [EVALUATORS [SECONDS_TO_BID]]]
 """
+import contextlib
 import datetime
 import json
 import os
@@ -11,6 +12,7 @@ import subprocess
 import sys
 import tempfile
 import time
+import urllib.error
 import urllib.request
 from concurrent.futures import ThreadPoolExecutor
 
@@ -19,25 +21,49 @@ MAX_CENTS = 10**13
 PASSWORD = "a long password"
 
 
-def start(data):
-    settings = {"DATA": data, "ADMIN_NAME": "admin", "ADMIN_PASSWORD": PASSWORD}
+def start(data, administrator="admin"):
+    settings = {"DATA": data, "ADMIN_NAME": administrator, "ADMIN_PASSWORD": PASSWORD}
     server = subprocess.Popen([os.environ["PROGRAM"]], env=os.environ | settings, stdout=subprocess.PIPE)
     assert server.stdout.readline(), "the server didn't start"
     return server
 
 
-def call(method, path, token=None, body=None):
+@contextlib.contextmanager
+def serving(data, administrator="admin"):
+    server = start(data, administrator)
+    try:
+        yield
+    finally:
+        server.terminate()
+        server.wait()
+
+
+def send(method, path, token=None, body=None):
+    """Returns the reply's status and its JSON."""
     headers = {"Content-Type": "application/json"}
     if token:
         headers["Authorization"] = f"Bearer {token}"
     data = None if body is None else json.dumps(body).encode()
     request = urllib.request.Request(f"http://127.0.0.1:{os.environ['PORT']}{path}", data, headers, method=method)
-    with urllib.request.urlopen(request, timeout=600) as reply:
-        return json.loads(reply.read() or "null")
+    try:
+        with urllib.request.urlopen(request, timeout=600) as reply:
+            return reply.status, json.loads(reply.read() or "null")
+    except urllib.error.HTTPError as refusal:
+        return refusal.status, json.load(refusal)
+
+
+def call(method, path, token=None, body=None):
+    status, reply = send(method, path, token, body)
+    assert status < 300, f"{method} {path} got {status}: {reply}"
+    return reply
 
 
 def join(name, role):
     return call("POST", "/join", body={"name": name, "password": PASSWORD, "role": role})["token"]
+
+
+def log_in(name):
+    return call("POST", "/login", body={"name": name, "password": PASSWORD})["token"]
 
 
 def publish(admin, seconds_to_bid):
@@ -67,7 +93,7 @@ def offer(supplier, is_cheapest):
 
 def score_tender(bids, evaluators, seconds_to_bid):
     """Returns a tender that's ready for its award, the officer's and suppliers' tokens, and who should win."""
-    admin = call("POST", "/login", body={"name": "admin", "password": PASSWORD})["token"]
+    admin = log_in("admin")
     suppliers = {f"supplier{i}": join(f"supplier{i}", "supplier") for i in range(bids)}
     for name in suppliers:
         call("PUT", f"/suppliers/{name}", admin)

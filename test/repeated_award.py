@@ -5,23 +5,12 @@ It compares the server's CPU time, which a scene can't see, and which a busy mac
 
 Usage: PROGRAM=server PORT=8080 repeated_award.py
 """
-import contextlib
 import os
 import shutil
 import tempfile
 from concurrent.futures import ThreadPoolExecutor
 
-from large_tender import call, score_tender, start
-
-
-@contextlib.contextmanager
-def serving(data):
-    server = start(data)
-    try:
-        yield
-    finally:
-        server.terminate()
-        server.wait()
+from large_tender import call, score_tender, serving
 
 
 def main():
