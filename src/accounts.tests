@@ -116,6 +116,24 @@ test "a login that races a change of password leaves no token that works" {
   })
 }
 
+test "a request that was begun with an earlier token can't save after a change of password" {
+  with_server(() => {
+    bid = "{scenes.publish_one_lot(scenes.log_in("admin"))}/bid"
+    (acme, thief) = (scenes.approved_supplier("acme"), scenes.log_in("acme"))
+    (forged, changed) = tasks.all(
+      () => thief.with_slow_body(4s).put(bid, scenes.offer([(1, 1)])),
+      () => {
+        scenarios.wait(1s)
+        post_password(acme, first_password, second_password)
+      },
+    )
+
+    // The library drops such a request before its handler starts, and has the client try again.
+    expect forged.status() == 503 and thief.put(bid, scenes.offer([(1, 1)])).status() == 401
+    expect as_user("acme").with_login(changed).get(bid).status() == 404
+  })
+}
+
 test "of two changes of password that race, just one is made" {
   with_server(() => {
     clients = [scenes.join("acme", "supplier"), scenes.log_in("acme")]
