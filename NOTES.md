@@ -30,7 +30,8 @@
   approved again, as an ordinary officer. A restart with the old settings doesn't bring them back.
 - A supplier starts unapproved, and suspending one makes it unapproved again. Those who joined before
   approval was needed count as approved. An approval stands if its officer is dismissed.
-- An unapproved supplier's bid gets 403 `not_approved`, even if the tender is closed or full.
+- An unapproved supplier's bid gets 403 `not_approved`, even if the tender is closed or full. Repeating
+  an earlier request with its idempotency key returns that request's reply, and saves nothing.
 - Suspension leaves a lodged bid standing: it's scored, and can win. Its supplier can still read it,
   withdraw it until closing, and read its debrief. There's no way to disqualify a bid, or to set a
   minimum quality.

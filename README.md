@@ -16,7 +16,8 @@ that's in use adds nobody and changes no password.
 
 Anyone can join as a supplier, but can't bid until an officer approves them. The service can't tell
 that two accounts are one firm, so the officer has to check that first. A firm with two approved
-accounts could get around the cap.
+accounts could get around the cap. Suppliers who joined before approval was needed count as approved.
+Take a backup before upgrading from such a release, since it can't read the upgraded data.
 
 This runs a whole tender, from another shell:
 
@@ -92,13 +93,15 @@ end without a panic.
 ### Proved of every change, whichever route or job makes it
 - Only its supplier changes a bid, and no bid changes from the closing time on. A tender never
   closes early or reopens.
+- A bid is only lodged or revised by a supplier who is approved at that moment. Only an officer
+  approves or suspends a supplier.
 - Only an officer publishes a tender, makes its award, or appoints and dismisses its panel.
 - Only evaluators sit on panels. A seat can only be declared by its holder, between the closing and
   the award. Nobody records another person's conflict, and a conflict is never withdrawn.
 - A score is only saved by a panel member who has made a declaration, and has no recorded conflict
   with that supplier. Marks are deleted when their evaluator is dismissed, and at no other time.
-- Published terms never change. Nor do an award, its panel, its scores or its debriefs. A tender's
-  `method` isn't stored, so a release that changed it would change it for existing tenders too.
+- Published terms never change. Nor do an award, its panel, its scores or its debriefs. That the
+  words of `method` stay the same is only tested.
 - An award is made from every bid in its tender, once each, as lodged and in order of receipt. A
   bid's quality is the rounded mean of the weighted marks from all of the panel who have no conflict
   with its supplier.
@@ -115,12 +118,15 @@ The last three are only proved. The others are also checked as each change is sa
   for someone with a recorded conflict with its supplier.
 - Whether a supplier has a sealed bid, and what's in it, makes no difference to anyone else's reply
   or refusal, or to what their request saves in the other tables. The exception is that a new bidder
-  is told if a tender is full. This covers the routes that src/secrecy.stet lists, which leave out
-  accounts and making another tender's award. It trusts each handler to pass on its real caller, and
-  says nothing of timing, or of the ids that the store hands out (see NOTES.md).
-- A supplier's bid is accepted exactly when the tender is open, the bid fits its terms, and it's a
-  revision or there are fewer than 500 bids. That's once its JSON has been read, and if the store has
-  room.
+  is told if a tender is full. This covers the routes that src/secrecy.stet lists. They include
+  approving, suspending and listing suppliers, and leave out accounts and making another tender's
+  award. It trusts each handler to pass on its real caller, and says nothing of timing, or of the ids
+  that the store hands out (see NOTES.md).
+- A supplier's bid is accepted exactly when the supplier is approved, the tender is open, the bid fits
+  its terms, and it's a revision or there are fewer than 500 bids. That's once its JSON has been read,
+  and if the store has room.
+- Approving or suspending a supplier sets its approval as asked, and changes no bid and nobody else's
+  record. Only officers can call those routes, or list suppliers.
 - An accepted request saves its offer or marks as they were sent, or every conflict that it names.
 - The public notice names the saved winners.
 - A debrief only says `outscored` if it shows the winner with more points, and none of the bidder's
@@ -136,6 +142,14 @@ The last three are only proved. The others are also checked as each change is sa
 - The debriefs' points, mean marks, bundles and other reasons.
 - That asking for an award again during its search doesn't start another.
 - The checks on terms and scorecards, the limit on a panel's size, and who may approve officers.
+- That a change of password ends the old one and every earlier token, and sets nobody else's.
+- That only a later administrator dismisses an earlier one, and that a restart with old settings
+  undoes neither that nor a change of password.
+- That a tender shows the `method` that it was published with. It isn't stored, so the tests compare
+  it with test/data/published_method.txt.
+- The contents and order of the list of suppliers, and that a suspended one can still read and
+  withdraw its bid.
+- That data from before suppliers needed approval opens, with its suppliers approved.
 - That bids survive crashes, and that races with the closing or the award end consistently.
 
 The tests also compare the search with trying every combination, and break each checked rule on
