@@ -83,7 +83,7 @@ Among the combinations that respect the cap, the award is the one with:
 4. then the advantage to the earlier bid.
 
 Each tender's `method` gives the exact rules. The search is exact. At the largest size, which is 500
-bids for all of 16 lots, it has taken 65 to 180 seconds, depending on the machine. 20 such bids take
+bids for all of 16 lots, it has taken 65 to 185 seconds, depending on the machine. 20 such bids take
 3 to 6 seconds.
 
 ## What's proved, and what's tested
@@ -126,7 +126,7 @@ The last three are only proved. The others are also checked as each change is sa
   its terms, and it's a revision or there are fewer than 500 bids. That's once its JSON has been read,
   and if the store has room.
 - Approving or suspending a supplier sets its approval as asked, and changes no bid and nobody else's
-  record. Only officers can call those routes, or list suppliers.
+  record.
 - An accepted request saves its offer or marks as they were sent, or every conflict that it names.
 - The public notice names the saved winners.
 - A debrief only says `outscored` if it shows the winner with more points, and none of the bidder's
@@ -147,7 +147,7 @@ The last three are only proved. The others are also checked as each change is sa
   undoes neither that nor a change of password.
 - That a tender shows the `method` that it was published with. It isn't stored, so the tests compare
   it with test/data/published_method.txt.
-- The contents and order of the list of suppliers, and that a suspended one can still read and
+- Who may list suppliers, what the list shows, and that a suspended supplier can still read and
   withdraw its bid.
 - That data from before suppliers needed approval opens, with its suppliers approved.
 - That bids survive crashes, and that races with the closing or the award end consistently.
