@@ -1,16 +1,15 @@
 # Notes
 
 ## Open questions about the spec
-- **What if a thief changes the password first, or it's forgotten?** Nobody can set another person's
-  password, so its owner is shut out for good. An officer can suspend that account and approve a new
-  one, but a thief can still read and withdraw the bids that the old one had lodged.
+None.
 
 ## Rules that must always hold
 1. Until closing, nobody but me can see my bid, or tell what's in it.
 2. After closing, nobody can add, change or withdraw a bid.
 3. An evaluator who has a conflict with a supplier never reads or scores its bids.
 4. No lot goes to two suppliers or to one who didn't bid for it, and nobody wins more than the cap.
-5. No other combination beats the award under the published rules, with ties settled as published.
+5. No combination of the quotes that weren't turned down beats the award under the published rules,
+   with ties settled as published.
 6. My discount only counts if I win the whole bundle.
 7. The rules don't change once they're published, and nor does an award once it's made.
 8. Only a supplier who is approved at that moment can lodge or revise a bid, and only an officer can
@@ -18,12 +17,17 @@
 9. Approving, suspending or listing suppliers never changes a bid, or tells anyone whether a supplier
    has a sealed one.
 10. Once I've changed my password, nobody gets in by the old one or by an earlier token.
+11. A quote that's excluded or under a published minimum never wins, and no discount depends on it.
+12. Only an officer excludes or reinstates, only between closing and the award, and only officers and
+    that supplier see the reason.
 
 ## Other rules
 - An account's role is fixed when it joins, and accounts aren't deleted. Routes take a name exactly
   as it was spelled at joining.
 - A change of password gets 403 if the old one is wrong, and 400 if joining would refuse the new one.
   If the two are the same, the password stays, and the earlier tokens still end.
+- There's no password reset, since whoever could reset one could open sealed bids. If a supplier is
+  shut out, an officer suspends that account, approves a new one, and excludes the old one's bids.
 - No administrator can dismiss themselves or a later one. Those who were added before administrators
   could be dismissed can't dismiss each other. Approving an administrator as an officer gets 403.
 - A dismissed administrator is like any dismissed officer: what they did stands, and they can be
@@ -32,9 +36,19 @@
   approval was needed count as approved. An approval stands if its officer is dismissed.
 - An unapproved supplier's bid gets 403 `not_approved`, even if the tender is closed or full. Repeating
   an earlier request with its idempotency key returns that request's reply, and saves nothing.
-- Suspension leaves a lodged bid standing: it's scored, and can win. Its supplier can still read it,
-  withdraw it until closing, and read its debrief. There's no way to disqualify a bid, or to set a
-  minimum quality.
+- Suspension leaves a lodged bid standing: it's scored, and can win unless it's excluded. Its supplier
+  can still read it, withdraw it until closing, and read its exclusion and its debrief.
+- A minimum applies to the exact mean of the marks that count, even if the criterion's weight is 0.
+  Until the award, nothing shows whether a quote meets one.
+- A new exclusion replaces the whole of the earlier one, including who made it and when. No record is
+  kept of one that was replaced or lifted. `"lots": null` gets 400, and doesn't mean all of them.
+- An officer's exclusion is refused in this order: 400 for a malformed body, 403 `sealed`, 404 for no
+  bid, 409 `not_in_method`, 409 `awarded`, and 400 for a lot that the bid doesn't quote.
+- A supplier who asks for its own exclusion before closing gets 404, since there's none.
+- A tender that was published before minimums and exclusion keeps its rules, and shows a `min_mark`
+  of 0. Reinstating a bid in it is answered as in any other tender, and changes nothing.
+- The panel isn't told of exclusions, and a scorecard still covers the whole bid. An excluded bid's
+  marks are kept, and count again if it's reinstated.
 - There's one buyer, so any approved officer may act on any tender. A tender can't be canceled.
 - A tender has 16 lots at most, since the search for the award can triple with each lot.
 - Awarding the most lots comes before value, since the budget says what the buyer will pay. So with
@@ -60,11 +74,15 @@
 - Dismissing an evaluator deletes their marks in that tender. Nobody else ever sees one evaluator's
   marks, apart from the panel's means in the debriefs.
 - The award waits until each evaluator has scored every bid that they have no conflict with, and each
-  bid has at least one scorecard. A tender with no bids can be awarded to nobody.
-- If the scores change during the search, the request gets 409 `scores_changed` and can be repeated.
+  bid has at least one scorecard. A bid whose lots are all excluded needs none. A lot with no quote
+  left goes to nobody, even if that's every lot.
+- If the scores or the excluded lots change during the search, the request gets 409 `scores_changed`
+  and can be repeated. If the change leaves a bid to be scored, it gets `scoring_incomplete`.
   Asking for an award that has been made returns it, and asking during its search waits for it.
 - The public notice has no prices. A debrief shows only a winner's name and total points. It keeps
   those points even where they give the winner's price away, as when only price counts.
 - A bidder whose bundle would have matched the winner on a lot is told that the bundle lost as a
   whole. It isn't told which rule decided that, since finding out would take another search.
+- A debrief has every lot and bundle that was offered. A lot that's both excluded and under a minimum
+  is `excluded`. A bundle that has a turned-down quote is never given as why another lot was lost.
 - A debrief's points are rounded down to a hundredth. If that hides the winner's lead, it says so.
