@@ -62,8 +62,8 @@ def join(name, role):
     return call("POST", "/join", body={"name": name, "password": PASSWORD, "role": role})["token"]
 
 
-def log_in(name):
-    return call("POST", "/login", body={"name": name, "password": PASSWORD})["token"]
+def log_in(name, password=PASSWORD):
+    return call("POST", "/login", body={"name": name, "password": password})["token"]
 
 
 def publish(admin, seconds_to_bid):

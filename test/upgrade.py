@@ -1,18 +1,25 @@
 #!/usr/bin/env python3
-"""Runs the built server on data that was written before suppliers needed approval.
+"""Runs the built server on data that was written by earlier releases.
 
 In data/before_approval.zip, admin has published a tender that closes in 2999. The supplier acme has
 bid in it, and bolt hasn't. eve is an evaluator, and deputy is a second administrator.
 
+data/before_exclusion.zip has an awarded tender, whose notice and debriefs that release gave as in
+data/before_exclusion_replies.txt. A second tender was still open when it stopped, and is now due to
+close. There acme has bid 1 and bolt 80,000, and eve is the panel.
+
 Usage: PROGRAM=server PORT=8080 upgrade.py
 """
+import json
 import pathlib
 import shutil
 import tempfile
+import time
 
 from large_tender import call, join, log_in, send, serving
 
 DATA = pathlib.Path(__file__).parent / "data"
+FIRST_METHOD = (DATA / "published_method.txt").read_text().splitlines()
 OFFER = {"quotes": [{"lot": 1, "price_cents": 70_000, "proposal": "Stew"}]}
 
 
@@ -20,13 +27,13 @@ def approvals(officer):
     return [(each["name"], each["approved"]) for each in call("GET", "/suppliers", officer)["suppliers"]]
 
 
-def main():
+def from_before_approval():
     with tempfile.TemporaryDirectory(dir=".") as data:
         shutil.unpack_archive(DATA / "before_approval.zip", data)
         with serving(data):
             admin, acme, bolt = map(log_in, ["admin", "acme", "bolt"])
             tender = "/tenders/" + call("GET", "/tenders")["tenders"][0]["id"]
-            assert call("GET", tender)["method"] == (DATA / "published_method.txt").read_text().splitlines()
+            assert call("GET", tender)["method"] == FIRST_METHOD
 
             assert approvals(admin) == [("bolt", True), ("acme", True)]
             assert send("PUT", f"{tender}/bid", acme, OFFER)[0] == 200
@@ -42,4 +49,36 @@ def main():
                 assert send("GET", "/suppliers", log_in(name))[0] == 403
 
 
-main()
+def expect_unchanged_award(tender, officer):
+    replies = (DATA / "before_exclusion_replies.txt").read_text().splitlines()
+    paths = ["award", "bids/acme/debrief", "bids/bolt/debrief"]
+    assert [call("GET", f"{tender}/{path}", officer) for path in paths] == list(map(json.loads, replies))
+
+
+def wait_for_closing(tender):
+    while call("GET", tender)["stage"] == "bidding":
+        time.sleep(0.2)
+
+
+def from_before_exclusion():
+    with tempfile.TemporaryDirectory(dir=".") as data:
+        shutil.unpack_archive(DATA / "before_exclusion.zip", data)
+        with serving(data):
+            admin, eve = (log_in(name, f"{name} has a password") for name in ["admin", "eve"])
+            was_open, awarded = ("/tenders/" + each["id"] for each in call("GET", "/tenders")["tenders"])
+            assert [call("GET", tender)["method"] for tender in [was_open, awarded]] == [FIRST_METHOD] * 2
+            expect_unchanged_award(awarded, admin)
+
+            wait_for_closing(was_open)
+            call("POST", f"{was_open}/declaration", eve, {"conflicts": []})
+            for name, mark in [("acme", 0), ("bolt", 80)]:
+                call("PUT", f"{was_open}/bids/{name}/scores", eve, {"lots": [{"lot": 1, "marks": [mark]}]})
+            assert call("POST", f"{was_open}/award", admin)["lots"][0]["winner"] == "acme"
+
+        with serving(data):
+            assert [call("GET", tender)["method"] for tender in [was_open, awarded]] == [FIRST_METHOD] * 2
+            expect_unchanged_award(awarded, admin)
+
+
+from_before_approval()
+from_before_exclusion()
