@@ -52,7 +52,16 @@ pub PersonIndexes is store.Indexes<Text, Person> {
 // setting it back would let a bid change after someone had read it.
 pub type Stage = bidding | evaluating | awarded
 
-pub data Tender { terms: Terms, published_by: Text, published_at: Moment, stage: Stage }
+// The rules that a tender was published under. The first ones had no minimums and no exclusion.
+pub type Method = first | turns_down_quotes
+
+pub data Tender {
+  terms: Terms,
+  method: Method = :first,
+  published_by: Text,
+  published_at: Moment,
+  stage: Stage,
+}
 
 pub fn Tender.takes_bids(self, now: Moment) -> Bool {
   @stage is :bidding and now < @terms.closes_at
@@ -180,7 +189,7 @@ pub State is saved_state.Stored {
     proved require kept_approvals
 
     terms_are_fixed = tenders.all_changes(before.tenders, (_, was, now) => {
-      was is none or was?.terms == now?.terms
+      was is none or (was?.terms == now?.terms and was?.method == now?.method)
     })
 
     kept_terms = tx.keeps_rule("published terms never change", terms_are_fixed)

@@ -46,6 +46,7 @@ fn with_tender(stage: Stage) -> State {
   terms = json.decode<Terms>(scenes.school_meals)
   state.tenders.insert("t", Tender {
     terms,
+    method: :turns_down_quotes,
     published_by: "olga",
     published_at: Moment.epoch(),
     stage,
@@ -60,6 +61,10 @@ test "published terms never change" {
     == "published terms never change"
   expect broken_rule(before, by("olga"), state => {
     _ = state.tenders.update("t", tender => tender.terms.max_lots_per_supplier = 3)
+  }) == "published terms never change"
+
+  expect broken_rule(before, by("olga"), state => {
+    _ = state.tenders.update("t", tender => tender.method = :first)
   }) == "published terms never change"
 }
 

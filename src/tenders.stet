@@ -5,7 +5,7 @@ import server/http { Anyone, Created, Reply, Request, Response, Staff }
 import server/jobs
 import server/saved_state { Tx }
 import server/verbs { Verbs }
-import ./state { database, Stage, State, Tender }
+import ./state { database, Method, Stage, State, Tender }
 import ./terms { Terms }
 
 pub fn add_routes(edit router: http.Router<Text>) {
@@ -25,16 +25,28 @@ fn close(edit state: State, edit tx: Tx, id: Str) {
   state.tenders.put(id, tender)
 }
 
-// The rules that every tender shares. award_rules.stet states them for the prover. Tenders that
-// are already published show these words too, so tenders.tests fails if they change. To publish
-// under other words, first store which method each tender has.
-const method: List<Text> = [
+// award_rules.stet and contest_rules.stet state these rules for the prover. Published tenders show
+// their words, so tenders.tests fails if they change. To publish under other words, add a Method.
+fn wording(method: Method) -> List<Text> {
+  match method {
+    :first => rules_of_award
+    :turns_down_quotes => rules_of_award + rules_of_turning_down
+  }
+}
+
+const rules_of_award: List<Text> = [
   "A bid earns up to 100 points on a lot: the price weight times the part of the budget that it saves, plus each criterion's weight times its mark out of 100. The panel's mean of the quality points is rounded to the nearest hundredth.",
   "A discount counts only if its whole bundle is won, and is rounded down to a cent on each lot. A lot in several such bundles gets the largest discount.",
   "Each lot has at most one winner, and no supplier wins more than max_lots_per_supplier.",
   "The award covers as many lots as possible. Among those awards, it has the highest sum of each lot's budget times its winner's points.",
   "Ties follow the tiebreaks in order. lower_price is the total price, higher_quality is the sum of each lot's budget times its quality points, and more_suppliers is the number of winners.",
   "If awards are still tied, the earliest bid that they treat differently gets the highest-numbered lot on which they differ for it. A revised bid counts from its last revision.",
+]
+
+const rules_of_turning_down: List<Text> = [
+  "A quote is one bid's offer for one lot. It's turned down if its exact mean mark on any criterion is under that criterion's min_mark, even if the criterion's weight is 0. The mean is of the marks that count toward the award.",
+  "Between the closing and the award, an officer may exclude some or all of a bid's quotes, for a reason that its supplier can read at once, and may reinstate them. A quote that's excluded when the award is made is turned down. A bid whose quotes are all excluded needs no marks.",
+  "The award is made as if the quotes that are turned down, and every bundle that has one, had never been offered. The bid's other quotes and bundles stand, as does its place in a tie. A lot with no quote left goes to nobody.",
 ]
 
 pub data TenderView is Json {
@@ -51,7 +63,7 @@ fn tender_view(id: Str, tender: Tender) -> TenderView {
     stage: tender.stage,
     published_at: tender.published_at,
     terms: tender.terms,
-    method,
+    method: wording(tender.method),
   }
 }
 
@@ -65,7 +77,14 @@ pub fn save_tender(edit state: State, edit tx: Tx, terms: Terms) -> Response {
   }
 
   id = tx.new_id()
-  tender = Tender { terms, published_by: tx.user_id, published_at: tx.now, stage: :bidding }
+  tender = Tender {
+    terms,
+    method: :turns_down_quotes,
+    published_by: tx.user_id,
+    published_at: tx.now,
+    stage: :bidding,
+  }
+
   state.tenders.insert(id, tender)
   Created(tender_view(id, tender)).respond()
 }

@@ -25,10 +25,15 @@ test "anyone can read a published tender, and the newest is listed first" {
 
 // Real tenders were published with these words, so don't edit them to make a test pass.
 const published_method: [u8] = embed "../test/data/published_method.txt"
+const method_on_turning_down: [u8] = embed "../test/data/method_on_turning_down.txt"
+
+fn entries_in(file: [u8]) -> List<Text> { file.utf8_lossy().lines().map(line => copy line) }
+
+expect wording(:first) == entries_in(published_method)
 
 fn expect_published_method(shown: scenarios.Reply, stage: Str) {
   expect shown.text_at("stage") == stage
-  entries = published_method.utf8_lossy().lines().map(line => copy line)
+  entries = entries_in(published_method) + entries_in(method_on_turning_down)
   expect json.decode<List<Text>>(shown.json_at("method")) == entries
 }
 

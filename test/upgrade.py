@@ -16,10 +16,11 @@ import shutil
 import tempfile
 import time
 
-from large_tender import call, join, log_in, send, serving
+from large_tender import call, join, log_in, publish, send, serving
 
 DATA = pathlib.Path(__file__).parent / "data"
 FIRST_METHOD = (DATA / "published_method.txt").read_text().splitlines()
+NEW_METHOD = FIRST_METHOD + (DATA / "method_on_turning_down.txt").read_text().splitlines()
 OFFER = {"quotes": [{"lot": 1, "price_cents": 70_000, "proposal": "Stew"}]}
 
 
@@ -75,7 +76,11 @@ def from_before_exclusion():
                 call("PUT", f"{was_open}/bids/{name}/scores", eve, {"lots": [{"lot": 1, "marks": [mark]}]})
             assert call("POST", f"{was_open}/award", admin)["lots"][0]["winner"] == "acme"
 
+            new = publish(admin, seconds_to_bid=5)
+            assert call("GET", new)["method"] == NEW_METHOD
+
         with serving(data):
+            assert call("GET", new)["method"] == NEW_METHOD
             assert [call("GET", tender)["method"] for tender in [was_open, awarded]] == [FIRST_METHOD] * 2
             expect_unchanged_award(awarded, admin)
 
