@@ -11,10 +11,10 @@ pub spec fn is_subset(part: LotSet, whole: LotSet) -> Bool { (part & ~whole) == 
 // The entry has just this offer's lots, prices and bundles.
 pub spec fn states_offer(entry: Entry, offer: Offer) -> Bool {
   (every index in 0..16 {
-    has(entry.lots, index) == offer.quotes.any(quote => quote.lot == index + 1)
+    has(entry.quoted, index) == offer.quotes.any(quote => quote.lot == index + 1)
   })
     and (every index in 0..16 {
-      if has(entry.lots, index) {
+      if has(entry.quoted, index) {
         offer.quotes.any(
           quote => quote.lot == index + 1 and quote.price_cents == entry.lines[index].price
         )

@@ -8,7 +8,7 @@ import server/verbs { Verbs }
 import ./access { Viewer }
 import ./contest { Decision }
 import ./contest_rules
-import ./debriefs { Debrief }
+import ./debriefs { DebriefView }
 import ./state { Award, database, State }
 
 const time_limit = 10m
@@ -113,11 +113,11 @@ fn show(_: Anyone, request: Request, id: Str) -> Notice {
   database.read(request, state => notice(state, id))
 }
 
-fn show_debrief(caller: SignedIn<Text>, request: Request, id: Str, supplier: Str) -> Debrief {
+fn show_debrief(caller: SignedIn<Text>, request: Request, id: Str, supplier: Str) -> DebriefView {
   database.read(request, state => debrief_reply(state, access.viewer_for(caller), id, supplier))
 }
 
-pub fn debrief_reply(state: State, viewer: Viewer, id: Str, supplier: Str) -> Debrief {
+pub fn debrief_reply(state: State, viewer: Viewer, id: Str, supplier: Str) -> DebriefView {
   supplier_id = error.found(state.id_of(:supplier, supplier))
-  access.debrief(state, viewer, id, supplier_id)
+  access.debrief(state, viewer, id, supplier_id).view(state.tender(id).terms)
 }

@@ -8,10 +8,17 @@ import ./offers { Offer }
 import ./scores
 import ./search
 import ./state { Scorecard, State }
-import ./terms { Terms }
+import ./terms { max_lots, Terms }
 
-// `mean_marks` is by lot and then by criterion, in hundredths of a mark.
-pub data Contender { supplier: Text, name: Text, entry: Entry, mean_marks: List<List<Int>> }
+// `mean_marks` is by lot and then by criterion, in hundredths of a mark. `failures` is by lot, and
+// has the position of each criterion whose minimum wasn't met.
+pub data Contender {
+  supplier: Text,
+  name: Text,
+  entry: Entry,
+  mean_marks: List<List<Int>>,
+  failures: List<List<Int>>,
+}
 
 // The contenders are in the order that their bids were lodged.
 pub data Contest { terms: Terms, contenders: List<Contender> }
@@ -47,10 +54,24 @@ fn contender_for(
 
   bid = access.opened_bid(state, officer, tender_id, supplier)
   cards = access.counted_scorecards(state, officer, tender_id, supplier)
-  entry = scored_entry(tender, bid.offer, cards)
-  var marks = List.filled(tender.lots.size, List<Int>())
-  for quote in bid.offer.quotes { marks[quote.lot - 1] = mean_marks(tender, cards, quote.lot) }
-  (bid.receipt, Contender { supplier, name: state.name_of(supplier), entry, mean_marks: marks })
+  scored = scored_entry(tender, bid.offer, cards)
+  (
+    bid.receipt,
+    Contender {
+      supplier,
+      name: state.name_of(supplier),
+      entry: scored.without(below_minimum(tender, cards, scored.lots)),
+      mean_marks: by_lot(tender, scored.lots, lot => mean_marks(tender, cards, lot)),
+      failures: by_lot(tender, scored.lots, lot => failures(tender, cards, lot)),
+    },
+  )
+}
+
+// The tender's other lots get an empty list.
+fn by_lot(tender: Terms, lots: LotSet, figures: fn(Int) -> List<Int>) -> List<List<Int>> {
+  List.filled_by(tender.lots.size, index => {
+    if merit.holds(lots, index) { figures(index + 1) } else { List<Int>() }
+  })
 }
 
 pub fn Contest.entries(self) -> List<Entry> { @contenders.map(contender => contender.entry) }
@@ -98,6 +119,36 @@ fn quality(tender: Terms, cards: [(Text, Scorecard)], lot: Int) -> Hundredths {
 
 fn mean_marks(tender: Terms, cards: [(Text, Scorecard)], lot: Int) -> List<Int> {
   List.filled_by(tender.criteria.size, at => mean(100 * total_mark(cards, lot, at), cards.size))
+}
+
+// Returns those of these lots on which the bid is under a minimum.
+fn below_minimum(tender: Terms, cards: [(Text, Scorecard)], lots: LotSet) -> LotSet {
+  claim every index in 0..16 {
+    award_rules.has(result, index)
+      == (award_rules.has(lots, index)
+        and not contest_rules.meets_minimums(tender, cards, index + 1))
+  }
+
+  var below: LotSet = 0
+  for index in 0..max_lots {
+    if merit.holds(lots, index) and not failures(tender, cards, index + 1).is_empty() {
+      below |= u16(1) << index
+    }
+  }
+
+  below
+}
+
+// This compares totals, since a mean that's just under the minimum could round up to it.
+fn failures(tender: Terms, cards: [(Text, Scorecard)], lot: Int) -> List<Int> {
+  claim result.is_empty() == contest_rules.meets_minimums(tender, cards, lot)
+
+  var failed = List<Int>()
+  for at, criterion in tender.criteria {
+    if total_mark(cards, lot, at) < criterion.min_mark * cards.size { failed.push(at) }
+  }
+
+  failed
 }
 
 fn total_mark(cards: [(Text, Scorecard)], lot: Int, criterion: Int) -> Int {

@@ -65,13 +65,29 @@ pub spec fn is_mean(mean: Int, total: Int, count: Int) -> Bool {
 
 pub spec fn has_mean_quality(tender: Terms, entry: Entry, cards: [(Text, Scorecard)]) -> Bool {
   every index in 0..16 {
-    if award_rules.has(entry.lots, index) {
+    if award_rules.has(entry.quoted, index) {
       is_mean(entry.lines[index].quality, weighted_marks(tender, cards, index + 1), cards.size)
     }
   }
 }
 
-// The contender has its supplier's bid as it was lodged, and the marks that count for it.
+// No criterion's exact mean mark is under its minimum.
+pub spec fn meets_minimums(tender: Terms, cards: [(Text, Scorecard)], lot: Int) -> Bool {
+  every at, criterion in tender.criteria {
+    cards.sum(counted => mark(counted.1, lot, at)) >= criterion.min_mark * cards.size
+  }
+}
+
+// A quote is left in the contest exactly when it meets every minimum.
+pub spec fn has_standing_quotes(tender: Terms, entry: Entry, cards: [(Text, Scorecard)]) -> Bool {
+  every index in 0..16 {
+    award_rules.has(entry.lots, index)
+      == (award_rules.has(entry.quoted, index) and meets_minimums(tender, cards, index + 1))
+  }
+}
+
+// The contender has its supplier's bid as it was lodged and the marks that count for it, and
+// competes with just the quotes that aren't turned down.
 pub spec fn is_scored_bid(
   state: State,
   tender_id: Str,
@@ -84,6 +100,7 @@ pub spec fn is_scored_bid(
     and any cards: [(Text, Scorecard)] {
       are_counted(state, tender_id, contender.supplier, cards)
         and has_mean_quality(tender, contender.entry, cards)
+        and has_standing_quotes(tender, contender.entry, cards)
     }
 }
 
@@ -133,14 +150,14 @@ pub spec fn names_winners(judged: Contest, shares: [LotSet], winners: [Text?]) -
 pub spec fn states_prices(debrief: Debrief, entry: Entry, won: LotSet) -> Bool {
   opaque
   (every index in 0..16 {
-    if award_rules.has(entry.lots, index) {
+    if award_rules.has(entry.quoted, index) {
       any each in debrief.lots { each.lot == index + 1 }
     }
   })
     and every each in debrief.lots {
       index = each.lot - 1
       is_won = award_rules.has(won, index)
-      award_rules.has(entry.lots, index)
+      award_rules.has(entry.quoted, index)
         and (each.outcome is :won) == is_won
         and each.price_cents
           == if is_won { award_rules.paid(entry, won, index) } else { entry.lines[index].price }

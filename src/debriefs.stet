@@ -1,6 +1,8 @@
 // Explains an award to each bidder. A debrief has the bidder's own figures, and of a rival only its
 // name and its total points on the lots that it won.
+import format { Flat }
 import json { Json }
+import server/store
 import ./contest { Contest }
 import ./contest_rules
 import ./merit { Entry, LotIndex, LotSet, Merit }
@@ -18,6 +20,7 @@ pub table Outcome    | explanation: Str {
   earlier_bid        | "An award with you on this lot tied on everything, and the winner's bid came first."
   incomplete_bundle  | "A bundle's discount would have given you at least the winner's points on this lot, but any award that gave you that whole bundle was worse or lost a tie."
   narrowly_outscored | "The winner earned more points on this lot, by less than the hundredth of a point that's shown."
+  below_minimum      | "Your mean mark was under the published minimum on at least one criterion, so this quote was turned down."
 }
 
 pub data Winner { name: Text, points: TwoPlaces }
@@ -33,11 +36,32 @@ pub data LotResult {
   quality_points: TwoPlaces,
   points: TwoPlaces,
   winner: Winner?,
+  // The positions of the failed criteria. One change couldn't save the largest tender's debriefs if
+  // they had the names.
+  failures: List<Int> = [],
 }
+
+pub LotResult is Json { skip failures }
+pub LotResult is store.Row
 
 pub data BundleResult { lots: List<Int>, discount_percent: TwoPlaces, won_whole: Bool }
 pub data Debrief { lots: List<LotResult>, bundles: List<BundleResult> }
-pub Debrief is Json
+
+data LotView { result: Flat<LotResult>, failed_criteria: List<Text>? }
+pub data DebriefView is Json { lots: List<LotView>, bundles: List<BundleResult> }
+
+pub fn Debrief.view(self, tender: Terms) -> DebriefView {
+  lots = @lots.map(lot => LotView {
+    result: Flat(lot),
+    failed_criteria: if lot.outcome is :below_minimum {
+      lot.failures.map(at => Text(tender.criteria[at].name))
+    } else {
+      none
+    },
+  })
+
+  DebriefView { lots, bundles: @bundles }
+}
 
 // One bid, and the lots that it won.
 data Standing { entry: read Entry, won: LotSet }
@@ -57,7 +81,7 @@ pub fn debrief(judged: Contest, shares: [LotSet], bidder: Int) -> Debrief {
 
   (tender, contender) = (judged.terms, judged.contenders[bidder])
   own = Standing { entry: contender.entry, won: shares[bidder] }
-  lots = merit.indexes(own.entry.lots).map(index => {
+  lots = merit.indexes(own.entry.quoted).map(index => {
     at = shares.find_where(share => merit.holds(share, index))
     rival = at.map(i => Standing { entry: judged.contenders[i].entry, won: shares[i] })
     outcome = outcome_of(tender, index, own, rival)
@@ -74,6 +98,7 @@ pub fn debrief(judged: Contest, shares: [LotSet], bidder: Int) -> Debrief {
       } else {
         none
       },
+      failures: contender.failures[index],
     }
   })
 
@@ -117,6 +142,7 @@ fn Standing.shortfall(self, tender: Terms, index: LotIndex, winner: Standing) ->
 // Finds the first rule by which the award beats the same award with this lot moved to the bidder.
 fn outcome_of(tender: Terms, index: LotIndex, own: Standing, winner: Standing?) -> Outcome {
   if merit.holds(own.won, index) { return :won }
+  if not merit.holds(own.entry.lots, index) { return :below_minimum }
   shortfall = if winner is some(other) { own.shortfall(tender, index, other) } else { none }
   if own.won.count_ones() >= tender.max_lots_per_supplier { return shortfall else :cap_reached }
 

@@ -4,17 +4,20 @@ import ./offers { Bundle }
 import ./samples { Bidder, bidder, tender_of }
 import ./search
 
-fn debriefs_of(tender: Terms, bidders: [Bidder]) -> List<Debrief> {
-  contenders = List.filled_by(bidders.size, at => Contender {
-    supplier: "{at}",
-    name: "{at}",
-    entry: bidders[at].entry(),
-    mean_marks: List.filled(tender.lots.size, List<Int>()),
-  })
+fn contender_at(tender: Terms, at: Int, entry: Entry) -> Contender {
+  blank = List.filled(tender.lots.size, List<Int>())
+  Contender { supplier: "{at}", name: "{at}", entry, mean_marks: blank, failures: blank }
+}
 
+fn debrief_all(tender: Terms, contenders: List<Contender>) -> List<Debrief> {
   judged = Contest { terms: tender, contenders }
   shares = search.best_award(tender, judged.entries())
-  List.filled_by(bidders.size, at => debrief(judged, shares, at))
+  List.filled_by(contenders.size, at => debrief(judged, shares, at))
+}
+
+fn debriefs_of(tender: Terms, bidders: [Bidder]) -> List<Debrief> {
+  contenders = List.filled_by(bidders.size, at => contender_at(tender, at, bidders[at].entry()))
+  debrief_all(tender, contenders)
 }
 
 // The last bidder's outcomes.
@@ -78,11 +81,45 @@ test "an explanation never contradicts the figures beside it" {
             all[winner_at].bundles.any(bundle => bundle.won_whole and bundle.lots.has(result.lot))
           :incomplete_bundle => winner.points >= result.points
             and each.bundles.any(bundle => not bundle.won_whole and bundle.lots.has(result.lot))
+          :below_minimum => false
           :earlier_bid => winner_at < at
           :lower_price | :higher_quality | :more_suppliers =>
             tender.tiebreaks.any(rule => rule.name == result.outcome.name)
         }
       }
     }
+  }
+}
+
+// The bid as it would have been without these quotes and their bundles, or none if that's all of
+// it.
+fn never_offering(offered: Bidder, turned_down: LotSet) -> Bidder? {
+  quotes = offered.offer.quotes.filter(quote => not merit.holds(turned_down, quote.lot - 1))
+  if quotes.is_empty() { return none }
+  bundles = offered.offer.bundles.filter(bundle => {
+    bundle.lots.all(lot => quotes.any(quote => quote.lot == lot))
+  })
+
+  Bidder { ..offered, offer: offers.Offer { quotes, bundles } }
+}
+
+test "the other lots are awarded and explained as if the turned-down quotes were never offered" {
+  var rng = random.new(3)
+  for _ in 0..1_500 {
+    tender = samples.random_tender(edit rng)
+    var actual = List<Contender>(), modeled = List<Contender>()
+    for at in 0..1 + rng.below(4) {
+      offered = samples.random_bidder(edit rng, tender)
+      turned_down = LotSet(rng.below(32) & rng.below(32))
+      actual.push(contender_at(tender, at, offered.entry().without(turned_down)))
+      if never_offering(offered, turned_down) is some(rest) {
+        modeled.push(contender_at(tender, at, rest.entry()))
+      }
+    }
+
+    results = debrief_all(tender, actual).flat_map(each => each.lots)
+    expect results.size == actual.sum(each => each.entry.quoted.count_ones())
+    expect results.filter(each => each.outcome is not :below_minimum)
+      == debrief_all(tender, modeled).flat_map(each => each.lots)
   }
 }

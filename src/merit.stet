@@ -41,13 +41,14 @@ pub type Hundredths = Int where 0 <= it <= 10_000
 pub data Line { price: Cents = 0, quality: Hundredths = 0 }
 pub data Deal { lots: LotSet, discount: Hundredths }
 
-// A scored bid. Only the lines of its `lots` mean anything.
-pub data Entry { lots: LotSet, lines: [Line; max_lots], deals: List<Deal> }
+// A scored bid. It has a line for each `quoted` lot, and `lots` has those that it may still win. A
+// deal with any other lot in it can't be won whole, so its discount never counts.
+pub data Entry { quoted: LotSet, lots: LotSet, lines: [Line; max_lots], deals: List<Deal> }
 
 pub fn Entry.new(offer: Offer, quality_of: fn(LotNumber) -> Hundredths) -> Entry {
-  claim award_rules.states_offer(result, offer)
+  claim award_rules.states_offer(result, offer) and result.lots == result.quoted
   claim every index in 0..max_lots {
-    if has(result.lots, index) { result.lines[index].quality == quality_of(index + 1) }
+    if has(result.quoted, index) { result.lines[index].quality == quality_of(index + 1) }
   }
 
   var lines = [Line {}; max_lots]
@@ -69,7 +70,12 @@ pub fn Entry.new(offer: Offer, quality_of: fn(LotNumber) -> Hundredths) -> Entry
     Deal { lots: lot_set(bundle.lots), discount: bundle.discount_percent.units }
   })
 
-  Entry { lots: lot_set(offer.quotes.map(quote => quote.lot)), lines, deals }
+  quoted = lot_set(offer.quotes.map(quote => quote.lot))
+  Entry { quoted, lots: quoted, lines, deals }
+}
+
+pub fn Entry.without(self, turned_down: LotSet) -> Entry {
+  Entry { ..self, lots: @lots & ~turned_down }
 }
 
 // Discounts don't stack. A lot gets the largest one among the bundles that it's in and that are won

@@ -7,7 +7,7 @@ import server/store
 import ./contest_rules
 import ./debriefs { Debrief }
 import ./offers { LotNumber, Offer }
-import ./terms { Terms }
+import ./terms { Mark, Terms }
 
 // What an account is for. It never changes, so nobody can bid with an account and later judge
 // with it. An officer has no powers until the administrator approves them.
@@ -80,8 +80,6 @@ pub data Bid { offer: Offer, receipt: Text, lodged_at: Moment }
 
 // An evaluator reads no bid until they've declared their conflicts, or that they have none.
 pub type Seat = appointed | declared
-
-pub type Mark = Int where 0 <= it <= 100
 
 // The marks are in the order of the tender's criteria.
 pub data LotMarks { lot: LotNumber, marks: List<Mark> }

@@ -12,12 +12,14 @@ pub type Title = Text where not it.is_blank() and it.size <= 500, "must have 1 t
 pub type Prose = Text where it.size <= 10_000
 pub type Budget = Int where 1 <= it <= max_cents
 pub type Weight = Int where 0 <= it <= 100
+pub type Mark = Int where 0 <= it <= 100
 pub type Cap = Int where 1 <= it <= max_lots
 
 // The budget is the most that the buyer will pay, and also how much the lot counts in the award.
 pub data Lot { title: Title, description: Prose = "", budget_cents: Budget }
 
-pub data Criterion { name: Title, weight: Weight }
+// A quote whose mean mark is under `min_mark` is turned down, whatever the weight is.
+pub data Criterion { name: Title, weight: Weight, min_mark: Mark = 0 }
 
 pub type Tiebreak = lower_price | higher_quality | more_suppliers
 
