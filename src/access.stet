@@ -159,6 +159,21 @@ pub fn counted_scorecards(
   cards
 }
 
+// A supplier may always ask about its own bid, and an officer about anyone's after closing.
+pub fn require_own_or_opened(state: State, viewer: Viewer, tender_id: Str, supplier_name: Str) {
+  if state.id_of(:supplier, supplier_name) == some(viewer.id) { return }
+  if not viewer.is_officer { fail error.forbidden() }
+  require_closed(state, tender_id)
+}
+
+pub fn exclusion_reason(state: State, viewer: Viewer, tender_id: Str, supplier: Str) -> Text {
+  claim if succeeds { viewer.id == supplier or viewer.is_officer }
+
+  if viewer.id != supplier and not viewer.is_officer { fail error.forbidden() }
+  stored = error.found(state.exclusions.get((tender_id, supplier)))
+  error.found(stored.reason.read(private_rows.read_as(supplier)))
+}
+
 pub fn debrief(state: State, viewer: Viewer, tender_id: Str, supplier: Str) -> Debrief {
   claim if succeeds {
     has_closed(state, tender_id) and (viewer.id == supplier or viewer.is_officer)

@@ -71,6 +71,11 @@ pub spec fn has_mean_quality(tender: Terms, entry: Entry, cards: [(Text, Scoreca
   }
 }
 
+pub spec fn is_excluded(state: State, tender_id: Str, supplier: Str, lot: Int) -> Bool {
+  state.exclusions.row((tender_id, supplier)) is some(exclusion)
+    and any each in exclusion.lots { each == lot }
+}
+
 // No criterion's exact mean mark is under its minimum.
 pub spec fn meets_minimums(tender: Terms, cards: [(Text, Scorecard)], lot: Int) -> Bool {
   every at, criterion in tender.criteria {

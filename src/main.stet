@@ -14,6 +14,7 @@ import ./access
 import ./accounts
 import ./awards
 import ./bids
+import ./exclusions
 import ./panels
 import ./scores
 import ./search
@@ -29,6 +30,7 @@ claim never uses private_rows.read_as except [
   access.proposals,
   access.own_scorecard,
   access.counted_scorecards,
+  access.exclusion_reason,
   access.debrief,
 ]
 
@@ -42,6 +44,7 @@ fn add_routes(edit router: http.Router<Text>) {
   bids.add_routes(edit router)
   panels.add_routes(edit router)
   scores.add_routes(edit router)
+  exclusions.add_routes(edit router)
   awards.add_routes(edit router)
   router.health("/healthz", () => true)
 }

@@ -1,4 +1,5 @@
 // These tests find every route by themselves, including any that's added later.
+import json
 import server/access_test { Customer }
 import server/request_search
 import server/scenarios
@@ -48,6 +49,15 @@ fn set_up_supplier(name: Str) -> Customer {
     _ = evaluator.get("{tender}/bids/{name}/scores")
   }
 
+  for tender in tenders[..2] {
+    exclusion = "{tender}/bids/{name}/exclusion"
+    ruling = json.object().put("reason", "{name} has no kitchen there").ints("lots", [2]).finish()
+    expect admin.put(exclusion, ruling).status() == 204
+    expect admin.delete(exclusion).status() == 204
+    expect admin.put(exclusion, ruling).status() == 204
+    expect supplier.get(exclusion).status() == 200
+  }
+
   expect declare(evaluator, tenders[1], rivals).status() == 200
   expect admin.post("{tenders[0]}/award", "").status() == 201
   _ = supplier.get("{tenders[0]}/bids/{name}/debrief")
@@ -68,6 +78,7 @@ fn set_up_supplier(name: Str) -> Customer {
       "/tenders/:id/bids/:supplier",
       "/tenders/:id/bids/:supplier/proposals",
       "/tenders/:id/bids/:supplier/scores",
+      "PUT DELETE /tenders/:id/bids/:supplier/exclusion",
     ],
     leavers: [(spare, spare.new_request("POST", "/logout", ""))],
   }

@@ -9,6 +9,7 @@ import ./access { Viewer }
 import ./awards
 import ./bids
 import ./contest { Contest }
+import ./exclusions
 import ./offers { Offer }
 import ./panels
 import ./scores
@@ -43,6 +44,7 @@ pub type Read =
   | proposals(id: Text, supplier: Text)
   | own_scorecard(id: Text, supplier: Text)
   | progress(id: Text)
+  | exclusion(id: Text, supplier: Text)
   | notice(id: Text)
   | debrief(id: Text, supplier: Text)
 
@@ -59,6 +61,8 @@ fn Read.reply(self, state: State, viewer: Viewer) -> Response {
     :proposals(id, supplier) => http.json_of(200, bids.proposals_reply(state, viewer, id, supplier))
     :own_scorecard(id, supplier) => http.json_of(200, scores.own_reply(state, viewer, id, supplier))
     :progress(id) => http.json_of(200, scores.progress_reply(state, viewer, id))
+    :exclusion(id, supplier) =>
+      http.json_of(200, exclusions.exclusion_reply(state, viewer, id, supplier))
     :notice(id) => http.json_of(200, awards.notice(state, id))
     :debrief(id, supplier) => http.json_of(200, awards.debrief_reply(state, viewer, id, supplier))
   }
@@ -100,6 +104,8 @@ pub type Write =
   | dismiss(id: Text, evaluator: Text)
   | declare(id: Text, conflicts: List<Text>)
   | score(id: Text, supplier: Text, card: Scorecard)
+  | exclude(id: Text, supplier: Text, ruling: exclusions.Ruling)
+  | reinstate(id: Text, supplier: Text)
 
 fn Write.reply(self, edit state: State, edit tx: Tx) -> Response {
   match self {
@@ -110,6 +116,9 @@ fn Write.reply(self, edit state: State, edit tx: Tx) -> Response {
     :dismiss(id, evaluator) => panels.remove_seat(edit state, id, evaluator)
     :declare(id, conflicts) => panels.save_declaration(edit state, edit tx, id, conflicts)
     :score(id, supplier, card) => scores.save_scorecard(edit state, tx, id, supplier, card)
+    :exclude(id, supplier, ruling) =>
+      exclusions.save_exclusion(edit state, tx, id, supplier, ruling)
+    :reinstate(id, supplier) => exclusions.remove_exclusion(edit state, id, supplier)
   }
 }
 

@@ -86,6 +86,16 @@ pub data LotMarks { lot: LotNumber, marks: List<Mark> }
 pub data Scorecard { lots: List<LotMarks> }
 pub Scorecard is Json
 
+// The quotes of one bid that an officer has turned down.
+pub data Exclusion {
+  lots: List<LotNumber>,
+  is_whole_bid: Bool,
+  // It belongs to the bid's supplier.
+  reason: Private<Text>,
+  excluded_by: Text,
+  excluded_at: Moment,
+}
+
 // It has the id of each lot's winner, or none for a lot that wasn't awarded.
 pub data Award { winners: List<Text?>, made_by: Text, made_at: Moment }
 
@@ -101,6 +111,8 @@ pub type State {
   pub conflicts: store.Table<(Text, Text), Moment> = store.Table(),
   // By tender, evaluator and supplier.
   pub scores: store.Table<(Text, Text, Text), Private<Scorecard>> = store.Table(),
+  // By tender and supplier.
+  pub exclusions: store.Table<(Text, Text), Exclusion> = store.Table(),
   // By tender.
   pub awards: store.Table<Text, Award> = store.Table(),
   // By tender and supplier. They're saved with the award, since later conflicts would change them.
@@ -168,7 +180,7 @@ pub State is saved_state.Stored {
 
   fn rules(before: State, after: State, edit tx: Tx) {
     // A new table won't compile until it's listed here.
-    State { people, tenders, bids, panels, conflicts, scores, awards, debriefs } = after
+    State { people, tenders, bids, panels, conflicts, scores, exclusions, awards, debriefs } = after
 
     roles_are_fixed = people.all_changes(before.people, (_, was, now) => {
       was is none or (was?.name == now?.name and was?.role == now?.role)
@@ -294,6 +306,31 @@ pub State is saved_state.Stored {
 
     kept_dismissals = tx.keeps_rule("a dismissed evaluator's marks all go", marks_go_with_seat)
     proved require kept_dismissals
+
+    officers_exclude = exclusions.all_changes(before.exclusions, (_, _, now) => {
+      tx.role >= officer_rank and (now is none or now?.excluded_by == some(tx.user_id))
+    })
+
+    kept_excluders =
+      tx.keeps_rule("only an officer excludes or reinstates, in their own name", officers_exclude)
+    proved require kept_excluders
+
+    exclusions_are_in_time = exclusions.all_changes(before.exclusions, ((id, _), _, _) => {
+      before.tenders.get(id)?.stage == some(:evaluating)
+        and tenders.get(id)?.stage == some(:evaluating)
+    })
+
+    kept_exclusions =
+      tx.keeps_rule("exclusions only change between closing and the award", exclusions_are_in_time)
+    proved require kept_exclusions
+
+    exclusions_are_published = exclusions.all_changes(before.exclusions, ((id, _), _, now) => {
+      now is none or tenders.get(id)?.method == some(:turns_down_quotes)
+    })
+
+    kept_methods =
+      tx.keeps_rule("a bid is only excluded if the method says so", exclusions_are_published)
+    proved require kept_methods
 
     award_is_final = awards.all_old_rows(before.awards, _ => false)
       and awards.all_changes(before.awards, (id, _, _) => tenders.get(id)?.stage == some(:awarded))

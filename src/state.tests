@@ -286,3 +286,47 @@ test "only an officer publishes or awards" {
   expect broken_rule(State {}, by("acme"), state => state.tenders.insert("t", tender)) == rule
   expect broken_rule(with_tender(:evaluating), by("acme"), state => make_award(edit state)) == rule
 }
+
+fn exclude_acme(edit state: State, excluded_by: Str = "olga") {
+  state.exclusions.put(("t", "acme"), Exclusion {
+    lots: [1],
+    is_whole_bid: true,
+    reason: Private("acme", Text("Ineligible")),
+    excluded_by,
+    excluded_at: Moment.epoch(),
+  })
+}
+
+fn reinstate_acme(edit state: State) { state.exclusions.remove(("t", "acme")) }
+
+test "only an officer excludes or reinstates, in their own name" {
+  rule = "only an officer excludes or reinstates, in their own name"
+  var before = with_tender(:evaluating)
+  expect broken_rule(before, by("bolt"), state => exclude_acme(edit state, "bolt")) == rule
+  expect broken_rule(before, by_officer(), state => exclude_acme(edit state, "omar")) == rule
+  exclude_acme(edit before)
+  expect broken_rule(before, by("acme"), state => reinstate_acme(edit state)) == rule
+}
+
+test "exclusions only change between closing and the award" {
+  rule = "exclusions only change between closing and the award"
+  for stage in Stage.all {
+    var before = with_tender(stage)
+    expected = if stage is :evaluating { none } else { some(rule) }
+    expect broken_rule(before, by_officer(), state => exclude_acme(edit state)) == expected
+    exclude_acme(edit before)
+    expect broken_rule(before, by_officer(), state => reinstate_acme(edit state)) == expected
+  }
+
+  expect broken_rule(with_tender(:evaluating), by_officer(), state => {
+    exclude_acme(edit state)
+    make_award(edit state)
+  }) == rule
+}
+
+test "a bid is only excluded if the method says so" {
+  var before = with_tender(:evaluating)
+  _ = before.tenders.update("t", tender => tender.method = :first)
+  expect broken_rule(before, by_officer(), state => exclude_acme(edit state))
+    == "a bid is only excluded if the method says so"
+}

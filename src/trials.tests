@@ -63,6 +63,17 @@ pub fn Trial.mark(self, evaluator: TestClient, supplier: Str, marks: [List<Int>]
   expect evaluator.put("{@path}/bids/{supplier}/scores", card).status() == 204
 }
 
+pub fn Trial.exclusion(self, supplier: Str) -> Text { "{@path}/bids/{supplier}/exclusion" }
+
+// `lots` is JSON.
+pub fn Trial.exclude(self, supplier: Str, reason: Str = "Ineligible", lots: Str? = none) -> Reply {
+  var ruling = json.object().put("reason", reason)
+  if lots is some(listed) { ruling = ruling.raw("lots", listed) }
+  @olga.put(@exclusion(supplier), ruling.finish())
+}
+
+pub fn refusal(reply: Reply) -> Text { "{reply.status()} {reply.text_at("error")}" }
+
 pub fn Trial.award(self) -> Reply { @olga.post("{@path}/award", "") }
 
 // Makes the award, and returns each lot's winner, as in "acme null".

@@ -21,6 +21,7 @@ from large_tender import call, join, log_in, publish, send, serving
 DATA = pathlib.Path(__file__).parent / "data"
 FIRST_METHOD = (DATA / "published_method.txt").read_text().splitlines()
 NEW_METHOD = FIRST_METHOD + (DATA / "method_on_turning_down.txt").read_text().splitlines()
+RULING = {"reason": "Abnormally low"}
 OFFER = {"quotes": [{"lot": 1, "price_cents": 70_000, "proposal": "Stew"}]}
 
 
@@ -42,6 +43,8 @@ def from_before_approval():
             status, refusal = send("PUT", f"{tender}/bid", join("cork", "supplier"), OFFER)
             assert (status, refusal["error"]) == (403, "not_approved")
             call("DELETE", "/suppliers/bolt", admin)
+            status, refusal = send("PUT", f"{tender}/bids/acme/exclusion", admin, RULING)
+            assert (status, refusal["error"]) == (403, "sealed")
 
         with serving(data, administrator="chief"):
             assert approvals(admin) == [("cork", False), ("bolt", False), ("acme", True)]
@@ -65,12 +68,16 @@ def from_before_exclusion():
     with tempfile.TemporaryDirectory(dir=".") as data:
         shutil.unpack_archive(DATA / "before_exclusion.zip", data)
         with serving(data):
-            admin, eve = (log_in(name, f"{name} has a password") for name in ["admin", "eve"])
+            admin, acme, eve = (log_in(name, f"{name} has a password") for name in ["admin", "acme", "eve"])
             was_open, awarded = ("/tenders/" + each["id"] for each in call("GET", "/tenders")["tenders"])
             assert [call("GET", tender)["method"] for tender in [was_open, awarded]] == [FIRST_METHOD] * 2
             expect_unchanged_award(awarded, admin)
 
             wait_for_closing(was_open)
+            for tender in [was_open, awarded]:
+                status, refusal = send("PUT", f"{tender}/bids/acme/exclusion", admin, RULING)
+                assert (status, refusal["error"]) == (409, "not_in_method")
+                assert send("GET", f"{tender}/bids/acme/exclusion", acme)[0] == 404
             call("POST", f"{was_open}/declaration", eve, {"conflicts": []})
             for name, mark in [("acme", 0), ("bolt", 80)]:
                 call("PUT", f"{was_open}/bids/{name}/scores", eve, {"lots": [{"lot": 1, "marks": [mark]}]})
@@ -78,6 +85,9 @@ def from_before_exclusion():
 
             new = publish(admin, seconds_to_bid=5)
             assert call("GET", new)["method"] == NEW_METHOD
+            call("PUT", f"{new}/bid", acme, OFFER)
+            wait_for_closing(new)
+            assert send("PUT", f"{new}/bids/acme/exclusion", admin, RULING)[0] == 204
 
         with serving(data):
             assert call("GET", new)["method"] == NEW_METHOD
