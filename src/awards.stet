@@ -41,7 +41,7 @@ fn search_and_save(caller: Staff<Text>, request: Request, id: Str) -> Response {
     if state.awards.has(id) { return http.json_of(200, notice(state, id)) }
     if contest.gather(state, access.writer_for(tx), id) != decision.judged {
       fail error.conflict(
-        "the scores changed during the search, so ask again",
+        "the scores or the exclusions changed during the search, so ask again",
         code: "scores_changed",
       )
     }
@@ -119,5 +119,13 @@ fn show_debrief(caller: SignedIn<Text>, request: Request, id: Str, supplier: Str
 
 pub fn debrief_reply(state: State, viewer: Viewer, id: Str, supplier: Str) -> DebriefView {
   supplier_id = error.found(state.id_of(:supplier, supplier))
-  access.debrief(state, viewer, id, supplier_id).view(state.tender(id).terms)
+  debrief = access.debrief(state, viewer, id, supplier_id)
+  has_exclusion = state.exclusions.has((id, supplier_id))
+  reason = if has_exclusion {
+    some(access.exclusion_reason(state, viewer, id, supplier_id))
+  } else {
+    none
+  }
+
+  debrief.view(state.tender(id).terms, reason)
 }

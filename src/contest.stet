@@ -1,4 +1,5 @@
-// Gathers what an award depends on: the terms, the bids and the scores that count. Then decides it.
+// Gathers what an award depends on: the terms, the bids, their exclusions and the scores that
+// count. Then decides it.
 import error
 import ./access { Viewer }
 import ./award_rules
@@ -16,6 +17,7 @@ pub data Contender {
   supplier: Text,
   name: Text,
   entry: Entry,
+  excluded: LotSet,
   mean_marks: List<List<Int>>,
   failures: List<List<Int>>,
 }
@@ -53,18 +55,38 @@ fn contender_for(
   }
 
   bid = access.opened_bid(state, officer, tender_id, supplier)
+  excluded = excluded_lots(state, tender_id, supplier)
+  unscored = Entry(bid.offer, _ => 0).without(excluded)
+  blank = List.filled(tender.lots.size, List<Int>())
+  contender = Contender {
+    supplier,
+    name: state.name_of(supplier),
+    entry: unscored,
+    excluded,
+    mean_marks: blank,
+    failures: blank,
+  }
+
+  if unscored.lots == 0 { return (bid.receipt, contender) }
+
   cards = access.counted_scorecards(state, officer, tender_id, supplier)
-  scored = scored_entry(tender, bid.offer, cards)
+  scored = scored_entry(tender, bid.offer, cards).without(excluded)
   (
     bid.receipt,
     Contender {
-      supplier,
-      name: state.name_of(supplier),
+      ..contender,
       entry: scored.without(below_minimum(tender, cards, scored.lots)),
       mean_marks: by_lot(tender, scored.lots, lot => mean_marks(tender, cards, lot)),
       failures: by_lot(tender, scored.lots, lot => failures(tender, cards, lot)),
     },
   )
+}
+
+fn excluded_lots(state: State, tender_id: Str, supplier: Str) -> LotSet {
+  claim contest_rules.are_excluded(state, tender_id, supplier, result)
+
+  exclusion = state.exclusions.get((tender_id, supplier)) else return 0
+  merit.lot_set(exclusion.lots)
 }
 
 // The tender's other lots get an empty list.

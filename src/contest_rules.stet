@@ -76,6 +76,12 @@ pub spec fn is_excluded(state: State, tender_id: Str, supplier: Str, lot: Int) -
     and any each in exclusion.lots { each == lot }
 }
 
+pub spec fn are_excluded(state: State, tender_id: Str, supplier: Str, lots: LotSet) -> Bool {
+  every index in 0..16 {
+    award_rules.has(lots, index) == is_excluded(state, tender_id, supplier, index + 1)
+  }
+}
+
 // No criterion's exact mean mark is under its minimum.
 pub spec fn meets_minimums(tender: Terms, cards: [(Text, Scorecard)], lot: Int) -> Bool {
   every at, criterion in tender.criteria {
@@ -83,12 +89,23 @@ pub spec fn meets_minimums(tender: Terms, cards: [(Text, Scorecard)], lot: Int) 
   }
 }
 
-// A quote is left in the contest exactly when it meets every minimum.
-pub spec fn has_standing_quotes(tender: Terms, entry: Entry, cards: [(Text, Scorecard)]) -> Bool {
+// A quote is left in the contest exactly when it isn't excluded, and meets every minimum.
+pub spec fn has_standing_quotes(
+  tender: Terms,
+  contender: Contender,
+  cards: [(Text, Scorecard)],
+) -> Bool {
   every index in 0..16 {
-    award_rules.has(entry.lots, index)
-      == (award_rules.has(entry.quoted, index) and meets_minimums(tender, cards, index + 1))
+    award_rules.has(contender.entry.lots, index)
+      == (award_rules.has(contender.entry.quoted, index)
+        and not award_rules.has(contender.excluded, index)
+        and meets_minimums(tender, cards, index + 1))
   }
+}
+
+// Such a bid needs no marks.
+pub spec fn is_wholly_excluded(contender: Contender) -> Bool {
+  award_rules.is_subset(contender.entry.quoted, contender.excluded) and contender.entry.lots == 0
 }
 
 // The contender has its supplier's bid as it was lodged and the marks that count for it, and
@@ -102,11 +119,12 @@ pub spec fn is_scored_bid(
   opaque
   stored_bid(state, tender_id, contender.supplier) is some(bid)
     and award_rules.states_offer(contender.entry, bid.offer)
-    and any cards: [(Text, Scorecard)] {
+    and are_excluded(state, tender_id, contender.supplier, contender.excluded)
+    and (is_wholly_excluded(contender) or any cards: [(Text, Scorecard)] {
       are_counted(state, tender_id, contender.supplier, cards)
         and has_mean_quality(tender, contender.entry, cards)
-        and has_standing_quotes(tender, contender.entry, cards)
-    }
+        and has_standing_quotes(tender, contender, cards)
+    })
 }
 
 pub spec fn receipt(state: State, tender_id: Str, contender: Contender) -> Text {

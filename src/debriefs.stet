@@ -21,20 +21,21 @@ pub table Outcome    | explanation: Str {
   incomplete_bundle  | "A bundle's discount would have given you at least the winner's points on this lot, but any award that gave you that whole bundle was worse or lost a tie."
   narrowly_outscored | "The winner earned more points on this lot, by less than the hundredth of a point that's shown."
   below_minimum      | "Your mean mark was under the published minimum on at least one criterion, so this quote was turned down."
+  excluded           | "An officer excluded this quote, for the reason given."
 }
 
 pub data Winner { name: Text, points: TwoPlaces }
 
 // The price is after any discount that counted, so for a lot that was won it's the contract's
-// price.
+// price. An excluded lot has no marks or points.
 pub data LotResult {
   lot: Int,
   outcome: Outcome,
   explanation: Text,
   price_cents: Int,
-  mean_marks: List<TwoPlaces>,
-  quality_points: TwoPlaces,
-  points: TwoPlaces,
+  mean_marks: List<TwoPlaces>?,
+  quality_points: TwoPlaces?,
+  points: TwoPlaces?,
   winner: Winner?,
   // The positions of the failed criteria. One change couldn't save the largest tender's debriefs if
   // they had the names.
@@ -47,12 +48,13 @@ pub LotResult is store.Row
 pub data BundleResult { lots: List<Int>, discount_percent: TwoPlaces, won_whole: Bool }
 pub data Debrief { lots: List<LotResult>, bundles: List<BundleResult> }
 
-data LotView { result: Flat<LotResult>, failed_criteria: List<Text>? }
+data LotView { result: Flat<LotResult>, reason: Text?, failed_criteria: List<Text>? }
 pub data DebriefView is Json { lots: List<LotView>, bundles: List<BundleResult> }
 
-pub fn Debrief.view(self, tender: Terms) -> DebriefView {
+pub fn Debrief.view(self, tender: Terms, exclusion_reason: Text?) -> DebriefView {
   lots = @lots.map(lot => LotView {
     result: Flat(lot),
+    reason: if lot.outcome is :excluded { exclusion_reason } else { none },
     failed_criteria: if lot.outcome is :below_minimum {
       lot.failures.map(at => Text(tender.criteria[at].name))
     } else {
@@ -76,7 +78,9 @@ pub fn debrief(judged: Contest, shares: [LotSet], bidder: Int) -> Debrief {
 
   // Whoever is told that the winner had more points can see it in the figures.
   claim every each in result.lots {
-    if each.outcome is :outscored { each.winner is some(winner) and winner.points > each.points }
+    if each.outcome is :outscored {
+      each.winner is some(winner) and each.points is some(points) and winner.points > points
+    }
   }
 
   (tender, contender) = (judged.terms, judged.contenders[bidder])
@@ -84,15 +88,24 @@ pub fn debrief(judged: Contest, shares: [LotSet], bidder: Int) -> Debrief {
   lots = merit.indexes(own.entry.quoted).map(index => {
     at = shares.find_where(share => merit.holds(share, index))
     rival = at.map(i => Standing { entry: judged.contenders[i].entry, won: shares[i] })
-    outcome = outcome_of(tender, index, own, rival)
+    outcome = outcome_of(tender, index, own, contender.excluded, rival)
+    is_excluded = outcome is :excluded
     LotResult {
       lot: index + 1,
       outcome,
       explanation: outcome.explanation,
       price_cents: own.entry.net_price(own.won, index),
-      mean_marks: contender.mean_marks[index].map(mark => TwoPlaces.units(mark)),
-      quality_points: TwoPlaces.units(own.entry.lines[index].quality),
-      points: own.points(tender, index),
+      mean_marks: if is_excluded {
+        none
+      } else {
+        contender.mean_marks[index].map(mark => TwoPlaces.units(mark))
+      },
+      quality_points: if is_excluded {
+        none
+      } else {
+        TwoPlaces.units(own.entry.lines[index].quality)
+      },
+      points: if is_excluded { none } else { own.points(tender, index) },
       winner: if at is some(i) and rival is some(winner) {
         Winner { name: judged.contenders[i].name, points: winner.points(tender, index) }
       } else {
@@ -140,8 +153,15 @@ fn Standing.shortfall(self, tender: Terms, index: LotIndex, winner: Standing) ->
 }
 
 // Finds the first rule by which the award beats the same award with this lot moved to the bidder.
-fn outcome_of(tender: Terms, index: LotIndex, own: Standing, winner: Standing?) -> Outcome {
+fn outcome_of(
+  tender: Terms,
+  index: LotIndex,
+  own: Standing,
+  excluded: LotSet,
+  winner: Standing?,
+) -> Outcome {
   if merit.holds(own.won, index) { return :won }
+  if merit.holds(excluded, index) { return :excluded }
   if not merit.holds(own.entry.lots, index) { return :below_minimum }
   shortfall = if winner is some(other) { own.shortfall(tender, index, other) } else { none }
   if own.won.count_ones() >= tender.max_lots_per_supplier { return shortfall else :cap_reached }

@@ -6,7 +6,14 @@ import ./search
 
 fn contender_at(tender: Terms, at: Int, entry: Entry) -> Contender {
   blank = List.filled(tender.lots.size, List<Int>())
-  Contender { supplier: "{at}", name: "{at}", entry, mean_marks: blank, failures: blank }
+  Contender {
+    supplier: "{at}",
+    name: "{at}",
+    entry,
+    excluded: 0,
+    mean_marks: blank,
+    failures: blank,
+  }
 }
 
 fn debrief_all(tender: Terms, contenders: List<Contender>) -> List<Debrief> {
@@ -53,7 +60,7 @@ test "a bidder whose bundle would have matched the winner isn't told that it was
 test "a lead that's too small to show in the points is explained" {
   bidders = [bidder([(1, 89_990_000)]), bidder([(1, 90_000_000)])]
   lost = debriefs_of(tender_of([100_000_000], 1), bidders)[1].lots[0]
-  expect lost.winner?.points == some(lost.points)
+  expect lost.winner?.points == lost.points and lost.points is not none
   expect lost.outcome is :narrowly_outscored
 }
 
@@ -72,16 +79,17 @@ test "an explanation never contradicts the figures beside it" {
         }
 
         winner_at = winner.name.to_int() else panic("a bidder is named by its position")
+        shown = result.points else panic("only an excluded lot has no points")
         expect match result.outcome {
           :won => winner_at == at
-          :outscored => winner.points > result.points
-          :narrowly_outscored => winner.points == result.points
-          :cap_reached => wins == tender.max_lots_per_supplier and result.points >= winner.points
+          :outscored => winner.points > shown
+          :narrowly_outscored => winner.points == shown
+          :cap_reached => wins == tender.max_lots_per_supplier and shown >= winner.points
           :winners_bundle =>
             all[winner_at].bundles.any(bundle => bundle.won_whole and bundle.lots.has(result.lot))
-          :incomplete_bundle => winner.points >= result.points
+          :incomplete_bundle => winner.points >= shown
             and each.bundles.any(bundle => not bundle.won_whole and bundle.lots.has(result.lot))
-          :below_minimum => false
+          :below_minimum | :excluded => false
           :earlier_bid => winner_at < at
           :lower_price | :higher_quality | :more_suppliers =>
             tender.tiebreaks.any(rule => rule.name == result.outcome.name)

@@ -1,6 +1,7 @@
+import tasks
 import server/scenarios { Reply, TestClient, anonymous }
 import ./scenes { with_server }
-import ./trials { Trial, refusal }
+import ./trials { Trial, refusal, summary }
 
 with scenarios
 
@@ -78,6 +79,104 @@ test "an exclusion replaces the earlier one, and a bad one changes nothing" {
     expect trial.exclude("acme").status() == 204 and acme.get(path).json_at("lots") == "[1,2]"
     for _ in 0..2 {
       expect omar.delete(path).status() == 204 and acme.get(path).status() == 404
+    }
+  })
+}
+
+test "a wholly excluded bid needs no scores, can't win, and is told why" {
+  with_server(() => {
+    trial = Trial()
+    (acme, path) = (trial.bid("acme", [10_000]), trial.exclusion("acme"))
+    _ = trial.bid("bolt", [80_000])
+    _ = trial.bid("cork", [70_000])
+    trial.close()
+    _ = scenes.declare(trial.eve, trial.path, ["acme"])
+    trial.mark(trial.eve, "bolt", [[50]])
+    expect refusal(trial.award()) == "409 scoring_incomplete"
+
+    expect trial.exclude("acme", "Abnormally low").status() == 204
+    expect trial.exclude("cork", "No insurance").status() == 204
+    panel = trial.olga.get("{trial.path}/panel")
+    expect panel.json_at("excluded") == `["acme","cork"]`
+    expect panel.json_at("evaluators.0.unscored") == "[]"
+    expect panel.json_at("bids_with_no_evaluator") == "[]"
+    shown = acme.get(path).body
+    expect shown.starts_with(`{"lots":[1],"reason":"Abnormally low","excluded_by":"olga",`)
+
+    scenarios.start([])
+    expect trial.winners() == "bolt"
+    (lost, won) = (trial.debrief("acme"), trial.debrief("bolt"))
+    expect summary(won, 1) == "won 80000 32.00"
+    expect lost.json_at("lots.0")
+      == `{"lot":1,"outcome":"excluded","explanation":"An officer excluded this quote, for the reason given.","price_cents":10000,"winner":{"name":"bolt","points":32.00},"reason":"Abnormally low"}`
+    for reply in [won, anonymous().get("{trial.path}/award")] {
+      expect not reply.contains("Abnormally") and not reply.contains("insurance")
+    }
+
+    replies = put_delete_and_get(trial.olga, path)
+    for reply in replies[..2] { expect refusal(reply) == "409 awarded" }
+    expect replies[2].body == shown
+  })
+}
+
+test "a partly excluded bid is still scored, and its other quotes stand" {
+  with_server(() => {
+    trial = Trial(lots: 2)
+    acme = trial.bid("acme", [50_000, 80_000])
+    _ = trial.bid("bolt", [90_000, 70_000])
+    trial.close()
+    at_closing = acme.get("{trial.path}/bid").body
+    for lots in ["[2]", "[1]"] { expect trial.exclude("acme", lots: lots).status() == 204 }
+    trial.mark(trial.eve, "bolt", [[50], [50]])
+    expect refusal(trial.award()) == "409 scoring_incomplete"
+    trial.mark(trial.eve, "acme", [[50], [50]])
+    expect trial.winners() == "bolt acme"
+
+    (of_acme, of_bolt) = (trial.debrief("acme"), trial.debrief("bolt"))
+    expect of_acme.text_at("lots.0.outcome") == "excluded"
+    expect summary(of_acme, 2) == "won 80000 32.00"
+    expect not of_acme.json_at("lots.1").contains("reason")
+    expect summary(of_bolt, 1) == "won 90000 26.00"
+    expect summary(of_bolt, 2) == "cap_reached 70000 38.00"
+    expect acme.get("{trial.path}/bid").body == at_closing
+  })
+}
+
+test "a reinstated bid's marks count again, and the rest have to be given" {
+  with_server(() => {
+    trial = Trial()
+    _ = trial.bid("acme", [70_000])
+    _ = trial.bid("bolt", [80_000])
+    trial.close()
+    (fay, omar) = (trial.seat("fay"), scenes.approved_officer("omar"))
+    for name in ["acme", "bolt"] { trial.mark(trial.eve, name, [[50]]) }
+    trial.mark(fay, "bolt", [[50]])
+    expect trial.exclude("acme").status() == 204
+    for _ in 0..2 { expect omar.delete(trial.exclusion("acme")).status() == 204 }
+    expect refusal(trial.award()) == "409 scoring_incomplete"
+    panel = omar.get("{trial.path}/panel")
+    expect [0, 1].map(at => panel.json_at("evaluators.{at}.unscored")) == ["[]", `["acme"]`]
+
+    trial.mark(fay, "acme", [[70]])
+    expect trial.winners() == "acme"
+    expect summary(trial.debrief("acme"), 1) == "won 70000 42.00"
+  })
+}
+
+test "an exclusion that races the award either keeps its bid from winning or is refused" {
+  with_server(() => {
+    trial = Trial()
+    _ = trial.bid("acme", [70_000])
+    trial.close()
+    trial.mark(trial.eve, "acme", [[50]])
+    (award, exclusion) =
+      simulate(only: [], () => { tasks.all(() => trial.award(), () => trial.exclude("acme")) })
+
+    expect award.status() == 201 or refusal(award) == "409 scores_changed"
+    if exclusion.status() == 204 {
+      expect trial.winners() == "null"
+    } else {
+      expect refusal(exclusion) == "409 awarded" and trial.winners() == "acme"
     }
   })
 }

@@ -22,6 +22,7 @@ fn set_up_supplier(name: Str) -> Customer {
   described = scenes.school_meals
     .replace(`"closes_at"`, `"description": "Lunches", "closes_at"`)
     .replace(`"budget_cents"`, `"description": "Ten schools", "budget_cents"`)
+    .replace(`"weight": 10`, `"weight": 10, "min_mark": 50`)
     .replace(`"higher_quality"`, `"more_suppliers"`)
   tenders = [closing, closing, described].map(
     terms => "/tenders/{admin.post("/tenders", terms).text_at("id")}"

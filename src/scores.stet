@@ -4,10 +4,11 @@ import json { Json }
 import server/http { Request, Response, SignedIn, Staff }
 import server/private_rows { Private }
 import server/saved_state { Tx }
+import server/store
 import server/verbs { Verbs }
 import ./access { Viewer }
 import ./contest_rules
-import ./state { database, Scorecard, Seat, State }
+import ./state { database, Exclusion, Scorecard, Seat, State }
 
 pub fn add_routes(edit router: http.Router<Text>) {
   // allow(mass-assignment): a scorecard has only the marks, which are all the evaluator's to set
@@ -71,6 +72,7 @@ data EvaluatorProgress { name: Text, seat: Seat, conflicts: List<Text>, unscored
 pub data Progress is Json {
   evaluators: List<EvaluatorProgress>,
   bids_with_no_evaluator: List<Text>,
+  excluded: List<Text>,
 }
 
 pub fn Progress.is_complete(self) -> Bool {
@@ -79,9 +81,10 @@ pub fn Progress.is_complete(self) -> Bool {
 
 pub fn progress(state: State, tender_id: Str, bidders: [Text]) -> Progress {
   panel = state.panel(tender_id)
+  (excluded, to_score) = excluded_and_to_score(state.exclusions, tender_id, bidders)
   evaluators = panel.map(((evaluator, seat)) => {
     conflicts = bidders.filter(supplier => state.has_conflict(evaluator, supplier))
-    unscored = bidders.filter(supplier => {
+    unscored = to_score.filter(supplier => {
       not conflicts.has(supplier) and not state.scores.has((tender_id, evaluator, supplier))
     })
 
@@ -93,13 +96,27 @@ pub fn progress(state: State, tender_id: Str, bidders: [Text]) -> Progress {
     }
   })
 
-  orphans = bidders.filter(
+  orphans = to_score.filter(
     supplier => panel.all(((evaluator, _)) => state.has_conflict(evaluator, supplier))
   )
   Progress {
     evaluators: evaluators.sorted_by(each => each.name[..]),
     bids_with_no_evaluator: state.names_of(orphans),
+    excluded: state.names_of(excluded),
   }
+}
+
+// A bid that's partly excluded is in both lists. This takes just its table, so that secrecy.stet
+// needn't follow its loops.
+fn excluded_and_to_score(
+  exclusions: store.Table<(Text, Text), Exclusion>,
+  tender_id: Str,
+  bidders: [Text],
+) -> (List<Text>, List<Text>) {
+  (
+    bidders.filter(supplier => exclusions.has((tender_id, supplier))),
+    bidders.filter(supplier => exclusions.get((tender_id, supplier))?.is_whole_bid != some(true)),
+  )
 }
 
 fn show_progress(caller: Staff<Text>, request: Request, id: Str) -> Progress {
