@@ -17,7 +17,7 @@ that's in use adds nobody and changes no password.
 Anyone can join as a supplier, but can't bid until an officer approves them. The service can't tell
 that two accounts are one firm, so the officer has to check that first. A firm with two approved
 accounts could get around the cap. Suppliers who joined before approval was needed count as approved.
-Take a backup before upgrading from such a release, since it can't read the upgraded data.
+Take a backup before upgrading, since an earlier release can't read the upgraded data.
 
 This runs a whole tender, from another shell:
 
@@ -61,17 +61,24 @@ send GET "$tender/bids/acme/debrief" "$acme"
 | `GET /tenders`, `GET /tenders/:id` | anyone | Lists tenders (`?from=&limit=`), or shows one and its method |
 | `PUT`, `GET`, `DELETE /tenders/:id/bid` | supplier | Lodges or revises (if it's approved), shows, or withdraws its own bid |
 | `PUT`, `DELETE /tenders/:id/panel/:name` | officer | Appoints or dismisses an evaluator |
-| `GET /tenders/:id/panel` | officer | Shows conflicts, and what's left to score |
+| `GET /tenders/:id/panel` | officer | Shows conflicts, who has an exclusion, and what's left to score |
 | `GET /tenders/:id/bids` | officer, panel | Names the bidders, after closing |
 | `POST /tenders/:id/declaration` | panel | Declares conflicts, by suppliers' names |
 | `GET /tenders/:id/bids/:supplier` | officer | Shows a whole bid, after closing |
 | `GET …/bids/:supplier/proposals` | panel | Shows a bid without its prices |
 | `PUT`, `GET …/bids/:supplier/scores` | panel | Saves or shows the evaluator's own marks |
+| `PUT`, `DELETE …/bids/:supplier/exclusion` | officer | Excludes a bid's `lots` (by default all) for a `reason`, or reinstates them |
+| `GET …/bids/:supplier/exclusion` | that supplier, officer | Shows the excluded lots, why, by whom and when |
 | `POST /tenders/:id/award` | officer | Makes the award |
 | `GET /tenders/:id/award` | anyone | Names each lot's winner |
 | `GET …/bids/:supplier/debrief` | that supplier, officer | Gives prices, points, and why each lot was won or lost |
 
 ## How the award is decided
+A quote is turned down if an officer has excluded it, or if its exact mean mark on a criterion is under
+that criterion's `min_mark` (0 to 100, by default 0). The award is made as if those quotes, and every
+bundle that has one, had never been offered. Their debriefs say `excluded` with the `reason`, or
+`below_minimum` with the `failed_criteria`. Tenders published before these rules have neither.
+
 A bid earns up to 100 points on a lot. It gets the price weight times the part of the lot's budget
 that it saves, after discounts, and each criterion's weight times the panel's mean mark out of 100.
 Among the combinations that respect the cap, the award is the one with:
@@ -100,13 +107,16 @@ end without a panic.
   the award. Nobody records another person's conflict, and a conflict is never withdrawn.
 - A score is only saved by a panel member who has made a declaration, and has no recorded conflict
   with that supplier. Marks are deleted when their evaluator is dismissed, and at no other time.
-- Published terms never change. Nor do an award, its panel, its scores or its debriefs. That the
-  words of `method` stay the same is only tested.
+- Only an officer excludes or reinstates, and only between the closing and the award. A bid is only
+  excluded if its tender's method allows that.
+- Published terms never change, nor which method a tender has. Nor do an award, its panel, its scores
+  or its debriefs. That the words of each method stay the same is only tested.
 - An award is made from every bid in its tender, once each, as lodged and in order of receipt. A
   bid's quality is the rounded mean of the weighted marks from all of the panel who have no conflict
   with its supplier.
-- The saved winners get no lot twice, get only lots that they bid for, and are within the cap. No
-  other such combination beats them under the four rules above.
+- The saved winners get no lot twice, and are within the cap. They win only with quotes that they
+  made, that aren't excluded, and that meet every minimum. No other such combination beats them under
+  the four rules above.
 - Each bidder gets a debrief with the award. It says truly which lots were won, and their prices. A
   price is only discounted when a whole bundle that has its lot is won, by the largest such discount.
 
@@ -128,6 +138,8 @@ The last three are only proved. The others are also checked as each change is sa
 - Approving or suspending a supplier sets its approval as asked, and changes no bid and nobody else's
   record.
 - An accepted request saves its offer or marks as they were sent, or every conflict that it names.
+- An exclusion's reason can only be opened for an officer or that supplier. An accepted exclusion
+  excludes just the lots asked for. Neither it nor a reinstatement changes anything else.
 - The public notice names the saved winners.
 - A debrief only says `outscored` if it shows the winner with more points, and none of the bidder's
   discounts would have closed the gap.
@@ -139,14 +151,18 @@ The last three are only proved. The others are also checked as each change is sa
 - That the routes which the secrecy proof leaves out don't give a sealed bid away, and that after
   closing, a rival or an evaluator with a conflict can't infer what's in a bid before the award.
 - That a declaration records no conflict that it doesn't name.
-- The debriefs' points, mean marks, bundles and other reasons.
+- The debriefs' points, mean marks, bundles and other reasons, including `excluded`,
+  `below_minimum` and the failed criteria.
+- That nothing shows whether a quote meets a minimum until the award, that a wholly excluded bid
+  needs no scores, and which refusal each exclusion route gives.
+- That awards and debriefs from before minimums and exclusion read as they did.
 - That asking for an award again during its search doesn't start another.
 - The checks on terms and scorecards, the limit on a panel's size, and who may approve officers.
 - That a change of password ends the old one and every earlier token, and sets nobody else's.
 - That only a later administrator dismisses an earlier one, and that a restart with old settings
   undoes neither that nor a change of password.
-- That a tender shows the `method` that it was published with. It isn't stored, so the tests compare
-  it with test/data/published_method.txt.
+- That a tender shows the `method` that it was published with. Its words aren't stored, so the tests
+  compare them with the files in test/data.
 - Who may list suppliers, what the list shows, and that a suspended supplier can still read and
   withdraw its bid.
 - That data from before suppliers needed approval opens, with its suppliers approved.
