@@ -152,6 +152,17 @@ pub fn sealed_bid_changes_no_write(
   other.put_in(edit state)
   proof if asked is :declare(id, _) and id != other.tender_id { same_bidders(was, state, id) }
   after = dry_run(state, tx, (draft, draft_tx) => asked.reply(edit draft, edit draft_tx))
+
+  // There are too many routes to prove at once, so each one needs a step of its own.
+  prove if asked is :set_approval(_, _) { identical(before, after) }
+  prove if asked is :publish(_) { identical(before, after) }
+  prove if asked is :withdraw(_) { identical(before, after) }
+  prove if asked is :appoint(_, _) { identical(before, after) }
+  prove if asked is :dismiss(_, _) { identical(before, after) }
+  prove if asked is :declare(_, _) { identical(before, after) }
+  prove if asked is :score(_, _, _) { identical(before, after) }
+  prove if asked is :exclude(_, _, _) { identical(before, after) }
+  prove if asked is :reinstate(_, _) { identical(before, after) }
   proof_only(identical(before, after))
 }
 
