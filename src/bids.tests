@@ -197,6 +197,8 @@ test "before closing, nobody else can tell that there's a bid" {
     for outsider in outsiders {
       _ = scenes.declare(outsider, tender, ["acme"])
       _ = outsider.put("{tender}/bids/acme/scores", scenes.scorecard([1], 50, 50))
+      _ = outsider.put("{tender}/bids/acme/exclusion", `{"reason": "Late"}`)
+      _ = outsider.delete("{tender}/bids/acme/exclusion")
       _ = outsider.delete("/suppliers/acme")
     }
   })
@@ -226,6 +228,8 @@ test "another tender's award doesn't show whether a sealed bid was revised or wi
     expect cast.bolt.put("{open}/bid", offer([(2, 800)])).status() == 200
     expect cast.admin.put("{open}/panel/eve", "").status() == 204
     for outsider in [cast.admin, cast.bolt] {
+      _ = outsider.put("{open}/bids/acme/exclusion", `{"reason": "Late"}`)
+      _ = outsider.delete("{open}/bids/acme/exclusion")
       _ = outsider.delete("{open}/bid")
       _ = outsider.delete("{open}/panel/eve")
     }
