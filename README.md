@@ -90,7 +90,7 @@ Among the combinations that respect the cap, the award is the one with:
 4. then the advantage to the earlier bid.
 
 Each tender's `method` gives the exact rules. The search is exact. At the largest size, which is 500
-bids for all of 16 lots, it has taken 65 to 185 seconds, depending on the machine. 20 such bids take
+bids for all of 16 lots, it has taken 65 to 195 seconds, depending on the machine. 20 such bids take
 3 to 6 seconds.
 
 ## What's proved, and what's tested
@@ -169,4 +169,5 @@ The last three are only proved. The others are also checked as each change is sa
 - That bids survive crashes, and that races with the closing or the award end consistently.
 
 The tests also compare the search with trying every combination, and break each checked rule on
-purpose. slow/largest_tender.sh runs the largest tender.
+purpose. slow/largest_tender.sh runs the largest tender, once with every quote standing and once with
+all but one bid turned down.

@@ -1,5 +1,8 @@
 #!/usr/bin/env python3
-"""Runs one tender through the built server, with the most lots, criteria, bundles and text allowed.
+"""Runs two tenders through the built server, with the most lots, criteria, bundles and text allowed.
+
+Every quote stands in the first, which makes for the longest search. In the second, all but one bid's
+are turned down, which makes for the largest debriefs.
 
 Usage: PROGRAM=server PORT=8080 large_tender.py [BIDS [EVALUATORS [SECONDS_TO_BID]]]
 """
@@ -19,6 +22,7 @@ from concurrent.futures import ThreadPoolExecutor
 LOTS = range(1, 17)
 MAX_CENTS = 10**13
 PASSWORD = "a long password"
+REASON = "r" * 2_000
 
 
 def start(data, administrator="admin"):
@@ -66,14 +70,14 @@ def log_in(name, password=PASSWORD):
     return call("POST", "/login", body={"name": name, "password": password})["token"]
 
 
-def publish(admin, seconds_to_bid):
+def publish(admin, seconds_to_bid, min_mark=0):
     closes_at = datetime.datetime.now(datetime.timezone.utc) + datetime.timedelta(seconds=seconds_to_bid)
     terms = {
         "title": "t" * 500,
         "closes_at": closes_at.isoformat(),
         "lots": [{"title": "l" * 500, "description": "d" * 10_000, "budget_cents": MAX_CENTS} for _ in LOTS],
         "price_weight": 40,
-        "criteria": [{"name": "c" * 500, "weight": 3}] * 20,
+        "criteria": [{"name": "c" * 500, "weight": 3, "min_mark": min_mark}] * 20,
         "tiebreaks": ["lower_price", "higher_quality", "more_suppliers"],
         "max_lots_per_supplier": 16,
     }
@@ -91,8 +95,11 @@ def offer(supplier, is_cheapest):
     return {"quotes": quotes, "bundles": bundles}
 
 
-def score_tender(bids, evaluators, seconds_to_bid):
-    """Returns a tender that's ready for its award, the officer's and suppliers' tokens, and who should win."""
+def score_tender(bids, evaluators, seconds_to_bid, losing_mark=100):
+    """Returns a tender that's ready for its award, the officer's and suppliers' tokens, and who should win.
+
+    The winner is marked 100, which is also every criterion's minimum.
+    """
     admin = log_in("admin")
     suppliers = {f"supplier{i}": join(f"supplier{i}", "supplier") for i in range(bids)}
     for name in suppliers:
@@ -100,7 +107,7 @@ def score_tender(bids, evaluators, seconds_to_bid):
     panel = {f"evaluator{i}": join(f"evaluator{i}", "evaluator") for i in range(evaluators)}
     cheapest = f"supplier{bids // 2}"
 
-    tender = publish(admin, seconds_to_bid)
+    tender = publish(admin, seconds_to_bid, min_mark=100)
     for name, token in suppliers.items():
         call("PUT", f"{tender}/bid", token, offer(name, name == cheapest))
     while call("GET", tender)["stage"] == "bidding":
@@ -110,8 +117,9 @@ def score_tender(bids, evaluators, seconds_to_bid):
         call("PUT", f"{tender}/panel/{name}", admin)
         call("POST", f"{tender}/declaration", panel[name], {"conflicts": []})
         assert len(call("GET", f"{tender}/bids/{cheapest}/proposals", panel[name])["proposals"]) == 16
-        card = {"lots": [{"lot": lot, "marks": [100] * 20} for lot in LOTS]}
         for supplier in call("GET", f"{tender}/bids", panel[name])["suppliers"]:
+            mark = 100 if supplier == cheapest else losing_mark
+            card = {"lots": [{"lot": lot, "marks": [mark] * 20} for lot in LOTS]}
             call("PUT", f"{tender}/bids/{supplier}/scores", panel[name], card)
 
     with ThreadPoolExecutor(4) as pool:
@@ -120,22 +128,45 @@ def score_tender(bids, evaluators, seconds_to_bid):
     return tender, admin, suppliers, cheapest
 
 
-def run_tender(bids, evaluators, seconds_to_bid):
-    tender, admin, suppliers, cheapest = score_tender(bids, evaluators, seconds_to_bid)
+def exclude_first_lots(tender, admin, suppliers, cheapest):
+    """Excludes every bid whole, and then reinstates all but the losers' first lots."""
+    for name in suppliers:
+        call("PUT", f"{tender}/bids/{name}/exclusion", admin, {"reason": REASON, "lots": list(LOTS)})
+    assert call("GET", f"{tender}/panel", admin)["excluded"] == sorted(suppliers)
+    assert call("GET", f"{tender}/bids/{cheapest}/exclusion", suppliers[cheapest])["reason"] == REASON
+
+    call("DELETE", f"{tender}/bids/{cheapest}/exclusion", admin)
+    for name in suppliers.keys() - {cheapest}:
+        call("PUT", f"{tender}/bids/{name}/exclusion", admin, {"reason": REASON, "lots": [1]})
+
+
+def expect_turned_down(debrief):
+    first, *others = debrief["lots"]
+    assert (first["outcome"], first["reason"]) == ("excluded", REASON)
+    assert [(lot["outcome"], lot["failed_criteria"]) for lot in others] == [("below_minimum", ["c" * 500] * 20)] * 15
+
+
+def run_tender(bids, evaluators, seconds_to_bid, turns_down):
+    tender, admin, suppliers, cheapest = score_tender(bids, evaluators, seconds_to_bid, 99 if turns_down else 100)
+    if turns_down:
+        exclude_first_lots(tender, admin, suppliers, cheapest)
     began = time.monotonic()
     notice = call("POST", f"{tender}/award", admin)
-    print(f"{bids} bids and {evaluators} evaluators: the award took {time.monotonic() - began:.1f} s")
+    print(f"{bids} bids and {evaluators} evaluators, {turns_down=}: the award took {time.monotonic() - began:.1f} s")
     assert [lot["winner"] for lot in notice["lots"]] == [cheapest] * 16
     debrief = call("GET", f"{tender}/bids/{cheapest}/debrief", suppliers[cheapest])
     assert [lot["price_cents"] for lot in debrief["lots"]] == [MAX_CENTS * 40 // 100] * 16
+    if turns_down:
+        for name in suppliers.keys() - {cheapest}:
+            expect_turned_down(call("GET", f"{tender}/bids/{name}/debrief", suppliers[name]))
     return tender, notice
 
 
-def main(bids=20, evaluators=3, seconds_to_bid=15):
+def run_and_restart(bids, evaluators, seconds_to_bid, turns_down):
     with tempfile.TemporaryDirectory(dir=".") as data:
         server = start(data)
         try:
-            tender, notice = run_tender(bids, evaluators, seconds_to_bid)
+            tender, notice = run_tender(bids, evaluators, seconds_to_bid, turns_down)
             server.kill()
             server.wait()
             server = start(data)
@@ -144,6 +175,11 @@ def main(bids=20, evaluators=3, seconds_to_bid=15):
             server.terminate()
             code = server.wait()
         assert code == 0, "the server didn't stop cleanly"
+
+
+def main(bids=20, evaluators=3, seconds_to_bid=15):
+    for turns_down in [False, True]:
+        run_and_restart(bids, evaluators, seconds_to_bid, turns_down)
 
 
 if __name__ == "__main__":
