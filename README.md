@@ -111,14 +111,15 @@ end without a panic.
   excluded if its tender's method allows that.
 - Published terms never change, nor which method a tender has. Nor do an award, its panel, its scores
   or its debriefs. That the words of each method stay the same is only tested.
-- An award is made from every bid in its tender, once each, as lodged and in order of receipt. A
-  bid's quality is the rounded mean of the weighted marks from all of the panel who have no conflict
-  with its supplier.
+- An award is made from every bid in its tender, once each, as lodged and in order of receipt.
+  Unless it's wholly excluded, a bid's quality is the rounded mean of the weighted marks from all of
+  the panel who have no conflict with its supplier.
 - The saved winners get no lot twice, and are within the cap. They win only with quotes that they
   made, that aren't excluded, and that meet every minimum. No other such combination beats them under
   the four rules above.
 - Each bidder gets a debrief with the award. It says truly which lots were won, and their prices. A
   price is only discounted when a whole bundle that has its lot is won, by the largest such discount.
+  So no discount depends on a quote that was turned down.
 
 The last three are only proved. The others are also checked as each change is saved.
 

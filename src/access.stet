@@ -168,6 +168,9 @@ pub fn require_own_or_opened(state: State, viewer: Viewer, tender_id: Str, suppl
 
 pub fn exclusion_reason(state: State, viewer: Viewer, tender_id: Str, supplier: Str) -> Text {
   claim if succeeds { viewer.id == supplier or viewer.is_officer }
+  claim if succeeds {
+    contest_rules.stored_reason(state, tender_id, supplier) == some(result)
+  }
 
   if viewer.id != supplier and not viewer.is_officer { fail error.forbidden() }
   stored = error.found(state.exclusions.get((tender_id, supplier)))

@@ -71,6 +71,10 @@ pub spec fn has_mean_quality(tender: Terms, entry: Entry, cards: [(Text, Scoreca
   }
 }
 
+pub spec fn stored_reason(state: State, tender_id: Str, supplier: Str) -> Text? {
+  (try state.exclusions.row((tender_id, supplier))).reason.read(private_rows.read_as(supplier))
+}
+
 pub spec fn is_excluded(state: State, tender_id: Str, supplier: Str, lot: Int) -> Bool {
   state.exclusions.row((tender_id, supplier)) is some(exclusion)
     and any each in exclusion.lots { each == lot }
