@@ -141,6 +141,8 @@ proof fn best_split_is_best(
   award = follow([round.shares] + choices, free)
   prove is_solved_for(tender, entries[1..], choices, free ^ chosen, merits[free ^ chosen])
   prove award.size > 0 and award[0] == chosen and award[1..] == follow(choices, free ^ chosen)
+
+  // The award is worth just what the search recorded for its split.
   prove total(tender, entries, award) == split(tender, entries[0], merits, free, chosen)
   prove every rival: [LotSet] {
     if is_allowed(tender, entries, free, rival) {
