@@ -1,7 +1,10 @@
 # Notes
 
 ## Open questions about the spec
-None.
+- Is it right that an officer doesn't see open tenders in a supplier's record? The ticket for the
+  record has officers see every tender that a supplier has a bid in, but rule 1 and SPEC.md keep a bid
+  from everyone else until closing. The rule is kept. For an officer, a tender that's still open is
+  left out of `bids`, `bid_count` and `next`, as if there were no bid. The supplier sees them all.
 
 ## Rules that must always hold
 1. Until closing, nobody but me can see my bid, or tell what's in it.
@@ -20,6 +23,8 @@ None.
 11. A quote that's excluded or under a published minimum never wins, and no discount depends on it.
 12. Only an officer excludes or reinstates, only between closing and the award, and only officers and
     that supplier see the reason.
+13. Only officers and the supplier itself can read its record.
+14. The lots that my record says I won, and their total price, agree with the award and with my debrief.
 
 ## Other rules
 - An account's role is fixed when it joins, and accounts aren't deleted. Routes take a name exactly
@@ -86,3 +91,6 @@ None.
 - A debrief has every lot and bundle that was offered. A lot that's both excluded and under a minimum
   is `excluded`. A bundle that has a turned-down quote is never given as why another lot was lost.
 - A debrief's points are rounded down to a hundredth. If that hides the winner's lead, it says so.
+- A request for a supplier's record is refused in this order: 401, 403 for anyone but an officer or
+  that supplier, 400 for a bad `limit`, and 404 for a name that isn't a supplier's.
+- A record's `excluded` has only the lots that an officer excluded, and not those under a minimum.
