@@ -159,6 +159,13 @@ pub fn counted_scorecards(
   cards
 }
 
+// The refusal is the same whether or not anyone has that name.
+pub fn require_own_or_officer(state: State, viewer: Viewer, supplier_name: Str) {
+  if not viewer.is_officer and state.id_of(:supplier, supplier_name) != some(viewer.id) {
+    fail error.forbidden()
+  }
+}
+
 // A supplier may always ask about its own bid, and an officer about anyone's after closing.
 pub fn require_own_or_opened(state: State, viewer: Viewer, tender_id: Str, supplier_name: Str) {
   if state.id_of(:supplier, supplier_name) == some(viewer.id) { return }

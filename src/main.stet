@@ -16,6 +16,7 @@ import ./awards
 import ./bids
 import ./exclusions
 import ./panels
+import ./records
 import ./scores
 import ./search
 import ./secrecy
@@ -40,6 +41,7 @@ claim before search.best_award(_, _) inside slots.run_when_free { true }
 fn add_routes(edit router: http.Router<Text>) {
   accounts.add_routes(edit router)
   suppliers.add_routes(edit router)
+  records.add_routes(edit router)
   tenders.add_routes(edit router)
   bids.add_routes(edit router)
   panels.add_routes(edit router)

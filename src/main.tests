@@ -64,13 +64,15 @@ fn set_up_supplier(name: Str) -> Customer {
   _ = supplier.get("{tenders[0]}/bids/{name}/debrief")
   expect supplier.delete("{tenders[2]}/bid").status() == 204
   _ = supplier.put("{tenders[2]}/bid", bid)
+  expect supplier.get("/suppliers/{name}").status() == 200
   spare = log_in(name)
   Customer {
     people: [supplier],
     staff: [admin, evaluator],
     staff_only: [
       "/officers/*",
-      "/suppliers/*",
+      "GET /suppliers",
+      "PUT DELETE /suppliers/:name",
       "POST /tenders",
       "POST /tenders/:id/award",
       "/tenders/:id/panel/*",
