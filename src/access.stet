@@ -72,6 +72,15 @@ pub fn bidders(state: State, viewer: Viewer, tender_id: Str) -> List<Text> {
   state.bidders(tender_id)
 }
 
+// The ids of the tenders in which the viewer may know that this supplier has a bid. For an officer
+// those are the closed ones, and a sealed bid isn't even looked for.
+pub fn tenders_bid_in(state: State, viewer: Viewer, supplier: Str) -> List<Text> {
+  state.tenders.all().keys().filter(id => {
+    is_closed = state.tenders.read(id, tender => tender.stage is not :bidding) == some(true)
+    (viewer.id == supplier or (viewer.is_officer and is_closed)) and state.bids.has((id, supplier))
+  })
+}
+
 // A whole bid, with its prices, is for officers.
 pub fn opened_bid(state: State, viewer: Viewer, tender_id: Str, supplier: Str) -> Bid {
   claim if succeeds { viewer.is_officer and has_closed(state, tender_id) }

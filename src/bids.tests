@@ -200,6 +200,7 @@ test "before closing, nobody else can tell that there's a bid" {
       _ = outsider.put("{tender}/bids/acme/exclusion", `{"reason": "Late"}`)
       _ = outsider.delete("{tender}/bids/acme/exclusion")
       _ = outsider.delete("/suppliers/acme")
+      _ = outsider.get("/suppliers/acme")
     }
   })
 }

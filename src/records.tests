@@ -1,13 +1,34 @@
-import server/scenarios { anonymous }
-import ./scenes { approved_officer, approved_supplier, join, log_in, with_server }
+import server/scenarios { anonymous, Reply, TestClient, wait }
+import ./scenes { approved_officer, approved_supplier, join, log_in, offer, with_server }
+import ./trials
 
 with scenarios
+
+// Returns the path of a new tender with three lots and a cap of three.
+fn publish(officer: TestClient, title: Str, open_for: Duration = 1m) -> Text {
+  terms = trials.terms_of(trials.taste, lots: 3, cap: 3, open_for).replace("School meals", title)
+  "/tenders/{officer.post("/tenders", terms).text_at("id")}"
+}
+
+fn bid_in(supplier: TestClient, tenders: [Text]) {
+  for tender in tenders {
+    expect supplier.put("{tender}/bid", offer([(1, 90_000)])).status() == 201
+  }
+}
+
+// A page's `bid_count` and titles, and whether it has a `next`, as in "3: D B, and more".
+fn outline(page: Reply) -> Text {
+  titles = List.filled_by(page.int_at("bids.size"), at => page.text_at("bids.{at}.title"))
+  more = if page.body.contains(`"next"`) { ", and more" } else { "" }
+  "{page.int_at("bid_count")}: {titles.join(" ")}{more}"
+}
 
 test "an officer and the supplier read its record, whether it's approved or not" {
   with_server(() => {
     (olga, dune) = (approved_officer("olga"), join("dune", "supplier"))
     for reader in [olga, dune] {
-      expect reader.get("/suppliers/dune").body == `{"name":"dune","approved":false}`
+      expect reader.get("/suppliers/dune").body
+        == `{"name":"dune","approved":false,"bid_count":0,"bids":[]}`
     }
 
     expect olga.put("/suppliers/dune", "").status() == 204
@@ -25,9 +46,90 @@ test "anyone else is refused, whatever name they ask for" {
     others = [bolt, join("eve", "evaluator"), join("otto", "officer"), dismissed]
     for name in ["acme", "eve", "otto", "olga", "nobody", "Bolt", "n".repeat(4_000)] {
       path = "/suppliers/{name}"
-      for client in others { expect client.get(path).status() == 403 }
+      for client in others {
+        expect client.get(path).status() == 403 and client.get("{path}?limit=0").status() == 403
+      }
+
       expect olga.get(path).status() == if name == "acme" { 200 } else { 404 }
       expect anonymous().get(path).status() == 401
     }
+  })
+}
+
+test "a supplier's own record has its bid as last revised, until it's withdrawn" {
+  with_server(() => {
+    acme = approved_supplier("acme")
+    tender = publish(log_in("admin"), "Meals")
+    first = acme.put("{tender}/bid", offer([(1, 90_000)]))
+    wait(1s)
+    second = acme.put("{tender}/bid", offer([(3, 90_000), (2, 90_000)]))
+    expect first.text_at("lodged_at") != second.text_at("lodged_at")
+
+    record = acme.get("/suppliers/acme")
+    expect outline(record) == "1: Meals" and "/tenders/{record.text_at("bids.0.tender")}" == tender
+    expect record.text_at("bids.0.stage") == "bidding"
+      and record.json_at("bids.0.quoted") == "[2,3]"
+    expect record.text_at("bids.0.lodged_at") == second.text_at("lodged_at")
+
+    expect acme.delete("{tender}/bid").status() == 204
+    expect outline(acme.get("/suppliers/acme")) == "0: "
+  })
+}
+
+test "a record is in pages, with the latest tender first, even if the clock has been set back" {
+  with_server(() => {
+    (olga, acme) = (approved_officer("olga"), approved_supplier("acme"))
+    (a, b, c) = (publish(olga, "A"), publish(olga, "B"), publish(olga, "C"))
+    scenarios.move_clock(each(0s, -1h))
+    bid_in(acme, [publish(olga, "D"), a, b])
+    bid_in(approved_supplier("bolt"), [c])
+    scenes.close_bidding()
+    wait(2m)
+
+    for reader in [olga, acme] {
+      first = reader.get("/suppliers/acme?limit=2")
+      expect outline(first) == "3: D B, and more"
+      expect outline(reader.get("/suppliers/acme?limit=2&from={first.text_at("next")}")) == "3: A"
+      expect reader.get("/suppliers/acme?limit=2&from=nonsense").body == first.body
+      expect outline(reader.get("/suppliers/acme?limit=3")) == "3: D B A"
+      for limit in [0, 201] {
+        expect reader.get("/suppliers/acme?limit={limit}").status() == 400
+      }
+    }
+
+    expect outline(olga.get("/suppliers/bolt?limit=1")) == "1: C"
+  })
+}
+
+test "a page has 50 entries unless more are asked for" {
+  with_server(() => {
+    (admin, acme) = (log_in("admin"), approved_supplier("acme"))
+    bid_in(acme, List.filled_by(51, at => publish(admin, "T{at}")))
+    expect acme.get("/suppliers/acme").int_at("bids.size") == 50
+    expect acme.get("/suppliers/acme?limit=200").int_at("bids.size") == 51
+  })
+}
+
+test "an officer's pages show no sign of a bid until its tender closes" {
+  with_server(() => {
+    (olga, acme) = (approved_officer("olga"), approved_supplier("acme"))
+    (a, b) = (publish(olga, "A", 1h), publish(olga, "B"))
+    (c, d, e) = (publish(olga, "C", 1h), publish(olga, "D"), publish(olga, "E", 1h))
+    bid_in(acme, [b, d])
+    wait(2m)
+    first = olga.get("/suppliers/acme?limit=1")
+    rest = "/suppliers/acme?limit=1&from={first.text_at("next")}"
+    second = olga.get(rest)
+    expect outline(first) == "2: D, and more" and outline(second) == "2: B"
+
+    bid_in(acme, [a, c, e])
+    expect olga.get("/suppliers/acme?limit=1").body == first.body
+      and olga.get(rest).body == second.body
+    own_page = acme.get("/suppliers/acme?limit=3")
+    expect outline(own_page) == "5: E D C, and more"
+    expect outline(olga.get("/suppliers/acme?from={own_page.text_at("next")}")) == "2: B"
+
+    wait(1h)
+    expect outline(olga.get("/suppliers/acme")) == "5: E D C B A"
   })
 }

@@ -12,6 +12,7 @@ import ./contest { Contest }
 import ./exclusions
 import ./offers { Offer }
 import ./panels
+import ./records
 import ./scores
 import ./state { Bid, Scorecard, State }
 import ./suppliers
@@ -36,6 +37,7 @@ fn OtherBid.put_in(self, edit state: State) {
 // Every GET route that reads the stored data, with its inputs. Add a case for each new one.
 pub type Read =
   | supplier_list(tenders.Wanted)
+  | record(supplier: Text, wanted: http.Later<tenders.Wanted>)
   | tender_list(tenders.Wanted)
   | tender(id: Text)
   | own_bid(id: Text)
@@ -53,6 +55,8 @@ type Outcome<T> = replied(T) | refused(error.Error)
 fn Read.reply(self, state: State, viewer: Viewer) -> Response {
   match self {
     :supplier_list(wanted) => http.json_of(200, suppliers.list_reply(state, wanted))
+    :record(supplier, wanted) =>
+      http.json_of(200, records.record_reply(state, viewer, supplier, wanted))
     :tender_list(wanted) => http.json_of(200, tenders.list_reply(state, wanted))
     :tender(id) => http.json_of(200, tenders.tender_reply(state, id))
     :own_bid(id) => http.json_of(200, bids.own_reply(state, viewer, id))

@@ -10,10 +10,15 @@ pub const taste_of_50 = `[{"name": "Taste", "weight": 40, "min_mark": 50}]`
 // It's short because a simulation repeats the whole scene for each order that it tries.
 const time_to_bid = 2s
 
-pub fn terms_of(criteria: Str, lots: Int = 1, cap: Int = 1) -> Text {
+pub fn terms_of(
+  criteria: Str,
+  lots: Int = 1,
+  cap: Int = 1,
+  open_for: Duration = time_to_bid,
+) -> Text {
   json.object()
     .put("title", "School meals")
-    .put("closes_at", "{scenes.now() + time_to_bid}")
+    .put("closes_at", "{scenes.now() + open_for}")
     .raw_list("lots", List.filled_by(lots, _ => copy `{"title": "Lot", "budget_cents": 100000}`))
     .put("price_weight", 60)
     .raw("criteria", criteria)
