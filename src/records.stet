@@ -5,12 +5,23 @@ import server/http { Later, Request, SignedIn }
 import server/store
 import server/verbs { Verbs }
 import ./access { Viewer }
+import ./debriefs { LotResult }
+import ./offers { LotNumber }
 import ./state { database, Stage, State, Tender, TenderIndexes }
 import ./tenders { Wanted }
 
 pub fn add_routes(edit router: http.Router<Text>) { router.read("GET /suppliers/:name", show) }
 
-data BidEntry { tender: Text, title: Text, stage: Stage, lodged_at: Moment, quoted: List<Int> }
+data BidEntry {
+  tender: Text,
+  title: Text,
+  stage: Stage,
+  lodged_at: Moment,
+  quoted: List<LotNumber>,
+  excluded: List<LotNumber>,
+  won: List<Int>,
+  won_cents: Int,
+}
 
 pub data Record is Json {
   name: Text,
@@ -60,11 +71,20 @@ fn bid_entry(state: State, viewer: Viewer, tender_id: Str, supplier: Str) -> Bid
     access.opened_bid(state, viewer, tender_id, supplier)
   }
 
+  won = if tender.stage is :awarded {
+    access.debrief(state, viewer, tender_id, supplier).lots.filter(lot => lot.outcome is :won)
+  } else {
+    List<LotResult>()
+  }
+
   BidEntry {
     tender: tender_id,
     title: tender.terms.title,
     stage: tender.stage,
     lodged_at: bid.lodged_at,
-    quoted: bid.offer.quotes.map(quote => Int(quote.lot)).sorted(),
+    quoted: bid.offer.quotes.map(quote => quote.lot).sorted(),
+    excluded: state.exclusions.get((tender_id, supplier))?.lots.sorted() else [],
+    won: won.map(lot => lot.lot).sorted(),
+    won_cents: won.sum(lot => lot.price_cents),
   }
 }

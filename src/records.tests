@@ -1,6 +1,7 @@
-import server/scenarios { anonymous, Reply, TestClient, wait }
+import tasks
+import server/scenarios { anonymous, kill, Reply, start, TestClient, wait }
 import ./scenes { approved_officer, approved_supplier, join, log_in, offer, with_server }
-import ./trials
+import ./trials { Trial }
 
 with scenarios
 
@@ -131,5 +132,108 @@ test "an officer's pages show no sign of a bid until its tender closes" {
 
     wait(1h)
     expect outline(olga.get("/suppliers/acme")) == "5: E D C B A"
+  })
+}
+
+// The stage, the quoted, excluded and won lots, and the price in a record's latest entry.
+fn standing(record: Reply) -> Text {
+  fields = ["stage", "quoted", "excluded", "won", "won_cents"]
+  fields.map(field => record.json_at("bids.0.{field}")).join(" ").replace(`"`, "")
+}
+
+// A tender that's ready for its award, in which acme has two bundles and bolt has none.
+fn scored_meals() -> Trial {
+  trial = Trial(lots: 3, cap: 3)
+  bundles =
+    `[{"lots": [1, 2], "discount_percent": 7.5}, {"lots": [1, 2, 3], "discount_percent": 10}]`
+  for (name, bid) in [
+    ("acme", offer([(3, 90_000), (1, 90_001), (2, 70_000)], bundles)),
+    ("bolt", offer([(1, 95_000), (3, 60_000)])),
+  ] {
+    expect approved_supplier(name).put("{trial.path}/bid", bid).status() == 201
+  }
+
+  trial.close()
+  trial.mark(trial.eve, "acme", [[50], [50], [50]])
+  card = `{"lots": [{"lot": 1, "marks": [50]}, {"lot": 3, "marks": [50]}]}`
+  expect trial.eve.put("{trial.path}/bids/bolt/scores", card).status() == 204
+  trial
+}
+
+test "a record has the lots won and their discounted price, and outlasts a restart and a suspension" {
+  with_server(() => {
+    trial = scored_meals()
+    expect trial.winners() == "acme acme bolt"
+    (acme, bolt) = (trial.olga.get("/suppliers/acme"), trial.olga.get("/suppliers/bolt"))
+    id = trial.path.trim_prefix("/tenders/")
+    lodged_at = trial.olga.get("{trial.path}/bids/acme").text_at("lodged_at")
+    expect acme.body
+      == `{"name":"acme","approved":true,"bid_count":1,"bids":[{"tender":"`
+        + id
+        + `","title":"School meals","stage":"awarded","lodged_at":"`
+        + lodged_at
+        + `","quoted":[1,2,3],"excluded":[],"won":[1,2],"won_cents":148001}]}`
+    expect standing(bolt) == "awarded [1,3] [] [3] 60000"
+    debrief = trial.debrief("acme")
+    expect debrief.int_at("lots.0.price_cents") + debrief.int_at("lots.1.price_cents") == 148_001
+
+    kill()
+    start([])
+    expect trial.olga.get("/suppliers/acme").body == acme.body
+    expect trial.olga.get("/suppliers/bolt").body == bolt.body
+
+    expect trial.olga.delete("/suppliers/acme").status() == 204
+    suspended = log_in("acme").get("/suppliers/acme")
+    expect suspended.body == acme.body.replace(`"approved":true`, `"approved":false`)
+  })
+}
+
+test "a record follows the exclusion that's in force, without its reason" {
+  with_server(() => {
+    trial = scored_meals()
+    reader = if each(true, false) { trial.olga } else { log_in("acme") }
+    expect trial.exclude("acme", "No kitchen there", "[3, 2]").status() == 204
+    record = reader.get("/suppliers/acme")
+    expect standing(record) == "evaluating [1,2,3] [2,3] [] 0" and not record.contains("kitchen")
+    expect standing(trial.olga.get("/suppliers/bolt")) == "evaluating [1,3] [] [] 0"
+
+    expect trial.exclude("acme").status() == 204
+    expect standing(reader.get("/suppliers/acme")) == "evaluating [1,2,3] [1,2,3] [] 0"
+    expect trial.olga.delete(trial.exclusion("acme")).status() == 204
+    expect standing(reader.get("/suppliers/acme")) == "evaluating [1,2,3] [] [] 0"
+
+    expect trial.exclude("acme", lots: "[2]").status() == 204
+    expect trial.winners() == "acme null bolt"
+    expect standing(reader.get("/suppliers/acme")) == "awarded [1,2,3] [2] [1] 90001"
+  })
+}
+
+test "a quote that's under a minimum is neither excluded nor won" {
+  with_server(() => {
+    trial = Trial(trials.taste_of_50, lots: 3, cap: 3)
+    readers = [trial.olga, trial.bid("acme", [70_000])]
+    trial.close()
+    trial.mark(trial.eve, "acme", [[40]])
+    for reader in readers {
+      expect standing(reader.get("/suppliers/acme")) == "evaluating [1] [] [] 0"
+    }
+
+    expect trial.winners() == "null null null"
+    for reader in readers {
+      expect standing(reader.get("/suppliers/acme")) == "awarded [1] [] [] 0"
+    }
+  })
+}
+
+test "a record that's read while the award is made has all of it or none" {
+  with_server(() => {
+    trial = scored_meals()
+    (notice, record) = simulate(
+      only: [],
+      () => tasks.all(() => trial.award(), () => trial.olga.get("/suppliers/acme")),
+    )
+
+    expect notice.status() == 201
+    expect standing(record) is "evaluating [1,2,3] [] [] 0" | "awarded [1,2,3] [] [1,2] 148001"
   })
 }
