@@ -8,6 +8,9 @@ data/before_exclusion.zip has an awarded tender, whose notice and debriefs that 
 data/before_exclusion_replies.txt. A second tender was still open when it stopped, and is now due to
 close. There acme has bid 1 and bolt 80,000, and eve is the panel.
 
+data/before_record.zip has "Meals", which olga has awarded. acme quoted lots 3, 1 and 2, and won the
+last two at a discount. bolt quoted lots 1 and 3, and won lot 3.
+
 Usage: PROGRAM=server PORT=8080 upgrade.py
 """
 import json
@@ -29,6 +32,12 @@ def approvals(officer):
     return [(each["name"], each["approved"]) for each in call("GET", "/suppliers", officer)["suppliers"]]
 
 
+def record(name, token):
+    reply = call("GET", f"/suppliers/{name}", token)
+    assert (reply["name"], reply["approved"], reply["bid_count"]) == (name, True, len(reply["bids"]))
+    return reply["bids"]
+
+
 def from_before_approval():
     with tempfile.TemporaryDirectory(dir=".") as data:
         shutil.unpack_archive(DATA / "before_approval.zip", data)
@@ -38,6 +47,8 @@ def from_before_approval():
             assert call("GET", tender)["method"] == FIRST_METHOD
 
             assert approvals(admin) == [("bolt", True), ("acme", True)]
+            assert [bid["stage"] for bid in record("acme", acme)] == ["bidding"]
+            assert record("acme", admin) == []
             assert send("PUT", f"{tender}/bid", acme, OFFER)[0] == 200
             assert send("PUT", f"{tender}/bid", bolt, OFFER)[0] == 201
             status, refusal = send("PUT", f"{tender}/bid", join("cork", "supplier"), OFFER)
@@ -72,6 +83,11 @@ def from_before_exclusion():
             was_open, awarded = ("/tenders/" + each["id"] for each in call("GET", "/tenders")["tenders"])
             assert [call("GET", tender)["method"] for tender in [was_open, awarded]] == [FIRST_METHOD] * 2
             expect_unchanged_award(awarded, admin)
+            for name in ["acme", "bolt"]:
+                lots = call("GET", f"{awarded}/bids/{name}/debrief", admin)["lots"]
+                won = {lot["lot"]: lot["price_cents"] for lot in lots if lot["outcome"] == "won"}
+                oldest = record(name, admin)[-1]
+                assert (oldest["won"], oldest["won_cents"]) == (list(won), sum(won.values()))
 
             wait_for_closing(was_open)
             for tender in [was_open, awarded]:
@@ -95,5 +111,26 @@ def from_before_exclusion():
             expect_unchanged_award(awarded, admin)
 
 
+def from_before_record():
+    with tempfile.TemporaryDirectory(dir=".") as data:
+        shutil.unpack_archive(DATA / "before_record.zip", data)
+        with serving(data):
+            olga = log_in("olga")
+            tender = call("GET", "/tenders")["tenders"][0]["id"]
+            for name, quoted, won, cents in [("acme", [1, 2, 3], [1, 2], 148_001), ("bolt", [1, 3], [3], 60_000)]:
+                entry = {
+                    "tender": tender,
+                    "title": "Meals",
+                    "stage": "awarded",
+                    "lodged_at": call("GET", f"/tenders/{tender}/bids/{name}", olga)["lodged_at"],
+                    "quoted": quoted,
+                    "excluded": [],
+                    "won": won,
+                    "won_cents": cents,
+                }
+                assert record(name, olga) == record(name, log_in(name)) == [entry]
+
+
 from_before_approval()
 from_before_exclusion()
+from_before_record()
