@@ -8,7 +8,7 @@ import ./debriefs { Debrief }
 import ./state { Bid, officer_rank, Scorecard, Seat, State }
 
 // Who is asking. Only the sign-in can supply that.
-pub check Viewer { pub readonly id: Text, is_officer: Bool }
+pub check Viewer { pub readonly id: Text, pub readonly is_officer: Bool }
 
 pub fn viewer_for(caller: http.SignedIn<Text>) -> Viewer {
   claim result.id == caller.id and result.is_officer == (caller.role >= officer_rank)
@@ -75,6 +75,15 @@ pub fn bidders(state: State, viewer: Viewer, tender_id: Str) -> List<Text> {
 // The ids of the tenders in which the viewer may know that this supplier has a bid. For an officer
 // those are the closed ones, and a sealed bid isn't even looked for.
 pub fn tenders_bid_in(state: State, viewer: Viewer, supplier: Str) -> List<Text> {
+  claim every id: Text {
+    result.has(id)
+      == (state.bids.row((id, supplier)) is not none
+        and state.tenders.row(id) is not none
+        and (viewer.id == supplier or (viewer.is_officer and has_closed(state, id))))
+  }
+
+  claim result.strictly_sorted((a, b) => a < b)
+
   state.tenders.all().keys().filter(id => {
     is_closed = state.tenders.read(id, tender => tender.stage is not :bidding) == some(true)
     (viewer.id == supplier or (viewer.is_officer and is_closed)) and state.bids.has((id, supplier))

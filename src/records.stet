@@ -1,18 +1,24 @@
 // A supplier's record: what it has bid for, been excluded from and won.
+part proofs/records
+
 import error
 import json { Json }
 import server/http { Later, Request, SignedIn }
 import server/store
 import server/verbs { Verbs }
 import ./access { Viewer }
+import ./award_rules
+import ./contest { Contest }
+import ./contest_rules
 import ./debriefs { LotResult }
+import ./merit { LotSet }
 import ./offers { LotNumber }
 import ./state { database, Stage, State, Tender, TenderIndexes }
 import ./tenders { Wanted }
 
 pub fn add_routes(edit router: http.Router<Text>) { router.read("GET /suppliers/:name", show) }
 
-data BidEntry {
+pub data BidEntry {
   tender: Text,
   title: Text,
   stage: Stage,
@@ -36,17 +42,31 @@ fn show(caller: SignedIn<Text>, request: Request, name: Str, wanted: Later<Wante
 }
 
 pub fn record_reply(state: State, viewer: Viewer, name: Str, query: Later<Wanted>) -> Record {
+  claim if succeeds {
+    state.id_of(:supplier, name) is some(supplier) and (viewer.id == supplier or viewer.is_officer)
+  }
+
+  claim if succeeds {
+    state.id_of(:supplier, name) is some(supplier)
+      and every entry in result.bids { agrees_with_debrief(state, supplier, entry) }
+  }
+
   access.require_own_or_officer(state, viewer, name)
   wanted = query.read()
   supplier = state.id_of(:supplier, name) else fail error.not_found("no supplier has that name")
   person = error.found(state.people.get(supplier))
   tender_ids = access.tenders_bid_in(state, viewer, supplier)
   page = newest_first(state.tenders, tender_ids, wanted)
+  bids = page.items.map(id => {
+    // Only evaluators have conflicts, and each bidder gets a debrief with the award.
+    bid_entry(state, viewer, id, supplier) catch _ { panic("a listed bid is open to its viewer") }
+  })
+
   Record {
     name: person.name,
     approved: person.may_bid,
     bid_count: tender_ids.size,
-    bids: page.items.map(id => bid_entry(state, viewer, id, supplier)),
+    bids,
     next: page.next,
   }
 }
@@ -64,6 +84,10 @@ fn newest_first(
 }
 
 fn bid_entry(state: State, viewer: Viewer, tender_id: Str, supplier: Str) -> BidEntry {
+  claim if succeeds {
+    result.tender == tender_id and agrees_with_debrief(state, supplier, result)
+  }
+
   tender = state.tender(tender_id)
   bid = if viewer.id == supplier {
     access.own_bid(state, viewer, tender_id)
@@ -87,4 +111,18 @@ fn bid_entry(state: State, viewer: Viewer, tender_id: Str, supplier: Str) -> Bid
     won: won.map(lot => lot.lot).sorted(),
     won_cents: won.sum(lot => lot.price_cents),
   }
+}
+
+// Nothing is won until the award. Then the lots and their total price are those in the debrief.
+spec fn agrees_with_debrief(state: State, supplier: Str, entry: BidEntry) -> Bool {
+  if state.tenders.row(entry.tender)?.stage != some(:awarded) {
+    return entry.won.is_empty() and entry.won_cents == 0
+  }
+
+  contest_rules.stored_debrief(state, entry.tender, supplier) is some(debrief)
+    and (every lot: Int {
+      entry.won.has(lot) == any each in debrief.lots { each.lot == lot and each.outcome is :won }
+    })
+    and entry.won_cents
+      == debrief.lots.sum(each => if each.outcome is :won { each.price_cents } else { 0 })
 }

@@ -94,7 +94,13 @@ pub fn sealed_bid_changes_no_read(
     same_bidders(was, state, id)
   }
 
+  proof if asked is :record(name, _) and state.id_of(:supplier, name) is some(supplier) {
+    same_tenders(was, state, viewer, supplier)
+  }
+
   after = asked.outcome(state, viewer)
+  prove if asked is :record(_, _) { identical(before, after) }
+  prove if asked is not :record(_, _) { identical(before, after) }
   proof_only(identical(before, after))
 }
 
@@ -231,4 +237,24 @@ proof fn same_bidders(a: State, b: State, id: Str) {
   claim identical(a.bidders(id), b.bidders(id))
 
   same_members_sorted(a.bidders(id), b.bidders(id), (x, y) => x < y)
+}
+
+proof fn same_tenders(a: State, b: State, viewer: Viewer, supplier: Str) {
+  require identical(a.tenders, b.tenders)
+  require every id: Text {
+    if viewer.id == supplier or a.tenders.row(id)?.stage != some(:bidding) {
+      (a.bids.row((id, supplier)) is none) == (b.bids.row((id, supplier)) is none)
+    }
+  }
+
+  claim identical(
+    access.tenders_bid_in(a, viewer, supplier),
+    access.tenders_bid_in(b, viewer, supplier),
+  )
+
+  same_members_sorted(
+    access.tenders_bid_in(a, viewer, supplier),
+    access.tenders_bid_in(b, viewer, supplier),
+    (x, y) => x < y,
+  )
 }

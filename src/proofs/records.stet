@@ -1,0 +1,73 @@
+// Why a record agrees with the award: it agrees with the debrief, which was saved with the award.
+part of records
+
+// `State.rules` requires `is_right_award` of the change that saves an award and its debriefs, and
+// lets neither change afterward.
+pub proof fn agrees_with_award(
+  before: State,
+  state: State,
+  supplier: Str,
+  entry: BidEntry,
+  winners: [Text?],
+) {
+  require contest_rules.is_right_award(before, state, entry.tender, winners)
+  require before.bids.row((entry.tender, supplier)) is not none
+  require state.tenders.row(entry.tender)?.stage == some(:awarded)
+  require agrees_with_debrief(state, supplier, entry)
+
+  claim has_awarded_lots(entry, supplier, winners)
+
+  prove every judged: Contest {
+    every shares: [LotSet] {
+      every at, contender in judged.contenders {
+        if contender.supplier == supplier
+            and contest_rules.is_contest(before, entry.tender, judged)
+            and contest_rules.is_decided(judged, shares)
+            and contest_rules.names_winners(judged, shares, winners)
+            and contest_rules.is_debriefed(state, entry.tender, contender, shares[at]) {
+          has_awarded_lots(entry, supplier, winners)
+        }
+      }
+    }
+  } by {
+    agrees_with_share(before, state, entry, judged, shares, at, winners)
+  }
+}
+
+spec fn has_awarded_lots(entry: BidEntry, supplier: Str, winners: [Text?]) -> Bool {
+  every index, winner in winners { entry.won.has(index + 1) == (winner == some(supplier)) }
+}
+
+proof fn agrees_with_share(
+  before: State,
+  state: State,
+  entry: BidEntry,
+  judged: Contest,
+  shares: [LotSet],
+  at: Int,
+  winners: [Text?],
+) {
+  require contest_rules.is_contest(before, entry.tender, judged)
+  require contest_rules.is_decided(judged, shares)
+  require contest_rules.names_winners(judged, shares, winners), 0 <= at < shares.size
+  require contest_rules.is_debriefed(state, entry.tender, judged.contenders[at], shares[at])
+  require state.tenders.row(entry.tender)?.stage == some(:awarded)
+  require agrees_with_debrief(state, judged.contenders[at].supplier, entry)
+
+  claim has_awarded_lots(entry, judged.contenders[at].supplier, winners)
+
+  (own, share) = (judged.contenders[at], shares[at])
+  prove award_rules.is_subset(share, own.entry.lots)
+  prove every index in 0..16 {
+    if award_rules.has(share, index) { award_rules.has(own.entry.lots, index) }
+  }
+
+  prove every index in 0..16 {
+    if award_rules.has(own.entry.lots, index) { award_rules.has(own.entry.quoted, index) }
+  }
+
+  prove every index in 0..16 { entry.won.has(index + 1) == award_rules.has(share, index) }
+  prove every index, winner in winners {
+    award_rules.has(share, index) == (winner == some(own.supplier))
+  }
+}
