@@ -57,17 +57,10 @@ proof fn agrees_with_share(
   claim has_awarded_lots(entry, judged.contenders[at].supplier, winners)
 
   (own, share) = (judged.contenders[at], shares[at])
-  prove award_rules.is_subset(share, own.entry.lots)
-  prove every index in 0..16 {
-    if award_rules.has(share, index) { award_rules.has(own.entry.lots, index) }
-  }
 
   prove every index in 0..16 {
     if award_rules.has(own.entry.lots, index) { award_rules.has(own.entry.quoted, index) }
   }
 
   prove every index in 0..16 { entry.won.has(index + 1) == award_rules.has(share, index) }
-  prove every index, winner in winners {
-    award_rules.has(share, index) == (winner == some(own.supplier))
-  }
 }
