@@ -47,6 +47,7 @@ send POST "$tender/declaration" "$eve" '{"conflicts": []}'
 send PUT "$tender/bids/acme/scores" "$eve" '{"lots": [{"lot": 1, "marks": [80, 60]}, {"lot": 2, "marks": [70, 60]}]}'
 send POST "$tender/award" "$officer"
 send GET "$tender/bids/acme/debrief" "$acme"
+send GET /suppliers/acme "$acme"
 ```
 
 | Route | Who | What it does |
@@ -57,6 +58,7 @@ send GET "$tender/bids/acme/debrief" "$acme"
 | `PUT`, `DELETE /officers/:name` | administrator | Approves or dismisses an officer, or dismisses an earlier administrator |
 | `PUT`, `DELETE /suppliers/:name` | officer | Approves or suspends a supplier, for every tender |
 | `GET /suppliers` | officer | Lists suppliers, newest first (`?from=&limit=`), and whether each is approved |
+| `GET /suppliers/:name` | that supplier, officer | Lists its bids, latest tender first (`?from=&limit=`), with the lots quoted, excluded and won. An officer sees and counts only closed tenders |
 | `POST /tenders` | officer | Publishes a tender |
 | `GET /tenders`, `GET /tenders/:id` | anyone | Lists tenders (`?from=&limit=`), or shows one and its method |
 | `PUT`, `GET`, `DELETE /tenders/:id/bid` | supplier | Lodges or revises (if it's approved), shows, or withdraws its own bid |
@@ -130,9 +132,9 @@ The last three are only proved. The others are also checked as each change is sa
 - Whether a supplier has a sealed bid, and what's in it, makes no difference to anyone else's reply
   or refusal, or to what their request saves in the other tables. The exception is that a new bidder
   is told if a tender is full. This covers the routes that src/secrecy.stet lists. They include
-  approving, suspending and listing suppliers, and leave out accounts and making another tender's
-  award. It trusts each handler to pass on its real caller, and says nothing of timing, or of the ids
-  that the store hands out (see NOTES.md).
+  approving, suspending and listing suppliers and reading their records, and leave out accounts and
+  making another tender's award. It trusts each handler to pass on its real caller, and says nothing
+  of timing, or of the ids that the store hands out (see NOTES.md).
 - A supplier's bid is accepted exactly when the supplier is approved, the tender is open, the bid fits
   its terms, and it's a revision or there are fewer than 500 bids. That's once its JSON has been read,
   and if the store has room.
@@ -142,6 +144,10 @@ The last three are only proved. The others are also checked as each change is sa
 - An exclusion's reason can only be opened for an officer or that supplier. An accepted exclusion
   excludes just the lots asked for. Neither it nor a reinstatement changes anything else.
 - The public notice names the saved winners.
+- A supplier's record is only given to an officer or that supplier. An entry in it has nothing won
+  until the award, and then has just the lots that the debrief says were won, and the sum of their
+  prices there. Of the tender's lots, those are the ones that the award gave that supplier. That last
+  step rests on the rules above for saving an award, so it's only tested of earlier releases' awards.
 - A debrief only says `outscored` if it shows the winner with more points, and none of the bidder's
   discounts would have closed the gap.
 
@@ -166,9 +172,12 @@ The last three are only proved. The others are also checked as each change is sa
   compare them with the files in test/data.
 - Who may list suppliers, what the list shows, and that a suspended supplier can still read and
   withdraw its bid.
+- The rest of a supplier's record: that officers and the supplier do get it, which refusal others
+  get, its count, order and pages, and each entry's other fields.
 - That data from before suppliers needed approval opens, with its suppliers approved.
 - That bids survive crashes, and that races with the closing or the award end consistently.
 
 The tests also compare the search with trying every combination, and break each checked rule on
 purpose. slow/largest_tender.sh runs the largest tender, once with every quote standing and once with
-all but one bid turned down.
+all but one bid turned down. test/long_record.py reads the largest page of a record. A record looks
+through every tender, which has taken 0.1 seconds for 100,000 of them.
