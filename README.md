@@ -96,8 +96,9 @@ bids for all of 16 lots, it has taken 65 to 195 seconds, depending on the machin
 3 to 6 seconds.
 
 ## What's proved, and what's tested
-The proofs take the sign-in, the store and the HTTP library on trust. They're about requests that
-end without a panic.
+The proofs take the sign-in, the store, the HTTP library and the machine's clock on trust. They're
+about requests that end without a panic. They know accounts and not people, so one person with two
+accounts counts as two. They don't keep anything from whoever can read the data folder or the log.
 
 ### Proved of every change, whichever route or job makes it
 - Only its supplier changes a bid, and no bid changes from the closing time on. A tender never
@@ -105,8 +106,8 @@ end without a panic.
 - A bid is only lodged or revised by a supplier who is approved at that moment. Only an officer
   approves or suspends a supplier.
 - Only an officer publishes a tender, makes its award, or appoints and dismisses its panel.
-- Only evaluators sit on panels. A seat can only be declared by its holder, between the closing and
-  the award. Nobody records another person's conflict, and a conflict is never withdrawn.
+- Only evaluators sit on panels. Only the evaluator makes their declaration of conflicts, between the
+  closing and the award. Nobody records another person's conflict, and a conflict is never withdrawn.
 - A score is only saved by a panel member who has made a declaration, and has no recorded conflict
   with that supplier. Marks are deleted when their evaluator is dismissed, and at no other time.
 - Only an officer excludes or reinstates, and only between the closing and the award. A bid is only
@@ -116,48 +117,51 @@ end without a panic.
 - An award is made from every bid in its tender, once each, as lodged and in order of receipt.
   Unless it's wholly excluded, a bid's quality is the rounded mean of the weighted marks from all of
   the panel who have no conflict with its supplier.
-- The saved winners get no lot twice, and are within the cap. They win only with quotes that they
-  made, that aren't excluded, and that meet every minimum. No other such combination beats them under
-  the four rules above.
-- Each bidder gets a debrief with the award. It says truly which lots were won, and their prices. A
-  price is only discounted when a whole bundle that has its lot is won, by the largest such discount.
-  So no discount depends on a quote that was turned down.
+- No lot has two winners, and nobody wins more than the cap. Suppliers win only with quotes that they
+  made, that aren't excluded, and that meet every minimum. No other such combination beats the award
+  under the four rules above.
+- A debrief is saved for each bidder with the award, and has the right lots won and the right prices.
+  A price is only discounted when a whole bundle that has its lot is won, by the largest such
+  discount. So no discount depends on a quote that was turned down.
 
-The last three are only proved. The others are also checked as each change is saved.
+All but the last three are also checked as each change is saved. For awards that an earlier release
+made, those three are only tested.
 
 ### Proved of today's routes
-- Before closing, a stored bid can only be opened for its own supplier. Afterward it can also be
-  opened for an officer, or for a panel member who has made a declaration. Neither of those opens it
-  for someone with a recorded conflict with its supplier.
+These are proved of the function behind each route. That the route gives it the right caller and
+request, and sends back its answer, is only tested. So is accepting a valid request, apart from a bid.
+
+- Before closing, only its own supplier can read a bid. Afterward so can an officer, and a panel
+  member who has made a declaration can read its proposals. Neither can if they have a recorded
+  conflict with its supplier.
 - Whether a supplier has a sealed bid, and what's in it, makes no difference to anyone else's reply
-  or refusal, or to what their request saves in the other tables. The exception is that a new bidder
-  is told if a tender is full. This covers the routes that src/secrecy.stet lists. They include
-  approving, suspending and listing suppliers and reading their records, and leave out accounts and
-  making another tender's award. It trusts each handler to pass on its real caller, and says nothing
-  of timing, or of the ids that the store hands out (see NOTES.md).
+  or refusal, except that a new bidder is told if a tender is full. Nor does it affect what their
+  request saves, apart from bids. This leaves out the routes for accounts and officers, and making
+  another tender's award. It says nothing of timing, or of what a receipt's id shows (see NOTES.md).
 - A supplier's bid is accepted exactly when the supplier is approved, the tender is open, the bid fits
   its terms, and it's a revision or there are fewer than 500 bids. That's once its JSON has been read,
   and if the store has room.
-- Approving or suspending a supplier sets its approval as asked, and changes no bid and nobody else's
-  record.
+- Approving or suspending a supplier sets its approval as asked, and changes no bid and no other
+  account.
 - An accepted request saves its offer or marks as they were sent, or every conflict that it names.
-- An exclusion's reason can only be opened for an officer or that supplier. An accepted exclusion
-  excludes just the lots asked for. Neither it nor a reinstatement changes anything else.
+- Only an officer or that supplier can read an exclusion's reason. An accepted exclusion excludes
+  just the lots asked for. Neither it nor a reinstatement changes anything else.
 - The public notice names the saved winners.
-- A supplier's record is only given to an officer or that supplier. An entry in it has nothing won
-  until the award, and then has just the lots that the debrief says were won, and the sum of their
-  prices there. Of the tender's lots, those are the ones that the award gave that supplier. That last
-  step rests on the rules above for saving an award, so it's only tested of earlier releases' awards.
-- A debrief only says `outscored` if it shows the winner with more points, and none of the bidder's
-  discounts would have closed the gap.
+- A supplier's record is only given to an officer or that supplier. It shows nothing won in a tender
+  until the award. Then it shows the lots that the award gave that supplier, and the sum of their
+  prices in the debrief. That no lot is listed or counted twice is only tested.
+- A debrief only says `outscored` if it has the winner with more points, and none of the bidder's
+  discounts would have closed the gap. A bundle with a quote that was turned down doesn't count.
 
 ### Only tested
 - That an award is made once scoring is complete, and that tenders close on time. The proofs only say
   that neither happens wrongly.
 - That receipts sort in the order that bids were lodged, and that a revision gets a new one.
-- That the routes which the secrecy proof leaves out don't give a sealed bid away, and that after
-  closing, a rival or an evaluator with a conflict can't infer what's in a bid before the award.
+- That the routes for accounts, officers and another tender's award don't give a sealed bid away.
+- That between the closing and the award, a rival or an evaluator with a conflict can't infer what's
+  in a bid.
 - That a declaration records no conflict that it doesn't name.
+- That the debrief a bidder is shown matches the one that was saved.
 - The debriefs' points, mean marks, bundles and other reasons, including `excluded`,
   `below_minimum` and the failed criteria.
 - That nothing shows whether a quote meets a minimum until the award, that a wholly excluded bid
