@@ -1,11 +1,5 @@
 # Notes
 
-## Open questions about the spec
-- Is it right that an officer doesn't see open tenders in a supplier's record? The ticket for the
-  record has officers see every tender that a supplier has a bid in, but rule 1 and SPEC.md keep a bid
-  from everyone else until closing. The rule is kept. For an officer, a tender that's still open is
-  left out of `bids`, `bid_count` and `next`, as if there were no bid. The supplier sees them all.
-
 ## Rules that must always hold
 1. Until closing, nobody but me can see my bid, or tell what's in it.
 2. After closing, nobody can add, change or withdraw a bid.
@@ -93,4 +87,6 @@
 - A debrief's points are rounded down to a hundredth. If that hides the winner's lead, it says so.
 - A request for a supplier's record is refused in this order: 401, 403 for anyone but an officer or
   that supplier, 400 for a bad `limit`, and 404 for a name that isn't a supplier's.
+- An officer's view of a record leaves out the tenders that are still open, from `bids`, `bid_count`
+  and `next`, as if there were no bid. The supplier sees them all.
 - A record's `excluded` has only the lots that an officer excluded, and not those under a minimum.
