@@ -179,6 +179,27 @@ test "a new administrator dismisses an earlier one, and the old settings bring n
   })
 }
 
+fn restart_warns(name: Str) -> Bool {
+  since = scenarios.checkpoint()
+  restart_with_administrator(name)
+  since.was_logged("no working admin")
+}
+
+test "a restart only warns if the administrator's name is someone else's" {
+  with_server(() => {
+    (admin, olga) = (scenes.log_in("admin"), scenes.approved_officer("olga"))
+    acme = scenes.join("acme", "supplier")
+    for name in ["admin", "Admin", "chief", "chief", "admin"] { expect not restart_warns(name) }
+    expect admin.delete("/officers/chief").status() == 403
+    expect scenes.log_in("chief").delete("/officers/admin").status() == 204
+
+    for (name, client) in [("admin", admin), ("olga", olga), ("acme", acme)] {
+      expect restart_warns(name)
+      expect client.put("/officers/nobody", "").status() == 403
+    }
+  })
+}
+
 type Powers = administrator | officer | dismissed
 
 fn expect_powers(client: TestClient, powers: Powers) {
