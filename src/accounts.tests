@@ -216,7 +216,8 @@ test "an administrator only loses office to a later one, and never gets it back"
     var rng = random.new(seed)
     for _ in 0..10 {
       named = if rng.below(2) == 0 { clients.size } else { rng.below(clients.size + 1) }
-      restart_with_administrator("admin{named}")
+      is_taken = powers.get(named) is some(:officer) | some(:dismissed)
+      expect restart_warns("admin{named}") == is_taken
       if named == clients.size {
         clients.push(scenes.log_in("admin{named}"))
         powers.push(:administrator)
