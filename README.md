@@ -12,7 +12,8 @@ All of the records stay in memory, and the largest tender has about 80 MB of the
 
 An administrator is an officer who also approves the other officers. To replace one, restart with an
 `ADMIN_NAME` that no account has, and have the new administrator dismiss the earlier one. A name
-that's in use adds nobody and changes no password.
+that's in use adds nobody and changes no password, and the log warns if its account isn't now an
+administrator.
 
 Anyone can join as a supplier, but can't bid until an officer approves them. The service can't tell
 that two accounts are one firm, so the officer has to check that first. A firm with two approved
@@ -172,6 +173,7 @@ request, and sends back its answer, is only tested. So is accepting a valid requ
 - That a change of password ends the old one and every earlier token, and sets nobody else's.
 - That only a later administrator dismisses an earlier one, and that a restart with old settings
   undoes neither that nor a change of password.
+- That a restart warns about `ADMIN_NAME` just when its account isn't an administrator.
 - That a tender shows the `method` that it was published with. Its words aren't stored, so the tests
   compare them with the files in test/data.
 - Who may list suppliers, what the list shows, and that a suspended supplier can still read and

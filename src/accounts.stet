@@ -1,6 +1,7 @@
 // Signing up and signing in. Accounts can't be deleted, since a tender's records have to last.
 import error
 import json { Json }
+import settings
 import server/account
 import server/http { Anyone, Created, NoLimit, Reply, Request, Response, SignedIn, Staff }
 import server/members
@@ -58,6 +59,13 @@ fn change_password(caller: SignedIn<Text>, request: Request, form: PasswordChang
 // An administrator is an officer who also approves the other officers. A new one outranks everyone,
 // and so can dismiss any earlier one.
 pub fn add_administrator() {
+  // The library would warn of one who is in office, since they're below the new rank.
+  if settings.text("ADMIN_NAME") is some(name)
+      and database.members().by_name(name) is some(member)
+      and member.role >= administrator_rank {
+    return
+  }
+
   highest_rank = database.members().list().items.map(member => member.role).max() else 0
   members.add_admin_from_env_with(
     "ADMIN_NAME",
