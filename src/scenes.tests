@@ -6,6 +6,14 @@ import ./main
 pub fn with_server(scene: fn()) {
   scenarios.run(
     main.main,
+    settings: ["ADMIN_NAME=admin", "ADMIN_PASSWORD=admin has a password", "MIN_BIDDING_SECONDS=0"],
+    scene,
+  )
+}
+
+pub fn with_default_minimum(scene: fn()) {
+  scenarios.run(
+    main.main,
     settings: ["ADMIN_NAME=admin", "ADMIN_PASSWORD=admin has a password"],
     scene,
   )

@@ -88,3 +88,20 @@ test "terms that make no sense are refused" {
     expect admin.post("/tenders", school_meals.replace(north, north.repeat(15))).status() == 400
   })
 }
+
+fn publish_for(officer: scenarios.TestClient, open_for: Duration) -> scenarios.Reply {
+  officer.post("/tenders", scenes.school_meals_until(scenes.now() + open_for))
+}
+
+fn expect_too_short(reply: scenarios.Reply) {
+  expect reply.status() == 400 and reply.text_at("field") == "closes_at"
+}
+
+test "by default, a tender has to be open for a day" {
+  scenes.with_default_minimum(() => {
+    olga = approved_officer("olga")
+    for open_for in [200ms, 23h, 24h - 1s] { expect_too_short(publish_for(olga, open_for)) }
+    expect anonymous().get("/tenders").int_at("tenders.size") == 0
+    for open_for in [24h + 1s, 25h] { expect publish_for(olga, open_for).status() == 201 }
+  })
+}
