@@ -20,7 +20,7 @@ import ./records
 import ./scores
 import ./search
 import ./secrecy
-import ./state { database, officer_rank }
+import ./state { database, officer_rank, Policy }
 import ./suppliers
 import ./tenders
 
@@ -59,11 +59,15 @@ pub fn main() {
   system.private_file_modes()  // so that this machine's other users can't read the bids
   host = settings.host("HOST") else "127.0.0.1"
   port = settings.port("PORT") else 8080
+  min_bidding_seconds = settings.int("MIN_BIDDING_SECONDS", min: 0, max: 31_536_000) else 86_400
+  policy = Policy { min_bidding_time: Duration.from_seconds(min_bidding_seconds) }
   http_config = http.Config { max_body: 1 << 20, logged_params: ["id"], staff_role: officer_rank }
 
   // Check the settings first, since opening the data may upgrade it, and that can't be undone.
   http_config.validate(host)
-  with saved_state.Store = database.open(), slots.Slots = slots.SlotTable.new() {
+  with settings.Given = settings.give(policy),
+      saved_state.Store = database.open(),
+      slots.Slots = slots.SlotTable.new() {
     accounts.add_administrator()
     cores.each(config.core_count(port), _ => {
       http.serve(

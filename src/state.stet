@@ -1,6 +1,7 @@
 // The stored data, and the rules that every change to it has to pass.
 import error
 import json { Json }
+import settings
 import server/private_rows { Private }
 import server/saved_state { Tx }
 import server/store
@@ -66,6 +67,9 @@ pub data Tender {
 pub fn Tender.takes_bids(self, now: Moment) -> Bool {
   @stage is :bidding and now < @terms.closes_at
 }
+
+// What the operator has set. It isn't stored, so it only applies to a tender as it's published.
+pub data Policy { min_bidding_time: Duration }
 
 pub data TenderIndexes { closes: store.Due }
 
@@ -204,6 +208,17 @@ pub State is saved_state.Stored {
 
     kept_terms = tx.keeps_rule("published terms never change", terms_are_fixed)
     proved require kept_terms
+
+    minimum = settings.Given<Policy>.get().min_bidding_time
+    rivals_have_time = tenders.all_changes(before.tenders, (_, was, now) => {
+      was is not none
+        or (now is some(tender)
+          and tx.now < tender.terms.closes_at
+          and tender.terms.closes_at - tx.now >= minimum)
+    })
+
+    kept_minimum = tx.keeps_rule("a new tender gives the minimum time to bid", rivals_have_time)
+    proved require kept_minimum
 
     stages_are_in_order = tenders.all_changes(before.tenders, (_, was, now) => {
       match (was?.stage, now?.stage) {

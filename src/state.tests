@@ -1,7 +1,10 @@
 // These tests break each rule in `State.rules` on purpose. The routes never do, so nothing else
 // would notice if a rule were weakened or removed.
 import json
+import settings
 import ./scenes
+
+with settings.Given = settings.give(Policy { min_bidding_time: 1m })
 
 // Returns the name of the rule that stops this edit, or none if it's allowed.
 fn broken_rule(before: State, take tx: Tx, make_edit: fn(edit State)) -> Text? {
@@ -66,6 +69,15 @@ test "published terms never change" {
   expect broken_rule(before, by("olga"), state => {
     _ = state.tenders.update("t", tender => tender.method = :first)
   }) == "published terms never change"
+}
+
+test "a new tender gives the minimum time to bid" {
+  tender = with_tender(:bidding).tender("t")
+  for (time_left, is_enough) in [(1m, true), (1m - 1ms, false), (0s, false), (-1h, false)] {
+    tx = saved_state.fake_tx("olga", tender.terms.closes_at - time_left, officer_rank)
+    expect broken_rule(State {}, tx, state => state.tenders.insert("t", tender))
+      == if is_enough { none } else { some("a new tender gives the minimum time to bid") }
+  }
 }
 
 fn put_bid(edit state: State, supplier: Str, owner: Str, price: Int = 900) {
