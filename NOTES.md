@@ -19,6 +19,7 @@
     that supplier see the reason.
 13. Only officers and the supplier itself can read its record.
 14. The lots that my record says I won, and their total price, agree with the award and with my debrief.
+15. No tender is published with less than the minimum time to bid.
 
 ## Other rules
 - An account's role is fixed when it joins, and accounts aren't deleted. Routes take a name exactly
@@ -49,6 +50,8 @@
 - The panel isn't told of exclusions, and a scorecard still covers the whole bid. An excluded bid's
   marks are kept, and count again if it's reinstated.
 - There's one buyer, so any approved officer may act on any tender. A tender can't be canceled.
+- A tender that closes too soon gets 400 for `closes_at`. The time counts from when it's saved, and
+  exactly the minimum is enough, unless that's 0, since the closing has to be in the future.
 - A tender has 16 lots at most, since the search for the award can triple with each lot.
 - Awarding the most lots comes before value, since the budget says what the buyer will pay. So with
   a cap of one, the only bidder for a tiny lot gets it, even if it was the cheapest for a huge one.

@@ -5,10 +5,15 @@ have no conflict, and awards the best combination of lots under the published ru
 
 ## Running it
     stet build
-    ADMIN_NAME=admin ADMIN_PASSWORD='a long password' tmp/main
+    ADMIN_NAME=admin ADMIN_PASSWORD='a long password' MIN_BIDDING_SECONDS=2 tmp/main
 
 It listens on `HOST` and `PORT` (127.0.0.1:8080), and keeps its records in the folder `DATA` (data).
 All of the records stay in memory, and the largest tender has about 80 MB of them.
+
+`MIN_BIDDING_SECONDS` is the least time from publishing a tender to its closing, so that rivals have
+time to see it. It's a whole number from 0 to 31,536,000, and the server won't start with any other
+value. The 2 above is only for the example below. For real tenders, leave it out to get a day (86,400),
+or set what your rules require. Changing it doesn't affect a tender that's already published.
 
 An administrator is an officer who also approves the other officers. To replace one, restart with an
 `ADMIN_NAME` that no account has, and have the new administrator dismiss the earlier one. A name
@@ -104,6 +109,8 @@ accounts counts as two. They don't keep anything from whoever can read the data 
 ### Proved of every change, whichever route or job makes it
 - Only its supplier changes a bid, and no bid changes from the closing time on. A tender never
   closes early or reopens.
+- A tender is only published with at least `MIN_BIDDING_SECONDS` left until it closes. Reading that
+  setting is only tested.
 - A bid is only lodged or revised by a supplier who is approved at that moment. Only an officer
   approves or suspends a supplier.
 - Only an officer publishes a tender, makes its award, or appoints and dismisses its panel.

@@ -1,11 +1,12 @@
 // Publishing tenders, which anyone may read, and closing them on time.
 import error
 import json { Json }
+import settings
 import server/http { Anyone, Created, Reply, Request, Response, Staff }
 import server/jobs
 import server/saved_state { Tx }
 import server/verbs { Verbs }
-import ./state { database, Method, Stage, State, Tender }
+import ./state { database, Method, Policy, Stage, State, Tender }
 import ./terms { Terms }
 
 pub fn add_routes(edit router: http.Router<Text>) {
@@ -74,6 +75,12 @@ fn publish(caller: Staff<Text>, request: Request, terms: Terms) -> Response {
 pub fn save_tender(edit state: State, edit tx: Tx, terms: Terms) -> Response {
   if terms.closes_at <= tx.now {
     fail error.with_field(error.bad_request("has to be in the future"), "closes_at")
+  }
+
+  minimum = settings.Given<Policy>.get().min_bidding_time
+  if terms.closes_at - tx.now < minimum {
+    too_soon = error.bad_request("has to be at least {minimum.seconds()} seconds from now")
+    fail error.with_field(too_soon, "closes_at")
   }
 
   id = tx.new_id()

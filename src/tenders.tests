@@ -105,3 +105,39 @@ test "by default, a tender has to be open for a day" {
     for open_for in [24h + 1s, 25h] { expect publish_for(olga, open_for).status() == 201 }
   })
 }
+
+test "exactly the minimum is enough, and a millisecond less isn't"
+    with settings.Given = settings.give(Policy { min_bidding_time: 60s }) {
+  var state = State {}
+  terms = json.decode<Terms>(school_meals)
+  var in_time = saved_state.fake_tx("olga", terms.closes_at - 60s)
+  var too_late = saved_state.fake_tx("olga", terms.closes_at - 60s + 1ms)
+  expect save_tender(edit state, edit too_late, terms) fails error.Error { status: 400, .. }
+  _ = save_tender(edit state, edit in_time, terms)
+  expect state.tenders.size() == 1
+}
+
+test "the minimum is the operator's, and a tender that's already published stands" {
+  with_server(() => {
+    (olga, acme) = (approved_officer("olga"), scenes.approved_supplier("acme"))
+    for open_for in [-1h, 0s] { expect_too_short(publish_for(olga, open_for)) }
+    tender = "/tenders/{publish_for(olga, 1m).text_at("id")}"
+
+    start(["MIN_BIDDING_SECONDS=31536000"])
+    expect_too_short(publish_for(olga, 364 * 24h))
+    expect publish_for(olga, 366 * 24h).status() == 201
+    expect acme.put("{tender}/bid", scenes.offer([(1, 900)])).status() == 201
+    scenarios.wait(1m)
+    expect anonymous().get(tender).text_at("stage") == "evaluating"
+  })
+}
+
+test "the server refuses to start with any other minimum, and names the setting" {
+  with_server(() => {
+    scenarios.kill()
+    for value in ["-1", "1.5", "soon", "31536001", ""] {
+      refusal = scenarios.run_command("MIN_BIDDING_SECONDS={value}")
+      expect refusal.exit_code == 2 and refusal.stderr.contains("MIN_BIDDING_SECONDS")
+    }
+  })
+}

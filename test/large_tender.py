@@ -26,7 +26,7 @@ REASON = "r" * 2_000
 
 
 def start(data, administrator="admin"):
-    settings = {"DATA": data, "ADMIN_NAME": administrator, "ADMIN_PASSWORD": PASSWORD}
+    settings = {"DATA": data, "ADMIN_NAME": administrator, "ADMIN_PASSWORD": PASSWORD, "MIN_BIDDING_SECONDS": "0"}
     server = subprocess.Popen([os.environ["PROGRAM"]], env=os.environ | settings, stdout=subprocess.PIPE)
     assert server.stdout.readline(), "the server didn't start"
     return server
