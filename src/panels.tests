@@ -69,3 +69,16 @@ test "only officers appoint, and only up to 20 evaluators" {
     }
   })
 }
+
+test "an officer can't seat an evaluator whom nobody else has agreed to" {
+  with_server(() => {
+    (olga, _) = (scenes.approved_officer("olga"), join("olga2", "evaluator"))
+    panel = "{scenes.publish_one_lot(olga)}/panel"
+    for officer in [olga, scenes.log_in("admin")] {
+      refusal = officer.put("{panel}/olga2", "")
+      expect refusal.status() == 409 and refusal.text_at("error") == "not_approved"
+    }
+
+    expect olga.get(panel).json_at("evaluators") == "[]"
+  })
+}
