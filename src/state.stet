@@ -24,16 +24,34 @@ pub data Person {
   role: Role,
   // A supplier may bid from when an officer approves it until one suspends it.
   may_bid: Bool = false,
+  // An evaluator may be given a new seat while an administrator's approval of them stands.
+  may_be_seated: Bool = false,
   // The order of joining. Member ids follow the clock, which may be set back, so they only settle
   // the order of those who were saved without a position.
   position: Int = 0,
 }
 
-// Suppliers who joined before they needed approval all count as approved.
+// Evaluators who joined before they needed approval all count as approved.
 pub Person is store.Row {
+  version = 3
+  fn upgrade(take old: PersonV2) -> Person {
+    Person {
+      name: old.name,
+      role: old.role,
+      may_bid: old.may_bid,
+      may_be_seated: old.role is :evaluator,
+      position: old.position,
+    }
+  }
+}
+
+data PersonV2 { name: Text, role: Role, may_bid: Bool = false, position: Int = 0 }
+
+// So do suppliers who joined before they needed it.
+pub PersonV2 is store.Row {
   version = 2
-  fn upgrade(take old: PersonV1) -> Person {
-    Person { name: old.name, role: old.role, may_bid: old.role is :supplier }
+  fn upgrade(take old: PersonV1) -> PersonV2 {
+    PersonV2 { name: old.name, role: old.role, may_bid: old.role is :supplier }
   }
 }
 
@@ -202,6 +220,15 @@ pub State is saved_state.Stored {
       tx.keeps_rule("only an officer approves or suspends a supplier", officers_approve)
     proved require kept_approvals
 
+    administrators_vet = tx.role >= administrator_rank
+      or people.all_changes(before.people, (_, was, now) => {
+        (was?.may_be_seated == some(true)) == (now?.may_be_seated == some(true))
+      })
+
+    kept_vetting =
+      tx.keeps_rule("only an administrator changes an evaluator's approval", administrators_vet)
+    proved require kept_vetting
+
     terms_are_fixed = tenders.all_changes(before.tenders, (_, was, now) => {
       was is none or (was?.terms == now?.terms and was?.method == now?.method)
     })
@@ -266,6 +293,13 @@ pub State is saved_state.Stored {
 
     kept_panels = tx.keeps_rule("only an evaluator is seated on a panel", panels_are_evaluators)
     proved require kept_panels
+
+    seats_are_approved = panels.all_changes(before.panels, ((_, evaluator), was, _) => {
+      was is not none or before.people.get(evaluator)?.may_be_seated == some(true)
+    })
+
+    kept_seats = tx.keeps_rule("only an approved evaluator gets a new seat", seats_are_approved)
+    proved require kept_seats
 
     officers_pick_panels = panels.all_changes(before.panels, ((id, _), _, now) => {
       (now == some(:declared) or tx.role >= officer_rank)

@@ -44,6 +44,23 @@ test "only an officer approves or suspends a supplier" {
     == rule
 }
 
+fn put_eve(edit state: State, may_be_seated: Bool) {
+  state.people.put("eve", Person { name: "eve", role: :evaluator, may_be_seated })
+}
+
+test "only an administrator changes an evaluator's approval" {
+  (rule, is_approved) = ("only an administrator changes an evaluator's approval", each(false, true))
+  var before = State {}
+  expect broken_rule(before, by("eve"), state => put_eve(edit state, false)) is none
+  expect broken_rule(before, by("eve"), state => put_eve(edit state, true)) == rule
+
+  put_eve(edit before, not is_approved)
+  expect broken_rule(before, by_administrator(), state => put_eve(edit state, is_approved)) is none
+  for tx in take [by("eve"), by(""), by_officer()] {
+    expect broken_rule(before, tx, state => put_eve(edit state, is_approved)) == rule
+  }
+}
+
 fn with_tender(stage: Stage) -> State {
   var state = State {}
   terms = json.decode<Terms>(scenes.school_meals)
@@ -142,11 +159,17 @@ test "a tender never closes early or reopens" {
 
 fn by_officer() -> Tx { saved_state.fake_tx("olga", Moment.epoch(), officer_rank) }
 
-// Eve has been appointed, and eli hasn't.
+fn by_administrator() -> Tx {
+  saved_state.fake_tx("admin", Moment.epoch(), administrator_rank)
+}
+
+// Both evaluators are approved. Eve has been appointed, and eli hasn't.
 fn with_panel(stage: Stage) -> State {
   var state = with_tender(stage)
   state.people.insert("acme", Person { name: "acme", role: :supplier })
-  for name in ["eve", "eli"] { state.people.insert(name, Person { name, role: :evaluator }) }
+  for name in ["eve", "eli"] {
+    state.people.insert(name, Person { name, role: :evaluator, may_be_seated: true })
+  }
 
   state.panels.insert(("t", "eve"), :appointed)
   state
@@ -159,6 +182,17 @@ test "only an evaluator is seated on a panel" {
     by_officer(),
     state => state.panels.put(("t", each("acme", "nobody")), seat),
   ) == "only an evaluator is seated on a panel"
+}
+
+test "only an approved evaluator gets a new seat" {
+  var before = with_panel(:evaluating)
+  put_eve(edit before, may_be_seated: false)
+  expect broken_rule(before, by("eve"), state => declare(edit state, "eve")) is none
+  expect broken_rule(before, by_officer(), state => state.panels.remove(("t", "eve"))) is none
+  for tx in take [by_officer(), by_administrator()] {
+    expect broken_rule(before, tx, state => state.panels.put(("other", "eve"), :appointed))
+      == "only an approved evaluator gets a new seat"
+  }
 }
 
 test "only an officer changes a panel, until the award" {
