@@ -20,6 +20,7 @@
 13. Only officers and the supplier itself can read its record.
 14. The lots that my record says I won, and their total price, agree with the award and with my debrief.
 15. No tender is published with less than the minimum time to bid.
+16. Nobody gets a new seat on a panel unless an administrator has approved them.
 
 ## Other rules
 - An account's role is fixed when it joins, and accounts aren't deleted. Routes take a name exactly
@@ -38,6 +39,12 @@
   an earlier request with its idempotency key returns that request's reply, and saves nothing.
 - Suspension leaves a lodged bid standing: it's scored, and can win unless it's excluded. Its supplier
   can still read it, withdraw it until closing, and read its exclusion and its debrief.
+- An evaluator starts unapproved, and those who joined before approval was needed count as approved.
+  An approval stands if its administrator is dismissed. An administrator may also seat those whom they
+  approve.
+- Seating an unapproved evaluator gets 409 `not_approved`, even on a full panel. A seat that they hold
+  stands, with its marks: they can still declare and score, and seating them there again gets 204.
+  Once they're dismissed from it, it would be a new seat.
 - A minimum applies to the exact mean of the marks that count, even if the criterion's weight is 0.
   Until the award, nothing shows whether a quote meets one.
 - A new exclusion replaces the whole of the earlier one, including who made it and when. No record is

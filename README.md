@@ -23,7 +23,11 @@ administrator.
 Anyone can join as a supplier, but can't bid until an officer approves them. The service can't tell
 that two accounts are one firm, so the officer has to check that first. A firm with two approved
 accounts could get around the cap. Suppliers who joined before approval was needed count as approved.
-Take a backup before upgrading, since an earlier release can't read the upgraded data.
+
+Anyone can join as an evaluator too, but gets no seat on a panel until an administrator approves them.
+The administrator must check who an evaluator is, since an officer with an approved second account
+could score a tender alone. Evaluators who joined before approval was needed count as approved, so
+check those too. Take a backup before upgrading, since an earlier release can't read the upgraded data.
 
 This runs a whole tender, from another shell:
 
@@ -36,6 +40,7 @@ officer=$(enter login '"name": "admin"')
 acme=$(enter join '"name": "acme", "role": "supplier"')
 eve=$(enter join '"name": "eve", "role": "evaluator"')
 send PUT /suppliers/acme "$officer"
+send PUT /evaluators/eve "$officer"
 
 tender=/tenders/$(send POST /tenders "$officer" '{
   "title": "School meals", "closes_at": "'"$(date -u -d '+5 seconds' +%FT%TZ)"'",
@@ -62,13 +67,14 @@ send GET /suppliers/acme "$acme"
 | `POST /logout` | signed in | Ends the token |
 | `POST /password` | signed in | Takes `old_password` and `new_password`, ends all of the caller's tokens, and returns a new one |
 | `PUT`, `DELETE /officers/:name` | administrator | Approves or dismisses an officer, or dismisses an earlier administrator |
+| `PUT`, `DELETE /evaluators/:name` | administrator | Approves an evaluator for new seats, or takes that back |
 | `PUT`, `DELETE /suppliers/:name` | officer | Approves or suspends a supplier, for every tender |
 | `GET /suppliers` | officer | Lists suppliers, newest first (`?from=&limit=`), and whether each is approved |
 | `GET /suppliers/:name` | that supplier, officer | Lists its bids, latest tender first (`?from=&limit=`), with the lots quoted, excluded and won. An officer sees and counts only closed tenders |
 | `POST /tenders` | officer | Publishes a tender |
 | `GET /tenders`, `GET /tenders/:id` | anyone | Lists tenders (`?from=&limit=`), or shows one and its method |
 | `PUT`, `GET`, `DELETE /tenders/:id/bid` | supplier | Lodges or revises (if it's approved), shows, or withdraws its own bid |
-| `PUT`, `DELETE /tenders/:id/panel/:name` | officer | Appoints or dismisses an evaluator |
+| `PUT`, `DELETE /tenders/:id/panel/:name` | officer | Appoints an approved evaluator, or dismisses one |
 | `GET /tenders/:id/panel` | officer | Shows conflicts, who has an exclusion, and what's left to score |
 | `GET /tenders/:id/bids` | officer, panel | Names the bidders, after closing |
 | `POST /tenders/:id/declaration` | panel | Declares conflicts, by suppliers' names |
@@ -114,6 +120,8 @@ accounts counts as two. They don't keep anything from whoever can read the data 
 - A bid is only lodged or revised by a supplier who is approved at that moment. Only an officer
   approves or suspends a supplier.
 - Only an officer publishes a tender, makes its award, or appoints and dismisses its panel.
+- Only an evaluator who is approved at that moment gets a new seat on a panel. Only an administrator
+  gives that approval or takes it back.
 - Only evaluators sit on panels. Only the evaluator makes their declaration of conflicts, between the
   closing and the award. Nobody records another person's conflict, and a conflict is never withdrawn.
 - A score is only saved by a panel member who has made a declaration, and has no recorded conflict
@@ -151,6 +159,8 @@ request, and sends back its answer, is only tested. So is accepting a valid requ
   and if the store has room.
 - Approving or suspending a supplier sets its approval as asked, and changes no bid and no other
   account.
+- Approving an evaluator, or taking that back, sets their approval as asked, and changes no seat, no
+  marks and no other account.
 - An accepted request saves its offer or marks as they were sent, or every conflict that it names.
 - Only an officer or that supplier can read an exclusion's reason. An accepted exclusion excludes
   just the lots asked for. Neither it nor a reinstatement changes anything else.

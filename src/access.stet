@@ -5,7 +5,7 @@ import server/private_rows
 import server/saved_state { Tx }
 import ./contest_rules
 import ./debriefs { Debrief }
-import ./state { Bid, officer_rank, Scorecard, Seat, State }
+import ./state { administrator_rank, Bid, officer_rank, Scorecard, Seat, State }
 
 // Who is asking. Only the sign-in can supply that.
 pub check Viewer { pub readonly id: Text, pub readonly is_officer: Bool }
@@ -21,6 +21,10 @@ pub fn writer_for(tx: Tx) -> Viewer {
   claim result.id == tx.user_id and result.is_officer == (tx.role >= officer_rank)
 
   Viewer { id: tx.user_id, is_officer: tx.role >= officer_rank }
+}
+
+pub fn require_administrator(tx: Tx) {
+  if tx.role < administrator_rank { fail error.forbidden("only the administrator may do this") }
 }
 
 pub fn require_approved_supplier(state: State, viewer: Viewer) {

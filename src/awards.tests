@@ -47,7 +47,7 @@ test "the award waits until each bid has been scored by everyone who may, and by
     _ = declare(cast.eli, tender, ["acme", "bolt"])
     expect cast.admin.post(award, "").text_at("error") == "scoring_incomplete"
 
-    ella = scenes.join("ella", "evaluator")
+    ella = scenes.approved_evaluator("ella")
     _ = cast.admin.put("{tender}/panel/ella", "")
     _ = declare(ella, tender, ["bolt"])
     _ = ella.put("{tender}/bids/acme/scores", scorecard([1, 2, 3], 50, 50))
@@ -80,7 +80,7 @@ test "scores stop counting once their evaluator declares a conflict, even in ano
 
 test "a score that races the award is either counted or refused" {
   with_server(() => {
-    (admin, eve) = (scenes.log_in("admin"), scenes.join("eve", "evaluator"))
+    (admin, eve) = (scenes.log_in("admin"), scenes.approved_evaluator("eve"))
     (acme, bolt) = (scenes.approved_supplier("acme"), scenes.approved_supplier("bolt"))
     tender = scenes.publish_until(admin, scenes.now() + 100ms)
     for supplier in [acme, bolt] { _ = supplier.put("{tender}/bid", offer([(1, 900)])) }
@@ -117,7 +117,7 @@ test "a score that races the award is either counted or refused" {
 test "a conflict that races the award either keeps its marks out or is refused" {
   with_server(() => {
     (admin, acme, eve) =
-      (scenes.log_in("admin"), scenes.approved_supplier("acme"), scenes.join("eve", "evaluator"))
+      (scenes.log_in("admin"), scenes.approved_supplier("acme"), scenes.approved_evaluator("eve"))
     tender = scenes.publish_until(admin, scenes.now() + 100ms)
     _ = acme.put("{tender}/bid", offer([(1, 900)]))
     _ = admin.put("{tender}/panel/eve", "")

@@ -189,7 +189,8 @@ test "a revision that races the closing is either in the opened bid or refused" 
 test "before closing, nobody else can tell that there's a bid" {
   set_time_limit(5m)
   two_worlds.run(with_server, worlds => {
-    (admin, acme, eve) = (log_in("admin"), approved_supplier("acme"), join("eve", "evaluator"))
+    (admin, acme, eve) =
+      (log_in("admin"), approved_supplier("acme"), scenes.approved_evaluator("eve"))
     tender = publish(admin)
     _ = admin.put("{tender}/panel/eve", "")
     outsiders = [admin, approved_supplier("bolt"), eve, anonymous()]

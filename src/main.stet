@@ -14,6 +14,7 @@ import ./access
 import ./accounts
 import ./awards
 import ./bids
+import ./evaluators
 import ./exclusions
 import ./panels
 import ./records
@@ -41,6 +42,7 @@ claim before search.best_award(_, _) inside slots.run_when_free { true }
 fn add_routes(edit router: http.Router<Text>) {
   accounts.add_routes(edit router)
   suppliers.add_routes(edit router)
+  evaluators.add_routes(edit router)
   records.add_routes(edit router)
   tenders.add_routes(edit router)
   bids.add_routes(edit router)

@@ -14,7 +14,10 @@ with scenarios
 fn set_up_supplier(name: Str) -> Customer {
   password = "{name} has a password"
   expect scenes.post_password(approved_supplier(name), password, password).status() == 200
-  (admin, supplier, evaluator) = (log_in("admin"), log_in(name), join("judge-{name}", "evaluator"))
+  (admin, supplier) = (log_in("admin"), log_in(name))
+  evaluator = scenes.approved_evaluator("judge-{name}")
+  _ = join("spare-judge-{name}", "evaluator")
+  expect admin.delete("/evaluators/spare-judge-{name}").status() == 204
   _ = scenes.approved_officer("buyer-{name}")
   _ = admin.delete("/officers/buyer-{name}")
 
@@ -71,6 +74,7 @@ fn set_up_supplier(name: Str) -> Customer {
     staff: [admin, evaluator],
     staff_only: [
       "/officers/*",
+      "/evaluators/*",
       "GET /suppliers",
       "PUT DELETE /suppliers/:name",
       "POST /tenders",

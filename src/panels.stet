@@ -23,6 +23,10 @@ fn appoint(caller: Staff<Text>, request: Request, id: Str, evaluator: Str) -> Re
 pub fn add_seat(edit state: State, id: Str, evaluator: Str) -> Response {
   seat = seat_to_change(state, id, evaluator)
   if not state.panels.has(seat) {
+    if state.people.get(seat.1)?.may_be_seated != some(true) {
+      fail error.conflict("an administrator has to approve them first", code: "not_approved")
+    }
+
     if state.panels.count_under(id) >= max_panel_size {
       fail error.conflict("a panel has at most {max_panel_size} evaluators", code: "panel_full")
     }

@@ -63,9 +63,14 @@ test "only officers appoint, and only up to 20 evaluators" {
     }
 
     for size in 3..=21 {
-      _ = join("judge{size}", "evaluator")
+      _ = scenes.approved_evaluator("judge{size}")
       expect cast.admin.put("{tender}/panel/judge{size}", "").status()
         == if size <= 20 { 204 } else { 409 }
+    }
+
+    _ = join("stranger", "evaluator")
+    for (name, code) in [("judge21", "panel_full"), ("stranger", "not_approved")] {
+      expect cast.admin.put("{tender}/panel/{name}", "").text_at("error") == code
     }
   })
 }

@@ -52,6 +52,12 @@ pub fn approved_supplier(name: Str) -> TestClient {
   supplier
 }
 
+pub fn approved_evaluator(name: Str) -> TestClient {
+  evaluator = join(name, "evaluator")
+  expect log_in("admin").put("/evaluators/{name}", "").status() == 204
+  evaluator
+}
+
 // Scenes start on 2027-03-01, just after 09:00.
 pub const school_meals = """
   \{"title": "School meals", "closes_at": "2027-03-02T09:00:00Z",
@@ -125,8 +131,8 @@ pub fn Cast.new() -> Cast {
     admin: log_in("admin"),
     acme: approved_supplier("acme"),
     bolt: approved_supplier("bolt"),
-    eve: join("eve", "evaluator"),
-    eli: join("eli", "evaluator"),
+    eve: approved_evaluator("eve"),
+    eli: approved_evaluator("eli"),
   }
 }
 

@@ -54,7 +54,7 @@ test "only an approved officer lists, approves or suspends, and only suppliers" 
 
 test "a suspended supplier can't bid, but its lodged bid stands and can win" {
   with_server(() => {
-    (olga, eve) = (approved_officer("olga"), join("eve", "evaluator"))
+    (olga, eve) = (approved_officer("olga"), scenes.approved_evaluator("eve"))
     (acme, bolt, cork) =
       (approved_supplier("acme"), approved_supplier("bolt"), approved_supplier("cork"))
     _ = approved_supplier("dune")

@@ -30,7 +30,7 @@ pub fn terms_of(
 pub data Trial { path: Text, olga: TestClient, eve: TestClient }
 
 pub fn Trial.new(criteria: Str = taste, lots: Int = 1, cap: Int = 1) -> Trial {
-  (olga, eve) = (scenes.approved_officer("olga"), scenes.join("eve", "evaluator"))
+  (olga, eve) = (scenes.approved_officer("olga"), scenes.approved_evaluator("eve"))
   path = "/tenders/{olga.post("/tenders", terms_of(criteria, lots, cap)).text_at("id")}"
   expect olga.put("{path}/panel/eve", "").status() == 204
   Trial { path, olga, eve }
@@ -52,7 +52,7 @@ pub fn Trial.close(self) {
 
 // Adds an evaluator with no conflicts to the panel, after closing.
 pub fn Trial.seat(self, name: Str) -> TestClient {
-  evaluator = scenes.join(name, "evaluator")
+  evaluator = scenes.approved_evaluator(name)
   expect @olga.put("{@path}/panel/{name}", "").status() == 204
   expect scenes.declare(evaluator, @path).status() == 200
   evaluator

@@ -105,6 +105,8 @@ def score_tender(bids, evaluators, seconds_to_bid, losing_mark=100):
     for name in suppliers:
         call("PUT", f"/suppliers/{name}", admin)
     panel = {f"evaluator{i}": join(f"evaluator{i}", "evaluator") for i in range(evaluators)}
+    for name in panel:
+        call("PUT", f"/evaluators/{name}", admin)
     cheapest = f"supplier{bids // 2}"
 
     tender = publish(admin, seconds_to_bid, min_mark=100)

@@ -37,6 +37,7 @@ def main(sealed_bids=1_000):
     with tempfile.TemporaryDirectory(dir=".") as data, serving(data), ThreadPoolExecutor(4) as pool:
         admin, acme, eve = log_in("admin"), join("acme", "supplier"), join("eve", "evaluator")
         call("PUT", "/suppliers/acme", admin)
+        call("PUT", "/evaluators/eve", admin)
 
         def bid_in_large(_):
             tender = publish(admin, seconds_to_bid=10)

@@ -1,0 +1,85 @@
+import tasks
+import server/scenarios { anonymous, kill, start }
+import ./scenes { approved_evaluator, approved_officer, join, log_in, publish_one_lot, with_server }
+import ./trials { refusal, summary, Trial }
+
+with scenarios
+
+test "only an administrator approves an evaluator, so an officer can't score a tender alone" {
+  with_server(() => {
+    trial = Trial()
+    (_, _) = (trial.bid("acme", [95_000]), trial.bid("bolt", [70_000]))
+    trial.close()
+    trial.mark(trial.eve, "acme", [[40]])
+    trial.mark(trial.eve, "bolt", [[80]])
+
+    (admin, olga2) = (log_in("admin"), join("olga2", "evaluator"))
+    for (client, status) in [
+      (trial.olga, 403),
+      (trial.eve, 403),
+      (olga2, 403),
+      (anonymous(), 401),
+    ] {
+      for name in ["olga2", "nobody"] {
+        expect client.put("/evaluators/{name}", "").status() == status
+      }
+
+      expect client.delete("/evaluators/eve").status() == status
+    }
+
+    expect refusal(trial.olga.put("{trial.path}/panel/olga2", "")) == "409 not_approved"
+    expect trial.winners() == "bolt"
+    expect summary(trial.debrief("bolt"), 1) == "won 70000 50.00"
+    expect summary(trial.debrief("acme"), 1) == "outscored 95000 19.00"
+
+    for _ in 0..2 { expect admin.put("/evaluators/olga2", "").status() == 204 }
+    expect trial.olga.put("{publish_one_lot(trial.olga)}/panel/olga2", "").status() == 204
+    for name in ["acme", "olga", "nobody"] {
+      expect admin.put("/evaluators/{name}", "").status() == 404
+      expect admin.delete("/evaluators/{name}").status() == 404
+    }
+  })
+}
+
+test "an evaluator whose approval is taken back keeps their seats and marks, and gets no new seat" {
+  with_server(() => {
+    trial = Trial()
+    (_, _) = (trial.bid("acme", [80_000]), trial.bid("bolt", [90_000]))
+    (held, other) = (publish_one_lot(trial.olga), publish_one_lot(trial.olga))
+    expect trial.olga.put("{held}/panel/eve", "").status() == 204
+    trial.close()
+    trial.mark(trial.eve, "acme", [[50]])
+    for _ in 0..2 {
+      expect log_in("admin").delete("/evaluators/eve").status() == 204
+    }
+
+    kill()
+    start([])
+    expect refusal(trial.olga.put("{other}/panel/eve", "")) == "409 not_approved"
+    expect trial.olga.put("{trial.path}/panel/eve", "").status() == 204
+    trial.mark(trial.eve, "bolt", [[50]])
+    expect trial.winners() == "acme" and summary(trial.debrief("acme"), 1) == "won 80000 32.00"
+
+    expect trial.olga.delete("{held}/panel/eve").status() == 204
+    expect refusal(trial.olga.put("{held}/panel/eve", "")) == "409 not_approved"
+  })
+}
+
+test "a seat that races the end of an approval is either given before it or refused" {
+  with_server(() => {
+    (admin, olga, _) = (log_in("admin"), approved_officer("olga"), approved_evaluator("eve"))
+    panel = "{publish_one_lot(olga)}/panel"
+    (seating, once_revoked) = simulate(
+      only: [],
+      () => tasks.all(
+        () => olga.put("{panel}/eve", ""),
+        () => {
+          expect admin.delete("/evaluators/eve").status() == 204
+          admin.get(panel).int_at("evaluators.size")
+        },
+      ),
+    )
+
+    expect (seating.status(), once_revoked) is (204, 1) | (409, 0)
+  })
+}
