@@ -240,3 +240,32 @@ test "an administrator only loses office to a later one, and never gets it back"
     }
   })
 }
+
+test "a new administrator finds the officers that an earlier one approved" {
+  with_server(() => {
+    (spare, olga) = (scenes.approved_officer("spare"), scenes.join("olga", "officer"))
+    (eve, _) = (scenes.approved_evaluator("eve"), scenes.join("ed", "evaluator"))
+    restart_with_administrator("chief")
+    chief = scenes.log_in("chief")
+    expect chief.delete("/officers/admin").status() == 204
+
+    first = spare.get("/officers?limit=2")
+    expect first.status() == 200
+    expect first.json_at("officers")
+      == `[{"name":"chief","approved":true,"administrator":true},{"name":"olga","approved":false,"administrator":false}]`
+    rest = "/officers?limit=2&from={first.text_at("next")}"
+    expect spare.get(rest).body
+      == `{"officers":[{"name":"spare","approved":true,"administrator":false},{"name":"admin","approved":false,"administrator":false}]}`
+    expect spare.get("/evaluators").body
+      == `{"evaluators":[{"name":"ed","approved":false},{"name":"eve","approved":true}]}`
+
+    for list in ["/officers", "/evaluators"] {
+      for client in [olga, eve, scenes.log_in("admin")] { expect client.get(list).status() == 403 }
+      expect anonymous().get(list).status() == 401
+    }
+
+    expect chief.delete("/officers/spare").status() == 204
+    expect chief.get(rest).json_at("officers.0")
+      == `{"name":"spare","approved":false,"administrator":false}`
+  })
+}
