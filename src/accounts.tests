@@ -208,6 +208,19 @@ fn expect_powers(client: TestClient, powers: Powers) {
     == if powers is :administrator { 404 } else { 403 }
 }
 
+// The list has everyone, newest first, and its flags agree with what each of them can do.
+fn expect_listed(officer: TestClient, powers: [Powers]) {
+  listed = officer.get("/officers")
+  expect listed.status() == 200 and listed.int_at("officers.size") == powers.size + 1
+  for at, held in powers {
+    entry = json.object()
+      .put("name", "admin{at}")
+      .put("approved", held is not :dismissed)
+      .put("administrator", held is :administrator)
+    expect listed.json_at("officers.{powers.size - 1 - at}") == entry.finish()
+  }
+}
+
 test "an administrator only loses office to a later one, and never gets it back" (seed: u64) {
   set_time_limit(5m)
   with_server(() => {
@@ -237,6 +250,7 @@ test "an administrator only loses office to a later one, and never gets it back"
       }
 
       for at, client in clients { expect_powers(client, powers[at]) }
+      expect_listed(clients[clients.size - 1], powers)
     }
   })
 }
