@@ -16,9 +16,10 @@ value. The 2 above is only for the example below. For real tenders, leave it out
 or set what your rules require. Changing it doesn't affect a tender that's already published.
 
 An administrator is an officer who also approves the other officers. To replace one, restart with an
-`ADMIN_NAME` that no account has, and have the new administrator dismiss the earlier one. A name
-that's in use adds nobody and changes no password, and the log warns if its account isn't now an
-administrator.
+`ADMIN_NAME` that no account has, and have the new administrator dismiss the earlier one. The
+officers and evaluators whom that one approved stay approved, so check `GET /officers` and
+`GET /evaluators`. A name that's in use adds nobody and changes no password, and the log warns if its
+account isn't now an administrator.
 
 Anyone can join as a supplier, but can't bid until an officer approves them. The service can't tell
 that two accounts are one firm, so the officer has to check that first. A firm with two approved
@@ -67,6 +68,8 @@ send GET /suppliers/acme "$acme"
 | `POST /logout` | signed in | Ends the token |
 | `POST /password` | signed in | Takes `old_password` and `new_password`, ends all of the caller's tokens, and returns a new one |
 | `PUT`, `DELETE /officers/:name` | administrator | Approves or dismisses an officer, or dismisses an earlier administrator |
+| `GET /officers` | officer | Lists everyone who joined as an officer or has been an administrator, newest first (`?from=&limit=`), and whether each is now `approved` and an `administrator` |
+| `GET /evaluators` | officer | Lists evaluators, newest first (`?from=&limit=`), and whether each is approved |
 | `PUT`, `DELETE /evaluators/:name` | administrator | Approves an evaluator for new seats, or takes that back |
 | `PUT`, `DELETE /suppliers/:name` | officer | Approves or suspends a supplier, for every tender |
 | `GET /suppliers` | officer | Lists suppliers, newest first (`?from=&limit=`), and whether each is approved |
@@ -193,8 +196,8 @@ request, and sends back its answer, is only tested. So is accepting a valid requ
 - That a restart warns about `ADMIN_NAME` just when its account isn't an administrator.
 - That a tender shows the `method` that it was published with. Its words aren't stored, so the tests
   compare them with the files in test/data.
-- Who may list suppliers, what the list shows, and that a suspended supplier can still read and
-  withdraw its bid.
+- Who may list suppliers, evaluators and officers, what the lists show, and that a suspended supplier
+  can still read and withdraw its bid.
 - The rest of a supplier's record: that officers and the supplier do get it, which refusal others
   get, its count, order and pages, and each entry's other fields.
 - That data from before suppliers needed approval opens, with its suppliers approved.

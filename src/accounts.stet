@@ -7,10 +7,12 @@ import server/http { Anyone, Created, NoLimit, Reply, Request, Response, SignedI
 import server/members
 import server/saved_state { Draft }
 import server/verbs { Verbs }
-import ./state { administrator_rank, database, officer_rank, Role }
+import ./state { administrator_rank, database, officer_rank, Role, State }
+import ./tenders { Wanted }
 
 pub fn add_routes(edit router: http.Router<Text>) {
   router.write("POST /logout", log_out)
+  router.read("GET /officers", list_officers)
   router.write("PUT /officers/:name", approve_officer)
   router.write("DELETE /officers/:name", dismiss_officer)
 
@@ -74,6 +76,30 @@ pub fn add_administrator() {
     role: max(administrator_rank, highest_rank + 1),
     (draft, admin) => draft.state.add_person(admin.id, admin.name, :officer),
   )
+}
+
+data Officer { name: Text, approved: Bool, administrator: Bool }
+pub data Officers is Json { officers: List<Officer>, next: Text? }
+
+fn list_officers(_: Staff<Text>, wanted: Wanted) -> Officers {
+  // The members are read second, so that they include everyone in the state.
+  state = database.state()
+  officers_reply(state, database.members(), wanted)
+}
+
+// Every administrator, past or present, was added with the role of an officer.
+pub fn officers_reply(state: State, ranks: members.Members, wanted: Wanted) -> Officers {
+  newest_first = state.people.all_by(it => it.officers).reversed()
+  page = newest_first.page(wanted.from, wanted.limit, (id, person) => {
+    rank = (ranks.get(id) else panic("every person is a member")).role
+    Officer {
+      name: person.name,
+      approved: rank >= officer_rank,
+      administrator: rank >= administrator_rank,
+    }
+  })
+
+  Officers { officers: page.items, next: page.next }
 }
 
 fn approve_officer(caller: Staff<Text>, request: Request, name: Str) -> Response {

@@ -1,14 +1,17 @@
-// Approving evaluators. Officers pick the panels, so someone else has to vouch for their members.
+// Approving and listing evaluators. Officers pick the panels, so only an administrator approves.
 import error
+import json { Json }
 import server/http { Request, Response, Staff }
 import server/saved_state { Tx }
 import server/verbs { Verbs }
 import ./access
 import ./state { administrator_rank, database, State }
+import ./tenders { Wanted }
 
 pub fn add_routes(edit router: http.Router<Text>) {
   claim before http.Router.adds(_, route, _) { route.entry is :staff }
 
+  router.read("GET /evaluators", list)
   router.write("PUT /evaluators/:name", approve)
   router.write("DELETE /evaluators/:name", revoke)
 }
@@ -35,4 +38,20 @@ pub fn set_approval(edit state: State, tx: Tx, name: Str, is_approved: Bool) -> 
   id = state.id_of(:evaluator, name) else fail error.not_found("no evaluator has that name")
   _ = state.people.update(id, person => person.may_be_seated = is_approved)
   http.empty(204)
+}
+
+data Listing { name: Text, approved: Bool }
+pub data Listings is Json { evaluators: List<Listing>, next: Text? }
+
+fn list(_: Staff<Text>, request: Request, wanted: Wanted) -> Listings {
+  database.read(request, state => list_reply(state, wanted))
+}
+
+pub fn list_reply(state: State, wanted: Wanted) -> Listings {
+  newest_first = state.people.all_by(it => it.evaluators).reversed()
+  page = newest_first.page(wanted.from, wanted.limit, (_, person) => {
+    Listing { name: person.name, approved: person.may_be_seated }
+  })
+
+  Listings { evaluators: page.items, next: page.next }
 }

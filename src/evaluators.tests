@@ -83,3 +83,25 @@ test "a seat that races the end of an approval is either given before it or refu
     expect (seating.status(), once_revoked) is (204, 1) | (409, 0)
   })
 }
+
+test "evaluators and officers are listed in pages, newest first, even if the clock is set back" {
+  with_server(() => {
+    for name in ["a", "b", "c"] {
+      for role in ["evaluator", "officer", "supplier"] { _ = join("{role}-{name}", role) }
+      scenarios.move_clock(-1h)
+    }
+
+    admin = log_in("admin")
+    for role in ["evaluator", "officer"] {
+      var from = ""
+      for name in ["c", "b", "a"] {
+        page = admin.get("/{role}s?limit=1&from={from}")
+        expect page.text_at("{role}s.0.name") == "{role}-{name}"
+        if name != "a" { from = page.text_at("next") }
+      }
+
+      for limit in [0, 201] { expect admin.get("/{role}s?limit={limit}").status() == 400 }
+      expect log_in("supplier-a").get("/{role}s").status() == 403
+    }
+  })
+}

@@ -2,10 +2,12 @@
 // proof makes a reply twice, and changes that bid in between. Nothing calls this code.
 import error
 import server/http { Response }
+import server/members
 import server/private_rows { Private }
 import server/saved_state { Tx }
 import server/store
 import ./access { Viewer }
+import ./accounts
 import ./awards
 import ./bids
 import ./contest { Contest }
@@ -37,6 +39,8 @@ fn OtherBid.put_in(self, edit state: State) {
 
 // Every GET route that reads the stored data, with its inputs. Add a case for each new one.
 pub type Read =
+  | officer_list(members.Members, tenders.Wanted)
+  | evaluator_list(tenders.Wanted)
   | supplier_list(tenders.Wanted)
   | record(supplier: Text, wanted: http.Later<tenders.Wanted>)
   | tender_list(tenders.Wanted)
@@ -55,6 +59,8 @@ type Outcome<T> = replied(T) | refused(error.Error)
 
 fn Read.reply(self, state: State, viewer: Viewer) -> Response {
   match self {
+    :officer_list(ranks, wanted) => http.json_of(200, accounts.officers_reply(state, ranks, wanted))
+    :evaluator_list(wanted) => http.json_of(200, evaluators.list_reply(state, wanted))
     :supplier_list(wanted) => http.json_of(200, suppliers.list_reply(state, wanted))
     :record(supplier, wanted) =>
       http.json_of(200, records.record_reply(state, viewer, supplier, wanted))

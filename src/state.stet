@@ -58,12 +58,21 @@ pub PersonV2 is store.Row {
 data PersonV1 { name: Text, role: Role }
 pub PersonV1 is store.Row
 
-pub data PersonIndexes { name: store.Index<Text>, suppliers: store.Index<Int> }
+pub data PersonIndexes {
+  name: store.Index<Text>,
+  suppliers: store.Index<Int>,
+  evaluators: store.Index<Int>,
+  officers: store.Index<Int>,
+}
 
 pub PersonIndexes is store.Indexes<Text, Person> {
   fn add_keys(edit self, _id: Text, person: Person) {
     @name.add_unique(person.name)
-    if person.role is :supplier { @suppliers.add(person.position) }
+    match person.role {
+      :supplier => @suppliers.add(person.position)
+      :evaluator => @evaluators.add(person.position)
+      :officer => @officers.add(person.position)
+    }
   }
 }
 
