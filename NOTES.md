@@ -21,6 +21,8 @@
 14. The lots that my record says I won, and their total price, agree with the award and with my debrief.
 15. No tender is published with less than the minimum time to bid.
 16. Nobody gets a new seat on a panel unless an administrator has approved them.
+17. An evaluator who has a conflict with one of a firm's linked accounts never reads or scores a bid
+    from any of them.
 
 ## Other rules
 - An account's role is fixed when it joins, and accounts aren't deleted. Routes take a name exactly
@@ -28,7 +30,8 @@
 - A change of password gets 403 if the old one is wrong, and 400 if joining would refuse the new one.
   If the two are the same, the password stays, and the earlier tokens still end.
 - There's no password reset, since whoever could reset one could open sealed bids. If a supplier is
-  shut out, an officer suspends that account, approves a new one, and excludes the old one's bids.
+  shut out, an officer suspends that account, approves a new one, and excludes the old one's bids,
+  and an administrator links the two.
 - No administrator can dismiss themselves or a later one. Those who were added before administrators
   could be dismissed can't dismiss each other. Approving an administrator as an officer gets 403.
 - A dismissed administrator is like any dismissed officer: what they did stands, and they can be
@@ -76,18 +79,24 @@
   which is usually within two seconds.
 - An evaluator reads nothing in a bid until they've made a declaration, which may be empty. They can
   add conflicts and revise marks until the award, when their access ends.
-- A conflict is between a person and a supplier. It's permanent, and covers every tender. The service
-  only knows of the conflicts that evaluators declare.
-- A conflict that's declared late takes that evaluator's marks for the supplier out of every award
-  that's still to be made. Awards that were already made stand.
+- A conflict is between a person and a firm. It's permanent, and covers every tender. The service
+  only knows of the conflicts that evaluators declare. A declaration can only name an account that has
+  a bid in that tender, and its reply has every bidder that the evaluator's conflicts cover.
+- Accounts that are linked, directly or through others, are one firm for good. A link that was a
+  mistake can't be undone. It only affects conflicts, so approvals, bids, records and the cap stay per
+  account. A request for a link is refused in this order: 401, 403 for anyone but an administrator,
+  404 unless both names are suppliers', and 400 for the same name twice.
+- A conflict that's declared late, or that a link brings, takes that evaluator's marks for the firm's
+  bids out of every award that's still to be made. Awards that were already made stand.
 - Dismissing an evaluator deletes their marks in that tender. Nobody else ever sees one evaluator's
   marks, apart from the panel's means in the debriefs.
 - The award waits until each evaluator has scored every bid that they have no conflict with, and each
   bid has at least one scorecard. A bid whose lots are all excluded needs none. A lot with no quote
   left goes to nobody, even if that's every lot.
-- If the scores or the excluded lots change during the search, the request gets 409 `scores_changed`
-  and can be repeated. If the change leaves a bid to be scored, it gets `scoring_incomplete`.
-  Asking for an award that has been made returns it, and asking during its search waits for it.
+- If the marks that count or the excluded lots change during the search, the request gets 409
+  `scores_changed` and can be repeated. If the change leaves a bid to be scored, it gets
+  `scoring_incomplete`. Asking for an award that has been made returns it, and asking during its
+  search waits for it.
 - The public notice has no prices. A debrief shows only a winner's name and total points. It keeps
   those points even where they give the winner's price away, as when only price counts.
 - A bidder whose bundle would have matched the winner on a lot is told that the bundle lost as a

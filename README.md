@@ -25,6 +25,11 @@ Anyone can join as a supplier, but can't bid until an officer approves them. The
 that two accounts are one firm, so the officer has to check that first. A firm with two approved
 accounts could get around the cap. Suppliers who joined before approval was needed count as approved.
 
+If a supplier is shut out of its account, an officer suspends that one, approves a new one and excludes
+the old one's bids, and an administrator links the two. Linked accounts are one firm for good, so a
+conflict with any of them is a conflict with all. The cap is still per account. The service only knows
+of the links that it's given, so a conflict doesn't reach an account that nobody has linked.
+
 Anyone can join as an evaluator too, but gets no seat on a panel until an administrator approves them.
 The administrator must check who an evaluator is, since an officer with an approved second account
 could score a tender alone. Evaluators who joined before approval was needed count as approved, so
@@ -72,6 +77,7 @@ send GET /suppliers/acme "$acme"
 | `GET /evaluators` | officer | Lists evaluators, newest first (`?from=&limit=`), and whether each is approved |
 | `PUT`, `DELETE /evaluators/:name` | administrator | Approves an evaluator for new seats, or takes that back |
 | `PUT`, `DELETE /suppliers/:name` | officer | Approves or suspends a supplier, for every tender |
+| `PUT /suppliers/:name/same-as/:other` | administrator | Links two suppliers' accounts as one firm, for good |
 | `GET /suppliers` | officer | Lists suppliers, newest first (`?from=&limit=`), and whether each is approved |
 | `GET /suppliers/:name` | that supplier, officer | Lists its bids, latest tender first (`?from=&limit=`), with the lots quoted, excluded and won. An officer sees and counts only closed tenders |
 | `POST /tenders` | officer | Publishes a tender |

@@ -97,7 +97,7 @@ pub fn tenders_bid_in(state: State, viewer: Viewer, supplier: Str) -> List<Text>
 // A whole bid, with its prices, is for officers.
 pub fn opened_bid(state: State, viewer: Viewer, tender_id: Str, supplier: Str) -> Bid {
   claim if succeeds { viewer.is_officer and has_closed(state, tender_id) }
-  claim if succeeds { state.conflicts.row((viewer.id, supplier)) is none }
+  claim if succeeds { not contest_rules.is_conflicted(state, viewer.id, supplier) }
   claim if succeeds {
     contest_rules.stored_bid(state, tender_id, supplier) == some(result)
   }
@@ -115,7 +115,7 @@ pub data Proposal { lot: Int, proposal: Text }
 pub fn proposals(state: State, viewer: Viewer, tender_id: Str, supplier: Str) -> List<Proposal> {
   claim if succeeds { has_closed(state, tender_id) }
   claim if succeeds { state.panels.row((tender_id, viewer.id)) == some(:declared) }
-  claim if succeeds { state.conflicts.row((viewer.id, supplier)) is none }
+  claim if succeeds { not contest_rules.is_conflicted(state, viewer.id, supplier) }
   claim if succeeds {
     contest_rules.stored_bid(state, tender_id, supplier) is some(bid)
       and result.size == bid.offer.quotes.size
@@ -154,7 +154,7 @@ pub fn counted_scorecards(
 ) -> List<(Text, Scorecard)> {
   claim if succeeds { viewer.is_officer }
   claim if succeeds {
-    every counted in result { state.conflicts.row((counted.0, supplier)) is none }
+    every counted in result { not contest_rules.is_conflicted(state, counted.0, supplier) }
   }
 
   claim if succeeds {
@@ -211,7 +211,7 @@ pub fn debrief(state: State, viewer: Viewer, tender_id: Str, supplier: Str) -> D
     has_closed(state, tender_id) and (viewer.id == supplier or viewer.is_officer)
   }
 
-  claim if succeeds { state.conflicts.row((viewer.id, supplier)) is none }
+  claim if succeeds { not contest_rules.is_conflicted(state, viewer.id, supplier) }
   claim if succeeds {
     contest_rules.stored_debrief(state, tender_id, supplier) == some(result)
   }

@@ -1,5 +1,5 @@
-// Which stored bids and marks an award has to be made from, as the claims in access.stet and
-// contest.stet state it. None of this is built, so it may look inside private rows.
+// Who has a conflict, and which stored bids and marks an award has to be made from, as the claims
+// state it. None of this is built, so it may look inside private rows.
 import server/private_rows
 import ./award_rules
 import ./contest { Contender, Contest }
@@ -18,9 +18,34 @@ pub spec fn stored_card(state: State, tender_id: Str, evaluator: Str, supplier: 
   stored.read(private_rows.read_as(stored.owner))
 }
 
+spec fn firm(state: State, account: Str) -> Str { state.firms.row(account) else account }
+
+pub spec fn are_one_firm(state: State, a: Str, b: Str) -> Bool { firm(state, a) == firm(state, b) }
+
+// It only depends on the supplier's firm, so a conflict with one account is a conflict with all.
+pub spec fn is_conflicted(state: State, evaluator: Str, supplier: Str) -> Bool {
+  state.conflicts.row((evaluator, firm(state, supplier))) is not none
+}
+
+pub spec fn keeps_firms(before: State, after: State) -> Bool {
+  every a: Text {
+    every b: Text {
+      if are_one_firm(before, a, b) { are_one_firm(after, a, b) }
+    }
+  }
+}
+
+pub spec fn keeps_conflicts(before: State, after: State) -> Bool {
+  every evaluator: Text {
+    every supplier: Text {
+      if is_conflicted(before, evaluator, supplier) { is_conflicted(after, evaluator, supplier) }
+    }
+  }
+}
+
 pub spec fn is_judge(state: State, tender_id: Str, evaluator: Str, supplier: Str) -> Bool {
   state.panels.row((tender_id, evaluator)) is not none
-    and state.conflicts.row((evaluator, supplier)) is none
+    and not is_conflicted(state, evaluator, supplier)
 }
 
 // These are the saved scorecards of everyone on the panel who has no conflict with the supplier,

@@ -5,7 +5,7 @@ import ./trials { refusal, Trial }
 
 with scenarios
 
-fn link(name: Str, other: Str) -> Int {
+fn put_link(name: Str, other: Str) -> Int {
   log_in("admin").put("/suppliers/{name}/same-as/{other}", "").status()
 }
 
@@ -27,14 +27,12 @@ test "a conflict follows a firm to its new account" {
   with_server(() => {
     trial = after_conflict_with_acme()
     (_, _) = (trial.bid("acme2", [80_000]), trial.bid("bolt", [90_000]))
-    statuses = [link("acme2", "acme"), link("acme2", "acme")]
+    for _ in 0..2 { expect put_link("acme2", "acme") == 204 }
     kill()
     start([])
     trial.close()
     eli = trial.seat("eli")
 
-    expect trial.eve.get("{trial.path}/bids/acme2/proposals").status() == 403
-    expect statuses == [204, 204]
     expect declare(trial.eve, trial.path).json_at("conflicts") == `["acme2"]`
     expect trial.olga.get("{trial.path}/panel").json_at("evaluators.1")
       == `{"name":"eve","seat":"declared","conflicts":["acme2"],"unscored":["bolt"]}`
@@ -42,6 +40,48 @@ test "a conflict follows a firm to its new account" {
     expect refusal(trial.eve.put("{trial.path}/bids/acme2/scores", card)) == "403 conflict"
     trial.mark(trial.eve, "bolt", [[50]])
     for name in ["acme2", "bolt"] { trial.mark(eli, name, [[50]]) }
+  })
+}
+
+test "only an administrator links accounts, and only two different suppliers" {
+  with_server(() => {
+    (olga, eve) = (scenes.approved_officer("olga"), approved_evaluator("eve"))
+    (_, acme2) = (scenes.join("acme", "supplier"), approved_supplier("acme2"))
+    for (client, status) in [(olga, 403), (eve, 403), (acme2, 403), (scenarios.anonymous(), 401)] {
+      for other in ["acme", "acme2", "nobody"] {
+        expect client.put("/suppliers/acme2/same-as/{other}", "").status() == status
+      }
+    }
+
+    expect put_link("acme", "acme") == 400
+    for (name, other) in [("acme", "eve"), ("olga", "acme"), ("eve", "eve"), ("nobody", "nobody")] {
+      expect put_link(name, other) == 404
+    }
+
+    listed = olga.get("/suppliers").body
+    expect put_link("acme2", "acme") == 204 and put_link("acme", "acme2") == 204
+    expect olga.get("/suppliers").body == listed
+  })
+}
+
+test "accounts that are linked through another are one firm, but only for conflicts" {
+  with_server(() => {
+    trial = Trial()
+    (_, acme3) = (trial.bid("acme", [80_000]), trial.bid("acme3", [85_000]))
+    (_, _) = (approved_supplier("acme2"), trial.bid("bolt", [90_000]))
+    expect put_link("acme2", "acme") == 204 and put_link("acme3", "acme2") == 204
+    trial.close()
+    for (evaluator, named) in [(trial.eve, "acme"), (trial.seat("eli"), "acme3")] {
+      expect declare(evaluator, trial.path, [named]).json_at("conflicts") == `["acme","acme3"]`
+      for name in ["acme", "acme3"] {
+        expect refusal(evaluator.get("{trial.path}/bids/{name}/proposals")) == "403 conflict"
+      }
+    }
+
+    expect trial.olga.get("{trial.path}/panel").json_at("bids_with_no_evaluator")
+      == `["acme","acme3"]`
+    expect not trial.olga.get("/suppliers").contains("false")
+    expect acme3.get("/suppliers/acme").status() == 403
   })
 }
 
@@ -71,7 +111,8 @@ test "after any links and declarations, a conflict covers just the linked accoun
         expect declare(panel[member], trial.path, ["firm{a}"]).status() == 200
         declared[member].push(a)
       } else {
-        _ = admin.put("/suppliers/firm{a}/same-as/firm{b}", "")
+        expect admin.put("/suppliers/firm{a}/same-as/firm{b}", "").status()
+          == if a == b { 400 } else { 204 }
         links.push((a, b))
       }
 

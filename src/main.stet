@@ -16,6 +16,7 @@ import ./awards
 import ./bids
 import ./evaluators
 import ./exclusions
+import ./firms
 import ./panels
 import ./records
 import ./scores
@@ -42,6 +43,7 @@ claim before search.best_award(_, _) inside slots.run_when_free { true }
 fn add_routes(edit router: http.Router<Text>) {
   accounts.add_routes(edit router)
   suppliers.add_routes(edit router)
+  firms.add_routes(edit router)
   evaluators.add_routes(edit router)
   records.add_routes(edit router)
   tenders.add_routes(edit router)

@@ -43,6 +43,7 @@ fn set_up_supplier(name: Str) -> Customer {
   }
 
   expect admin.delete("/suppliers/{rivals[0]}").status() == 204
+  expect admin.put("/suppliers/{rivals[0]}/same-as/{rivals[1]}", "").status() == 204
 
   scenarios.move_clock(1m)
   scenarios.wait(5s)
@@ -77,6 +78,7 @@ fn set_up_supplier(name: Str) -> Customer {
       "/evaluators/*",
       "GET /suppliers",
       "PUT DELETE /suppliers/:name",
+      "PUT /suppliers/:name/same-as/:other",
       "POST /tenders",
       "POST /tenders/:id/award",
       "/tenders/:id/panel/*",

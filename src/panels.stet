@@ -3,10 +3,10 @@ import error
 import json { Json }
 import server/http { Request, Response, SignedIn, Staff }
 import server/saved_state { Tx }
-import server/store
 import server/verbs { Verbs }
 import ./access
-import ./state { database, State }
+import ./contest_rules
+import ./state { Conflicts, database, firm_of, Firms, State }
 
 const max_panel_size = 20
 
@@ -60,7 +60,8 @@ fn seat_to_change(state: State, tender_id: Str, name: Str) -> (Text, Text) {
 data Declaration is Json { conflicts: List<Text> }
 
 // A later declaration adds to the earlier ones. The reply has all of the evaluator's conflicts with
-// this tender's bidders, including those that were declared in other tenders.
+// this tender's bidders, including those that were declared in other tenders, or with another
+// of a firm's accounts.
 fn declare(
   caller: SignedIn<Text>,
   request: Request,
@@ -79,7 +80,7 @@ pub fn save_declaration(edit state: State, edit tx: Tx, id: Str, names: [Text]) 
   claim if succeeds {
     every name in names {
       state.id_of(:supplier, name) is some(supplier)
-        and state.conflicts.row((old tx.user_id, supplier)) is not none
+        and contest_rules.is_conflicted(state, old tx.user_id, supplier)
     }
   }
 
@@ -87,9 +88,9 @@ pub fn save_declaration(edit state: State, edit tx: Tx, id: Str, names: [Text]) 
   tx.allow_when_full()  // A full store mustn't keep a conflict from being recorded.
   suppliers = bidders_named(state, id, names)
   bidders = state.bidders(id)
-  add_conflicts(edit state.conflicts, tx.user_id, suppliers, tx.now)
+  add_conflicts(edit state.conflicts, state.firms, tx.user_id, suppliers, tx.now)
   state.panels.put((id, tx.user_id), :declared)
-  conflicts = conflicts_among(state.conflicts, tx.user_id, bidders)
+  conflicts = conflicts_among(state.conflicts, state.firms, tx.user_id, bidders)
   http.json_of(200, Declaration { conflicts: state.names_of(conflicts) })
 }
 
@@ -103,22 +104,25 @@ fn bidders_named(state: State, tender_id: Str, names: [Text]) -> List<Text> {
   })
 }
 
-// This and `add_conflicts` take just their table, so that secrecy.stet needn't follow their loops.
+// This and `add_conflicts` take just their tables, so that secrecy.stet needn't follow their loops.
 fn conflicts_among(
-  conflicts: store.Table<(Text, Text), Moment>,
+  conflicts: Conflicts,
+  firms: Firms,
   evaluator: Str,
   suppliers: [Text],
 ) -> List<Text> {
-  suppliers.filter(supplier => conflicts.has((evaluator, supplier)))
+  suppliers.filter(supplier => conflicts.has((evaluator, firm_of(firms, supplier))))
 }
 
 fn add_conflicts(
-  edit conflicts: store.Table<(Text, Text), Moment>,
+  edit conflicts: Conflicts,
+  firms: Firms,
   evaluator: Str,
   suppliers: [Text],
   now: Moment,
 ) {
   for supplier in suppliers {
-    if not conflicts.has((evaluator, supplier)) { conflicts.insert((evaluator, supplier), now) }
+    firm = firm_of(firms, supplier)
+    if not conflicts.has((evaluator, firm)) { conflicts.insert((evaluator, firm), now) }
   }
 }

@@ -13,6 +13,7 @@ import ./bids
 import ./contest { Contest }
 import ./evaluators
 import ./exclusions
+import ./firms
 import ./offers { Offer }
 import ./panels
 import ./records
@@ -111,11 +112,12 @@ pub fn sealed_bid_changes_no_read(
   proof_only(identical(before, after))
 }
 
-// Every route that changes an approval or a tender's records, apart from lodging a bid
+// Every route that changes an approval, a firm or a tender's records, apart from lodging a bid
 // and making the award.
 pub type Write =
   | set_approval(supplier: Text, may_bid: Bool)
   | vet(evaluator: Text, is_approved: Bool)
+  | link(supplier: Text, other: Text)
   | publish(Terms)
   | withdraw(id: Text)
   | appoint(id: Text, evaluator: Text)
@@ -129,6 +131,7 @@ fn Write.reply(self, edit state: State, edit tx: Tx) -> Response {
   match self {
     :set_approval(supplier, may_bid) => suppliers.set_approval(edit state, supplier, may_bid)
     :vet(evaluator, is_approved) => evaluators.set_approval(edit state, tx, evaluator, is_approved)
+    :link(supplier, other) => firms.save_link(edit state, edit tx, supplier, other)
     :publish(terms) => tenders.save_tender(edit state, edit tx, terms)
     :withdraw(id) => bids.remove_bid(edit state, tx, id)
     :appoint(id, evaluator) => panels.add_seat(edit state, id, evaluator)
@@ -175,6 +178,7 @@ pub fn sealed_bid_changes_no_write(
   // There are too many routes to prove at once, so each one needs a step of its own.
   prove if asked is :set_approval(_, _) { identical(before, after) }
   prove if asked is :vet(_, _) { identical(before, after) }
+  prove if asked is :link(_, _) { identical(before, after) }
   prove if asked is :publish(_) { identical(before, after) }
   prove if asked is :withdraw(_) { identical(before, after) }
   prove if asked is :appoint(_, _) { identical(before, after) }

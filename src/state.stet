@@ -112,6 +112,36 @@ pub data Bid { offer: Offer, receipt: Text, lodged_at: Moment }
 // An evaluator reads no bid until they've declared their conflicts, or that they have none.
 pub type Seat = appointed | declared
 
+// A firm is a set of linked accounts, and goes by the id of one of them. An account that has no row
+// here goes by its own.
+pub type Firms = store.Table<Text, Text, store.InMemory, FirmIndexes>
+pub data FirmIndexes { firm: store.Index<Text> }
+
+pub FirmIndexes is store.Indexes<Text, Text> {
+  fn add_keys(edit self, _account: Text, firm: Text) { @firm.add(firm) }
+}
+
+pub fn firm_of(firms: Firms, account: Str) -> Text { firms.get(account) else Text(account) }
+
+pub fn accounts_of(firms: Firms, firm: Str) -> List<Text> {
+  claim every account: Text {
+    result.has(account) == ((firms.row(account) else account) == firm)
+  }
+
+  var accounts = firms.all_with_key(it => it.firm, firm).keys()
+  if not firms.has(firm) { accounts.push(firm) }
+  accounts
+}
+
+// When each conflict was declared, by evaluator and firm. A link copies them to the joined firm, so
+// that finding one takes no longer however many accounts a firm has.
+pub type Conflicts = store.Table<(Text, Text), Moment, store.InMemory, ConflictIndexes>
+pub data ConflictIndexes { firm: store.Index<Text> }
+
+pub ConflictIndexes is store.Indexes<(Text, Text), Moment> {
+  fn add_keys(edit self, key: (Text, Text), _declared_at: Moment) { @firm.add(key.1) }
+}
+
 // The marks are in the order of the tender's criteria.
 pub data LotMarks { lot: LotNumber, marks: List<Mark> }
 pub data Scorecard { lots: List<LotMarks> }
@@ -138,8 +168,8 @@ pub type State {
   pub bids: store.Table<(Text, Text), Private<Bid>> = store.Table(),
   // By tender and evaluator.
   pub panels: store.Table<(Text, Text), Seat> = store.Table(),
-  // When each conflict was declared, by evaluator and supplier.
-  pub conflicts: store.Table<(Text, Text), Moment> = store.Table(),
+  pub firms: Firms = store.Table(),
+  pub conflicts: Conflicts = store.Table(),
   // By tender, evaluator and supplier.
   pub scores: store.Table<(Text, Text, Text), Private<Scorecard>> = store.Table(),
   // By tender and supplier.
@@ -176,7 +206,7 @@ pub fn State.name_of(self, id: Str) -> Text {
 pub fn State.names_of(self, ids: [Text]) -> List<Text> { ids.map(id => @name_of(id)).sorted() }
 
 pub fn State.has_conflict(self, evaluator: Str, supplier: Str) -> Bool {
-  @conflicts.has((evaluator, supplier))
+  @conflicts.has((evaluator, firm_of(@firms, supplier)))
 }
 
 // The ids of the suppliers who have a bid in this tender.
@@ -211,7 +241,18 @@ pub State is saved_state.Stored {
 
   fn rules(before: State, after: State, edit tx: Tx) {
     // A new table won't compile until it's listed here.
-    State { people, tenders, bids, panels, conflicts, scores, exclusions, awards, debriefs } = after
+    State {
+      people,
+      tenders,
+      bids,
+      panels,
+      firms,
+      conflicts,
+      scores,
+      exclusions,
+      awards,
+      debriefs,
+    } = after
 
     roles_are_fixed = people.all_changes(before.people, (_, was, now) => {
       was is none or (was?.name == now?.name and was?.role == now?.role)
@@ -330,8 +371,17 @@ pub State is saved_state.Stored {
       tx.keeps_rule("only its holder declares a seat, after closing", declarations_are_own)
     proved require kept_declarations
 
-    conflicts_are_own =
-      conflicts.all_changes(before.conflicts, ((evaluator, _), _, _) => evaluator == tx.user_id)
+    administrators_link =
+      tx.role >= administrator_rank or firms.all_changes(before.firms, (_, _, _) => false)
+    kept_links = tx.keeps_rule("only an administrator links accounts", administrators_link)
+    proved require kept_links
+
+    // A link only carries over a conflict that they had with one of the firm's accounts.
+    conflicts_are_own = conflicts.all_changes(before.conflicts, ((evaluator, firm), _, _) => {
+      evaluator == tx.user_id
+        or accounts_of(firms, firm).any(account => before.has_conflict(evaluator, account))
+    })
+
     kept_own_conflicts = tx.keeps_rule("nobody declares another's conflict", conflicts_are_own)
     proved require kept_own_conflicts
 
@@ -344,7 +394,7 @@ pub State is saved_state.Stored {
         or (evaluator == tx.user_id
           and now?.owner == some(evaluator)
           and before.panels.get((id, evaluator)) == some(:declared)
-          and not conflicts.has((evaluator, supplier)))
+          and not after.has_conflict(evaluator, supplier))
     })
 
     kept_scores =
@@ -416,8 +466,10 @@ pub State is saved_state.Stored {
     kept_officers = tx.keeps_rule("only an officer publishes or awards", officers_decide)
     proved require kept_officers
 
-    // Checking this would take another search, so it's only proved.
+    // Checking these would take a look at every account, or another search, so they're only proved.
     if not tx.skips_proof {
+      proved require contest_rules.keeps_firms(before, after)
+      proved require contest_rules.keeps_conflicts(before, after)
       proved require every id: Text {
         if before.awards.row(id) is none and awards.row(id) is some(award) {
           contest_rules.is_right_award(before, after, id, award.winners)

@@ -227,6 +227,31 @@ test "nobody declares another's conflict" {
   expect broken_rule(State {}, by_officer(), state => put_conflict(edit state)) == rule
 }
 
+fn link_acme(edit state: State) { state.firms.put("acme", "acme2") }
+
+test "only an administrator links accounts" {
+  expect broken_rule(State {}, by_administrator(), state => link_acme(edit state)) is none
+  for tx in take [by("acme"), by(""), by_officer()] {
+    expect broken_rule(State {}, tx, state => link_acme(edit state))
+      == "only an administrator links accounts"
+  }
+}
+
+test "a link only carries a conflict over to the same evaluator and firm" {
+  var before = State {}
+  put_conflict(edit before)
+  for (evaluator, firm, is_carried) in [
+    ("eve", "acme2", true),
+    ("eli", "acme2", false),
+    ("eve", "bolt", false),
+  ] {
+    expect broken_rule(before, by_administrator(), state => {
+      link_acme(edit state)
+      state.conflicts.put((evaluator, firm), Moment.epoch())
+    }) == if is_carried { none } else { some("nobody declares another's conflict") }
+  }
+}
+
 test "a conflict is never withdrawn" {
   var before = State {}
   before.conflicts.insert(("eve", "acme"), Moment.epoch())
@@ -248,6 +273,9 @@ test "a score comes from a panel member with no conflict" {
   expect broken_rule(before, by("eve"), state => put_score(edit state, "eve", "acme")) == rule
   expect broken_rule(before, by("eli"), state => put_score(edit state, "eli", "bolt")) == rule
   expect broken_rule(before, by("olga"), state => put_score(edit state, "eve", "bolt")) == rule
+
+  before.firms.insert("acme2", "acme")
+  expect broken_rule(before, by("eve"), state => put_score(edit state, "eve", "acme2")) == rule
 
   for_acme = Private("acme", Scorecard { lots: [] })
   expect broken_rule(before, by("eve"), state => state.scores.put(("t", "eve", "bolt"), for_acme))
