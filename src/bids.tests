@@ -200,6 +200,7 @@ test "before closing, nobody else can tell that there's a bid" {
       _ = outsider.put("{tender}/bids/acme/scores", scenes.scorecard([1], 50, 50))
       _ = outsider.put("{tender}/bids/acme/exclusion", `{"reason": "Late"}`)
       _ = outsider.delete("{tender}/bids/acme/exclusion")
+      _ = outsider.put("/suppliers/acme/same-as/bolt", "")
       _ = outsider.delete("/suppliers/acme")
       _ = outsider.get("/suppliers/acme")
     }
@@ -232,6 +233,7 @@ test "another tender's award doesn't show whether a sealed bid was revised or wi
     for outsider in [cast.admin, cast.bolt] {
       _ = outsider.put("{open}/bids/acme/exclusion", `{"reason": "Late"}`)
       _ = outsider.delete("{open}/bids/acme/exclusion")
+      _ = outsider.put("/suppliers/acme/same-as/bolt", "")
       _ = outsider.delete("{open}/bid")
       _ = outsider.delete("{open}/panel/eve")
     }

@@ -1,7 +1,8 @@
 import random
+import tasks
 import server/scenarios { kill, start }
 import ./scenes { approved_evaluator, approved_supplier, declare, log_in, offer, with_server }
-import ./trials { refusal, Trial }
+import ./trials { refusal, summary, Trial }
 
 with scenarios
 
@@ -82,6 +83,82 @@ test "accounts that are linked through another are one firm, but only for confli
       == `["acme","acme3"]`
     expect not trial.olga.get("/suppliers").contains("false")
     expect acme3.get("/suppliers/acme").status() == 403
+  })
+}
+
+// acme2 wins if eve's marks count, and bolt wins if they don't.
+fn marked_before_any_link() -> Trial {
+  trial = after_conflict_with_acme()
+  (_, _) = (trial.bid("acme2", [80_000]), trial.bid("bolt", [90_000]))
+  trial.close()
+  for (evaluator, mark) in [(trial.eve, 100), (trial.seat("eli"), 20)] {
+    trial.mark(evaluator, "acme2", [[mark]])
+    trial.mark(evaluator, "bolt", [[50]])
+  }
+
+  trial
+}
+
+test "a link takes out the marks that were already given" {
+  is_reversed = each(false, true)
+  with_server(() => {
+    trial = marked_before_any_link()
+    expect (if is_reversed { put_link("acme", "acme2") } else { put_link("acme2", "acme") }) == 204
+    expect refusal(trial.eve.get("{trial.path}/bids/acme2/scores")) == "403 conflict"
+    expect trial.winners() == "bolt"
+    expect summary(trial.debrief("bolt"), 1) == "won 90000 26.00"
+    expect summary(trial.debrief("acme2"), 1) == "outscored 80000 20.00"
+  })
+}
+
+test "an award that was made before a link stands, and so do its debriefs and the records" {
+  with_server(() => {
+    trial = marked_before_any_link()
+    expect trial.winners() == "acme2"
+    expect summary(trial.debrief("acme2"), 1) == "won 80000 36.00"
+    expect summary(trial.debrief("bolt"), 1) == "outscored 90000 26.00"
+    paths = ["award", "bids/acme2/debrief", "bids/bolt/debrief"].map(path => "{trial.path}/{path}")
+      + ["acme", "acme2"].map(name => "/suppliers/{name}")
+    before = paths.map(path => trial.olga.get(path).body)
+    expect put_link("acme2", "acme") == 204
+    expect paths.map(path => trial.olga.get(path).body) == before
+  })
+}
+
+test "a link that races the award either keeps the marks out or comes after it" {
+  with_server(() => {
+    (trial, admin) = (marked_before_any_link(), log_in("admin"))
+    (_, once_linked) = simulate(
+      only: [],
+      () => tasks.all(
+        () => trial.award(),
+        () => {
+          expect admin.put("/suppliers/acme2/same-as/acme", "").status() == 204
+          admin.get("{trial.path}/award").status()
+        },
+      ),
+    )
+
+    expect trial.winners() == "bolt" or once_linked == 200
+  })
+}
+
+test "links and a declaration that race leave the conflict on every account" {
+  with_server(() => {
+    trial = Trial()
+    for name in ["acme", "acme2", "acme3"] { _ = trial.bid(name, [80_000]) }
+    trial.close()
+    admin = log_in("admin")
+    _ = simulate(
+      only: [],
+      () => tasks.all(
+        () => admin.put("/suppliers/acme/same-as/acme2", ""),
+        () => admin.put("/suppliers/acme2/same-as/acme3", ""),
+        () => declare(trial.eve, trial.path, ["acme"]),
+      ),
+    )
+
+    expect declare(trial.eve, trial.path).json_at("conflicts") == `["acme","acme2","acme3"]`
   })
 }
 

@@ -37,6 +37,11 @@ fn set_up_supplier(name: Str) -> Customer {
     expect admin.put("{tender}/panel/judge-{name}", "").status() == 204
   }
 
+  // Nobody bids in this one, so it's ready for its award as soon as it closes.
+  unwanted = "/tenders/{admin.post("/tenders", closing).text_at("id")}"
+  expect admin.put("{unwanted}/panel/judge-{name}", "").status() == 204
+  expect admin.delete("{unwanted}/panel/judge-{name}").status() == 204
+
   rivals = ["rival-{name}", "other-rival-{name}"]
   for rival in rivals {
     _ = approved_supplier(rival).put("{tenders[1]}/bid", bundled)

@@ -11,6 +11,10 @@ close. There acme has bid 1 and bolt 80,000, and eve is the panel.
 data/before_record.zip has "Meals", which olga has awarded. acme quoted lots 3, 1 and 2, and won the
 last two at a discount. bolt quoted lots 1 and 3, and won lot 3.
 
+In data/before_vetting.zip, eve is the panel of two tenders that have closed. In the earlier one, she
+has declared a conflict with bolt. In the later one, acme has bid 80,000. eli has no seat, and olga is
+an approved officer.
+
 Usage: PROGRAM=server PORT=8080 upgrade.py
 """
 import json
@@ -47,6 +51,7 @@ def from_before_approval():
             assert call("GET", tender)["method"] == FIRST_METHOD
 
             assert approvals(admin) == [("bolt", True), ("acme", True)]
+            assert call("GET", "/evaluators", admin) == {"evaluators": [{"name": "eve", "approved": True}]}
             assert [bid["stage"] for bid in record("acme", acme)] == ["bidding"]
             assert record("acme", admin) == []
             assert send("PUT", f"{tender}/bid", acme, OFFER)[0] == 200
@@ -62,6 +67,12 @@ def from_before_approval():
             for name in ["admin", "deputy"]:
                 call("DELETE", f"/officers/{name}", log_in("chief"))
                 assert send("GET", "/suppliers", log_in(name))[0] == 403
+            officers = call("GET", "/officers", log_in("chief"))["officers"]
+            assert [(each["name"], each["approved"], each["administrator"]) for each in officers] == [
+                ("chief", True, True),
+                ("deputy", False, False),
+                ("admin", False, False),
+            ]
 
 
 def expect_unchanged_award(tender, officer):
@@ -131,6 +142,37 @@ def from_before_record():
                 assert record(name, olga) == record(name, log_in(name)) == [entry]
 
 
+def from_before_vetting():
+    def evaluators():
+        return [(each["name"], each["approved"]) for each in call("GET", "/evaluators", olga)["evaluators"]]
+
+    with tempfile.TemporaryDirectory(dir=".") as data:
+        shutil.unpack_archive(DATA / "before_vetting.zip", data)
+        with serving(data):
+            admin, olga, eve = map(log_in, ["admin", "olga", "eve"])
+            first, earlier = ("/tenders/" + each["id"] for each in call("GET", "/tenders")["tenders"])
+            assert evaluators() == [("eli", True), ("eve", True)]
+            assert approvals(olga) == [("bolt", True), ("acme", True)]
+            second = publish(olga, seconds_to_bid=3_600)
+            assert send("PUT", f"{second}/panel/eli", olga)[0] == 204
+            join("ed", "evaluator")
+            assert [send("DELETE", "/evaluators/eve", admin)[0] for _ in range(2)] == [204, 204]
+            join("bolt2", "supplier")
+            call("PUT", "/suppliers/bolt/same-as/bolt2", admin)
+
+        with serving(data):
+            assert evaluators() == [("ed", False), ("eli", True), ("eve", False)]
+            status, refusal = send("PUT", f"{second}/panel/eve", olga)
+            assert (status, refusal["error"]) == (409, "not_approved")
+            assert send("PUT", f"{first}/panel/eve", olga)[0] == 204
+            call("POST", f"{first}/declaration", eve, {"conflicts": []})
+            call("PUT", f"{first}/bids/acme/scores", eve, {"lots": [{"lot": 1, "marks": [50]}]})
+            assert call("POST", f"{first}/award", olga)["lots"][0]["winner"] == "acme"
+            assert call("GET", f"{first}/bids/acme/debrief", olga)["lots"][0]["points"] == 32
+            assert call("POST", f"{earlier}/declaration", eve, {"conflicts": []})["conflicts"] == ["bolt"]
+
+
 from_before_approval()
 from_before_exclusion()
 from_before_record()
+from_before_vetting()
