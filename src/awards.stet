@@ -53,10 +53,11 @@ fn search_and_save(caller: Staff<Text>, request: Request, id: Str) -> Response {
     winners = decision.winners()
     state.awards.insert(id, Award { winners, made_by: tx.user_id, made_at: tx.now })
 
-    // `State.rules` requires this of any change that saves an award.
+    // `State.rules` requires these of any change that saves an award.
     prove state.awards.row(id) is some(award)
       and contest_rules.is_right_award(before, state, id, award.winners)
 
+    prove contest_rules.has_right_awards(before, state)
     http.json_of(201, notice(state, id))
   })
 }

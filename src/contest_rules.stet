@@ -262,3 +262,14 @@ pub spec fn is_right_award(before: State, after: State, tender_id: Str, winners:
     }
   }
 }
+
+// Each award that the change adds is right. It's opaque so that the proof of `State.rules` can take
+// it whole from the change's own step.
+pub spec fn has_right_awards(before: State, after: State) -> Bool {
+  opaque
+  every id: Text {
+    if before.awards.row(id) is none and after.awards.row(id) is some(award) {
+      is_right_award(before, after, id, award.winners)
+    }
+  }
+}

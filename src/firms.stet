@@ -63,11 +63,37 @@ fn move_accounts(edit firms: Firms, absorbed: Str, firm: Str) {
     (firms.row(account) else account) == if was == absorbed { firm } else { was }
   }
 
-  for account in accounts_of(firms, absorbed) { firms.put(account, firm) }
+  accounts = accounts_of(firms, absorbed)
+  for at, account in accounts {
+    invariant every id: Text {
+      firms.row(id) == if accounts[..at].has(id) { some(firm) } else { (old firms).row(id) }
+    }
+
+    firms.put(account, firm)
+  }
 }
 
 fn copy_conflicts(edit conflicts: Conflicts, absorbed: Str, firm: Str) {
-  for ((evaluator, _), declared_at) in conflicts.all_with_key(it => it.firm, absorbed).to_list() {
+  claim every key: (Text, Text) {
+    if (old conflicts).row(key) is none and key.1 == firm {
+      conflicts.row(key) == (old conflicts).row((key.0, absorbed))
+    } else {
+      conflicts.row(key) == (old conflicts).row(key)
+    }
+  }
+
+  rows = conflicts.all_with_key(it => it.firm, absorbed).to_list()
+  for at, ((evaluator, _), declared_at) in rows {
+    invariant every key: (Text, Text) {
+      if (old conflicts).row(key) is none
+          and key.1 == firm
+          and any i in 0..at { rows[i].0.0 == key.0 } {
+        conflicts.row(key) == (old conflicts).row((key.0, absorbed))
+      } else {
+        conflicts.row(key) == (old conflicts).row(key)
+      }
+    }
+
     if not conflicts.has((evaluator, firm)) { conflicts.insert((evaluator, firm), declared_at) }
   }
 }

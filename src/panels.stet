@@ -121,7 +121,15 @@ fn add_conflicts(
   suppliers: [Text],
   now: Moment,
 ) {
-  for supplier in suppliers {
+  claim every supplier in suppliers {
+    conflicts.row((evaluator, firms.row(supplier) else supplier)) is not none
+  }
+
+  for at, supplier in suppliers {
+    invariant every done in suppliers[..at] {
+      conflicts.row((evaluator, firms.row(done) else done)) is not none
+    }
+
     firm = firm_of(firms, supplier)
     if not conflicts.has((evaluator, firm)) { conflicts.insert((evaluator, firm), now) }
   }

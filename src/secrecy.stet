@@ -118,7 +118,7 @@ pub type Write =
   | set_approval(supplier: Text, may_bid: Bool)
   | vet(evaluator: Text, is_approved: Bool)
   | link(supplier: Text, other: Text)
-  | publish(Terms)
+  | publish(Terms, minimum: Duration)
   | withdraw(id: Text)
   | appoint(id: Text, evaluator: Text)
   | dismiss(id: Text, evaluator: Text)
@@ -132,7 +132,7 @@ fn Write.reply(self, edit state: State, edit tx: Tx) -> Response {
     :set_approval(supplier, may_bid) => suppliers.set_approval(edit state, supplier, may_bid)
     :vet(evaluator, is_approved) => evaluators.set_approval(edit state, tx, evaluator, is_approved)
     :link(supplier, other) => firms.save_link(edit state, edit tx, supplier, other)
-    :publish(terms) => tenders.save_tender(edit state, edit tx, terms)
+    :publish(terms, minimum) => tenders.save_tender(edit state, edit tx, terms, minimum)
     :withdraw(id) => bids.remove_bid(edit state, tx, id)
     :appoint(id, evaluator) => panels.add_seat(edit state, id, evaluator)
     :dismiss(id, evaluator) => panels.remove_seat(edit state, id, evaluator)
@@ -179,7 +179,7 @@ pub fn sealed_bid_changes_no_write(
   prove if asked is :set_approval(_, _) { identical(before, after) }
   prove if asked is :vet(_, _) { identical(before, after) }
   prove if asked is :link(_, _) { identical(before, after) }
-  prove if asked is :publish(_) { identical(before, after) }
+  prove if asked is :publish(_, _) { identical(before, after) }
   prove if asked is :withdraw(_) { identical(before, after) }
   prove if asked is :appoint(_, _) { identical(before, after) }
   prove if asked is :dismiss(_, _) { identical(before, after) }

@@ -466,15 +466,11 @@ pub State is saved_state.Stored {
     kept_officers = tx.keeps_rule("only an officer publishes or awards", officers_decide)
     proved require kept_officers
 
-    // Checking these would take a look at every account, or another search, so they're only proved.
+    // Checking these would take another search, or a look at every account, so they're only proved.
     if not tx.skips_proof {
+      proved require contest_rules.has_right_awards(before, after)
       proved require contest_rules.keeps_firms(before, after)
       proved require contest_rules.keeps_conflicts(before, after)
-      proved require every id: Text {
-        if before.awards.row(id) is none and awards.row(id) is some(award) {
-          contest_rules.is_right_award(before, after, id, award.winners)
-        }
-      }
     }
   }
 }

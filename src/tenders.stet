@@ -69,15 +69,16 @@ fn tender_view(id: Str, tender: Tender) -> TenderView {
 }
 
 fn publish(caller: Staff<Text>, request: Request, terms: Terms) -> Response {
-  database.write(request, caller, (state, tx) => save_tender(edit state, edit tx, terms))
+  database.write(request, caller, (state, tx) => {
+    save_tender(edit state, edit tx, terms, settings.Given<Policy>.get().min_bidding_time)
+  })
 }
 
-pub fn save_tender(edit state: State, edit tx: Tx, terms: Terms) -> Response {
+pub fn save_tender(edit state: State, edit tx: Tx, terms: Terms, minimum: Duration) -> Response {
   if terms.closes_at <= tx.now {
     fail error.with_field(error.bad_request("has to be in the future"), "closes_at")
   }
 
-  minimum = settings.Given<Policy>.get().min_bidding_time
   if terms.closes_at - tx.now < minimum {
     too_soon = error.bad_request("has to be at least {minimum.seconds()} seconds from now")
     fail error.with_field(too_soon, "closes_at")

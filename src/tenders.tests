@@ -106,14 +106,13 @@ test "by default, a tender has to be open for a day" {
   })
 }
 
-test "exactly the minimum is enough, and a millisecond less isn't"
-    with settings.Given = settings.give(Policy { min_bidding_time: 60s }) {
+test "exactly the minimum is enough, and a millisecond less isn't" {
   var state = State {}
   terms = json.decode<Terms>(school_meals)
   var in_time = saved_state.fake_tx("olga", terms.closes_at - 60s)
   var too_late = saved_state.fake_tx("olga", terms.closes_at - 60s + 1ms)
-  expect save_tender(edit state, edit too_late, terms) fails error.Error { status: 400, .. }
-  _ = save_tender(edit state, edit in_time, terms)
+  expect save_tender(edit state, edit too_late, terms, 60s) fails error.Error { status: 400, .. }
+  _ = save_tender(edit state, edit in_time, terms, 60s)
   expect state.tenders.size() == 1
 }
 
