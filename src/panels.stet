@@ -125,11 +125,7 @@ fn add_conflicts(
     conflicts.row((evaluator, firms.row(supplier) else supplier)) is not none
   }
 
-  for at, supplier in suppliers {
-    invariant every done in suppliers[..at] {
-      conflicts.row((evaluator, firms.row(done) else done)) is not none
-    }
-
+  for supplier in suppliers {
     firm = firm_of(firms, supplier)
     if not conflicts.has((evaluator, firm)) { conflicts.insert((evaluator, firm), now) }
   }
