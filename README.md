@@ -132,16 +132,20 @@ accounts counts as two. They don't keep anything from whoever can read the data 
 - Only an evaluator who is approved at that moment gets a new seat on a panel. Only an administrator
   gives that approval or takes it back.
 - Only evaluators sit on panels. Only the evaluator makes their declaration of conflicts, between the
-  closing and the award. Nobody records another person's conflict, and a conflict is never withdrawn.
+  closing and the award. Nobody records another person's conflict, except that a link carries one that
+  they already had over to the rest of that firm. A conflict is never withdrawn.
+- Only an administrator links accounts.
 - A score is only saved by a panel member who has made a declaration, and has no recorded conflict
-  with that supplier. Marks are deleted when their evaluator is dismissed, and at no other time.
+  with that supplier's firm. Marks are deleted when their evaluator is dismissed, and at no other
+  time.
 - Only an officer excludes or reinstates, and only between the closing and the award. A bid is only
   excluded if its tender's method allows that.
 - Published terms never change, nor which method a tender has. Nor do an award, its panel, its scores
   or its debriefs. That the words of each method stay the same is only tested.
+- Accounts that are one firm stay so, and no link takes a conflict away from any of them.
 - An award is made from every bid in its tender, once each, as lodged and in order of receipt.
   Unless it's wholly excluded, a bid's quality is the rounded mean of the weighted marks from all of
-  the panel who have no conflict with its supplier.
+  the panel who have no conflict with its supplier's firm.
 - No lot has two winners, and nobody wins more than the cap. Suppliers win only with quotes that they
   made, that aren't excluded, and that meet every minimum. No other such combination beats the award
   under the four rules above.
@@ -149,8 +153,8 @@ accounts counts as two. They don't keep anything from whoever can read the data 
   A price is only discounted when a whole bundle that has its lot is won, by the largest such
   discount. So no discount depends on a quote that was turned down.
 
-All but the last three are also checked as each change is saved. For awards that an earlier release
-made, those three are only tested.
+All but the last four are also checked as each change is saved. For awards that an earlier release
+made, the last three are only tested.
 
 ### Proved of today's routes
 These are proved of the function behind each route. That the route gives it the right caller and
@@ -158,11 +162,12 @@ request, and sends back its answer, is only tested. So is accepting a valid requ
 
 - Before closing, only its own supplier can read a bid. Afterward so can an officer, and a panel
   member who has made a declaration can read its proposals. Neither can if they have a recorded
-  conflict with its supplier.
+  conflict with any account of its supplier's firm.
 - Whether a supplier has a sealed bid, and what's in it, makes no difference to anyone else's reply
   or refusal, except that a new bidder is told if a tender is full. Nor does it affect what their
-  request saves, apart from bids. This leaves out the routes for accounts and officers, and making
-  another tender's award. It says nothing of timing, or of what a receipt's id shows (see NOTES.md).
+  request saves, apart from bids. This leaves out the routes for accounts, for approving and
+  dismissing officers, and for making another tender's award. It says nothing of timing, or of what a
+  receipt's id shows (see NOTES.md).
 - A supplier's bid is accepted exactly when the supplier is approved, the tender is open, the bid fits
   its terms, and it's a revision or there are fewer than 500 bids. That's once its JSON has been read,
   and if the store has room.
@@ -170,6 +175,8 @@ request, and sends back its answer, is only tested. So is accepting a valid requ
   account.
 - Approving an evaluator, or taking that back, sets their approval as asked, and changes no seat, no
   marks and no other account.
+- An accepted link makes the two accounts' firms one, and joins no others. It changes no approval,
+  bid, scorecard, award or debrief.
 - An accepted request saves its offer or marks as they were sent, or every conflict that it names.
 - Only an officer or that supplier can read an exclusion's reason. An accepted exclusion excludes
   just the lots asked for. Neither it nor a reinstatement changes anything else.
@@ -187,7 +194,8 @@ request, and sends back its answer, is only tested. So is accepting a valid requ
 - That the routes for accounts, officers and another tender's award don't give a sealed bid away.
 - That between the closing and the award, a rival or an evaluator with a conflict can't infer what's
   in a bid.
-- That a declaration records no conflict that it doesn't name.
+- That a declaration records no conflict with a firm that it doesn't name, and which conflicts its
+  reply and the panel's page show.
 - That the debrief a bidder is shown matches the one that was saved.
 - The debriefs' points, mean marks, bundles and other reasons, including `excluded`,
   `below_minimum` and the failed criteria.
@@ -206,10 +214,12 @@ request, and sends back its answer, is only tested. So is accepting a valid requ
   can still read and withdraw its bid.
 - The rest of a supplier's record: that officers and the supplier do get it, which refusal others
   get, its count, order and pages, and each entry's other fields.
-- That data from before suppliers needed approval opens, with its suppliers approved.
+- That data from before suppliers or evaluators needed approval opens, with them approved, and that
+  its conflicts follow a link.
 - That bids survive crashes, and that races with the closing or the award end consistently.
 
 The tests also compare the search with trying every combination, and break each checked rule on
 purpose. slow/largest_tender.sh runs the largest tender, once with every quote standing and once with
-all but one bid turned down. test/long_record.py reads the largest page of a record. A record looks
-through every tender, which has taken 0.1 seconds for 100,000 of them.
+all but one bid turned down, and slow/largest_firm.sh runs it with all of its bidders linked.
+test/long_record.py reads the largest page of a record. A record looks through every tender, which
+has taken 0.1 seconds for 100,000 of them.
