@@ -3,6 +3,7 @@ import random
 import tasks
 import server/scenarios { TestClient, anonymous, as_user, kill, power_loss, start }
 import ./scenes { post_password, try_to_join, with_server }
+import ./trials
 
 with scenarios
 
@@ -281,5 +282,26 @@ test "a new administrator finds the officers that an earlier one approved" {
     expect chief.delete("/officers/spare").status() == 204
     expect chief.get(rest).json_at("officers.0")
       == `{"name":"spare","approved":false,"administrator":false}`
+  })
+}
+
+// Each request has its own idempotency key.
+fn approve_and_link(admin: TestClient) -> List<scenarios.Reply> {
+  paths = ["/officers/otto", "/evaluators/ed", "/suppliers/acme/same-as/acme2"]
+  List.filled_by(3, at => admin.with_header("idempotency-key", "k{at}").put(paths[at], ""))
+}
+
+test "an administrator who is now an ordinary officer can't repeat an approval or a link" {
+  with_server(() => {
+    (_, _) = (scenes.join("otto", "officer"), scenes.join("ed", "evaluator"))
+    for name in ["acme", "acme2"] { _ = scenes.approved_supplier(name) }
+    for reply in approve_and_link(scenes.log_in("admin")) { expect reply.status() == 204 }
+
+    restart_with_administrator("chief")
+    chief = scenes.log_in("chief")
+    expect chief.delete("/officers/admin").status() == 204
+    expect chief.put("/officers/admin", "").status() == 204
+    expect approve_and_link(scenes.log_in("admin")).map(reply => trials.refusal(reply))
+      == ["403 forbidden", "409 role_lowered", "409 role_lowered"]
   })
 }

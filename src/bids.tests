@@ -3,6 +3,7 @@ import tasks
 import server/scenarios { anonymous, day, kill, move_clock, start, wait }
 import server/two_worlds
 import ./scenes { approved_supplier, close_bidding, join, log_in, offer, publish, with_server }
+import ./trials { Trial }
 
 with scenarios
 
@@ -237,5 +238,29 @@ test "another tender's award doesn't show whether a sealed bid was revised or wi
       _ = outsider.delete("{open}/bid")
       _ = outsider.delete("{open}/panel/eve")
     }
+  })
+}
+
+fn expect_not_found(reply: scenarios.Reply, message: Str) {
+  expect reply.status() == 404 and reply.text_at("message") == message
+}
+
+test "each route has its own refusal for a supplier who has no bid, and for an unknown name" {
+  with_server(() => {
+    trial = Trial()
+    (_, _) = (trial.bid("acme", [80_000]), approved_supplier("dune"))
+    bids = "{trial.path}/bids"
+    for page in ["", "/debrief"] {
+      for name in ["acme", "dune"] {
+        expect trials.refusal(trial.olga.get("{bids}/{name}{page}")) == "403 sealed"
+      }
+
+      expect_not_found(trial.olga.get("{bids}/nobody{page}"), "it wasn't found")
+    }
+
+    trial.close()
+    expect_not_found(trial.olga.get("{bids}/dune"), "it wasn't found")
+    expect_not_found(trial.exclude("dune"), "nobody of that name has a bid here")
+    expect_not_found(trial.olga.get("/suppliers/nobody"), "no supplier has that name")
   })
 }

@@ -105,3 +105,24 @@ test "evaluators and officers are listed in pages, newest first, even if the clo
     }
   })
 }
+
+fn names_in(page: scenarios.Reply, role: Str) -> List<Text> {
+  List.filled_by(page.int_at("{role}s.size"), at => page.text_at("{role}s.{at}.name"))
+}
+
+test "a page lists 50 people, and a newcomer doesn't move the next one" {
+  role = each("evaluator", "supplier", "officer")
+  with_server(() => {
+    for number in 1..=51 { _ = join("{role}{number}", role) }
+    admin = log_in("admin")
+    first = admin.get("/{role}s")
+    expect names_in(first, role) == List.filled_by(50, at => "{role}{51 - at}")
+
+    _ = join("newcomer", role)
+    second = admin.get("/{role}s?from={first.text_at("next")}")
+    expect names_in(second, role).join(" ")
+      == if role == "officer" { "officer1 admin" } else { "{role}1" }
+    expect not second.body.contains(`"next"`)
+    expect names_in(admin.get("/{role}s?from=nonsense&limit=1"), role) == ["newcomer"]
+  })
+}

@@ -180,3 +180,23 @@ test "an exclusion that races the award either keeps its bid from winning or is 
     }
   })
 }
+
+test "the panel's page and the award agree on whether a list of lots is the whole bid" {
+  with_server(() => {
+    trial = Trial(lots: 2, cap: 2)
+    _ = trial.bid("acme", [70_000, 80_000])
+    scenes.close_bidding()
+    panel = "{trial.path}/panel"
+    expect trial.exclude("acme", lots: "[2, 1]").status() == 204
+    expect trial.olga.get(panel).json_at("evaluators.0.unscored") == "[]"
+
+    expect trial.exclude("acme", lots: "[1]").status() == 204
+    scenarios.start([])
+    expect trial.olga.get(panel).json_at("evaluators.0.unscored") == `["acme"]`
+    expect refusal(trial.award()) == "409 scoring_incomplete"
+
+    expect trial.exclude("acme", lots: "[1, 2]").status() == 204
+    scenarios.start([])
+    expect trial.award().status() == 201 and trial.winners() == "null null"
+  })
+}

@@ -207,3 +207,41 @@ test "after any links and declarations, a conflict covers just the linked accoun
     }
   })
 }
+
+test "the cap is per account, so each of a firm's linked accounts can win a lot" {
+  with_server(() => {
+    trial = Trial(lots: 2)
+    _ = trial.bid("acme", [70_000, 80_000])
+    _ = trial.bid("acme2", [80_000, 70_000])
+    _ = trial.bid("bolt", [90_000, 90_000])
+    expect put_link("acme2", "acme") == 204
+    trial.close()
+    for name in ["acme", "acme2", "bolt"] { trial.mark(trial.eve, name, [[50], [50]]) }
+
+    expect trial.winners() == "acme acme2"
+    expect summary(trial.debrief("acme"), 1) == "won 70000 38.00"
+    expect summary(trial.debrief("acme2"), 2) == "won 70000 38.00"
+    for lot in [1, 2] {
+      expect summary(trial.debrief("bolt"), lot) == "outscored 90000 26.00"
+    }
+  })
+}
+
+test "a declaration can't name a linked account that has no bid, and then records nothing" {
+  with_server(() => {
+    trial = Trial()
+    _ = approved_supplier("acme")
+    (_, _) = (trial.bid("acme2", [80_000]), trial.bid("bolt", [90_000]))
+    expect put_link("acme2", "acme") == 204
+    scenes.close_bidding()
+    for reply in [
+      declare(trial.eve, trial.path, ["bolt", "acme"]),
+      declare(trial.eve, trial.path, ["Acme2"]),
+    ] {
+      expect reply.status() == 400 and reply.text_at("field") == "conflicts"
+    }
+
+    expect refusal(trial.eve.get("{trial.path}/bids/bolt/proposals")) == "403 undeclared"
+    expect declare(trial.eve, trial.path).json_at("conflicts") == "[]"
+  })
+}

@@ -141,3 +141,18 @@ test "the newest supplier is listed first even if the clock has been set back" {
     expect log_in("admin").get("/suppliers").text_at("suppliers.0.name") == "bolt"
   })
 }
+
+test "a suspended supplier who repeats an idempotency key gets the first reply, and saves nothing" {
+  with_server(() => {
+    (olga, acme) = (approved_officer("olga"), approved_supplier("acme"))
+    (bid, first_offer) = ("{publish_one_lot(olga)}/bid", offer([(1, 80_000)]))
+    first = acme.with_header("idempotency-key", "k1").put(bid, first_offer)
+    expect first.status() == 201 and acme.put(bid, offer([(1, 70_000)])).status() == 200
+    expect olga.delete("/suppliers/acme").status() == 204
+
+    repeat = acme.with_header("idempotency-key", "k1").put(bid, first_offer)
+    expect repeat.status() == 201 and repeat.body == first.body
+    expect acme.get(bid).int_at("offer.quotes.0.price_cents") == 70_000
+    expect_not_approved(acme.with_header("idempotency-key", "k2").put(bid, first_offer))
+  })
+}
