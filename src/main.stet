@@ -18,11 +18,12 @@ import ./evaluators
 import ./exclusions
 import ./firms
 import ./panels
+import ./policy
 import ./records
 import ./scores
 import ./search
 import ./secrecy
-import ./state { database, officer_rank, Policy }
+import ./state { database, officer_rank }
 import ./suppliers
 import ./tenders
 
@@ -59,26 +60,16 @@ fn sign_in(request: http.SignInRequest) -> auth.SignIn<Text> {
   members.identify_caller(request, database.members())
 }
 
-fn read_policy() -> Policy {
-  // `settings.int` would give an empty value the default.
-  if Env.get("MIN_BIDDING_SECONDS") is some(value) and value.is_empty() {
-    fail settings.invalid("MIN_BIDDING_SECONDS", "can't be empty")
-  }
-
-  seconds = settings.int("MIN_BIDDING_SECONDS", min: 0, max: 31_536_000) else 86_400
-  Policy { min_bidding_time: Duration.from_seconds(seconds) }
-}
-
 pub fn main() {
   system.private_file_modes()  // so that this machine's other users can't read the bids
   host = settings.host("HOST") else "127.0.0.1"
   port = settings.port("PORT") else 8080
-  policy = read_policy()
+  operator_policy = policy.from_settings()
   http_config = http.Config { max_body: 1 << 20, logged_params: ["id"], staff_role: officer_rank }
 
   // Check the settings first, since opening the data may upgrade it, and that can't be undone.
   http_config.validate(host)
-  with settings.Given = settings.give(policy),
+  with settings.Given = settings.give(operator_policy),
       saved_state.Store = database.open(),
       slots.Slots = slots.SlotTable.new() {
     accounts.add_administrator()

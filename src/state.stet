@@ -1,4 +1,8 @@
-// The stored data, and the rules that every change to it has to pass.
+// The stored data, and the rules that every change to it has to pass. Each subject has a part in
+// state/, with its rows and its lookups.
+part state/people, state/tenders, state/bids, state/panels, state/firms, state/scores
+part state/exclusions, state/awards, state/upgrades
+
 import error
 import json { Json }
 import settings
@@ -8,157 +12,8 @@ import server/store
 import ./contest_rules
 import ./debriefs { Debrief }
 import ./offers { LotNumber, Offer }
+import ./policy { Policy }
 import ./terms { Mark, Terms }
-
-// What an account is for. It never changes, so nobody can bid with an account and later judge
-// with it. An officer has no powers until the administrator approves them.
-pub type Role = supplier | evaluator | officer
-
-// Ranks are the sign-in library's roles. Everyone who joins starts at 0. The first administrator
-// has `administrator_rank`, and each later one has a higher rank.
-pub const officer_rank = 1
-pub const administrator_rank = 2
-
-pub data Person {
-  name: Text,
-  role: Role,
-  // A supplier may bid from when an officer approves it until one suspends it.
-  may_bid: Bool = false,
-  // An evaluator may be given a new seat while an administrator's approval of them stands.
-  may_be_seated: Bool = false,
-  // The order of joining. Member ids follow the clock, which may be set back, so they only settle
-  // the order of those who were saved without a position.
-  position: Int = 0,
-}
-
-// Evaluators who joined before they needed approval all count as approved.
-pub Person is store.Row {
-  version = 3
-  fn upgrade(take old: PersonV2) -> Person {
-    Person {
-      name: old.name,
-      role: old.role,
-      may_bid: old.may_bid,
-      may_be_seated: old.role is :evaluator,
-      position: old.position,
-    }
-  }
-}
-
-data PersonV2 { name: Text, role: Role, may_bid: Bool = false, position: Int = 0 }
-
-// So do suppliers who joined before they needed it.
-pub PersonV2 is store.Row {
-  version = 2
-  fn upgrade(take old: PersonV1) -> PersonV2 {
-    PersonV2 { name: old.name, role: old.role, may_bid: old.role is :supplier }
-  }
-}
-
-data PersonV1 { name: Text, role: Role }
-pub PersonV1 is store.Row
-
-pub data PersonIndexes {
-  name: store.Index<Text>,
-  suppliers: store.Index<Int>,
-  evaluators: store.Index<Int>,
-  officers: store.Index<Int>,
-}
-
-pub PersonIndexes is store.Indexes<Text, Person> {
-  fn add_keys(edit self, _id: Text, person: Person) {
-    @name.add_unique(person.name)
-    match person.role {
-      :supplier => @suppliers.add(person.position)
-      :evaluator => @evaluators.add(person.position)
-      :officer => @officers.add(person.position)
-    }
-  }
-}
-
-// The closing is saved as a stage, and bids stay sealed until it is. If the clock alone decided,
-// setting it back would let a bid change after someone had read it.
-pub type Stage = bidding | evaluating | awarded
-
-// The rules that a tender was published under. The first ones had no minimums and no exclusion.
-pub type Method = first | turns_down_quotes
-
-pub data Tender {
-  terms: Terms,
-  method: Method = :first,
-  published_by: Text,
-  published_at: Moment,
-  stage: Stage,
-}
-
-pub fn Tender.takes_bids(self, now: Moment) -> Bool {
-  @stage is :bidding and now < @terms.closes_at
-}
-
-// What the operator has set. It isn't stored, so it only applies to a tender as it's published.
-pub data Policy { min_bidding_time: Duration }
-
-pub data TenderIndexes { closes: store.Due }
-
-pub TenderIndexes is store.Indexes<Text, Tender> {
-  fn add_keys(edit self, _id: Text, tender: Tender) {
-    if tender.stage is :bidding { @closes.add(tender.terms.closes_at) }
-  }
-}
-
-// Receipts sort in the order that bids were lodged.
-pub data Bid { offer: Offer, receipt: Text, lodged_at: Moment }
-
-// An evaluator reads no bid until they've declared their conflicts, or that they have none.
-pub type Seat = appointed | declared
-
-// A firm is a set of linked accounts, and goes by the id of one of them. An account that has no row
-// here goes by its own.
-pub type Firms = store.Table<Text, Text, store.InMemory, FirmIndexes>
-pub data FirmIndexes { firm: store.Index<Text> }
-
-pub FirmIndexes is store.Indexes<Text, Text> {
-  fn add_keys(edit self, _account: Text, firm: Text) { @firm.add(firm) }
-}
-
-pub fn firm_of(firms: Firms, account: Str) -> Text { firms.get(account) else Text(account) }
-
-pub fn accounts_of(firms: Firms, firm: Str) -> List<Text> {
-  claim every account: Text {
-    result.has(account) == ((firms.row(account) else account) == firm)
-  }
-
-  var accounts = firms.all_with_key(it => it.firm, firm).keys()
-  if not firms.has(firm) { accounts.push(firm) }
-  accounts
-}
-
-// When each conflict was declared, by evaluator and firm. A link copies them to the joined firm, so
-// that finding one takes no longer however many accounts a firm has.
-pub type Conflicts = store.Table<(Text, Text), Moment, store.InMemory, ConflictIndexes>
-pub data ConflictIndexes { firm: store.Index<Text> }
-
-pub ConflictIndexes is store.Indexes<(Text, Text), Moment> {
-  fn add_keys(edit self, key: (Text, Text), _declared_at: Moment) { @firm.add(key.1) }
-}
-
-// The marks are in the order of the tender's criteria.
-pub data LotMarks { lot: LotNumber, marks: List<Mark> }
-pub data Scorecard { lots: List<LotMarks> }
-pub Scorecard is Json
-
-// The quotes of one bid that an officer has turned down.
-pub data Exclusion {
-  lots: List<LotNumber>,
-  is_whole_bid: Bool,
-  // It belongs to the bid's supplier.
-  reason: Private<Text>,
-  excluded_by: Text,
-  excluded_at: Moment,
-}
-
-// It has the id of each lot's winner, or none for a lot that wasn't awarded.
-pub data Award { winners: List<Text?>, made_by: Text, made_at: Moment }
 
 pub type State {
   // By member id.
@@ -183,58 +38,6 @@ pub type State {
 pub State is store.Tables
 
 pub const database = saved_state.Database<State>.new()
-
-pub fn State.add_person(edit self, id: Str, name: Str, role: Role) {
-  @people.insert(id, Person { name, role, position: @people.size() })
-}
-
-// Returns the id of whoever has this name, if they have this role.
-pub fn State.id_of(self, role: Role, name: Str) -> Text? {
-  claim if result is some(id) {
-    @people.row(id) is some(person) and person.name == name and person.role == role
-  }
-
-  (id, person) = try @people.find(it => it.name, name)
-  if person.role == role { id } else { none }
-}
-
-// Every id in the other tables is a person's, and people are never removed.
-pub fn State.name_of(self, id: Str) -> Text {
-  (@people.get(id) else panic("a stored id is a person's")).name
-}
-
-pub fn State.names_of(self, ids: [Text]) -> List<Text> { ids.map(id => @name_of(id)).sorted() }
-
-pub fn State.has_conflict(self, evaluator: Str, supplier: Str) -> Bool {
-  @conflicts.has((evaluator, firm_of(@firms, supplier)))
-}
-
-// The ids of the suppliers who have a bid in this tender.
-pub fn State.bidders(self, tender_id: Str) -> List<Text> {
-  claim every supplier: Text {
-    result.has(supplier) == (@bids.row((tender_id, supplier)) is not none)
-  }
-
-  claim result.strictly_sorted((a, b) => a < b)
-
-  @bids.all().under(tender_id).keys().map(((_, supplier)) => supplier)
-}
-
-// The id and the seat of each evaluator on this tender's panel.
-pub fn State.panel(self, tender_id: Str) -> List<(Text, Seat)> {
-  claim every (evaluator, seat) in result { @panels.row((tender_id, evaluator)) == some(seat) }
-  claim every evaluator: Text {
-    if @panels.row((tender_id, evaluator)) is not none {
-      any member in result { member.0 == evaluator }
-    }
-  }
-
-  claim result.all_distinct(member => member.0)
-
-  @panels.all().under(tender_id).to_list().map((((_, evaluator), seat)) => (evaluator, seat))
-}
-
-pub fn State.tender(self, id: Str) -> Tender { error.found(@tenders.get(id)) }
 
 pub State is saved_state.Stored {
   keeps_members = true

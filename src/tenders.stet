@@ -6,7 +6,8 @@ import server/http { Anyone, Created, Reply, Request, Response, Staff }
 import server/jobs
 import server/saved_state { Tx }
 import server/verbs { Verbs }
-import ./state { database, Method, Policy, Stage, State, Tender }
+import ./policy { Policy }
+import ./state { database, Method, Stage, State, Tender }
 import ./terms { Terms }
 
 pub fn add_routes(edit router: http.Router<Text>) {

@@ -1,0 +1,36 @@
+// Which accounts are one firm, and who has a conflict with it.
+part of state
+
+// A firm is a set of linked accounts, and goes by the id of one of them. An account that has no row
+// here goes by its own.
+pub type Firms = store.Table<Text, Text, store.InMemory, FirmIndexes>
+pub data FirmIndexes { firm: store.Index<Text> }
+
+pub FirmIndexes is store.Indexes<Text, Text> {
+  fn add_keys(edit self, _account: Text, firm: Text) { @firm.add(firm) }
+}
+
+pub fn firm_of(firms: Firms, account: Str) -> Text { firms.get(account) else Text(account) }
+
+pub fn accounts_of(firms: Firms, firm: Str) -> List<Text> {
+  claim every account: Text {
+    result.has(account) == ((firms.row(account) else account) == firm)
+  }
+
+  var accounts = firms.all_with_key(it => it.firm, firm).keys()
+  if not firms.has(firm) { accounts.push(firm) }
+  accounts
+}
+
+// When each conflict was declared, by evaluator and firm. A link copies them to the joined firm, so
+// that finding one takes no longer however many accounts a firm has.
+pub type Conflicts = store.Table<(Text, Text), Moment, store.InMemory, ConflictIndexes>
+pub data ConflictIndexes { firm: store.Index<Text> }
+
+pub ConflictIndexes is store.Indexes<(Text, Text), Moment> {
+  fn add_keys(edit self, key: (Text, Text), _declared_at: Moment) { @firm.add(key.1) }
+}
+
+pub fn State.has_conflict(self, evaluator: Str, supplier: Str) -> Bool {
+  @conflicts.has((evaluator, firm_of(@firms, supplier)))
+}
