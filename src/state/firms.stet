@@ -1,4 +1,4 @@
-// Which accounts are one firm, and who has a conflict with it.
+// Which accounts are one firm, who has a conflict with it, and the rules that guard both.
 part of state
 
 // A firm is a set of linked accounts, and goes by the id of one of them. An account that has no row
@@ -33,4 +33,28 @@ pub ConflictIndexes is store.Indexes<(Text, Text), Moment> {
 
 pub fn State.has_conflict(self, evaluator: Str, supplier: Str) -> Bool {
   @conflicts.has((evaluator, firm_of(@firms, supplier)))
+}
+
+fn guard_firms(before: State, after: State, edit tx: Tx) {
+  administrators_link = tx.keeps_rule(
+    "only an administrator links accounts",
+    tx.role >= administrator_rank or after.firms.all_changes(before.firms, (_, _, _) => false),
+  )
+  proved require administrators_link
+
+  // A link only carries over a conflict that they had with one of the firm's accounts.
+  conflicts_are_own = tx.keeps_rule(
+    "nobody declares another's conflict",
+    after.conflicts.all_changes(before.conflicts, ((evaluator, firm), _, _) => {
+      evaluator == tx.user_id
+        or accounts_of(after.firms, firm).any(account => before.has_conflict(evaluator, account))
+    }),
+  )
+  proved require conflicts_are_own
+
+  conflicts_last = tx.keeps_rule(
+    "a conflict is never withdrawn",
+    after.conflicts.all_old_rows(before.conflicts, _ => false),
+  )
+  proved require conflicts_last
 }

@@ -1,4 +1,4 @@
-// Who has an account, and what they're approved for.
+// Who has an account, what they're approved for, and the rules that guard both.
 part of state
 
 // What an account is for. It never changes, so nobody can bid with an account and later judge
@@ -60,3 +60,29 @@ pub fn State.name_of(self, id: Str) -> Text {
 }
 
 pub fn State.names_of(self, ids: [Text]) -> List<Text> { ids.map(id => @name_of(id)).sorted() }
+
+fn guard_people(before: State, after: State, edit tx: Tx) {
+  roles_are_fixed = tx.keeps_rule(
+    "a name or a role never changes",
+    after.people.all_changes(before.people, (_, was, now) => {
+      was is none or (was?.name == now?.name and was?.role == now?.role)
+    }),
+  )
+  proved require roles_are_fixed
+
+  officers_approve = tx.keeps_rule(
+    "only an officer approves or suspends a supplier",
+    tx.role >= officer_rank or after.people.all_changes(before.people, (_, was, now) => {
+      (was?.may_bid == some(true)) == (now?.may_bid == some(true))
+    }),
+  )
+  proved require officers_approve
+
+  administrators_approve = tx.keeps_rule(
+    "only an administrator changes an evaluator's approval",
+    tx.role >= administrator_rank or after.people.all_changes(before.people, (_, was, now) => {
+      (was?.may_be_seated == some(true)) == (now?.may_be_seated == some(true))
+    }),
+  )
+  proved require administrators_approve
+}
