@@ -2,8 +2,7 @@ import json
 import random
 import tasks
 import server/scenarios { TestClient, anonymous, as_user, kill, power_loss, start }
-import ./scenes { post_password, try_to_join, with_server }
-import ./trials
+import ./scenes { plain_terms, post_password, publish, try_to_join, with_server }
 
 with scenarios
 
@@ -47,7 +46,7 @@ fn try_password(name: Str, password: Str) -> scenarios.Reply {
 
 test "a new password ends the old one and every earlier token, for good" {
   with_server(() => {
-    bid = "{scenes.publish_one_lot(scenes.log_in("admin"))}/bid"
+    bid = "{publish(scenes.log_in("admin"), plain_terms())}/bid"
     earlier = [scenes.approved_supplier("acme"), scenes.log_in("acme")]
     expect earlier[0].put(bid, scenes.offer([(1, 80_000)])).status() == 201
     changed = post_password(earlier[0], first_password, second_password)
@@ -119,7 +118,7 @@ test "a login that races a change of password leaves no token that works" {
 
 test "a request that was begun with an earlier token can't save after a change of password" {
   with_server(() => {
-    bid = "{scenes.publish_one_lot(scenes.log_in("admin"))}/bid"
+    bid = "{publish(scenes.log_in("admin"), plain_terms())}/bid"
     (acme, thief) = (scenes.approved_supplier("acme"), scenes.log_in("acme"))
     (forged, changed) = tasks.all(
       () => thief.with_slow_body(4s).put(bid, scenes.offer([(1, 1)])),
@@ -157,7 +156,7 @@ fn restart_with_administrator(name: Str) {
 test "a new administrator dismisses an earlier one, and the old settings bring nothing back" {
   with_server(() => {
     (admin, olga) = (scenes.log_in("admin"), scenes.approved_officer("olga"))
-    tender = scenes.publish_one_lot(admin)
+    tender = publish(admin, plain_terms())
     published = anonymous().get(tender).body
     restart_with_administrator("chief")
     chief = scenes.log_in("chief")
@@ -301,7 +300,7 @@ test "an administrator who is now an ordinary officer can't repeat an approval o
     chief = scenes.log_in("chief")
     expect chief.delete("/officers/admin").status() == 204
     expect chief.put("/officers/admin", "").status() == 204
-    expect approve_and_link(scenes.log_in("admin")).map(reply => trials.refusal(reply))
+    expect approve_and_link(scenes.log_in("admin")).map(reply => scenes.refusal(reply))
       == ["403 forbidden", "409 role_lowered", "409 role_lowered"]
   })
 }

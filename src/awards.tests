@@ -1,12 +1,11 @@
 import tasks
 import server/scenarios { Reply, anonymous, kill, start, wait }
-import ./scenes { Cast, close_bidding, declare, offer, scorecard, with_server }
+import ./scenes {
+  Cast, declare, offer, publish, school_meals_for, scorecard, wait_for_closing, winners_in,
+  with_server,
+}
 
 with scenarios
-
-fn winners_in(reply: Reply) -> Text {
-  List.filled_by(3, lot => reply.json_at("lots.{lot}.winner").replace(`"`, "")).join(" ")
-}
 
 // With even scores, acme's bundle costs 3,040 in all, and its other pairs cost 3,250.
 const with_bundle = "acme acme bolt"
@@ -29,7 +28,7 @@ test "the award is made once, is public, and freezes the scores and the panel" {
       and again.body == made.body
       and anonymous().get(award).body == made.body
     expect anonymous().get(tender).text_at("stage") == "awarded"
-    expect cast.eve.put("{tender}/bids/bolt/scores", scorecard([1, 3], 0, 0)).text_at("error")
+    expect cast.eve.put("{tender}/bids/bolt/scores", scorecard([1, 3], [0, 0])).text_at("error")
       == "awarded"
     expect cast.admin.delete("{tender}/panel/eve").text_at("error") == "awarded"
   })
@@ -40,9 +39,9 @@ test "the award waits until each bid has been scored by everyone who may, and by
     cast = Cast()
     tender = cast.start_tender()
     award = "{tender}/award"
-    close_bidding()
+    wait_for_closing(tender)
     _ = declare(cast.eve, tender, ["acme"])
-    _ = cast.eve.put("{tender}/bids/bolt/scores", scorecard([1, 3], 50, 50))
+    _ = cast.eve.put("{tender}/bids/bolt/scores", scorecard([1, 3], [50, 50]))
     expect cast.admin.post(award, "").text_at("error") == "scoring_incomplete"
     _ = declare(cast.eli, tender, ["acme", "bolt"])
     expect cast.admin.post(award, "").text_at("error") == "scoring_incomplete"
@@ -50,14 +49,14 @@ test "the award waits until each bid has been scored by everyone who may, and by
     ella = scenes.approved_evaluator("ella")
     _ = cast.admin.put("{tender}/panel/ella", "")
     _ = declare(ella, tender, ["bolt"])
-    _ = ella.put("{tender}/bids/acme/scores", scorecard([1, 2, 3], 50, 50))
+    _ = ella.put("{tender}/bids/acme/scores", scorecard([1, 2, 3], [50, 50]))
     expect winners_in(cast.admin.post(award, "")) == with_bundle
   })
 }
 
 // Eve's marks for acme are enough to win it lot 3, at the cost of its bundle.
 fn favor_acme(cast: Cast, tender: Str) -> Reply {
-  marks = `{"lots": [{"lot": 1, "marks": [50, 50]}, {"lot": 2, "marks": [50, 50]}, {"lot": 3, "marks": [100, 100]}]}`
+  marks = scenes.scorecard_by_lot([(1, [50, 50]), (2, [50, 50]), (3, [100, 100])])
   cast.eve.put("{tender}/bids/acme/scores", marks)
 }
 
@@ -82,13 +81,13 @@ test "a score that races the award is either counted or refused" {
   with_server(() => {
     (admin, eve) = (scenes.log_in("admin"), scenes.approved_evaluator("eve"))
     (acme, bolt) = (scenes.approved_supplier("acme"), scenes.approved_supplier("bolt"))
-    tender = scenes.publish_until(admin, scenes.now() + 100ms)
+    tender = publish(admin, school_meals_for(100ms))
     for supplier in [acme, bolt] { _ = supplier.put("{tender}/bid", offer([(1, 900)])) }
     _ = admin.put("{tender}/panel/eve", "")
-    wait(100ms)
+    wait_for_closing(tender)
     _ = declare(eve, tender)
     for name in ["acme", "bolt"] {
-      _ = eve.put("{tender}/bids/{name}/scores", scorecard([1], 50, 50))
+      _ = eve.put("{tender}/bids/{name}/scores", scorecard([1], [50, 50]))
     }
 
     award = "{tender}/award"
@@ -96,7 +95,7 @@ test "a score that races the award is either counted or refused" {
       tasks.all(
         () => admin.post(award, ""),
         () => admin.post(award, ""),
-        () => eve.put("{tender}/bids/bolt/scores", scorecard([1], 60, 50)),
+        () => eve.put("{tender}/bids/bolt/scores", scorecard([1], [60, 50])),
       )
     })
 
@@ -118,12 +117,12 @@ test "a conflict that races the award either keeps its marks out or is refused" 
   with_server(() => {
     (admin, acme, eve) =
       (scenes.log_in("admin"), scenes.approved_supplier("acme"), scenes.approved_evaluator("eve"))
-    tender = scenes.publish_until(admin, scenes.now() + 100ms)
+    tender = publish(admin, school_meals_for(100ms))
     _ = acme.put("{tender}/bid", offer([(1, 900)]))
     _ = admin.put("{tender}/panel/eve", "")
-    wait(200ms)
+    wait_for_closing(tender)
     _ = declare(eve, tender)
-    expect eve.put("{tender}/bids/acme/scores", scorecard([1], 50, 50)).status() == 204
+    expect eve.put("{tender}/bids/acme/scores", scorecard([1], [50, 50])).status() == 204
     (award, conflict) = simulate(only: [], () => {
       tasks.all(() => admin.post("{tender}/award", ""), () => declare(eve, tender, ["acme"]))
     })
@@ -135,16 +134,16 @@ test "a conflict that races the award either keeps its marks out or is refused" 
 test "a revised bid loses its place in a tie, and a lot with no bids isn't awarded" {
   with_server(() => {
     cast = Cast()
-    (tender, unwanted) = (cast.start_tender(), scenes.publish(cast.admin))
+    (tender, unwanted) = (cast.start_tender(), publish(cast.admin))
     for supplier in [cast.acme, cast.bolt, cast.acme] {
       _ = supplier.put("{tender}/bid", offer([(1, 900)]))
     }
 
-    close_bidding()
+    wait_for_closing(tender)
     for evaluator in [cast.eve, cast.eli] {
       _ = declare(evaluator, tender)
       for name in ["acme", "bolt"] {
-        _ = evaluator.put("{tender}/bids/{name}/scores", scorecard([1], 50, 50))
+        _ = evaluator.put("{tender}/bids/{name}/scores", scorecard([1], [50, 50]))
       }
     }
 
@@ -159,7 +158,7 @@ test "each bidder gets its own debrief, which officers can read too" {
     tender = cast.start_tender()
     (of_acme, of_bolt) = ("{tender}/bids/acme/debrief", "{tender}/bids/bolt/debrief")
     cast.score_evenly(tender)
-    _ = cast.eli.put("{tender}/bids/bolt/scores", scorecard([1, 3], 51, 60))
+    _ = cast.eli.put("{tender}/bids/bolt/scores", scorecard([1, 3], [51, 60]))
     expect cast.bolt.get(of_bolt).status() == 404
     _ = cast.admin.post("{tender}/award", "")
 

@@ -2,8 +2,10 @@ import sim
 import tasks
 import server/scenarios { anonymous, day, kill, move_clock, start, wait }
 import server/two_worlds
-import ./scenes { approved_supplier, close_bidding, join, log_in, offer, publish, with_server }
-import ./trials { Trial }
+import ./scenes {
+  Trial, approved_supplier, join, log_in, offer, plain_terms, publish, school_meals_for,
+  wait_for_closing, with_server,
+}
 
 with scenarios
 
@@ -86,7 +88,7 @@ test "500 strangers can't shut out an approved supplier" {
   set_time_limit(5m)
   with_server(() => {
     (admin, acme) = (log_in("admin"), approved_supplier("acme"))
-    tender = scenes.publish_one_lot(admin)
+    tender = publish(admin, plain_terms())
     replies = List.filled_by(500, i => {
       join("stranger{i}", "supplier").put("{tender}/bid", offer([(1, 90_000)]))
     })
@@ -96,7 +98,7 @@ test "500 strangers can't shut out an approved supplier" {
       expect reply.status() == 403 and reply.text_at("error") == "not_approved"
     }
 
-    close_bidding()
+    wait_for_closing(tender)
     expect admin.get("{tender}/bids").json_at("suppliers") == `["acme"]`
   })
 }
@@ -151,7 +153,7 @@ test "officers read bids only after closing, and rivals never do" {
 test "setting the clock back doesn't reopen a tender" {
   with_server(() => {
     (tender, acme) = (publish(log_in("admin")), approved_supplier("acme"))
-    close_bidding()
+    wait_for_closing(tender)
     move_clock(-2h)
     expect acme.put("{tender}/bid", offer([(1, 900)])).text_at("error") == "closed"
   })
@@ -161,7 +163,7 @@ test "a revision that races the closing is either in the opened bid or refused" 
   delay = 1ms * each(0..20)  // The tender closes about halfway through these.
   with_server(() => {
     (admin, acme) = (log_in("admin"), approved_supplier("acme"))
-    tender = scenes.publish_until(admin, scenes.now() + 30ms)
+    tender = publish(admin, school_meals_for(30ms))
     expect acme.put("{tender}/bid", offer([(1, 900)])).status() == 201
     (revision, opened) = simulate(
       only: [],
@@ -198,7 +200,7 @@ test "before closing, nobody else can tell that there's a bid" {
     _ = worlds.secretly(owner: acme, outsiders, () => acme.put("{tender}/bid", offer([(1, 900)])))
     for outsider in outsiders {
       _ = scenes.declare(outsider, tender, ["acme"])
-      _ = outsider.put("{tender}/bids/acme/scores", scenes.scorecard([1], 50, 50))
+      _ = outsider.put("{tender}/bids/acme/scores", scenes.scorecard([1], [50, 50]))
       _ = outsider.put("{tender}/bids/acme/exclusion", `{"reason": "Late"}`)
       _ = outsider.delete("{tender}/bids/acme/exclusion")
       _ = outsider.put("/suppliers/acme/same-as/bolt", "")
@@ -215,7 +217,7 @@ test "another tender's award doesn't show whether a sealed bid was revised or wi
     cast = scenes.Cast()
     closed = cast.start_tender()
     cast.score_evenly(closed)
-    open = scenes.publish_until(cast.admin, scenes.now() + day)
+    open = publish(cast.admin, school_meals_for(day))
     for supplier in [cast.acme, cast.bolt] {
       expect supplier.put("{open}/bid", offer([(1, 900)])).status() == 201
     }
@@ -252,7 +254,7 @@ test "each route has its own refusal for a supplier who has no bid, and for an u
     bids = "{trial.path}/bids"
     for page in ["", "/debrief"] {
       for name in ["acme", "dune"] {
-        expect trials.refusal(trial.olga.get("{bids}/{name}{page}")) == "403 sealed"
+        expect scenes.refusal(trial.olga.get("{bids}/{name}{page}")) == "403 sealed"
       }
 
       expect_not_found(trial.olga.get("{bids}/nobody{page}"), "it wasn't found")

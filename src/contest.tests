@@ -1,6 +1,5 @@
 import server/scenarios { anonymous }
-import ./scenes { with_server }
-import ./trials { Trial, summary, taste_of_50 }
+import ./scenes { Trial, summary, taste_of_50, with_server }
 
 with scenarios
 
@@ -30,7 +29,7 @@ test "a quote under a published minimum loses, however cheap it is" {
 
 test "with no minimum, a quote that's marked 0 can win" {
   with_server(() => {
-    expect cent_against_sound_bid(trials.taste).winners() == "acme"
+    expect cent_against_sound_bid(scenes.taste).winners() == "acme"
   })
 }
 
@@ -38,7 +37,7 @@ test "a minimum is a whole number from 0 to 100" {
   with_server(() => {
     admin = scenes.log_in("admin")
     for (minimum, status) in [("101", 400), ("-1", 400), ("49.5", 400), ("0", 201), ("100", 201)] {
-      expect admin.post("/tenders", trials.terms_of(taste_of_50.replace("50", minimum))).status()
+      expect admin.post("/tenders", scenes.plain_terms(taste_of_50.replace("50", minimum))).status()
         == status
     }
   })

@@ -1,7 +1,9 @@
 import tasks
 import server/scenarios { anonymous, kill, start }
-import ./scenes { approved_evaluator, approved_officer, join, log_in, publish_one_lot, with_server }
-import ./trials { refusal, summary, Trial }
+import ./scenes {
+  Trial, approved_evaluator, approved_officer, join, log_in, plain_terms, publish, refusal, summary,
+  with_server,
+}
 
 with scenarios
 
@@ -33,7 +35,7 @@ test "only an administrator approves an evaluator, so an officer can't score a t
     expect summary(trial.debrief("acme"), 1) == "outscored 95000 19.00"
 
     for _ in 0..2 { expect admin.put("/evaluators/olga2", "").status() == 204 }
-    expect trial.olga.put("{publish_one_lot(trial.olga)}/panel/olga2", "").status() == 204
+    expect trial.olga.put("{publish(trial.olga, plain_terms())}/panel/olga2", "").status() == 204
     for name in ["acme", "olga", "nobody"] {
       expect admin.put("/evaluators/{name}", "").status() == 404
       expect admin.delete("/evaluators/{name}").status() == 404
@@ -45,7 +47,7 @@ test "an evaluator whose approval is taken back keeps their seats and marks, and
   with_server(() => {
     trial = Trial()
     (_, _) = (trial.bid("acme", [80_000]), trial.bid("bolt", [90_000]))
-    (held, other) = (publish_one_lot(trial.olga), publish_one_lot(trial.olga))
+    (held, other) = (publish(trial.olga, plain_terms()), publish(trial.olga, plain_terms()))
     expect trial.olga.put("{held}/panel/eve", "").status() == 204
     trial.close()
     trial.mark(trial.eve, "acme", [[50]])
@@ -68,7 +70,7 @@ test "an evaluator whose approval is taken back keeps their seats and marks, and
 test "a seat that races the end of an approval is either given before it or refused" {
   with_server(() => {
     (admin, olga, _) = (log_in("admin"), approved_officer("olga"), approved_evaluator("eve"))
-    panel = "{publish_one_lot(olga)}/panel"
+    panel = "{publish(olga, plain_terms())}/panel"
     (seating, once_revoked) = simulate(
       only: [],
       () => tasks.all(

@@ -1,7 +1,6 @@
 import tasks
 import server/scenarios { Reply, TestClient, anonymous }
-import ./scenes { with_server }
-import ./trials { Trial, refusal, summary }
+import ./scenes { Trial, refusal, summary, wait_for_closing, with_server }
 
 with scenarios
 
@@ -185,7 +184,7 @@ test "the panel's page and the award agree on whether a list of lots is the whol
   with_server(() => {
     trial = Trial(lots: 2, cap: 2)
     _ = trial.bid("acme", [70_000, 80_000])
-    scenes.close_bidding()
+    wait_for_closing(trial.path)
     panel = "{trial.path}/panel"
     expect trial.exclude("acme", lots: "[2, 1]").status() == 204
     expect trial.olga.get(panel).json_at("evaluators.0.unscored") == "[]"

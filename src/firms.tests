@@ -1,8 +1,10 @@
 import random
 import tasks
 import server/scenarios { kill, start }
-import ./scenes { approved_evaluator, approved_supplier, declare, log_in, offer, with_server }
-import ./trials { refusal, summary, Trial }
+import ./scenes {
+  Trial, approved_evaluator, approved_supplier, declare, log_in, refusal, scorecard, summary,
+  wait_for_closing, with_server,
+}
 
 with scenarios
 
@@ -16,13 +18,8 @@ fn after_conflict_with_acme() -> Trial {
   _ = earlier.bid("acme", [80_000])
   earlier.close()
   expect declare(earlier.eve, earlier.path, ["acme"]).status() == 200
-
-  id = earlier.olga.post("/tenders", trials.terms_of(trials.taste)).text_at("id")
-  expect earlier.olga.put("/tenders/{id}/panel/eve", "").status() == 204
-  Trial { ..earlier, path: "/tenders/{id}" }
+  Trial()
 }
-
-const card = `{"lots": [{"lot": 1, "marks": [50]}]}`
 
 test "a conflict follows a firm to its new account" {
   with_server(() => {
@@ -38,7 +35,8 @@ test "a conflict follows a firm to its new account" {
     expect trial.olga.get("{trial.path}/panel").json_at("evaluators.1")
       == `{"name":"eve","seat":"declared","conflicts":["acme2"],"unscored":["bolt"]}`
     expect refusal(trial.eve.get("{trial.path}/bids/acme2/proposals")) == "403 conflict"
-    expect refusal(trial.eve.put("{trial.path}/bids/acme2/scores", card)) == "403 conflict"
+    expect refusal(trial.eve.put("{trial.path}/bids/acme2/scores", scorecard([1], [50])))
+      == "403 conflict"
     trial.mark(trial.eve, "bolt", [[50]])
     for name in ["acme2", "bolt"] { trial.mark(eli, name, [[50]]) }
   })
@@ -199,7 +197,7 @@ test "after any links and declarations, a conflict covers just the linked accoun
           bid = "{trial.path}/bids/firm{account}"
           statuses = (
             evaluator.get("{bid}/proposals").status(),
-            evaluator.put("{bid}/scores", card).status(),
+            evaluator.put("{bid}/scores", scorecard([1], [50])).status(),
           )
           expect statuses == if has_conflict { (403, 403) } else { (200, 204) }
         }
@@ -233,7 +231,7 @@ test "a declaration can't name a linked account that has no bid, and then record
     _ = approved_supplier("acme")
     (_, _) = (trial.bid("acme2", [80_000]), trial.bid("bolt", [90_000]))
     expect put_link("acme2", "acme") == 204
-    scenes.close_bidding()
+    wait_for_closing(trial.path)
     for reply in [
       declare(trial.eve, trial.path, ["bolt", "acme"]),
       declare(trial.eve, trial.path, ["Acme2"]),

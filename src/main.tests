@@ -5,7 +5,8 @@ import server/request_search
 import server/scenarios
 import server/two_worlds
 import ./scenes {
-  Cast, approved_supplier, close_bidding, declare, join, log_in, offer, scorecard, with_server,
+  Cast, approved_supplier, declare, join, log_in, offer, publish, school_meals_for, scorecard,
+  wait_for_closing, with_server,
 }
 
 with scenarios
@@ -21,15 +22,13 @@ fn set_up_supplier(name: Str) -> Customer {
   _ = scenes.approved_officer("buyer-{name}")
   _ = admin.delete("/officers/buyer-{name}")
 
-  closing = scenes.school_meals_until(scenes.now() + 1m)
+  closing = school_meals_for(1m)
   described = scenes.school_meals
     .replace(`"closes_at"`, `"description": "Lunches", "closes_at"`)
     .replace(`"budget_cents"`, `"description": "Ten schools", "budget_cents"`)
     .replace(`"weight": 10`, `"weight": 10, "min_mark": 50`)
     .replace(`"higher_quality"`, `"more_suppliers"`)
-  tenders = [closing, closing, described].map(
-    terms => "/tenders/{admin.post("/tenders", terms).text_at("id")}"
-  )
+  tenders = [closing, closing, described].map(terms => publish(admin, terms))
   bundled = offer([(1, 900), (2, 900)], `[{"lots": [1, 2], "discount_percent": 5}]`)
   bid = bundled.replace("Soup", "Soup by {name}")
   for tender in tenders {
@@ -38,7 +37,7 @@ fn set_up_supplier(name: Str) -> Customer {
   }
 
   // Nobody bids in this one, so it's ready for its award as soon as it closes.
-  unwanted = "/tenders/{admin.post("/tenders", closing).text_at("id")}"
+  unwanted = publish(admin, closing)
   expect admin.put("{unwanted}/panel/judge-{name}", "").status() == 204
   expect admin.delete("{unwanted}/panel/judge-{name}").status() == 204
 
@@ -50,12 +49,11 @@ fn set_up_supplier(name: Str) -> Customer {
   expect admin.delete("/suppliers/{rivals[0]}").status() == 204
   expect admin.put("/suppliers/{rivals[0]}/same-as/{rivals[1]}", "").status() == 204
 
-  scenarios.move_clock(1m)
-  scenarios.wait(5s)
+  scenes.skip(1m)
   for tender in tenders[..2] {
     _ = declare(evaluator, tender)
     _ = evaluator.get("{tender}/bids/{name}/proposals")
-    expect evaluator.put("{tender}/bids/{name}/scores", scorecard([1, 2], 50, 50)).status() == 204
+    expect evaluator.put("{tender}/bids/{name}/scores", scorecard([1, 2], [50, 50])).status() == 204
     _ = evaluator.get("{tender}/bids/{name}/scores")
   }
 
@@ -129,11 +127,11 @@ test "after closing, neither a rival nor an evaluator with a conflict can tell w
       () => cast.acme.put("{tender}/bid", offer([(2, 700), (3, 800)])),
     )
 
-    close_bidding()
+    wait_for_closing(tender)
     for outsider in [cast.eve, cast.bolt] {
       _ = declare(outsider, tender, ["acme"])
       _ = outsider.delete("{tender}/bid")
-      _ = outsider.put("{tender}/bids/acme/scores", scorecard([1], 50, 50))
+      _ = outsider.put("{tender}/bids/acme/scores", scorecard([1], [50, 50]))
     }
   })
 }

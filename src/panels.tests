@@ -1,5 +1,5 @@
 import server/scenarios
-import ./scenes { Cast, close_bidding, join, with_server }
+import ./scenes { Cast, join, plain_terms, publish, wait_for_closing, with_server }
 
 with scenarios
 
@@ -12,7 +12,7 @@ test "an evaluator reads proposals, without prices, after closing and declaring"
     expect cast.eve.get("{tender}/bids").text_at("error") == "sealed"
     expect scenes.declare(cast.eve, tender, ["acme"]).text_at("error") == "sealed"
 
-    close_bidding()
+    wait_for_closing(tender)
     expect cast.eve.get("{tender}/bids").json_at("suppliers") == `["acme","bolt"]`
     expect cast.eve.get(proposals).text_at("error") == "undeclared"
     expect scenes.declare(cast.eve, tender).status() == 200
@@ -28,7 +28,7 @@ test "a conflict hides that supplier's bids for good, in every tender" {
   with_server(() => {
     cast = Cast()
     (first, second) = (cast.start_tender(), cast.start_tender())
-    close_bidding()
+    wait_for_closing(second)
     expect scenes.declare(cast.eve, first, ["acme", "acme"]).json_at("conflicts") == `["acme"]`
 
     // Neither a new seat nor a new declaration undoes it.
@@ -46,7 +46,7 @@ test "a declaration with a misspelled name opens nothing" {
   with_server(() => {
     cast = Cast()
     tender = cast.start_tender()
-    close_bidding()
+    wait_for_closing(tender)
     expect scenes.declare(cast.eve, tender, ["akme"]).status() == 400
     expect cast.eve.post("{tender}/declaration", `{}`).status() == 400
     expect cast.eve.get("{tender}/bids/acme/proposals").text_at("error") == "undeclared"
@@ -78,7 +78,7 @@ test "only officers appoint, and only up to 20 evaluators" {
 test "an officer can't seat an evaluator whom nobody else has agreed to" {
   with_server(() => {
     (olga, _) = (scenes.approved_officer("olga"), join("olga2", "evaluator"))
-    panel = "{scenes.publish_one_lot(olga)}/panel"
+    panel = "{publish(olga, plain_terms())}/panel"
     for officer in [olga, scenes.log_in("admin")] {
       refusal = officer.put("{panel}/olga2", "")
       expect refusal.status() == 409 and refusal.text_at("error") == "not_approved"

@@ -1,14 +1,14 @@
 import tasks
 import server/scenarios { anonymous, kill, Reply, start, TestClient, wait }
-import ./scenes { approved_officer, approved_supplier, join, log_in, offer, with_server }
-import ./trials { Trial }
+import ./scenes {
+  Trial, approved_officer, approved_supplier, join, log_in, offer, plain_terms, publish, scorecard,
+  wait_for_closing, with_server,
+}
 
 with scenarios
 
-// Returns the path of a new tender with three lots and a cap of three.
-fn publish(officer: TestClient, title: Str, open_for: Duration = 1m) -> Text {
-  terms = trials.terms_of(trials.taste, lots: 3, cap: 3, open_for).replace("School meals", title)
-  "/tenders/{officer.post("/tenders", terms).text_at("id")}"
+fn titled(title: Str, open_for: Duration = 1m) -> Text {
+  plain_terms(lots: 3, cap: 3, open_for: open_for, title: title)
 }
 
 fn bid_in(supplier: TestClient, tenders: [Text]) {
@@ -60,7 +60,7 @@ test "anyone else is refused, whatever name they ask for" {
 test "a supplier's own record has its bid as last revised, until it's withdrawn" {
   with_server(() => {
     acme = approved_supplier("acme")
-    tender = publish(log_in("admin"), "Meals")
+    tender = publish(log_in("admin"), titled("Meals"))
     first = acme.put("{tender}/bid", offer([(1, 90_000)]))
     wait(1s)
     second = acme.put("{tender}/bid", offer([(3, 90_000), (2, 90_000)]))
@@ -80,12 +80,11 @@ test "a supplier's own record has its bid as last revised, until it's withdrawn"
 test "a record is in pages, with the latest tender first, even if the clock has been set back" {
   with_server(() => {
     (olga, acme) = (approved_officer("olga"), approved_supplier("acme"))
-    (a, b, c) = (publish(olga, "A"), publish(olga, "B"), publish(olga, "C"))
+    (a, b, c) = (publish(olga, titled("A")), publish(olga, titled("B")), publish(olga, titled("C")))
     scenarios.move_clock(each(0s, -1h))
-    bid_in(acme, [publish(olga, "D"), a, b])
+    bid_in(acme, [publish(olga, titled("D")), a, b])
     bid_in(approved_supplier("bolt"), [c])
-    scenes.close_bidding()
-    wait(2m)
+    wait_for_closing(c)
 
     for reader in [olga, acme] {
       first = reader.get("/suppliers/acme?limit=2")
@@ -105,7 +104,7 @@ test "a record is in pages, with the latest tender first, even if the clock has 
 test "a page has 50 entries unless more are asked for" {
   with_server(() => {
     (admin, acme) = (log_in("admin"), approved_supplier("acme"))
-    bid_in(acme, List.filled_by(51, at => publish(admin, "T{at}")))
+    bid_in(acme, List.filled_by(51, at => publish(admin, titled("T{at}"))))
     expect acme.get("/suppliers/acme").int_at("bids.size") == 50
     expect acme.get("/suppliers/acme?limit=200").int_at("bids.size") == 51
   })
@@ -114,8 +113,9 @@ test "a page has 50 entries unless more are asked for" {
 test "an officer's pages show no sign of a bid until its tender closes" {
   with_server(() => {
     (olga, acme) = (approved_officer("olga"), approved_supplier("acme"))
-    (a, b) = (publish(olga, "A", 1h), publish(olga, "B"))
-    (c, d, e) = (publish(olga, "C", 1h), publish(olga, "D"), publish(olga, "E", 1h))
+    (a, b) = (publish(olga, titled("A", 1h)), publish(olga, titled("B")))
+    (c, d, e) =
+      (publish(olga, titled("C", 1h)), publish(olga, titled("D")), publish(olga, titled("E", 1h)))
     bid_in(acme, [b, d])
     wait(2m)
     first = olga.get("/suppliers/acme?limit=1")
@@ -146,16 +146,11 @@ fn scored_meals() -> Trial {
   trial = Trial(lots: 3, cap: 3)
   bundles =
     `[{"lots": [1, 2], "discount_percent": 7.5}, {"lots": [1, 2, 3], "discount_percent": 10}]`
-  for (name, bid) in [
-    ("acme", offer([(3, 90_000), (1, 90_001), (2, 70_000)], bundles)),
-    ("bolt", offer([(1, 95_000), (3, 60_000)])),
-  ] {
-    expect approved_supplier(name).put("{trial.path}/bid", bid).status() == 201
-  }
-
+  _ = trial.lodge("acme", offer([(3, 90_000), (1, 90_001), (2, 70_000)], bundles))
+  _ = trial.lodge("bolt", offer([(1, 95_000), (3, 60_000)]))
   trial.close()
   trial.mark(trial.eve, "acme", [[50], [50], [50]])
-  card = `{"lots": [{"lot": 1, "marks": [50]}, {"lot": 3, "marks": [50]}]}`
+  card = scorecard([1, 3], [50])
   expect trial.eve.put("{trial.path}/bids/bolt/scores", card).status() == 204
   trial
 }
@@ -210,7 +205,7 @@ test "a record follows the exclusion that's in force, without its reason" {
 
 test "a quote that's under a minimum is neither excluded nor won" {
   with_server(() => {
-    trial = Trial(trials.taste_of_50, lots: 3, cap: 3)
+    trial = Trial(scenes.taste_of_50, lots: 3, cap: 3)
     readers = [trial.olga, trial.bid("acme", [70_000])]
     trial.close()
     trial.mark(trial.eve, "acme", [[40]])

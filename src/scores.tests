@@ -1,5 +1,5 @@
 import server/scenarios
-import ./scenes { Cast, close_bidding, declare, scorecard, with_server }
+import ./scenes { Cast, declare, scorecard, wait_for_closing, with_server }
 
 with scenarios
 
@@ -8,19 +8,23 @@ test "an evaluator scores a whole bid, can revise it, and is the only one to see
     cast = Cast()
     tender = cast.start_tender()
     scores = "{tender}/bids/bolt/scores"
-    close_bidding()
-    expect cast.eve.put(scores, scorecard([1, 3], 50, 50)).text_at("error") == "undeclared"
+    wait_for_closing(tender)
+    expect cast.eve.put(scores, scorecard([1, 3], [50, 50])).text_at("error") == "undeclared"
     for evaluator in [cast.eve, cast.eli] { _ = declare(evaluator, tender) }
 
-    for lots in [scorecard([1], 50, 50), scorecard([1, 2, 3], 50, 50), scorecard([1, 1], 50, 50)] {
+    for lots in [
+      scorecard([1], [50, 50]),
+      scorecard([1, 2, 3], [50, 50]),
+      scorecard([1, 1], [50, 50]),
+    ] {
       expect cast.eve.put(scores, lots).text_at("error") == "wrong_lots"
     }
 
-    expect cast.eve.put(scores, scorecard([1, 3], 50, 60).replace(",60", "")).text_at("error")
+    expect cast.eve.put(scores, scorecard([1, 3], [50, 60]).replace(",60", "")).text_at("error")
       == "wrong_marks"
-    expect cast.eve.put(scores, scorecard([1, 3], 50, 101)).status() == 400
+    expect cast.eve.put(scores, scorecard([1, 3], [50, 101])).status() == 400
     for taste in [50, 70] {
-      expect cast.eve.put(scores, scorecard([3, 1], taste, 60)).status() == 204
+      expect cast.eve.put(scores, scorecard([3, 1], [taste, 60])).status() == 204
     }
 
     expect cast.eve.get(scores).json_at("lots.0") == `{"lot":3,"marks":[70,60]}`
@@ -28,7 +32,7 @@ test "an evaluator scores a whole bid, can revise it, and is the only one to see
     expect cast.admin.get(scores).status() == 403 and cast.bolt.get(scores).status() == 403
 
     _ = declare(cast.eve, tender, ["bolt"])
-    expect cast.eve.put(scores, scorecard([1, 3], 0, 0)).text_at("error") == "conflict"
+    expect cast.eve.put(scores, scorecard([1, 3], [0, 0])).text_at("error") == "conflict"
     expect cast.eve.get(scores).text_at("error") == "conflict"
   })
 }
@@ -40,9 +44,9 @@ test "an officer sees what the panel has left to do" {
     panel = "{tender}/panel"
     expect not cast.admin.get(panel).contains("acme") and cast.eve.get(panel).status() == 403
 
-    close_bidding()
+    wait_for_closing(tender)
     _ = declare(cast.eve, tender, ["acme"])
-    _ = cast.eve.put("{tender}/bids/bolt/scores", scorecard([1, 3], 50, 50))
+    _ = cast.eve.put("{tender}/bids/bolt/scores", scorecard([1, 3], [50, 50]))
     expect cast.admin.get(panel).json_at("evaluators.0")
       == `{"name":"eli","seat":"appointed","conflicts":[],"unscored":["acme","bolt"]}`
     expect cast.admin.get(panel).json_at("evaluators.1")

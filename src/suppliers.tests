@@ -1,7 +1,8 @@
 import tasks
 import server/scenarios { anonymous, kill, start }
 import ./scenes {
-  approved_officer, approved_supplier, join, log_in, offer, publish_one_lot, with_server,
+  approved_officer, approved_supplier, join, log_in, offer, plain_terms, publish, scorecard,
+  wait_for_closing, with_server,
 }
 
 with scenarios
@@ -13,7 +14,7 @@ fn expect_not_approved(reply: scenarios.Reply) {
 test "a supplier can bid in every tender once an officer has approved it" {
   with_server(() => {
     (olga, acme) = (approved_officer("olga"), join("acme", "supplier"))
-    bid = "{publish_one_lot(olga)}/bid"
+    bid = "{publish(olga, plain_terms())}/bid"
     expect_not_approved(acme.put(bid, offer([(1, 80_000)])))
     expect acme.get(bid).status() == 404
 
@@ -23,7 +24,7 @@ test "a supplier can bid in every tender once an officer has approved it" {
     kill()
     start([])
     expect acme.put(bid, offer([(1, 70_000)])).status() == 200
-    expect acme.put("{publish_one_lot(olga)}/bid", offer([(1, 70_000)])).status() == 201
+    expect acme.put("{publish(olga, plain_terms())}/bid", offer([(1, 70_000)])).status() == 201
   })
 }
 
@@ -58,7 +59,7 @@ test "a suspended supplier can't bid, but its lodged bid stands and can win" {
     (acme, bolt, cork) =
       (approved_supplier("acme"), approved_supplier("bolt"), approved_supplier("cork"))
     _ = approved_supplier("dune")
-    tender = publish_one_lot(olga)
+    tender = publish(olga, plain_terms())
     bid = "{tender}/bid"
     receipt = acme.put(bid, offer([(1, 80_000)])).text_at("receipt")
     expect bolt.put(bid, offer([(1, 90_000)])).status() == 201
@@ -75,16 +76,15 @@ test "a suspended supplier can't bid, but its lodged bid stands and can win" {
     expect cork.delete(bid).status() == 204
     expect_not_approved(cork.put(bid, offer([(1, 70_000)])))
 
-    scenes.close_bidding()
+    wait_for_closing(tender)
     expect_not_approved(acme.put(bid, offer([(1, 60_000)])))
     late = bolt.put(bid, offer([(1, 60_000)]))
     expect late.status() == 409 and late.text_at("error") == "closed"
 
     expect olga.put("{tender}/panel/eve", "").status() == 204
     expect scenes.declare(eve, tender).status() == 200
-    card = `{"lots": [{"lot": 1, "marks": [50]}]}`
     for name in ["acme", "bolt"] {
-      expect eve.put("{tender}/bids/{name}/scores", card).status() == 204
+      expect eve.put("{tender}/bids/{name}/scores", scorecard([1], [50])).status() == 204
     }
 
     expect olga.post("{tender}/award", "").text_at("lots.0.winner") == "acme"
@@ -96,7 +96,7 @@ test "a suspended supplier can't bid, but its lodged bid stands and can win" {
 test "a revision that races a suspension is either saved before it or refused" {
   with_server(() => {
     (admin, acme) = (log_in("admin"), approved_supplier("acme"))
-    bid = "{publish_one_lot(admin)}/bid"
+    bid = "{publish(admin, plain_terms())}/bid"
     expect acme.put(bid, offer([(1, 80_000)])).status() == 201
     (revision, once_suspended) = simulate(
       only: [],
@@ -126,7 +126,7 @@ test "suppliers are listed in pages, newest first, whoever has bid" {
     second = olga.get(rest)
     expect second.body == `{"suppliers":[{"name":"acme","approved":false}]}`
 
-    expect bolt.put("{publish_one_lot(olga)}/bid", offer([(1, 90_000)])).status() == 201
+    expect bolt.put("{publish(olga, plain_terms())}/bid", offer([(1, 90_000)])).status() == 201
     expect olga.get("/suppliers?limit=2").body == first.body and olga.get(rest).body == second.body
     expect olga.get("/suppliers?limit=2&from=nonsense").body == first.body
     for limit in [0, 201] { expect olga.get("/suppliers?limit={limit}").status() == 400 }
@@ -145,7 +145,7 @@ test "the newest supplier is listed first even if the clock has been set back" {
 test "a suspended supplier who repeats an idempotency key gets the first reply, and saves nothing" {
   with_server(() => {
     (olga, acme) = (approved_officer("olga"), approved_supplier("acme"))
-    (bid, first_offer) = ("{publish_one_lot(olga)}/bid", offer([(1, 80_000)]))
+    (bid, first_offer) = ("{publish(olga, plain_terms())}/bid", offer([(1, 80_000)]))
     first = acme.with_header("idempotency-key", "k1").put(bid, first_offer)
     expect first.status() == 201 and acme.put(bid, offer([(1, 70_000)])).status() == 200
     expect olga.delete("/suppliers/acme").status() == 204

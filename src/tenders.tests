@@ -1,6 +1,6 @@
 import json
 import server/scenarios { anonymous, start }
-import ./scenes { approved_officer, join, log_in, school_meals, with_server }
+import ./scenes { approved_officer, join, log_in, school_meals, school_meals_for, with_server }
 
 with scenarios
 
@@ -89,20 +89,17 @@ test "terms that make no sense are refused" {
   })
 }
 
-fn publish_for(officer: scenarios.TestClient, open_for: Duration) -> scenarios.Reply {
-  officer.post("/tenders", scenes.school_meals_until(scenes.now() + open_for))
-}
-
-fn expect_too_short(reply: scenarios.Reply) {
+fn expect_too_short(officer: scenarios.TestClient, open_for: Duration) {
+  reply = officer.post("/tenders", school_meals_for(open_for))
   expect reply.status() == 400 and reply.text_at("field") == "closes_at"
 }
 
 test "by default, a tender has to be open for a day" {
-  scenes.with_default_minimum(() => {
+  scenes.with_settings([], () => {
     olga = approved_officer("olga")
-    for open_for in [200ms, 23h, 24h - 1s] { expect_too_short(publish_for(olga, open_for)) }
+    for open_for in [200ms, 23h, 24h - 1s] { expect_too_short(olga, open_for) }
     expect anonymous().get("/tenders").int_at("tenders.size") == 0
-    for open_for in [24h + 1s, 25h] { expect publish_for(olga, open_for).status() == 201 }
+    for open_for in [24h + 1s, 25h] { _ = scenes.publish(olga, school_meals_for(open_for)) }
   })
 }
 
@@ -119,12 +116,12 @@ test "exactly the minimum is enough, and a millisecond less isn't" {
 test "the minimum is the operator's, and a tender that's already published stands" {
   with_server(() => {
     (olga, acme) = (approved_officer("olga"), scenes.approved_supplier("acme"))
-    for open_for in [-1h, 0s] { expect_too_short(publish_for(olga, open_for)) }
-    tender = "/tenders/{publish_for(olga, 1m).text_at("id")}"
+    for open_for in [-1h, 0s] { expect_too_short(olga, open_for) }
+    tender = scenes.publish(olga, school_meals_for(1m))
 
     start(["MIN_BIDDING_SECONDS=31536000"])
-    expect_too_short(publish_for(olga, 364 * 24h))
-    expect publish_for(olga, 366 * 24h).status() == 201
+    expect_too_short(olga, 364 * 24h)
+    _ = scenes.publish(olga, school_meals_for(366 * 24h))
     expect acme.put("{tender}/bid", scenes.offer([(1, 900)])).status() == 201
     scenarios.wait(1m)
     expect anonymous().get(tender).text_at("stage") == "evaluating"
