@@ -1,7 +1,7 @@
 import tasks
 import server/scenarios { Reply, anonymous, kill, start, wait }
 import ./scenes {
-  Cast, declare, offer, publish, school_meals_for, scorecard, wait_for_closing, winners_in,
+  Trial, log_in, declare, offer, publish, school_meals_for, scorecard, wait_for_closing, winners_in,
   with_server,
 }
 
@@ -12,74 +12,67 @@ const with_bundle = "acme acme bolt"
 
 test "the award is made once, is public, and freezes the scores and the panel" {
   with_server(() => {
-    cast = Cast()
-    tender = cast.start_tender()
-    award = "{tender}/award"
-    expect cast.admin.post(award, "").text_at("error") == "sealed"
-    cast.score_evenly(tender)
-    expect anonymous().get(award).status() == 404 and cast.eve.post(award, "").status() == 403
+    trial = Trial.meals()
+    award = "{trial.path}/award"
+    expect trial.award().text_at("error") == "sealed"
+    trial.score_evenly()
+    expect anonymous().get(award).status() == 404 and trial.eve.post(award, "").status() == 403
 
-    made = cast.admin.post(award, "")
+    made = trial.award()
     expect made.status() == 201 and winners_in(made) == with_bundle
     kill()
     start([])
-    again = cast.admin.post(award, "")
+    again = trial.award()
     expect again.status() == 200
       and again.body == made.body
       and anonymous().get(award).body == made.body
-    expect anonymous().get(tender).text_at("stage") == "awarded"
-    expect cast.eve.put("{tender}/bids/bolt/scores", scorecard([1, 3], [0, 0])).text_at("error")
+    expect anonymous().get(trial.path).text_at("stage") == "awarded"
+    expect trial.eve.put("{trial.path}/bids/bolt/scores", scorecard([1, 3], [0, 0]))
+        .text_at("error")
       == "awarded"
-    expect cast.admin.delete("{tender}/panel/eve").text_at("error") == "awarded"
+    expect trial.olga.delete("{trial.path}/panel/eve").text_at("error") == "awarded"
   })
 }
 
 test "the award waits until each bid has been scored by everyone who may, and by someone" {
   with_server(() => {
-    cast = Cast()
-    tender = cast.start_tender()
-    award = "{tender}/award"
-    wait_for_closing(tender)
-    _ = declare(cast.eve, tender, ["acme"])
-    _ = cast.eve.put("{tender}/bids/bolt/scores", scorecard([1, 3], [50, 50]))
-    expect cast.admin.post(award, "").text_at("error") == "scoring_incomplete"
-    _ = declare(cast.eli, tender, ["acme", "bolt"])
-    expect cast.admin.post(award, "").text_at("error") == "scoring_incomplete"
+    (trial, eli) = (Trial.meals(), log_in("eli"))
+    wait_for_closing(trial.path)
+    _ = declare(trial.eve, trial.path, ["acme"])
+    _ = trial.eve.put("{trial.path}/bids/bolt/scores", scorecard([1, 3], [50, 50]))
+    expect trial.award().text_at("error") == "scoring_incomplete"
+    _ = declare(eli, trial.path, ["acme", "bolt"])
+    expect trial.award().text_at("error") == "scoring_incomplete"
 
-    ella = scenes.approved_evaluator("ella")
-    _ = cast.admin.put("{tender}/panel/ella", "")
-    _ = declare(ella, tender, ["bolt"])
-    _ = ella.put("{tender}/bids/acme/scores", scorecard([1, 2, 3], [50, 50]))
-    expect winners_in(cast.admin.post(award, "")) == with_bundle
+    ella = trial.appoint("ella")
+    _ = declare(ella, trial.path, ["bolt"])
+    _ = ella.put("{trial.path}/bids/acme/scores", scorecard([1, 2, 3], [50, 50]))
+    expect trial.winners() == with_bundle
   })
 }
 
 // Eve's marks for acme are enough to win it lot 3, at the cost of its bundle.
-fn favor_acme(cast: Cast, tender: Str) -> Reply {
-  marks = scenes.scorecard_by_lot([(1, [50, 50]), (2, [50, 50]), (3, [100, 100])])
-  cast.eve.put("{tender}/bids/acme/scores", marks)
+fn favor_acme(trial: Trial) {
+  trial.mark(trial.eve, "acme", [[50, 50], [50, 50], [100, 100]])
 }
 
 test "scores stop counting once their evaluator declares a conflict, even in another tender" {
   with_server(() => {
-    cast = Cast()
-    tenders = List.filled_by(3, _ => cast.start_tender())
-    for tender in tenders {
-      cast.score_evenly(tender)
-      _ = favor_acme(cast, tender)
+    trials = List.filled_by(3, _ => Trial.meals())
+    for trial in trials {
+      trial.score_evenly()
+      favor_acme(trial)
     }
 
-    expect winners_in(cast.admin.post("{tenders[0]}/award", "")) == "bolt acme acme"
-    _ = declare(cast.eve, tenders[1], ["acme"])
-    for tender in tenders[1..] {
-      expect winners_in(cast.admin.post("{tender}/award", "")) == with_bundle
-    }
+    expect trials[0].winners() == "bolt acme acme"
+    _ = declare(trials[1].eve, trials[1].path, ["acme"])
+    for trial in trials[1..] { expect trial.winners() == with_bundle }
   })
 }
 
 test "a score that races the award is either counted or refused" {
   with_server(() => {
-    (admin, eve) = (scenes.log_in("admin"), scenes.approved_evaluator("eve"))
+    (admin, eve) = (log_in("admin"), scenes.approved_evaluator("eve"))
     (acme, bolt) = (scenes.approved_supplier("acme"), scenes.approved_supplier("bolt"))
     tender = publish(admin, school_meals_for(100ms))
     for supplier in [acme, bolt] { _ = supplier.put("{tender}/bid", offer([(1, 900)])) }
@@ -116,7 +109,7 @@ test "a score that races the award is either counted or refused" {
 test "a conflict that races the award either keeps its marks out or is refused" {
   with_server(() => {
     (admin, acme, eve) =
-      (scenes.log_in("admin"), scenes.approved_supplier("acme"), scenes.approved_evaluator("eve"))
+      (log_in("admin"), scenes.approved_supplier("acme"), scenes.approved_evaluator("eve"))
     tender = publish(admin, school_meals_for(100ms))
     _ = acme.put("{tender}/bid", offer([(1, 900)]))
     _ = admin.put("{tender}/panel/eve", "")
@@ -133,36 +126,27 @@ test "a conflict that races the award either keeps its marks out or is refused" 
 
 test "a revised bid loses its place in a tie, and a lot with no bids isn't awarded" {
   with_server(() => {
-    cast = Cast()
-    (tender, unwanted) = (cast.start_tender(), publish(cast.admin))
-    for supplier in [cast.acme, cast.bolt, cast.acme] {
-      _ = supplier.put("{tender}/bid", offer([(1, 900)]))
+    (trial, unwanted) = (Trial.meals(), Trial.under(scenes.school_meals))
+    for name in ["acme", "bolt", "acme"] {
+      _ = log_in(name).put("{trial.path}/bid", offer([(1, 900)]))
     }
 
-    wait_for_closing(tender)
-    for evaluator in [cast.eve, cast.eli] {
-      _ = declare(evaluator, tender)
-      for name in ["acme", "bolt"] {
-        _ = evaluator.put("{tender}/bids/{name}/scores", scorecard([1], [50, 50]))
-      }
-    }
-
-    expect winners_in(cast.admin.post("{tender}/award", "")) == "bolt null null"
-    expect winners_in(cast.admin.post("{unwanted}/award", "")) == "null null null"
+    trial.score_evenly()
+    expect trial.winners() == "bolt null null" and unwanted.winners() == "null null null"
   })
 }
 
 test "each bidder gets its own debrief, which officers can read too" {
   with_server(() => {
-    cast = Cast()
-    tender = cast.start_tender()
-    (of_acme, of_bolt) = ("{tender}/bids/acme/debrief", "{tender}/bids/bolt/debrief")
-    cast.score_evenly(tender)
-    _ = cast.eli.put("{tender}/bids/bolt/scores", scorecard([1, 3], [51, 60]))
-    expect cast.bolt.get(of_bolt).status() == 404
-    _ = cast.admin.post("{tender}/award", "")
+    trial = Trial.meals()
+    (bolt, eli) = (log_in("bolt"), log_in("eli"))
+    (of_acme, of_bolt) = ("{trial.path}/bids/acme/debrief", "{trial.path}/bids/bolt/debrief")
+    trial.score_evenly()
+    _ = eli.put("{trial.path}/bids/bolt/scores", scorecard([1, 3], [51, 60]))
+    expect bolt.get(of_bolt).status() == 404
+    _ = trial.award()
 
-    lost = cast.bolt.get(of_bolt)
+    lost = bolt.get(of_bolt)
     expect lost.text_at("lots.0.outcome") == "outscored"
       and lost.int_at("lots.0.price_cents") == 850
     expect lost.json_at("lots.0.mean_marks") == "[50.50,55.00]"
@@ -170,10 +154,10 @@ test "each bidder gets its own debrief, which officers can read too" {
       and lost.json_at("lots.0.points") == "29.65"
     expect lost.json_at("lots.0.winner") == `{"name":"acme","points":36.80}`
 
-    won = cast.admin.get(of_acme)
+    won = trial.olga.get(of_acme)
     expect won.text_at("lots.0.outcome") == "won" and won.int_at("lots.0.price_cents") == 720
     expect won.text_at("lots.2.outcome") == "cap_reached"
     expect won.json_at("bundles.0") == `{"lots":[1,2],"discount_percent":20.00,"won_whole":true}`
-    expect cast.bolt.get(of_acme).status() == 403 and cast.eve.get(of_acme).status() == 403
+    expect bolt.get(of_acme).status() == 403 and trial.eve.get(of_acme).status() == 403
   })
 }

@@ -214,26 +214,26 @@ test "before closing, nobody else can tell that there's a bid" {
 test "another tender's award doesn't show whether a sealed bid was revised or withdrawn" {
   set_time_limit(5m)
   two_worlds.run(with_server, worlds => {
-    cast = scenes.Cast()
-    closed = cast.start_tender()
-    cast.score_evenly(closed)
-    open = publish(cast.admin, school_meals_for(day))
-    for supplier in [cast.acme, cast.bolt] {
+    closed = Trial.meals()
+    closed.score_evenly()
+    (admin, acme, bolt) = (log_in("admin"), log_in("acme"), log_in("bolt"))
+    open = publish(admin, school_meals_for(day))
+    for supplier in [acme, bolt] {
       expect supplier.put("{open}/bid", offer([(1, 900)])).status() == 201
     }
 
     bundled = offer([(2, 700), (3, 800)], `[{"lots": [2, 3], "discount_percent": 10}]`)
     _ = worlds.secretly_either(
-      owner: cast.acme,
-      outsiders: [cast.admin, cast.bolt],
-      () => cast.acme.put("{open}/bid", bundled),
-      () => cast.acme.delete("{open}/bid"),
+      owner: acme,
+      outsiders: [admin, bolt],
+      () => acme.put("{open}/bid", bundled),
+      () => acme.delete("{open}/bid"),
     )
 
-    expect cast.admin.post("{closed}/award", "").status() == 201
-    expect cast.bolt.put("{open}/bid", offer([(2, 800)])).status() == 200
-    expect cast.admin.put("{open}/panel/eve", "").status() == 204
-    for outsider in [cast.admin, cast.bolt] {
+    expect admin.post("{closed.path}/award", "").status() == 201
+    expect bolt.put("{open}/bid", offer([(2, 800)])).status() == 200
+    expect admin.put("{open}/panel/eve", "").status() == 204
+    for outsider in [admin, bolt] {
       _ = outsider.put("{open}/bids/acme/exclusion", `{"reason": "Late"}`)
       _ = outsider.delete("{open}/bids/acme/exclusion")
       _ = outsider.put("/suppliers/acme/same-as/bolt", "")

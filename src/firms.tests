@@ -213,8 +213,7 @@ test "the cap is per account, so each of a firm's linked accounts can win a lot"
     _ = trial.bid("acme2", [80_000, 70_000])
     _ = trial.bid("bolt", [90_000, 90_000])
     expect put_link("acme2", "acme") == 204
-    trial.close()
-    for name in ["acme", "acme2", "bolt"] { trial.mark(trial.eve, name, [[50], [50]]) }
+    trial.score_evenly()
 
     expect trial.winners() == "acme acme2"
     expect summary(trial.debrief("acme"), 1) == "won 70000 38.00"

@@ -5,7 +5,7 @@ import server/request_search
 import server/scenarios
 import server/two_worlds
 import ./scenes {
-  Cast, approved_supplier, declare, join, log_in, offer, publish, school_meals_for, scorecard,
+  Trial, approved_supplier, declare, join, log_in, offer, publish, school_meals_for, scorecard,
   wait_for_closing, with_server,
 }
 
@@ -118,20 +118,20 @@ test "no sequence of requests breaks a rule or causes a panic" (seed: request_se
 test "after closing, neither a rival nor an evaluator with a conflict can tell what's in a bid" {
   set_time_limit(5m)
   two_worlds.run(with_server, worlds => {
-    cast = Cast()
-    tender = cast.start_tender()
+    trial = Trial.meals()
+    (acme, bolt) = (log_in("acme"), log_in("bolt"))
     _ = worlds.secretly_either(
-      owner: cast.acme,
-      outsiders: [cast.eve, cast.bolt],
-      () => cast.acme.put("{tender}/bid", offer([(1, 900)])),
-      () => cast.acme.put("{tender}/bid", offer([(2, 700), (3, 800)])),
+      owner: acme,
+      outsiders: [trial.eve, bolt],
+      () => acme.put("{trial.path}/bid", offer([(1, 900)])),
+      () => acme.put("{trial.path}/bid", offer([(2, 700), (3, 800)])),
     )
 
-    wait_for_closing(tender)
-    for outsider in [cast.eve, cast.bolt] {
-      _ = declare(outsider, tender, ["acme"])
-      _ = outsider.delete("{tender}/bid")
-      _ = outsider.put("{tender}/bids/acme/scores", scorecard([1], [50, 50]))
+    wait_for_closing(trial.path)
+    for outsider in [trial.eve, bolt] {
+      _ = declare(outsider, trial.path, ["acme"])
+      _ = outsider.delete("{trial.path}/bid")
+      _ = outsider.put("{trial.path}/bids/acme/scores", scorecard([1], [50, 50]))
     }
   })
 }

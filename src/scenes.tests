@@ -158,6 +158,22 @@ pub fn Trial.new(criteria: Str = taste, lots: Int = 1, cap: Int = 1) -> Trial {
   Trial.under(plain_terms(criteria, lots, cap, open_for: 2s))
 }
 
+// acme and bolt have bid for the school meals, and eli has joined eve on the panel. It's still
+// open.
+pub fn Trial.meals() -> Trial {
+  trial = Trial.under(school_meals)
+  _ = trial.bid("acme", [900, 900, 1500], `[{"lots": [1, 2], "discount_percent": 20}]`)
+  _ = trial.lodge("bolt", offer([(1, 850), (3, 1600)]))
+  _ = trial.appoint("eli")
+  trial
+}
+
+pub fn Trial.appoint(self, name: Str) -> TestClient {
+  evaluator = approved_evaluator(name)
+  expect @olga.put("{@path}/panel/{name}", "").status() == 204
+  evaluator
+}
+
 // Approves this supplier, who then lodges the offer.
 pub fn Trial.lodge(self, name: Str, offered: Str) -> TestClient {
   supplier = approved_supplier(name)
@@ -178,8 +194,7 @@ pub fn Trial.close(self) {
 
 // Adds an evaluator with no conflicts to the panel, after closing.
 pub fn Trial.seat(self, name: Str) -> TestClient {
-  evaluator = approved_evaluator(name)
-  expect @olga.put("{@path}/panel/{name}", "").status() == 204
+  evaluator = @appoint(name)
   expect declare(evaluator, @path).status() == 200
   evaluator
 }
@@ -188,6 +203,22 @@ pub fn Trial.seat(self, name: Str) -> TestClient {
 pub fn Trial.mark(self, evaluator: TestClient, supplier: Str, marks: [List<Int>]) {
   card = scorecard_by_lot(List.filled_by(marks.size, index => (index + 1, marks[index])))
   expect evaluator.put("{@path}/bids/{supplier}/scores", card).status() == 204
+}
+
+// Waits for the closing, and has the whole panel declare no conflicts and give 50 for everything.
+pub fn Trial.score_evenly(self) {
+  wait_for_closing(@path)
+  marks = List.filled(anonymous().get(@path).int_at("terms.criteria.size"), 50)
+  panel = @olga.get("{@path}/panel")
+  for at in 0..panel.int_at("evaluators.size") {
+    evaluator = log_in(panel.text_at("evaluators.{at}.name"))
+    expect declare(evaluator, @path).status() == 200
+    for supplier in json.decode<List<Text>>(panel.json_at("evaluators.{at}.unscored")) {
+      bid = evaluator.get("{@path}/bids/{supplier}/proposals")
+      lots = List.filled_by(bid.int_at("proposals.size"), i => bid.int_at("proposals.{i}.lot"))
+      expect evaluator.put("{@path}/bids/{supplier}/scores", scorecard(lots, marks)).status() == 204
+    }
+  }
 }
 
 pub fn Trial.exclusion(self, supplier: Str) -> Text { "{@path}/bids/{supplier}/exclusion" }
@@ -206,48 +237,4 @@ pub fn Trial.winners(self) -> Text { winners_in(@award()) }
 
 pub fn Trial.debrief(self, supplier: Str) -> Reply {
   log_in(supplier).get("{@path}/bids/{supplier}/debrief")
-}
-
-// Everyone in a tender that has two bids, and eve and eli on its panel.
-pub data Cast {
-  admin: TestClient,
-  acme: TestClient,
-  bolt: TestClient,
-  eve: TestClient,
-  eli: TestClient,
-}
-
-pub fn Cast.new() -> Cast {
-  Cast {
-    admin: log_in("admin"),
-    acme: approved_supplier("acme"),
-    bolt: approved_supplier("bolt"),
-    eve: approved_evaluator("eve"),
-    eli: approved_evaluator("eli"),
-  }
-}
-
-// Returns the tender's path. It's still open.
-pub fn Cast.start_tender(self) -> Text {
-  tender = publish(@admin)
-  both_halves = `[{"lots": [1, 2], "discount_percent": 20}]`
-  expect @acme.put("{tender}/bid", offer([(1, 900), (2, 900), (3, 1500)], both_halves)).status()
-    == 201
-  expect @bolt.put("{tender}/bid", offer([(1, 850), (3, 1600)])).status() == 201
-  for name in ["eve", "eli"] {
-    expect @admin.put("{tender}/panel/{name}", "").status() == 204
-  }
-
-  tender
-}
-
-// Closes the tender, and has both evaluators give 50 for everything.
-pub fn Cast.score_evenly(self, tender: Str) {
-  wait_for_closing(tender)
-  for evaluator in [@eve, @eli] {
-    _ = declare(evaluator, tender)
-    expect evaluator.put("{tender}/bids/acme/scores", scorecard([1, 2, 3], [50, 50])).status()
-      == 204
-    expect evaluator.put("{tender}/bids/bolt/scores", scorecard([1, 3], [50, 50])).status() == 204
-  }
 }

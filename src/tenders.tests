@@ -39,15 +39,14 @@ fn expect_published_method(shown: scenarios.Reply, stage: Str) {
 
 test "a tender shows the method that it was published with, word for word, at every stage" {
   with_server(() => {
-    cast = scenes.Cast()
-    expect_published_method(cast.admin.post("/tenders", school_meals), "bidding")
-    tender = cast.start_tender()
+    trial = scenes.Trial.meals()
+    expect_published_method(trial.olga.post("/tenders", school_meals), "bidding")
     start([])
-    expect_published_method(anonymous().get(tender), "bidding")
-    cast.score_evenly(tender)
-    expect_published_method(anonymous().get(tender), "evaluating")
-    expect cast.admin.post("{tender}/award", "").status() == 201
-    expect_published_method(anonymous().get(tender), "awarded")
+    expect_published_method(anonymous().get(trial.path), "bidding")
+    trial.score_evenly()
+    expect_published_method(anonymous().get(trial.path), "evaluating")
+    expect trial.award().status() == 201
+    expect_published_method(anonymous().get(trial.path), "awarded")
   })
 }
 
