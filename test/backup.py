@@ -6,7 +6,8 @@ Usage: PROGRAM=server PORT=8080 backup.py
 import shutil
 import tempfile
 
-from large_tender import call, offer, publish, score_tender, send, serving
+from support.largest import offer, publish, score_tender
+from support.server import call, send, serving
 
 
 def main():

@@ -10,7 +10,8 @@ import sys
 import tempfile
 import time
 
-from large_tender import call, log_in, score_tender, serving
+from support.largest import score_tender
+from support.server import call, log_in, serving
 
 
 def main(bids=10, evaluators=20, seconds_to_bid=10):

@@ -11,7 +11,8 @@ import tempfile
 import time
 from concurrent.futures import ThreadPoolExecutor
 
-from large_tender import LOTS, MAX_CENTS, call, join, log_in, offer, publish, serving
+from support.largest import LOTS, MAX_CENTS, offer, publish, scorecard
+from support.server import call, join, log_in, serving, wait_for_closing
 
 AWARDS = 201
 SMALL_TERMS = {
@@ -48,11 +49,10 @@ def main(sealed_bids=1_000):
             call("PUT", f"/tenders/{call('POST', '/tenders', admin, SMALL_TERMS)['id']}/bid", acme, SMALL_OFFER)
 
         def award(tender):
-            while call("GET", tender)["stage"] == "bidding":
-                time.sleep(0.5)
+            wait_for_closing(tender)
             call("PUT", f"{tender}/panel/eve", admin)
             call("POST", f"{tender}/declaration", eve, {"conflicts": []})
-            call("PUT", f"{tender}/bids/acme/scores", eve, {"lots": [{"lot": lot, "marks": [50] * 20} for lot in LOTS]})
+            call("PUT", f"{tender}/bids/acme/scores", eve, scorecard(50))
             call("POST", f"{tender}/award", admin)
 
         awarded = list(pool.map(bid_in_large, range(AWARDS)))

@@ -10,7 +10,8 @@ import shutil
 import tempfile
 from concurrent.futures import ThreadPoolExecutor
 
-from large_tender import call, score_tender, serving
+from support.largest import score_tender
+from support.server import call, serving
 
 
 def main():

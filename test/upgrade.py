@@ -21,9 +21,9 @@ import json
 import pathlib
 import shutil
 import tempfile
-import time
 
-from large_tender import call, join, log_in, publish, send, serving
+from support.largest import publish
+from support.server import call, join, log_in, send, serving, wait_for_closing
 
 DATA = pathlib.Path(__file__).parent / "data"
 FIRST_METHOD = (DATA / "published_method.txt").read_text().splitlines()
@@ -79,11 +79,6 @@ def expect_unchanged_award(tender, officer):
     replies = (DATA / "before_exclusion_replies.txt").read_text().splitlines()
     paths = ["award", "bids/acme/debrief", "bids/bolt/debrief"]
     assert [call("GET", f"{tender}/{path}", officer) for path in paths] == list(map(json.loads, replies))
-
-
-def wait_for_closing(tender):
-    while call("GET", tender)["stage"] == "bidding":
-        time.sleep(0.2)
 
 
 def from_before_exclusion():
