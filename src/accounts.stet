@@ -8,7 +8,7 @@ import server/members
 import server/saved_state { Draft }
 import server/verbs { Verbs }
 import ./state { administrator_rank, database, officer_rank, Role, State }
-import ./tenders { Wanted }
+import ./paging { PageQuery }
 
 pub fn add_routes(edit router: http.Router<Text>) {
   router.write("POST /logout", log_out)
@@ -81,16 +81,16 @@ pub fn add_administrator() {
 data Officer { name: Text, approved: Bool, administrator: Bool }
 pub data Officers is Json { officers: List<Officer>, next: Text? }
 
-fn list_officers(_: Staff<Text>, wanted: Wanted) -> Officers {
+fn list_officers(_: Staff<Text>, query: PageQuery) -> Officers {
   // The members are read second, so that they include everyone in the state.
   state = database.state()
-  officers_reply(state, database.members(), wanted)
+  officers_reply(state, database.members(), query)
 }
 
 // Every administrator, past or present, was added with the role of an officer.
-pub fn officers_reply(state: State, ranks: members.Members, wanted: Wanted) -> Officers {
+pub fn officers_reply(state: State, ranks: members.Members, query: PageQuery) -> Officers {
   newest_first = state.people.all_by(it => it.officers).reversed()
-  page = newest_first.page(wanted.from, wanted.limit, (id, person) => {
+  page = newest_first.page(query.from, query.limit, (id, person) => {
     rank = (ranks.get(id) else panic("every person is a member")).role
     Officer {
       name: person.name,

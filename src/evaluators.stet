@@ -6,7 +6,7 @@ import server/saved_state { Tx }
 import server/verbs { Verbs }
 import ./access
 import ./state { administrator_rank, database, State }
-import ./tenders { Wanted }
+import ./paging { PageQuery }
 
 pub fn add_routes(edit router: http.Router<Text>) {
   claim before http.Router.adds(_, route, _) { route.entry is :staff }
@@ -43,13 +43,13 @@ pub fn set_approval(edit state: State, tx: Tx, name: Str, is_approved: Bool) -> 
 data Listing { name: Text, approved: Bool }
 pub data Listings is Json { evaluators: List<Listing>, next: Text? }
 
-fn list(_: Staff<Text>, request: Request, wanted: Wanted) -> Listings {
-  database.read(request, state => list_reply(state, wanted))
+fn list(_: Staff<Text>, request: Request, query: PageQuery) -> Listings {
+  database.read(request, state => list_reply(state, query))
 }
 
-pub fn list_reply(state: State, wanted: Wanted) -> Listings {
+pub fn list_reply(state: State, query: PageQuery) -> Listings {
   newest_first = state.people.all_by(it => it.evaluators).reversed()
-  page = newest_first.page(wanted.from, wanted.limit, (_, person) => {
+  page = newest_first.page(query.from, query.limit, (_, person) => {
     Listing { name: person.name, approved: person.may_be_seated }
   })
 

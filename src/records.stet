@@ -14,7 +14,7 @@ import ./debriefs { LotResult }
 import ./merit { LotSet }
 import ./offers { LotNumber }
 import ./state { database, Stage, State, Tender, TenderIndexes }
-import ./tenders { Wanted }
+import ./paging { PageQuery }
 
 pub fn add_routes(edit router: http.Router<Text>) { router.read("GET /suppliers/:name", show) }
 
@@ -37,11 +37,11 @@ pub data Record is Json {
   next: Text?,
 }
 
-fn show(caller: SignedIn<Text>, request: Request, name: Str, wanted: Later<Wanted>) -> Record {
-  database.read(request, state => record_reply(state, access.viewer_for(caller), name, wanted))
+fn show(caller: SignedIn<Text>, request: Request, name: Str, query: Later<PageQuery>) -> Record {
+  database.read(request, state => record_reply(state, access.viewer_for(caller), name, query))
 }
 
-pub fn record_reply(state: State, viewer: Viewer, name: Str, query: Later<Wanted>) -> Record {
+pub fn record_reply(state: State, viewer: Viewer, name: Str, query: Later<PageQuery>) -> Record {
   claim if succeeds {
     state.id_of(:supplier, name) is some(supplier) and (viewer.id == supplier or viewer.is_officer)
   }
@@ -52,11 +52,11 @@ pub fn record_reply(state: State, viewer: Viewer, name: Str, query: Later<Wanted
   }
 
   access.require_own_or_officer(state, viewer, name)
-  wanted = query.read()
+  page_query = query.read()
   supplier = state.id_of(:supplier, name) else fail error.not_found("no supplier has that name")
   person = error.found(state.people.get(supplier))
   tender_ids = access.tenders_bid_in(state, viewer, supplier)
-  page = newest_first(state.tenders, tender_ids, wanted)
+  page = newest_first(state.tenders, tender_ids, page_query)
   bids = page.items.map(id => {
     // Only evaluators have conflicts, and each bidder gets a debrief with the award.
     bid_entry(state, viewer, id, supplier) catch _ { panic("a listed bid is open to its viewer") }
@@ -75,10 +75,10 @@ pub fn record_reply(state: State, viewer: Viewer, name: Str, query: Later<Wanted
 fn newest_first(
   tenders: store.Table<Text, Tender, store.InMemory, TenderIndexes>,
   ids: [Text],
-  wanted: Wanted,
+  query: PageQuery,
 ) -> store.Page<Text> {
   listed = Set.of(ids)
-  tenders.all().reversed().page<Text>(wanted.from, wanted.limit, (id, _) => {
+  tenders.all().reversed().page<Text>(query.from, query.limit, (id, _) => {
     if listed.has(id) { id } else { none }
   })
 }

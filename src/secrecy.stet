@@ -22,6 +22,7 @@ import ./state { Bid, Scorecard, State }
 import ./suppliers
 import ./tenders
 import ./terms { Terms }
+import ./paging { PageQuery }
 
 // A supplier's bid in a tender, or none for no bid, as it might have been.
 pub data OtherBid { tender_id: Text, supplier: Text, bid: Private<Bid>? }
@@ -40,11 +41,11 @@ fn OtherBid.put_in(self, edit state: State) {
 
 // Every GET route that reads the stored data, with its inputs. Add a case for each new one.
 pub type Read =
-  | officer_list(members.Members, tenders.Wanted)
-  | evaluator_list(tenders.Wanted)
-  | supplier_list(tenders.Wanted)
-  | record(supplier: Text, wanted: http.Later<tenders.Wanted>)
-  | tender_list(tenders.Wanted)
+  | officer_list(members.Members, PageQuery)
+  | evaluator_list(PageQuery)
+  | supplier_list(PageQuery)
+  | record(supplier: Text, query: http.Later<PageQuery>)
+  | tender_list(PageQuery)
   | tender(id: Text)
   | own_bid(id: Text)
   | bidders(id: Text)
@@ -60,12 +61,12 @@ type Outcome<T> = replied(T) | refused(error.Error)
 
 fn Read.reply(self, state: State, viewer: Viewer) -> Response {
   match self {
-    :officer_list(ranks, wanted) => http.json_of(200, accounts.officers_reply(state, ranks, wanted))
-    :evaluator_list(wanted) => http.json_of(200, evaluators.list_reply(state, wanted))
-    :supplier_list(wanted) => http.json_of(200, suppliers.list_reply(state, wanted))
-    :record(supplier, wanted) =>
-      http.json_of(200, records.record_reply(state, viewer, supplier, wanted))
-    :tender_list(wanted) => http.json_of(200, tenders.list_reply(state, wanted))
+    :officer_list(ranks, query) => http.json_of(200, accounts.officers_reply(state, ranks, query))
+    :evaluator_list(query) => http.json_of(200, evaluators.list_reply(state, query))
+    :supplier_list(query) => http.json_of(200, suppliers.list_reply(state, query))
+    :record(supplier, query) =>
+      http.json_of(200, records.record_reply(state, viewer, supplier, query))
+    :tender_list(query) => http.json_of(200, tenders.list_reply(state, query))
     :tender(id) => http.json_of(200, tenders.tender_reply(state, id))
     :own_bid(id) => http.json_of(200, bids.own_reply(state, viewer, id))
     :bidders(id) => http.json_of(200, bids.bidders_reply(state, viewer, id))

@@ -4,7 +4,7 @@ import json { Json }
 import server/http { Request, Response, Staff }
 import server/verbs { Verbs }
 import ./state { database, State }
-import ./tenders { Wanted }
+import ./paging { PageQuery }
 
 pub fn add_routes(edit router: http.Router<Text>) {
   claim before http.Router.adds(_, route, _) { route.entry is :staff }
@@ -39,13 +39,13 @@ pub fn set_approval(edit state: State, name: Str, may_bid: Bool) -> Response {
 data Listing { name: Text, approved: Bool }
 pub data Listings is Json { suppliers: List<Listing>, next: Text? }
 
-fn list(_: Staff<Text>, request: Request, wanted: Wanted) -> Listings {
-  database.read(request, state => list_reply(state, wanted))
+fn list(_: Staff<Text>, request: Request, query: PageQuery) -> Listings {
+  database.read(request, state => list_reply(state, query))
 }
 
-pub fn list_reply(state: State, wanted: Wanted) -> Listings {
+pub fn list_reply(state: State, query: PageQuery) -> Listings {
   newest_first = state.people.all_by(it => it.suppliers).reversed()
-  page = newest_first.page(wanted.from, wanted.limit, (_, person) => {
+  page = newest_first.page(query.from, query.limit, (_, person) => {
     Listing { name: person.name, approved: person.may_bid }
   })
 

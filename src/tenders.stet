@@ -9,6 +9,7 @@ import server/verbs { Verbs }
 import ./policy { Policy }
 import ./state { database, Method, Stage, State, Tender }
 import ./terms { Terms }
+import ./paging { PageQuery }
 
 pub fn add_routes(edit router: http.Router<Text>) {
   router.write("POST /tenders", publish)
@@ -104,18 +105,16 @@ fn show(_: Anyone, request: Request, id: Str) -> TenderView {
 
 pub fn tender_reply(state: State, id: Str) -> TenderView { tender_view(id, state.tender(id)) }
 
-type PageSize = Int where 1 <= it <= 200
-pub data Wanted is http.Query { from: Text = "", limit: PageSize = 50 }
 data Listing { id: Text, title: Text, closes_at: Moment, stage: Stage }
 pub data Listings is Json { tenders: List<Listing>, next: Text? }
 
 // The newest come first.
-fn list(_: Anyone, request: Request, wanted: Wanted) -> Listings {
-  database.read(request, state => list_reply(state, wanted))
+fn list(_: Anyone, request: Request, query: PageQuery) -> Listings {
+  database.read(request, state => list_reply(state, query))
 }
 
-pub fn list_reply(state: State, wanted: Wanted) -> Listings {
-  page = state.tenders.all().reversed().page(wanted.from, wanted.limit, (id, tender) => {
+pub fn list_reply(state: State, query: PageQuery) -> Listings {
+  page = state.tenders.all().reversed().page(query.from, query.limit, (id, tender) => {
     Listing {
       id,
       title: tender.terms.title,
