@@ -23,8 +23,8 @@ pub fn writer_for(tx: Tx) -> Viewer {
   Viewer { id: tx.user_id, is_officer: tx.role >= officer_rank }
 }
 
-pub fn require_administrator(tx: Tx) {
-  if tx.role < administrator_rank { fail error.forbidden("only the administrator may do this") }
+pub fn require_administrator(rank: Int) {
+  if rank < administrator_rank { fail error.forbidden("only the administrator may do this") }
 }
 
 pub fn require_approved_supplier(state: State, viewer: Viewer) {

@@ -1,20 +1,15 @@
 // Signing up and signing in. Accounts can't be deleted, since a tender's records have to last.
-import error
 import json { Json }
 import settings
 import server/account
-import server/http { Anyone, Created, NoLimit, Reply, Request, Response, SignedIn, Staff }
+import server/http { Anyone, Created, NoLimit, Reply, Request, Response, SignedIn }
 import server/members
 import server/saved_state { Draft }
 import server/verbs { Verbs }
-import ./state { administrator_rank, database, officer_rank, Role, State }
-import ./paging { PageQuery }
+import ./state { administrator_rank, database, Role }
 
 pub fn add_routes(edit router: http.Router<Text>) {
   router.write("POST /logout", log_out)
-  router.read("GET /officers", list_officers)
-  router.write("PUT /officers/:name", approve_officer)
-  router.write("DELETE /officers/:name", dismiss_officer)
 
   // These hash a password, so they get a longer time limit.
   router.with(members.slow, group => {
@@ -76,53 +71,4 @@ pub fn add_administrator() {
     role: max(administrator_rank, highest_rank + 1),
     (draft, admin) => draft.state.add_person(admin.id, admin.name, :officer),
   )
-}
-
-data Officer { name: Text, approved: Bool, administrator: Bool }
-pub data Officers is Json { officers: List<Officer>, next: Text? }
-
-fn list_officers(_: Staff<Text>, query: PageQuery) -> Officers {
-  // The members are read second, so that they include everyone in the state.
-  state = database.state()
-  officers_reply(state, database.members(), query)
-}
-
-// Every administrator, past or present, was added with the role of an officer.
-pub fn officers_reply(state: State, ranks: members.Members, query: PageQuery) -> Officers {
-  newest_first = state.people.all_by(it => it.officers).reversed()
-  page = newest_first.page(query.from, query.limit, (id, person) => {
-    rank = (ranks.get(id) else panic("every person is a member")).role
-    Officer {
-      name: person.name,
-      approved: rank >= officer_rank,
-      administrator: rank >= administrator_rank,
-    }
-  })
-
-  Officers { officers: page.items, next: page.next }
-}
-
-fn approve_officer(caller: Staff<Text>, request: Request, name: Str) -> Response {
-  set_rank(caller, request, name, officer_rank)
-}
-
-fn dismiss_officer(caller: Staff<Text>, request: Request, name: Str) -> Response {
-  set_rank(caller, request, name, 0)
-}
-
-fn set_rank(caller: Staff<Text>, request: Request, name: Str, rank: Int) -> Response {
-  if caller.role < administrator_rank { fail error.forbidden("only the administrator may do this") }
-  database.write(request, caller, (state, tx) => {
-    id = state.id_of(:officer, name) else fail error.not_found("no officer has that name")
-
-    // Approving an administrator as an officer would demote them.
-    if rank == officer_rank
-        and tx.members.get(id) is some(member)
-        and member.role >= administrator_rank {
-      fail error.forbidden("they're an administrator", code: "outranked")
-    }
-
-    members.set_role(edit tx, id, rank, members.as_staff(caller), database)
-    http.empty(204)
-  })
 }

@@ -2,7 +2,9 @@ import json
 import random
 import tasks
 import server/scenarios { TestClient, anonymous, as_user, kill, power_loss, start }
-import ./scenes { plain_terms, post_password, publish, try_to_join, with_server }
+import ./scenes {
+  plain_terms, post_password, publish, restart_with_administrator, try_to_join, with_server,
+}
 
 with scenarios
 
@@ -22,18 +24,6 @@ test "an account survives a crash, and a token ends at logout" {
     acme = scenes.log_in("acme")
     expect acme.post("/logout", "").status() == 204
     expect acme.post("/logout", "").status() == 401
-  })
-}
-
-test "only the administrator approves officers, and only those who joined as one" {
-  with_server(() => {
-    (admin, olga) = (scenes.log_in("admin"), scenes.approved_officer("olga"))
-    (otto, _) = (scenes.join("otto", "officer"), scenes.join("acme", "supplier"))
-    expect otto.put("/officers/otto", "").status() == 403
-    expect olga.put("/officers/otto", "").status() == 403
-    expect admin.put("/officers/acme", "").status() == 404
-    expect admin.delete("/officers/admin").status() == 403
-    expect admin.delete("/officers/olga").status() == 204
   })
 }
 
@@ -149,10 +139,6 @@ test "of two changes of password that race, just one is made" {
   })
 }
 
-fn restart_with_administrator(name: Str) {
-  start(["ADMIN_NAME={name}", "ADMIN_PASSWORD={name} has a password"])
-}
-
 test "a new administrator dismisses an earlier one, and the old settings bring nothing back" {
   with_server(() => {
     (admin, olga) = (scenes.log_in("admin"), scenes.approved_officer("olga"))
@@ -252,55 +238,5 @@ test "an administrator only loses office to a later one, and never gets it back"
       for at, client in clients { expect_powers(client, powers[at]) }
       expect_listed(clients[clients.size - 1], powers)
     }
-  })
-}
-
-test "a new administrator finds the officers that an earlier one approved" {
-  with_server(() => {
-    (spare, olga) = (scenes.approved_officer("spare"), scenes.join("olga", "officer"))
-    (eve, _) = (scenes.approved_evaluator("eve"), scenes.join("ed", "evaluator"))
-    restart_with_administrator("chief")
-    chief = scenes.log_in("chief")
-    expect chief.delete("/officers/admin").status() == 204
-
-    first = spare.get("/officers?limit=2")
-    expect first.status() == 200
-    expect first.json_at("officers")
-      == `[{"name":"chief","approved":true,"administrator":true},{"name":"olga","approved":false,"administrator":false}]`
-    rest = "/officers?limit=2&from={first.text_at("next")}"
-    expect spare.get(rest).body
-      == `{"officers":[{"name":"spare","approved":true,"administrator":false},{"name":"admin","approved":false,"administrator":false}]}`
-    expect spare.get("/evaluators").body
-      == `{"evaluators":[{"name":"ed","approved":false},{"name":"eve","approved":true}]}`
-
-    for list in ["/officers", "/evaluators"] {
-      for client in [olga, eve, scenes.log_in("admin")] { expect client.get(list).status() == 403 }
-      expect anonymous().get(list).status() == 401
-    }
-
-    expect chief.delete("/officers/spare").status() == 204
-    expect chief.get(rest).json_at("officers.0")
-      == `{"name":"spare","approved":false,"administrator":false}`
-  })
-}
-
-// Each request has its own idempotency key.
-fn approve_and_link(admin: TestClient) -> List<scenarios.Reply> {
-  paths = ["/officers/otto", "/evaluators/ed", "/suppliers/acme/same-as/acme2"]
-  List.filled_by(3, at => admin.with_header("idempotency-key", "k{at}").put(paths[at], ""))
-}
-
-test "an administrator who is now an ordinary officer can't repeat an approval or a link" {
-  with_server(() => {
-    (_, _) = (scenes.join("otto", "officer"), scenes.join("ed", "evaluator"))
-    for name in ["acme", "acme2"] { _ = scenes.approved_supplier(name) }
-    for reply in approve_and_link(scenes.log_in("admin")) { expect reply.status() == 204 }
-
-    restart_with_administrator("chief")
-    chief = scenes.log_in("chief")
-    expect chief.delete("/officers/admin").status() == 204
-    expect chief.put("/officers/admin", "").status() == 204
-    expect approve_and_link(scenes.log_in("admin")).map(reply => scenes.refusal(reply))
-      == ["403 forbidden", "409 role_lowered", "409 role_lowered"]
   })
 }

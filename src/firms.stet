@@ -24,7 +24,7 @@ pub fn save_link(edit state: State, edit tx: Tx, name: Str, other: Str) -> Respo
       and joins_only(old state, state, first, second)
   }
 
-  access.require_administrator(tx)
+  access.require_administrator(tx.role)
   (first, second) = (supplier_named(state, name), supplier_named(state, other))
   if first == second {
     fail error.bad_request("an account can't be linked to itself")

@@ -12,9 +12,9 @@ import server/saved_state
 import server/slots
 import ./access
 import ./accounts
+import ./approvals
 import ./awards
 import ./bids
-import ./evaluators
 import ./exclusions
 import ./firms
 import ./panels
@@ -24,7 +24,6 @@ import ./scores
 import ./search
 import ./secrecy
 import ./state { database, officer_rank }
-import ./suppliers
 import ./tenders
 
 // These are the only ways to look inside a private row, whichever route tries.
@@ -43,9 +42,8 @@ claim before search.best_award(_, _) inside slots.run_when_free { true }
 
 fn add_routes(edit router: http.Router<Text>) {
   accounts.add_routes(edit router)
-  suppliers.add_routes(edit router)
+  approvals.add_routes(edit router)
   firms.add_routes(edit router)
-  evaluators.add_routes(edit router)
   records.add_routes(edit router)
   tenders.add_routes(edit router)
   bids.add_routes(edit router)

@@ -12,6 +12,10 @@ pub fn with_settings(settings: List<Text>, scene: fn()) {
 
 pub fn with_server(scene: fn()) { with_settings(["MIN_BIDDING_SECONDS=0"], scene) }
 
+pub fn restart_with_administrator(name: Str) {
+  scenarios.start(["ADMIN_NAME={name}", "ADMIN_PASSWORD={name} has a password"])
+}
+
 fn credentials(name: Str) -> json.Writer {
   json.object().put("name", name).put("password", "{name} has a password")
 }

@@ -7,11 +7,10 @@ import server/private_rows { Private }
 import server/saved_state { Tx }
 import server/store
 import ./access { Viewer }
-import ./accounts
+import ./approvals { Approval }
 import ./awards
 import ./bids
 import ./contest { Contest }
-import ./evaluators
 import ./exclusions
 import ./firms
 import ./offers { Offer }
@@ -19,7 +18,6 @@ import ./panels
 import ./records
 import ./scores
 import ./state { Bid, Scorecard, State }
-import ./suppliers
 import ./tenders
 import ./terms { Terms }
 import ./paging { PageQuery }
@@ -61,9 +59,9 @@ type Outcome<T> = replied(T) | refused(error.Error)
 
 fn Read.reply(self, state: State, viewer: Viewer) -> Response {
   match self {
-    :officer_list(ranks, query) => http.json_of(200, accounts.officers_reply(state, ranks, query))
-    :evaluator_list(query) => http.json_of(200, evaluators.list_reply(state, query))
-    :supplier_list(query) => http.json_of(200, suppliers.list_reply(state, query))
+    :officer_list(ranks, query) => http.json_of(200, approvals.officers_reply(state, ranks, query))
+    :evaluator_list(query) => http.json_of(200, approvals.evaluators_reply(state, query))
+    :supplier_list(query) => http.json_of(200, approvals.suppliers_reply(state, query))
     :record(supplier, query) =>
       http.json_of(200, records.record_reply(state, viewer, supplier, query))
     :tender_list(query) => http.json_of(200, tenders.list_reply(state, query))
@@ -113,11 +111,10 @@ pub fn sealed_bid_changes_no_read(
   proof_only(identical(before, after))
 }
 
-// Every route that changes an approval, a firm or a tender's records, apart from lodging a bid
-// and making the award.
+// Every route that changes a supplier's or an evaluator's approval, a firm or a tender's records,
+// apart from lodging a bid and making the award.
 pub type Write =
-  | set_approval(supplier: Text, may_bid: Bool)
-  | vet(evaluator: Text, is_approved: Bool)
+  | set_approval(name: Text, approval: Approval, is_given: Bool)
   | link(supplier: Text, other: Text)
   | publish(Terms, minimum: Duration)
   | withdraw(id: Text)
@@ -130,8 +127,8 @@ pub type Write =
 
 fn Write.reply(self, edit state: State, edit tx: Tx) -> Response {
   match self {
-    :set_approval(supplier, may_bid) => suppliers.set_approval(edit state, supplier, may_bid)
-    :vet(evaluator, is_approved) => evaluators.set_approval(edit state, tx, evaluator, is_approved)
+    :set_approval(name, approval, is_given) =>
+      approvals.set_approval(edit state, tx, name, approval, is_given)
     :link(supplier, other) => firms.save_link(edit state, edit tx, supplier, other)
     :publish(terms, minimum) => tenders.save_tender(edit state, edit tx, terms, minimum)
     :withdraw(id) => bids.remove_bid(edit state, tx, id)
@@ -177,8 +174,7 @@ pub fn sealed_bid_changes_no_write(
   after = dry_run(state, tx, (draft, draft_tx) => asked.reply(edit draft, edit draft_tx))
 
   // There are too many routes to prove at once, so each one needs a step of its own.
-  prove if asked is :set_approval(_, _) { identical(before, after) }
-  prove if asked is :vet(_, _) { identical(before, after) }
+  prove if asked is :set_approval(_, _, _) { identical(before, after) }
   prove if asked is :link(_, _) { identical(before, after) }
   prove if asked is :publish(_, _) { identical(before, after) }
   prove if asked is :withdraw(_) { identical(before, after) }

@@ -1,8 +1,8 @@
 #!/usr/bin/env python3
 """Runs the built server on data that was written by earlier releases.
 
-In data/before_approval.zip, admin has published a tender that closes in 2999. The supplier acme has
-bid in it, and bolt hasn't. eve is an evaluator, and deputy is a second administrator.
+In data/before_supplier_approval.zip, admin has published a tender that closes in 2999. The supplier
+acme has bid in it, and bolt hasn't. eve is an evaluator, and deputy is a second administrator.
 
 data/before_exclusion.zip has an awarded tender, whose notice and debriefs that release gave as in
 data/before_exclusion_replies.txt. A second tender was still open when it stopped, and is now due to
@@ -11,9 +11,9 @@ close. There acme has bid 1 and bolt 80,000, and eve is the panel.
 data/before_record.zip has "Meals", which olga has awarded. acme quoted lots 3, 1 and 2, and won the
 last two at a discount. bolt quoted lots 1 and 3, and won lot 3.
 
-In data/before_vetting.zip, eve is the panel of two tenders that have closed. In the earlier one, she
-has declared a conflict with bolt. In the later one, acme has bid 80,000. eli has no seat, and olga is
-an approved officer.
+In data/before_evaluator_approval.zip, eve is the panel of two tenders that have closed. In the
+earlier one, she has declared a conflict with bolt. In the later one, acme has bid 80,000. eli has no
+seat, and olga is an approved officer.
 
 Usage: PROGRAM=server PORT=8080 upgrade.py
 """
@@ -42,9 +42,9 @@ def record(name, token):
     return reply["bids"]
 
 
-def from_before_approval():
+def from_before_supplier_approval():
     with tempfile.TemporaryDirectory(dir=".") as data:
-        shutil.unpack_archive(DATA / "before_approval.zip", data)
+        shutil.unpack_archive(DATA / "before_supplier_approval.zip", data)
         with serving(data):
             admin, acme, bolt = map(log_in, ["admin", "acme", "bolt"])
             tender = "/tenders/" + call("GET", "/tenders")["tenders"][0]["id"]
@@ -137,12 +137,12 @@ def from_before_record():
                 assert record(name, olga) == record(name, log_in(name)) == [entry]
 
 
-def from_before_vetting():
+def from_before_evaluator_approval():
     def evaluators():
         return [(each["name"], each["approved"]) for each in call("GET", "/evaluators", olga)["evaluators"]]
 
     with tempfile.TemporaryDirectory(dir=".") as data:
-        shutil.unpack_archive(DATA / "before_vetting.zip", data)
+        shutil.unpack_archive(DATA / "before_evaluator_approval.zip", data)
         with serving(data):
             admin, olga, eve = map(log_in, ["admin", "olga", "eve"])
             first, earlier = ("/tenders/" + each["id"] for each in call("GET", "/tenders")["tenders"])
@@ -167,7 +167,7 @@ def from_before_vetting():
             assert call("POST", f"{earlier}/declaration", eve, {"conflicts": []})["conflicts"] == ["bolt"]
 
 
-from_before_approval()
+from_before_supplier_approval()
 from_before_exclusion()
 from_before_record()
-from_before_vetting()
+from_before_evaluator_approval()
