@@ -78,46 +78,53 @@ pub fn bidders(state: State, viewer: Viewer, tender_id: Str) -> List<Text> {
 
 // The ids of the tenders in which the viewer may know that this supplier has a bid. For an officer
 // those are the closed ones, and a sealed bid isn't even looked for.
-pub fn tenders_bid_in(state: State, viewer: Viewer, supplier: Str) -> List<Text> {
+pub fn tenders_bid_in(state: State, viewer: Viewer, supplier_id: Str) -> List<Text> {
   claim every id: Text {
     result.has(id)
-      == (state.bids.row((id, supplier)) is not none
+      == (state.bids.row((id, supplier_id)) is not none
         and state.tenders.row(id) is not none
-        and (viewer.id == supplier or (viewer.is_officer and has_closed(state, id))))
+        and (viewer.id == supplier_id or (viewer.is_officer and has_closed(state, id))))
   }
 
   claim result.strictly_sorted((a, b) => a < b)
 
   state.tenders.all().keys().filter(id => {
     is_closed = state.tenders.read(id, tender => tender.stage is not :bidding) == some(true)
-    (viewer.id == supplier or (viewer.is_officer and is_closed)) and state.bids.has((id, supplier))
+    (viewer.id == supplier_id or (viewer.is_officer and is_closed))
+      and state.bids.has((id, supplier_id))
   })
 }
 
 // A whole bid, with its prices, is for officers.
-pub fn opened_bid(state: State, viewer: Viewer, tender_id: Str, supplier: Str) -> Bid {
+pub fn opened_bid(state: State, viewer: Viewer, tender_id: Str, supplier_id: Str) -> Bid {
   claim if succeeds { viewer.is_officer and has_closed(state, tender_id) }
-  claim if succeeds { not contest_rules.is_conflicted(state, viewer.id, supplier) }
   claim if succeeds {
-    contest_rules.stored_bid(state, tender_id, supplier) == some(result)
+    not contest_rules.is_conflicted(state, viewer.id, supplier_id)
+  }
+
+  claim if succeeds {
+    contest_rules.stored_bid(state, tender_id, supplier_id) == some(result)
   }
 
   require_closed(state, tender_id)
   if not viewer.is_officer { fail error.forbidden() }
-  require_no_conflict(state, viewer, supplier)
-  stored = error.found(state.bids.get((tender_id, supplier)))
-  error.found(stored.read(private_rows.read_as(supplier)))
+  require_no_conflict(state, viewer, supplier_id)
+  stored = error.found(state.bids.get((tender_id, supplier_id)))
+  error.found(stored.read(private_rows.read_as(supplier_id)))
 }
 
 pub data Proposal { lot: Int, proposal: Text }
 
 // The part of a bid that's scored. It has no prices, so that they can't sway the marks.
-pub fn proposals(state: State, viewer: Viewer, tender_id: Str, supplier: Str) -> List<Proposal> {
+pub fn proposals(state: State, viewer: Viewer, tender_id: Str, supplier_id: Str) -> List<Proposal> {
   claim if succeeds { has_closed(state, tender_id) }
   claim if succeeds { state.panels.row((tender_id, viewer.id)) == some(:declared) }
-  claim if succeeds { not contest_rules.is_conflicted(state, viewer.id, supplier) }
   claim if succeeds {
-    contest_rules.stored_bid(state, tender_id, supplier) is some(bid)
+    not contest_rules.is_conflicted(state, viewer.id, supplier_id)
+  }
+
+  claim if succeeds {
+    contest_rules.stored_bid(state, tender_id, supplier_id) is some(bid)
       and result.size == bid.offer.quotes.size
       and every at, quote in bid.offer.quotes {
         result[at].lot == quote.lot and result[at].proposal == quote.proposal
@@ -128,19 +135,19 @@ pub fn proposals(state: State, viewer: Viewer, tender_id: Str, supplier: Str) ->
     fail error.forbidden("declare your conflicts first", code: "undeclared")
   }
 
-  require_no_conflict(state, viewer, supplier)
-  stored = error.found(state.bids.get((tender_id, supplier)))
-  bid = error.found(stored.read(private_rows.read_as(supplier)))
+  require_no_conflict(state, viewer, supplier_id)
+  stored = error.found(state.bids.get((tender_id, supplier_id)))
+  bid = error.found(stored.read(private_rows.read_as(supplier_id)))
   bid.offer.quotes.map(quote => Proposal { lot: quote.lot, proposal: quote.proposal })
 }
 
-pub fn own_scorecard(state: State, viewer: Viewer, tender_id: Str, supplier: Str) -> Scorecard {
+pub fn own_scorecard(state: State, viewer: Viewer, tender_id: Str, supplier_id: Str) -> Scorecard {
   claim if succeeds {
-    contest_rules.stored_card(state, tender_id, viewer.id, supplier) == some(result)
+    contest_rules.stored_card(state, tender_id, viewer.id, supplier_id) == some(result)
   }
 
-  _ = proposals(state, viewer, tender_id, supplier)
-  stored = error.found(state.scores.get((tender_id, viewer.id, supplier)))
+  _ = proposals(state, viewer, tender_id, supplier_id)
+  stored = error.found(state.scores.get((tender_id, viewer.id, supplier_id)))
   error.found(stored.read(private_rows.read_as(viewer.id)))
 }
 
@@ -150,15 +157,17 @@ pub fn counted_scorecards(
   state: State,
   viewer: Viewer,
   tender_id: Str,
-  supplier: Str,
+  supplier_id: Str,
 ) -> List<(Text, Scorecard)> {
   claim if succeeds { viewer.is_officer }
   claim if succeeds {
-    every counted in result { not contest_rules.is_conflicted(state, counted.0, supplier) }
+    every counted in result {
+      not contest_rules.is_conflicted(state, counted.0, supplier_id)
+    }
   }
 
   claim if succeeds {
-    contest_rules.are_counted(state, tender_id, supplier, result)
+    contest_rules.are_counted(state, tender_id, supplier_id, result)
   }
 
   if not viewer.is_officer { fail error.forbidden() }
@@ -170,61 +179,62 @@ pub fn counted_scorecards(
     }
 
     invariant every i in 0..at {
-      state.has_conflict(panel[i].0, supplier) or any counted in cards { counted.0 == panel[i].0 }
+      state.has_conflict(panel[i].0, supplier_id)
+        or any counted in cards { counted.0 == panel[i].0 }
     }
 
-    if state.has_conflict(evaluator, supplier) { continue }
-    stored = error.found(state.scores.get((tender_id, evaluator, supplier)))
+    if state.has_conflict(evaluator, supplier_id) { continue }
+    stored = error.found(state.scores.get((tender_id, evaluator, supplier_id)))
     cards.push((evaluator, error.found(stored.read(private_rows.read_as(evaluator)))))
   }
 
   cards
 }
 
-// The refusal is the same whether or not anyone has that name.
-pub fn require_own_or_officer(state: State, viewer: Viewer, supplier_name: Str) {
-  if not viewer.is_officer and state.id_of(:supplier, supplier_name) != some(viewer.id) {
-    fail error.forbidden()
-  }
+// A name that's no supplier's has no id, and gets the same refusal as another supplier's name.
+pub fn require_own_or_officer(viewer: Viewer, supplier_id: Str?) {
+  if supplier_id != viewer.id and not viewer.is_officer { fail error.forbidden() }
 }
 
 // A supplier may always ask about its own bid, and an officer about anyone's after closing.
-pub fn require_own_or_opened(state: State, viewer: Viewer, tender_id: Str, supplier_name: Str) {
-  if state.id_of(:supplier, supplier_name) == some(viewer.id) { return }
-  if not viewer.is_officer { fail error.forbidden() }
+pub fn require_own_or_opened(state: State, viewer: Viewer, tender_id: Str, supplier_id: Str?) {
+  require_own_or_officer(viewer, supplier_id)
+  if supplier_id != viewer.id { require_closed(state, tender_id) }
+}
+
+pub fn exclusion_reason(state: State, viewer: Viewer, tender_id: Str, supplier_id: Str) -> Text {
+  claim if succeeds { viewer.id == supplier_id or viewer.is_officer }
+  claim if succeeds {
+    contest_rules.stored_reason(state, tender_id, supplier_id) == some(result)
+  }
+
+  require_own_or_officer(viewer, supplier_id)
+  stored = error.found(state.exclusions.get((tender_id, supplier_id)))
+  error.found(stored.reason.read(private_rows.read_as(supplier_id)))
+}
+
+pub fn debrief(state: State, viewer: Viewer, tender_id: Str, supplier_id: Str) -> Debrief {
+  claim if succeeds {
+    has_closed(state, tender_id) and (viewer.id == supplier_id or viewer.is_officer)
+  }
+
+  claim if succeeds {
+    not contest_rules.is_conflicted(state, viewer.id, supplier_id)
+  }
+
+  claim if succeeds {
+    contest_rules.stored_debrief(state, tender_id, supplier_id) == some(result)
+  }
+
   require_closed(state, tender_id)
+  require_own_or_officer(viewer, supplier_id)
+  require_no_conflict(state, viewer, supplier_id)
+  stored = error.found(state.debriefs.get((tender_id, supplier_id)))
+  error.found(stored.read(private_rows.read_as(supplier_id)))
 }
 
-pub fn exclusion_reason(state: State, viewer: Viewer, tender_id: Str, supplier: Str) -> Text {
-  claim if succeeds { viewer.id == supplier or viewer.is_officer }
-  claim if succeeds {
-    contest_rules.stored_reason(state, tender_id, supplier) == some(result)
-  }
-
-  if viewer.id != supplier and not viewer.is_officer { fail error.forbidden() }
-  stored = error.found(state.exclusions.get((tender_id, supplier)))
-  error.found(stored.reason.read(private_rows.read_as(supplier)))
-}
-
-pub fn debrief(state: State, viewer: Viewer, tender_id: Str, supplier: Str) -> Debrief {
-  claim if succeeds {
-    has_closed(state, tender_id) and (viewer.id == supplier or viewer.is_officer)
-  }
-
-  claim if succeeds { not contest_rules.is_conflicted(state, viewer.id, supplier) }
-  claim if succeeds {
-    contest_rules.stored_debrief(state, tender_id, supplier) == some(result)
-  }
-
-  require_closed(state, tender_id)
-  if viewer.id != supplier and not viewer.is_officer { fail error.forbidden() }
-  require_no_conflict(state, viewer, supplier)
-  stored = error.found(state.debriefs.get((tender_id, supplier)))
-  error.found(stored.read(private_rows.read_as(supplier)))
-}
-
-fn require_no_conflict(state: State, viewer: Viewer, supplier: Str) {
-  if state.has_conflict(viewer.id, supplier) {
+fn require_no_conflict(state: State, viewer: Viewer, supplier_id: Str) {
+  if state.has_conflict(viewer.id, supplier_id) {
     fail error.forbidden("you have a conflict with this supplier", code: "conflict")
   }
 }

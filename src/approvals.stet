@@ -8,6 +8,7 @@ import server/saved_state { Tx }
 import server/store
 import server/verbs { Verbs }
 import ./access
+import ./lookups
 import ./paging { PageQuery }
 import ./state { administrator_rank, database, officer_rank, Person, Role, State }
 
@@ -83,7 +84,7 @@ pub fn set_approval(
 
   // Officers pick the panels, so someone else has to approve who may sit on them.
   if approval is :to_be_seated { access.require_administrator(tx.role) }
-  id = person_named(state, approval.role, name)
+  id = lookups.person(state, approval.role, name)
   _ = state.people.update(id, person => match approval {
     :to_bid => person.may_bid = is_given
     :to_be_seated => person.may_be_seated = is_given
@@ -104,7 +105,7 @@ fn set_rank(caller: Staff<Text>, request: Request, name: Str, rank: Int) -> Resp
   // This comes before the write, so a former administrator who repeats an idempotency key gets 403.
   access.require_administrator(caller.role)
   database.write(request, caller, (state, tx) => {
-    id = person_named(state, :officer, name)
+    id = lookups.person(state, :officer, name)
 
     // Approving an administrator as an officer would demote them.
     if rank == officer_rank
@@ -116,10 +117,6 @@ fn set_rank(caller: Staff<Text>, request: Request, name: Str, rank: Int) -> Resp
     members.set_role(edit tx, id, rank, members.as_staff(caller), database)
     http.empty(204)
   })
-}
-
-fn person_named(state: State, role: Role, name: Str) -> Text {
-  state.id_of(role, name) else fail error.not_found("no {role} has that name")
 }
 
 // Only an officer's listing has `administrator`.

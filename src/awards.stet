@@ -9,6 +9,7 @@ import ./access { Viewer }
 import ./contest { Decision }
 import ./contest_rules
 import ./debriefs { DebriefView }
+import ./lookups
 import ./state { Award, database, State }
 
 const time_limit = 10m
@@ -118,8 +119,8 @@ fn show_debrief(caller: SignedIn<Text>, request: Request, id: Str, supplier: Str
   database.read(request, state => debrief_reply(state, access.viewer_for(caller), id, supplier))
 }
 
-pub fn debrief_reply(state: State, viewer: Viewer, id: Str, supplier: Str) -> DebriefView {
-  supplier_id = error.found(state.id_of(:supplier, supplier))
+pub fn debrief_reply(state: State, viewer: Viewer, id: Str, supplier_name: Str) -> DebriefView {
+  supplier_id = lookups.supplier(state, supplier_name)
   debrief = access.debrief(state, viewer, id, supplier_id)
   has_exclusion = state.exclusions.has((id, supplier_id))
   reason = if has_exclusion {

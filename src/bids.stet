@@ -7,6 +7,7 @@ import server/saved_state { Tx }
 import server/verbs { Verbs }
 import ./access { Viewer }
 import ./contest_rules
+import ./lookups
 import ./offers { Offer }
 import ./state { Bid, database, State, Tender }
 
@@ -57,14 +58,14 @@ pub fn save_bid(edit state: State, edit tx: Tx, id: Str, offer: Offer) -> Respon
 }
 
 // An approved supplier may lodge a sound bid until closing. A full tender only takes revisions.
-spec fn may_lodge(state: State, supplier: Str, now: Moment, id: Str, offer: Offer) -> Bool {
-  state.people.row(supplier)?.role == some(:supplier)
-    and state.people.row(supplier)?.may_bid == some(true)
+spec fn may_lodge(state: State, supplier_id: Str, now: Moment, id: Str, offer: Offer) -> Bool {
+  state.people.row(supplier_id)?.role == some(:supplier)
+    and state.people.row(supplier_id)?.may_bid == some(true)
     and state.tenders.row(id) is some(tender)
     and tender.stage is :bidding
     and now < tender.terms.closes_at
     and offers.is_sound(offer, tender.terms)
-    and (state.bids.row((id, supplier)) is not none or state.bids.count_in(:under(id)) < 500)
+    and (state.bids.row((id, supplier_id)) is not none or state.bids.count_in(:under(id)) < 500)
 }
 
 fn withdraw(caller: SignedIn<Text>, request: Request, id: Str) -> Response {
@@ -82,9 +83,9 @@ pub fn remove_bid(edit state: State, tx: Tx, id: Str) -> Response {
 }
 
 // A bid leaves no trace in any other row, where secrecy.stet wouldn't look for it.
-spec fn only_bid_differs(state: State, was: State, id: Str, supplier: Str) -> Bool {
+spec fn only_bid_differs(state: State, was: State, id: Str, supplier_id: Str) -> Bool {
   identical(state, State { ..was, bids: state.bids })
-    and state.bids.differs_only_at(was.bids, (id, supplier))
+    and state.bids.differs_only_at(was.bids, (id, supplier_id))
 }
 
 fn require_open(tender: Tender, now: Moment) {
@@ -119,8 +120,8 @@ fn show_opened(caller: SignedIn<Text>, request: Request, id: Str, supplier: Str)
   database.read(request, state => opened_reply(state, access.viewer_for(caller), id, supplier))
 }
 
-pub fn opened_reply(state: State, viewer: Viewer, id: Str, supplier: Str) -> BidView {
-  supplier_id = error.found(state.id_of(:supplier, supplier))
+pub fn opened_reply(state: State, viewer: Viewer, id: Str, supplier_name: Str) -> BidView {
+  supplier_id = lookups.supplier(state, supplier_name)
   bid_view(access.opened_bid(state, viewer, id, supplier_id))
 }
 
@@ -130,7 +131,7 @@ fn show_proposals(caller: SignedIn<Text>, request: Request, id: Str, supplier: S
   database.read(request, state => proposals_reply(state, access.viewer_for(caller), id, supplier))
 }
 
-pub fn proposals_reply(state: State, viewer: Viewer, id: Str, supplier: Str) -> Proposals {
-  supplier_id = error.found(state.id_of(:supplier, supplier))
+pub fn proposals_reply(state: State, viewer: Viewer, id: Str, supplier_name: Str) -> Proposals {
+  supplier_id = lookups.supplier(state, supplier_name)
   Proposals { proposals: access.proposals(state, viewer, id, supplier_id) }
 }

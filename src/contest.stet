@@ -46,21 +46,21 @@ fn contender_for(
   officer: Viewer,
   tender_id: Str,
   tender: Terms,
-  supplier: Str,
+  supplier_id: Str,
 ) -> (Text, Contender) {
   claim if succeeds {
-    result.1.supplier == supplier
+    result.1.supplier == supplier_id
       and result.0 == contest_rules.receipt(state, tender_id, result.1)
       and contest_rules.is_scored_bid(state, tender_id, tender, result.1)
   }
 
-  bid = access.opened_bid(state, officer, tender_id, supplier)
-  excluded = excluded_lots(state, tender_id, supplier)
+  bid = access.opened_bid(state, officer, tender_id, supplier_id)
+  excluded = excluded_lots(state, tender_id, supplier_id)
   unscored = Entry(bid.offer, _ => 0).without(excluded)
   blank = List.filled(tender.lots.size, List<Int>())
   contender = Contender {
-    supplier,
-    name: state.name_of(supplier),
+    supplier: supplier_id,
+    name: state.name_of(supplier_id),
     entry: unscored,
     excluded,
     mean_marks: blank,
@@ -69,7 +69,7 @@ fn contender_for(
 
   if unscored.lots == 0 { return (bid.receipt, contender) }
 
-  cards = access.counted_scorecards(state, officer, tender_id, supplier)
+  cards = access.counted_scorecards(state, officer, tender_id, supplier_id)
   scored = scored_entry(tender, bid.offer, cards).without(excluded)
   (
     bid.receipt,
@@ -82,10 +82,10 @@ fn contender_for(
   )
 }
 
-fn excluded_lots(state: State, tender_id: Str, supplier: Str) -> LotSet {
-  claim contest_rules.are_excluded(state, tender_id, supplier, result)
+fn excluded_lots(state: State, tender_id: Str, supplier_id: Str) -> LotSet {
+  claim contest_rules.are_excluded(state, tender_id, supplier_id, result)
 
-  exclusion = state.exclusions.get((tender_id, supplier)) else return 0
+  exclusion = state.exclusions.get((tender_id, supplier_id)) else return 0
   merit.lot_set(exclusion.lots)
 }
 

@@ -8,13 +8,18 @@ import ./merit { Entry, LotSet }
 import ./state { Bid, Scorecard, State }
 import ./terms { Terms }
 
-pub spec fn stored_bid(state: State, tender_id: Str, supplier: Str) -> Bid? {
-  stored = try state.bids.row((tender_id, supplier))
+pub spec fn stored_bid(state: State, tender_id: Str, supplier_id: Str) -> Bid? {
+  stored = try state.bids.row((tender_id, supplier_id))
   stored.read(private_rows.read_as(stored.owner))
 }
 
-pub spec fn stored_card(state: State, tender_id: Str, evaluator: Str, supplier: Str) -> Scorecard? {
-  stored = try state.scores.row((tender_id, evaluator, supplier))
+pub spec fn stored_card(
+  state: State,
+  tender_id: Str,
+  evaluator: Str,
+  supplier_id: Str,
+) -> Scorecard? {
+  stored = try state.scores.row((tender_id, evaluator, supplier_id))
   stored.read(private_rows.read_as(stored.owner))
 }
 
@@ -23,8 +28,8 @@ spec fn firm(state: State, account: Str) -> Str { state.firms.row(account) else 
 pub spec fn are_one_firm(state: State, a: Str, b: Str) -> Bool { firm(state, a) == firm(state, b) }
 
 // It only depends on the supplier's firm, so a conflict with one account is a conflict with all.
-pub spec fn is_conflicted(state: State, evaluator: Str, supplier: Str) -> Bool {
-  state.conflicts.row((evaluator, firm(state, supplier))) is not none
+pub spec fn is_conflicted(state: State, evaluator: Str, supplier_id: Str) -> Bool {
+  state.conflicts.row((evaluator, firm(state, supplier_id))) is not none
 }
 
 pub spec fn keeps_firms(before: State, after: State) -> Bool {
@@ -43,9 +48,9 @@ pub spec fn keeps_conflicts(before: State, after: State) -> Bool {
   }
 }
 
-pub spec fn is_judge(state: State, tender_id: Str, evaluator: Str, supplier: Str) -> Bool {
+pub spec fn is_judge(state: State, tender_id: Str, evaluator: Str, supplier_id: Str) -> Bool {
   state.panels.row((tender_id, evaluator)) is not none
-    and not is_conflicted(state, evaluator, supplier)
+    and not is_conflicted(state, evaluator, supplier_id)
 }
 
 // These are the saved scorecards of everyone on the panel who has no conflict with the supplier,
@@ -53,16 +58,16 @@ pub spec fn is_judge(state: State, tender_id: Str, evaluator: Str, supplier: Str
 pub spec fn are_counted(
   state: State,
   tender_id: Str,
-  supplier: Str,
+  supplier_id: Str,
   cards: [(Text, Scorecard)],
 ) -> Bool {
   cards.all_distinct(counted => counted.0)
     and (every (evaluator, card) in cards {
-      is_judge(state, tender_id, evaluator, supplier)
-        and stored_card(state, tender_id, evaluator, supplier) == some(card)
+      is_judge(state, tender_id, evaluator, supplier_id)
+        and stored_card(state, tender_id, evaluator, supplier_id) == some(card)
     })
     and (every evaluator: Text {
-      if is_judge(state, tender_id, evaluator, supplier) {
+      if is_judge(state, tender_id, evaluator, supplier_id) {
         any counted in cards { counted.0 == evaluator }
       }
     })
@@ -96,18 +101,20 @@ pub spec fn has_mean_quality(tender: Terms, entry: Entry, cards: [(Text, Scoreca
   }
 }
 
-pub spec fn stored_reason(state: State, tender_id: Str, supplier: Str) -> Text? {
-  (try state.exclusions.row((tender_id, supplier))).reason.read(private_rows.read_as(supplier))
+pub spec fn stored_reason(state: State, tender_id: Str, supplier_id: Str) -> Text? {
+  (try state.exclusions.row((tender_id, supplier_id))).reason.read(
+    private_rows.read_as(supplier_id)
+  )
 }
 
-pub spec fn is_excluded(state: State, tender_id: Str, supplier: Str, lot: Int) -> Bool {
-  state.exclusions.row((tender_id, supplier)) is some(exclusion)
+pub spec fn is_excluded(state: State, tender_id: Str, supplier_id: Str, lot: Int) -> Bool {
+  state.exclusions.row((tender_id, supplier_id)) is some(exclusion)
     and any each in exclusion.lots { each == lot }
 }
 
-pub spec fn are_excluded(state: State, tender_id: Str, supplier: Str, lots: LotSet) -> Bool {
+pub spec fn are_excluded(state: State, tender_id: Str, supplier_id: Str, lots: LotSet) -> Bool {
   every index in 0..16 {
-    award_rules.has(lots, index) == is_excluded(state, tender_id, supplier, index + 1)
+    award_rules.has(lots, index) == is_excluded(state, tender_id, supplier_id, index + 1)
   }
 }
 
@@ -239,8 +246,8 @@ pub spec fn falls_short(tender: Terms, entry: Entry, index: Int, target: Int) ->
   }
 }
 
-pub spec fn stored_debrief(state: State, tender_id: Str, supplier: Str) -> Debrief? {
-  (try state.debriefs.row((tender_id, supplier))).read(private_rows.read_as(supplier))
+pub spec fn stored_debrief(state: State, tender_id: Str, supplier_id: Str) -> Debrief? {
+  (try state.debriefs.row((tender_id, supplier_id))).read(private_rows.read_as(supplier_id))
 }
 
 pub spec fn is_debriefed(state: State, tender_id: Str, contender: Contender, won: LotSet) -> Bool {

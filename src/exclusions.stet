@@ -7,6 +7,7 @@ import server/saved_state { Tx }
 import server/verbs { Verbs }
 import ./access { Viewer }
 import ./contest_rules
+import ./lookups
 import ./offers { LotNumber, Offer }
 import ./state { database, Exclusion, State }
 import ./terms { max_lots }
@@ -45,17 +46,17 @@ pub fn save_exclusion(
   edit state: State,
   tx: Tx,
   id: Str,
-  supplier: Str,
+  supplier_name: Str,
   ruling: Ruling,
 ) -> Response {
   claim if succeeds {
-    state.id_of(:supplier, supplier) is some(bidder)
+    state.id_of(:supplier, supplier_name) is some(bidder)
       and only_exclusion_differs(state, old state, id, bidder)
   }
 
   // Just the lots that were asked for are now excluded, whatever was before.
   claim if succeeds {
-    state.id_of(:supplier, supplier) is some(bidder)
+    state.id_of(:supplier, supplier_name) is some(bidder)
       and contest_rules.stored_bid(state, id, bidder) is some(lodged)
       and every lot in 1..=max_lots {
         contest_rules.is_excluded(state, id, bidder, lot) == match ruling.lots {
@@ -65,7 +66,8 @@ pub fn save_exclusion(
       }
   }
 
-  supplier_id = bidder_named(state, id, supplier)
+  access.require_closed(state, id)
+  supplier_id = lookups.bidder(state, id, supplier_name)
   if state.tender(id).method is :first {
     fail error.conflict("this tender's method has no exclusion", code: "not_in_method")
   }
@@ -98,35 +100,28 @@ fn reinstate(caller: Staff<Text>, request: Request, id: Str, supplier: Str) -> R
   database.write(request, caller, (state, _) => remove_exclusion(edit state, id, supplier))
 }
 
-pub fn remove_exclusion(edit state: State, id: Str, supplier: Str) -> Response {
+pub fn remove_exclusion(edit state: State, id: Str, supplier_name: Str) -> Response {
   claim if succeeds {
-    state.id_of(:supplier, supplier) is some(bidder)
+    state.id_of(:supplier, supplier_name) is some(bidder)
       and only_exclusion_differs(state, old state, id, bidder)
   }
 
   claim if succeeds {
-    state.id_of(:supplier, supplier) is some(bidder) and state.exclusions.row((id, bidder)) is none
+    state.id_of(:supplier, supplier_name) is some(bidder)
+      and state.exclusions.row((id, bidder)) is none
   }
 
-  supplier_id = bidder_named(state, id, supplier)
+  access.require_closed(state, id)
+  supplier_id = lookups.bidder(state, id, supplier_name)
   access.require_unawarded(state, id)
   state.exclusions.remove((id, supplier_id))
   http.empty(204)
 }
 
 // No bid or mark changes, and nor does another bid's exclusion.
-spec fn only_exclusion_differs(state: State, was: State, id: Str, supplier: Str) -> Bool {
+spec fn only_exclusion_differs(state: State, was: State, id: Str, supplier_id: Str) -> Bool {
   identical(state, State { ..was, exclusions: state.exclusions })
-    and state.exclusions.differs_only_at(was.exclusions, (id, supplier))
-}
-
-fn bidder_named(state: State, tender_id: Str, name: Str) -> Text {
-  access.require_closed(state, tender_id)
-  if state.id_of(:supplier, name) is some(supplier) and state.bids.has((tender_id, supplier)) {
-    return supplier
-  }
-
-  fail error.not_found("nobody of that name has a bid here")
+    and state.exclusions.differs_only_at(was.exclusions, (id, supplier_id))
 }
 
 pub data ExclusionView is Json {
@@ -140,9 +135,9 @@ fn show(caller: SignedIn<Text>, request: Request, id: Str, supplier: Str) -> Exc
   database.read(request, state => exclusion_reply(state, access.viewer_for(caller), id, supplier))
 }
 
-pub fn exclusion_reply(state: State, viewer: Viewer, id: Str, supplier: Str) -> ExclusionView {
-  access.require_own_or_opened(state, viewer, id, supplier)
-  supplier_id = error.found(state.id_of(:supplier, supplier))
+pub fn exclusion_reply(state: State, viewer: Viewer, id: Str, supplier_name: Str) -> ExclusionView {
+  access.require_own_or_opened(state, viewer, id, state.id_of(:supplier, supplier_name))
+  supplier_id = lookups.supplier(state, supplier_name)
   exclusion = error.found(state.exclusions.get((id, supplier_id)))
   ExclusionView {
     lots: exclusion.lots.sorted(),

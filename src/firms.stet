@@ -5,6 +5,7 @@ import server/saved_state { Tx }
 import server/verbs { Verbs }
 import ./access
 import ./contest_rules { are_one_firm }
+import ./lookups
 import ./state { accounts_of, Conflicts, database, firm_of, Firms, State }
 
 pub fn add_routes(edit router: http.Router<Text>) {
@@ -25,7 +26,8 @@ pub fn save_link(edit state: State, edit tx: Tx, name: Str, other: Str) -> Respo
   }
 
   access.require_administrator(tx.role)
-  (first, second) = (supplier_named(state, name), supplier_named(state, other))
+  first = lookups.person(state, :supplier, name)
+  second = lookups.person(state, :supplier, other)
   if first == second {
     fail error.bad_request("an account can't be linked to itself")
   }
@@ -50,10 +52,6 @@ spec fn joins_only(was: State, state: State, first: Str, second: Str) -> Bool {
           or (are_one_firm(was, a, second) and are_one_firm(was, b, first)))
     }
   }
-}
-
-fn supplier_named(state: State, name: Str) -> Text {
-  state.id_of(:supplier, name) else fail error.not_found("no supplier has that name")
 }
 
 // This and `copy_conflicts` take just their table, so that secrecy.stet needn't follow their loops.

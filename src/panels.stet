@@ -6,6 +6,7 @@ import server/saved_state { Tx }
 import server/verbs { Verbs }
 import ./access
 import ./contest_rules
+import ./lookups
 import ./state { Conflicts, database, firm_of, Firms, State }
 
 const max_panel_size = 20
@@ -20,8 +21,8 @@ fn appoint(caller: Staff<Text>, request: Request, id: Str, evaluator: Str) -> Re
   database.write(request, caller, (state, _) => add_seat(edit state, id, evaluator))
 }
 
-pub fn add_seat(edit state: State, id: Str, evaluator: Str) -> Response {
-  seat = seat_to_change(state, id, evaluator)
+pub fn add_seat(edit state: State, id: Str, evaluator_name: Str) -> Response {
+  seat = seat_to_change(state, id, evaluator_name)
   if not state.panels.has(seat) {
     if state.people.get(seat.1)?.may_be_seated != some(true) {
       fail error.conflict("an administrator has to approve them first", code: "not_approved")
@@ -42,8 +43,8 @@ fn dismiss(caller: Staff<Text>, request: Request, id: Str, evaluator: Str) -> Re
 }
 
 // Their scores go with them, so that every bid is still judged by the same panel.
-pub fn remove_seat(edit state: State, id: Str, evaluator: Str) -> Response {
-  seat = seat_to_change(state, id, evaluator)
+pub fn remove_seat(edit state: State, id: Str, evaluator_name: Str) -> Response {
+  seat = seat_to_change(state, id, evaluator_name)
   if not state.panels.has(seat) { fail error.not_found("they aren't on the panel") }
   state.panels.remove(seat)
   _ = state.scores.remove_range(:under(seat))
@@ -52,8 +53,7 @@ pub fn remove_seat(edit state: State, id: Str, evaluator: Str) -> Response {
 
 fn seat_to_change(state: State, tender_id: Str, name: Str) -> (Text, Text) {
   access.require_unawarded(state, tender_id)
-  evaluator = state.id_of(:evaluator, name) else fail error.not_found("no evaluator has that name")
-  (tender_id, evaluator)
+  (tender_id, lookups.person(state, :evaluator, name))
 }
 
 // The list has no default, so that "no conflicts" has to be said.
@@ -86,22 +86,12 @@ pub fn save_declaration(edit state: State, edit tx: Tx, id: Str, names: [Text]) 
 
   _ = access.seat(state, access.writer_for(tx), id)
   tx.allow_when_full()  // A full store mustn't keep a conflict from being recorded.
-  suppliers = bidders_named(state, id, names)
+  suppliers = lookups.declared_bidders(state, id, names)
   bidders = state.bidders(id)
   add_conflicts(edit state.conflicts, state.firms, tx.user_id, suppliers, tx.now)
   state.panels.put((id, tx.user_id), :declared)
   conflicts = conflicts_among(state.conflicts, state.firms, tx.user_id, bidders)
   http.json_of(200, Declaration { conflicts: state.names_of(conflicts) })
-}
-
-fn bidders_named(state: State, tender_id: Str, names: [Text]) -> List<Text> {
-  names.map(name => {
-    if state.id_of(:supplier, name) is some(supplier) and state.bids.has((tender_id, supplier)) {
-      return supplier
-    }
-
-    fail error.with_field(error.bad_request("names someone who has no bid here"), "conflicts")
-  })
 }
 
 // This and `add_conflicts` take just their tables, so that secrecy.stet needn't follow their loops.

@@ -11,10 +11,11 @@ import ./award_rules
 import ./contest { Contest }
 import ./contest_rules
 import ./debriefs { LotResult }
+import ./lookups
 import ./merit { LotSet }
 import ./offers { LotNumber }
-import ./state { database, Stage, State, Tender, TenderIndexes }
 import ./paging { PageQuery }
+import ./state { database, Stage, State, Tender, TenderIndexes }
 
 pub fn add_routes(edit router: http.Router<Text>) { router.read("GET /suppliers/:name", show) }
 
@@ -43,23 +44,26 @@ fn show(caller: SignedIn<Text>, request: Request, name: Str, query: Later<PageQu
 
 pub fn record_reply(state: State, viewer: Viewer, name: Str, query: Later<PageQuery>) -> Record {
   claim if succeeds {
-    state.id_of(:supplier, name) is some(supplier) and (viewer.id == supplier or viewer.is_officer)
+    state.id_of(:supplier, name) is some(supplier_id)
+      and (viewer.id == supplier_id or viewer.is_officer)
   }
 
   claim if succeeds {
-    state.id_of(:supplier, name) is some(supplier)
-      and every entry in result.bids { agrees_with_debrief(state, supplier, entry) }
+    state.id_of(:supplier, name) is some(supplier_id)
+      and every entry in result.bids { agrees_with_debrief(state, supplier_id, entry) }
   }
 
-  access.require_own_or_officer(state, viewer, name)
+  access.require_own_or_officer(viewer, state.id_of(:supplier, name))
   page_query = query.read()
-  supplier = state.id_of(:supplier, name) else fail error.not_found("no supplier has that name")
-  person = error.found(state.people.get(supplier))
-  tender_ids = access.tenders_bid_in(state, viewer, supplier)
+  supplier_id = lookups.person(state, :supplier, name)
+  person = error.found(state.people.get(supplier_id))
+  tender_ids = access.tenders_bid_in(state, viewer, supplier_id)
   page = newest_first(state.tenders, tender_ids, page_query)
   bids = page.items.map(id => {
     // Only evaluators have conflicts, and each bidder gets a debrief with the award.
-    bid_entry(state, viewer, id, supplier) catch _ { panic("a listed bid is open to its viewer") }
+    bid_entry(state, viewer, id, supplier_id) catch _ {
+      panic("a listed bid is open to its viewer")
+    }
   })
 
   Record {
@@ -83,20 +87,20 @@ fn newest_first(
   })
 }
 
-fn bid_entry(state: State, viewer: Viewer, tender_id: Str, supplier: Str) -> BidEntry {
+fn bid_entry(state: State, viewer: Viewer, tender_id: Str, supplier_id: Str) -> BidEntry {
   claim if succeeds {
-    result.tender == tender_id and agrees_with_debrief(state, supplier, result)
+    result.tender == tender_id and agrees_with_debrief(state, supplier_id, result)
   }
 
   tender = state.tender(tender_id)
-  bid = if viewer.id == supplier {
+  bid = if viewer.id == supplier_id {
     access.own_bid(state, viewer, tender_id)
   } else {
-    access.opened_bid(state, viewer, tender_id, supplier)
+    access.opened_bid(state, viewer, tender_id, supplier_id)
   }
 
   won = if tender.stage is :awarded {
-    access.debrief(state, viewer, tender_id, supplier).lots.filter(lot => lot.outcome is :won)
+    access.debrief(state, viewer, tender_id, supplier_id).lots.filter(lot => lot.outcome is :won)
   } else {
     List<LotResult>()
   }
@@ -107,19 +111,19 @@ fn bid_entry(state: State, viewer: Viewer, tender_id: Str, supplier: Str) -> Bid
     stage: tender.stage,
     lodged_at: bid.lodged_at,
     quoted: bid.offer.quotes.map(quote => quote.lot).sorted(),
-    excluded: state.exclusions.get((tender_id, supplier))?.lots.sorted() else [],
+    excluded: state.exclusions.get((tender_id, supplier_id))?.lots.sorted() else [],
     won: won.map(lot => lot.lot).sorted(),
     won_cents: won.sum(lot => lot.price_cents),
   }
 }
 
 // Nothing is won until the award. Then the lots and their total price are those in the debrief.
-spec fn agrees_with_debrief(state: State, supplier: Str, entry: BidEntry) -> Bool {
+spec fn agrees_with_debrief(state: State, supplier_id: Str, entry: BidEntry) -> Bool {
   if state.tenders.row(entry.tender)?.stage != some(:awarded) {
     return entry.won.is_empty() and entry.won_cents == 0
   }
 
-  contest_rules.stored_debrief(state, entry.tender, supplier) is some(debrief)
+  contest_rules.stored_debrief(state, entry.tender, supplier_id) is some(debrief)
     and (every lot: Int {
       entry.won.has(lot) == any each in debrief.lots { each.lot == lot and each.outcome is :won }
     })

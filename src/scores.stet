@@ -8,6 +8,7 @@ import server/store
 import server/verbs { Verbs }
 import ./access { Viewer }
 import ./contest_rules
+import ./lookups
 import ./state { database, Exclusion, Scorecard, Seat, State }
 
 pub fn add_routes(edit router: http.Router<Text>) {
@@ -31,15 +32,15 @@ pub fn save_scorecard(
   edit state: State,
   tx: Tx,
   id: Str,
-  supplier: Str,
+  supplier_name: Str,
   card: Scorecard,
 ) -> Response {
   claim if succeeds {
-    state.id_of(:supplier, supplier) is some(scored)
+    state.id_of(:supplier, supplier_name) is some(scored)
       and contest_rules.stored_card(state, id, tx.user_id, scored) == some(card)
   }
 
-  supplier_id = error.found(state.id_of(:supplier, supplier))
+  supplier_id = lookups.supplier(state, supplier_name)
   proposals = access.proposals(state, access.writer_for(tx), id, supplier_id)
   if card.lots.map(each => Int(each.lot)).sorted() != proposals.map(each => each.lot).sorted() {
     fail error.bad_request("score each lot of the bid once, and no others", code: "wrong_lots")
@@ -61,8 +62,8 @@ fn show_own(caller: SignedIn<Text>, request: Request, id: Str, supplier: Str) ->
   database.read(request, state => own_reply(state, access.viewer_for(caller), id, supplier))
 }
 
-pub fn own_reply(state: State, viewer: Viewer, id: Str, supplier: Str) -> Scorecard {
-  supplier_id = error.found(state.id_of(:supplier, supplier))
+pub fn own_reply(state: State, viewer: Viewer, id: Str, supplier_name: Str) -> Scorecard {
+  supplier_id = lookups.supplier(state, supplier_name)
   access.own_scorecard(state, viewer, id, supplier_id)
 }
 

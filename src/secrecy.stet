@@ -42,18 +42,18 @@ pub type Read =
   | officer_list(members.Members, PageQuery)
   | evaluator_list(PageQuery)
   | supplier_list(PageQuery)
-  | record(supplier: Text, query: http.Later<PageQuery>)
+  | record(name: Text, query: http.Later<PageQuery>)
   | tender_list(PageQuery)
   | tender(id: Text)
   | own_bid(id: Text)
   | bidders(id: Text)
-  | opened_bid(id: Text, supplier: Text)
-  | proposals(id: Text, supplier: Text)
-  | own_scorecard(id: Text, supplier: Text)
+  | opened_bid(id: Text, name: Text)
+  | proposals(id: Text, name: Text)
+  | own_scorecard(id: Text, name: Text)
   | progress(id: Text)
-  | exclusion(id: Text, supplier: Text)
+  | exclusion(id: Text, name: Text)
   | notice(id: Text)
-  | debrief(id: Text, supplier: Text)
+  | debrief(id: Text, name: Text)
 
 type Outcome<T> = replied(T) | refused(error.Error)
 
@@ -62,20 +62,18 @@ fn Read.reply(self, state: State, viewer: Viewer) -> Response {
     :officer_list(ranks, query) => http.json_of(200, approvals.officers_reply(state, ranks, query))
     :evaluator_list(query) => http.json_of(200, approvals.evaluators_reply(state, query))
     :supplier_list(query) => http.json_of(200, approvals.suppliers_reply(state, query))
-    :record(supplier, query) =>
-      http.json_of(200, records.record_reply(state, viewer, supplier, query))
+    :record(name, query) => http.json_of(200, records.record_reply(state, viewer, name, query))
     :tender_list(query) => http.json_of(200, tenders.list_reply(state, query))
     :tender(id) => http.json_of(200, tenders.tender_reply(state, id))
     :own_bid(id) => http.json_of(200, bids.own_reply(state, viewer, id))
     :bidders(id) => http.json_of(200, bids.bidders_reply(state, viewer, id))
-    :opened_bid(id, supplier) => http.json_of(200, bids.opened_reply(state, viewer, id, supplier))
-    :proposals(id, supplier) => http.json_of(200, bids.proposals_reply(state, viewer, id, supplier))
-    :own_scorecard(id, supplier) => http.json_of(200, scores.own_reply(state, viewer, id, supplier))
+    :opened_bid(id, name) => http.json_of(200, bids.opened_reply(state, viewer, id, name))
+    :proposals(id, name) => http.json_of(200, bids.proposals_reply(state, viewer, id, name))
+    :own_scorecard(id, name) => http.json_of(200, scores.own_reply(state, viewer, id, name))
     :progress(id) => http.json_of(200, scores.progress_reply(state, viewer, id))
-    :exclusion(id, supplier) =>
-      http.json_of(200, exclusions.exclusion_reply(state, viewer, id, supplier))
+    :exclusion(id, name) => http.json_of(200, exclusions.exclusion_reply(state, viewer, id, name))
     :notice(id) => http.json_of(200, awards.notice(state, id))
-    :debrief(id, supplier) => http.json_of(200, awards.debrief_reply(state, viewer, id, supplier))
+    :debrief(id, name) => http.json_of(200, awards.debrief_reply(state, viewer, id, name))
   }
 }
 
@@ -115,30 +113,29 @@ pub fn sealed_bid_changes_no_read(
 // apart from lodging a bid and making the award.
 pub type Write =
   | set_approval(name: Text, approval: Approval, is_given: Bool)
-  | link(supplier: Text, other: Text)
+  | link(name: Text, other: Text)
   | publish(Terms, minimum: Duration)
   | withdraw(id: Text)
-  | appoint(id: Text, evaluator: Text)
-  | dismiss(id: Text, evaluator: Text)
+  | appoint(id: Text, name: Text)
+  | dismiss(id: Text, name: Text)
   | declare(id: Text, conflicts: List<Text>)
-  | score(id: Text, supplier: Text, card: Scorecard)
-  | exclude(id: Text, supplier: Text, ruling: exclusions.Ruling)
-  | reinstate(id: Text, supplier: Text)
+  | score(id: Text, name: Text, card: Scorecard)
+  | exclude(id: Text, name: Text, ruling: exclusions.Ruling)
+  | reinstate(id: Text, name: Text)
 
 fn Write.reply(self, edit state: State, edit tx: Tx) -> Response {
   match self {
     :set_approval(name, approval, is_given) =>
       approvals.set_approval(edit state, tx, name, approval, is_given)
-    :link(supplier, other) => firms.save_link(edit state, edit tx, supplier, other)
+    :link(name, other) => firms.save_link(edit state, edit tx, name, other)
     :publish(terms, minimum) => tenders.save_tender(edit state, edit tx, terms, minimum)
     :withdraw(id) => bids.remove_bid(edit state, tx, id)
-    :appoint(id, evaluator) => panels.add_seat(edit state, id, evaluator)
-    :dismiss(id, evaluator) => panels.remove_seat(edit state, id, evaluator)
+    :appoint(id, name) => panels.add_seat(edit state, id, name)
+    :dismiss(id, name) => panels.remove_seat(edit state, id, name)
     :declare(id, conflicts) => panels.save_declaration(edit state, edit tx, id, conflicts)
-    :score(id, supplier, card) => scores.save_scorecard(edit state, tx, id, supplier, card)
-    :exclude(id, supplier, ruling) =>
-      exclusions.save_exclusion(edit state, tx, id, supplier, ruling)
-    :reinstate(id, supplier) => exclusions.remove_exclusion(edit state, id, supplier)
+    :score(id, name, card) => scores.save_scorecard(edit state, tx, id, name, card)
+    :exclude(id, name, ruling) => exclusions.save_exclusion(edit state, tx, id, name, ruling)
+    :reinstate(id, name) => exclusions.remove_exclusion(edit state, id, name)
   }
 }
 
@@ -250,22 +247,22 @@ proof fn same_bidders(a: State, b: State, id: Str) {
   same_members_sorted(a.bidders(id), b.bidders(id), (x, y) => x < y)
 }
 
-proof fn same_tenders(a: State, b: State, viewer: Viewer, supplier: Str) {
+proof fn same_tenders(a: State, b: State, viewer: Viewer, supplier_id: Str) {
   require identical(a.tenders, b.tenders)
   require every id: Text {
-    if viewer.id == supplier or a.tenders.row(id)?.stage != some(:bidding) {
-      (a.bids.row((id, supplier)) is none) == (b.bids.row((id, supplier)) is none)
+    if viewer.id == supplier_id or a.tenders.row(id)?.stage != some(:bidding) {
+      (a.bids.row((id, supplier_id)) is none) == (b.bids.row((id, supplier_id)) is none)
     }
   }
 
   claim identical(
-    access.tenders_bid_in(a, viewer, supplier),
-    access.tenders_bid_in(b, viewer, supplier),
+    access.tenders_bid_in(a, viewer, supplier_id),
+    access.tenders_bid_in(b, viewer, supplier_id),
   )
 
   same_members_sorted(
-    access.tenders_bid_in(a, viewer, supplier),
-    access.tenders_bid_in(b, viewer, supplier),
+    access.tenders_bid_in(a, viewer, supplier_id),
+    access.tenders_bid_in(b, viewer, supplier_id),
     (x, y) => x < y,
   )
 }

@@ -6,26 +6,26 @@ part of records
 pub proof fn agrees_with_award(
   before: State,
   state: State,
-  supplier: Str,
+  supplier_id: Str,
   entry: BidEntry,
   winners: [Text?],
 ) {
   require contest_rules.is_right_award(before, state, entry.tender, winners)
-  require before.bids.row((entry.tender, supplier)) is not none
+  require before.bids.row((entry.tender, supplier_id)) is not none
   require state.tenders.row(entry.tender)?.stage == some(:awarded)
-  require agrees_with_debrief(state, supplier, entry)
+  require agrees_with_debrief(state, supplier_id, entry)
 
-  claim has_awarded_lots(entry, supplier, winners)
+  claim has_awarded_lots(entry, supplier_id, winners)
 
   prove every judged: Contest {
     every shares: [LotSet] {
       every at, contender in judged.contenders {
-        if contender.supplier == supplier
+        if contender.supplier == supplier_id
             and contest_rules.is_contest(before, entry.tender, judged)
             and contest_rules.is_decided(judged, shares)
             and contest_rules.names_winners(judged, shares, winners)
             and contest_rules.is_debriefed(state, entry.tender, contender, shares[at]) {
-          has_awarded_lots(entry, supplier, winners)
+          has_awarded_lots(entry, supplier_id, winners)
         }
       }
     }
@@ -34,8 +34,8 @@ pub proof fn agrees_with_award(
   }
 }
 
-spec fn has_awarded_lots(entry: BidEntry, supplier: Str, winners: [Text?]) -> Bool {
-  every index, winner in winners { entry.won.has(index + 1) == (winner == some(supplier)) }
+spec fn has_awarded_lots(entry: BidEntry, supplier_id: Str, winners: [Text?]) -> Bool {
+  every index, winner in winners { entry.won.has(index + 1) == (winner == some(supplier_id)) }
 }
 
 proof fn agrees_with_share(

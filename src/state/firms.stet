@@ -31,8 +31,8 @@ pub ConflictIndexes is store.Indexes<(Text, Text), Moment> {
   fn add_keys(edit self, key: (Text, Text), _declared_at: Moment) { @firm.add(key.1) }
 }
 
-pub fn State.has_conflict(self, evaluator: Str, supplier: Str) -> Bool {
-  @conflicts.has((evaluator, firm_of(@firms, supplier)))
+pub fn State.has_conflict(self, evaluator: Str, supplier_id: Str) -> Bool {
+  @conflicts.has((evaluator, firm_of(@firms, supplier_id)))
 }
 
 fn guard_firms(before: State, after: State, edit tx: Tx) {
