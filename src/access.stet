@@ -5,7 +5,9 @@ import server/private_rows
 import server/saved_state { Tx }
 import ./contest_rules
 import ./debriefs { Debrief }
+import ./firm_rules
 import ./state { administrator_rank, Bid, officer_rank, Scorecard, Seat, State }
+import ./stored_rows
 
 // Who is asking. Only the sign-in can supply that.
 pub check Viewer { pub readonly id: Text, pub readonly is_officer: Bool }
@@ -41,7 +43,7 @@ pub fn require_approved_supplier(state: State, viewer: Viewer) {
 pub fn own_bid(state: State, viewer: Viewer, tender_id: Str) -> Bid {
   claim if succeeds {
     state.bids.row((tender_id, viewer.id))?.owner == some(viewer.id)
-      and contest_rules.stored_bid(state, tender_id, viewer.id) == some(result)
+      and stored_rows.bid(state, tender_id, viewer.id) == some(result)
   }
 
   stored = error.found(state.bids.get((tender_id, viewer.id)))
@@ -98,12 +100,10 @@ pub fn tenders_bid_in(state: State, viewer: Viewer, supplier_id: Str) -> List<Te
 // A whole bid, with its prices, is for officers.
 pub fn opened_bid(state: State, viewer: Viewer, tender_id: Str, supplier_id: Str) -> Bid {
   claim if succeeds { viewer.is_officer and has_closed(state, tender_id) }
-  claim if succeeds {
-    not contest_rules.is_conflicted(state, viewer.id, supplier_id)
-  }
+  claim if succeeds { not firm_rules.is_conflicted(state, viewer.id, supplier_id) }
 
   claim if succeeds {
-    contest_rules.stored_bid(state, tender_id, supplier_id) == some(result)
+    stored_rows.bid(state, tender_id, supplier_id) == some(result)
   }
 
   require_closed(state, tender_id)
@@ -119,12 +119,10 @@ pub data Proposal { lot: Int, proposal: Text }
 pub fn proposals(state: State, viewer: Viewer, tender_id: Str, supplier_id: Str) -> List<Proposal> {
   claim if succeeds { has_closed(state, tender_id) }
   claim if succeeds { state.panels.row((tender_id, viewer.id)) == some(:declared) }
-  claim if succeeds {
-    not contest_rules.is_conflicted(state, viewer.id, supplier_id)
-  }
+  claim if succeeds { not firm_rules.is_conflicted(state, viewer.id, supplier_id) }
 
   claim if succeeds {
-    contest_rules.stored_bid(state, tender_id, supplier_id) is some(bid)
+    stored_rows.bid(state, tender_id, supplier_id) is some(bid)
       and result.size == bid.offer.quotes.size
       and every at, quote in bid.offer.quotes {
         result[at].lot == quote.lot and result[at].proposal == quote.proposal
@@ -143,7 +141,7 @@ pub fn proposals(state: State, viewer: Viewer, tender_id: Str, supplier_id: Str)
 
 pub fn own_scorecard(state: State, viewer: Viewer, tender_id: Str, supplier_id: Str) -> Scorecard {
   claim if succeeds {
-    contest_rules.stored_card(state, tender_id, viewer.id, supplier_id) == some(result)
+    stored_rows.card(state, tender_id, viewer.id, supplier_id) == some(result)
   }
 
   _ = proposals(state, viewer, tender_id, supplier_id)
@@ -161,9 +159,7 @@ pub fn counted_scorecards(
 ) -> List<(Text, Scorecard)> {
   claim if succeeds { viewer.is_officer }
   claim if succeeds {
-    every counted in result {
-      not contest_rules.is_conflicted(state, counted.0, supplier_id)
-    }
+    every counted in result { not firm_rules.is_conflicted(state, counted.0, supplier_id) }
   }
 
   claim if succeeds {
@@ -205,7 +201,7 @@ pub fn require_own_or_opened(state: State, viewer: Viewer, tender_id: Str, suppl
 pub fn exclusion_reason(state: State, viewer: Viewer, tender_id: Str, supplier_id: Str) -> Text {
   claim if succeeds { viewer.id == supplier_id or viewer.is_officer }
   claim if succeeds {
-    contest_rules.stored_reason(state, tender_id, supplier_id) == some(result)
+    stored_rows.reason(state, tender_id, supplier_id) == some(result)
   }
 
   require_own_or_officer(viewer, supplier_id)
@@ -218,12 +214,10 @@ pub fn debrief(state: State, viewer: Viewer, tender_id: Str, supplier_id: Str) -
     has_closed(state, tender_id) and (viewer.id == supplier_id or viewer.is_officer)
   }
 
-  claim if succeeds {
-    not contest_rules.is_conflicted(state, viewer.id, supplier_id)
-  }
+  claim if succeeds { not firm_rules.is_conflicted(state, viewer.id, supplier_id) }
 
   claim if succeeds {
-    contest_rules.stored_debrief(state, tender_id, supplier_id) == some(result)
+    stored_rows.debrief(state, tender_id, supplier_id) == some(result)
   }
 
   require_closed(state, tender_id)

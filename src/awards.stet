@@ -8,6 +8,7 @@ import server/verbs { Verbs }
 import ./access { Viewer }
 import ./contest { Decision }
 import ./contest_rules
+import ./debrief_rules
 import ./debriefs { DebriefView }
 import ./lookups
 import ./state { Award, database, State }
@@ -65,12 +66,12 @@ fn search_and_save(caller: Staff<Text>, request: Request, id: Str) -> Response {
 
 fn save_debriefs(edit state: State, tender_id: Str, decision: Decision) {
   claim every at, contender in decision.judged.contenders {
-    contest_rules.is_debriefed(state, tender_id, contender, decision.shares[at])
+    debrief_rules.is_debriefed(state, tender_id, contender, decision.shares[at])
   }
 
   for at, contender in decision.judged.contenders {
     invariant every done in 0..at {
-      contest_rules.is_debriefed(
+      debrief_rules.is_debriefed(
         state,
         tender_id,
         decision.judged.contenders[done],

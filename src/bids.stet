@@ -6,10 +6,10 @@ import server/private_rows { Private }
 import server/saved_state { Tx }
 import server/verbs { Verbs }
 import ./access { Viewer }
-import ./contest_rules
 import ./lookups
 import ./offers { Offer }
 import ./state { Bid, database, State, Tender }
+import ./stored_rows
 
 // This keeps the search for the award to about a minute.
 const max_bids_per_tender = 500
@@ -34,7 +34,7 @@ pub fn save_bid(edit state: State, edit tx: Tx, id: Str, offer: Offer) -> Respon
   claim succeeds == may_lodge(old state, old tx.user_id, old tx.now, id, offer)
   claim only_bid_differs(state, old state, id, old tx.user_id)
   claim if succeeds {
-    contest_rules.stored_bid(state, id, old tx.user_id)?.offer == some(offer)
+    stored_rows.bid(state, id, old tx.user_id)?.offer == some(offer)
   }
 
   tender = state.tender(id)

@@ -1,56 +1,17 @@
-// Who has a conflict, and which stored bids and marks an award has to be made from, as the claims
-// state it. None of this is built, so it may look inside private rows.
-import server/private_rows
+// Which stored bids, exclusions and marks an award has to be made from, as the claims state it.
+// None of this is built.
 import ./award_rules
 import ./contest { Contender, Contest }
-import ./debriefs { Debrief }
+import ./debrief_rules
+import ./firm_rules
 import ./merit { Entry, LotSet }
-import ./state { Bid, Scorecard, State }
+import ./state { Scorecard, State }
+import ./stored_rows
 import ./terms { Terms }
-
-pub spec fn stored_bid(state: State, tender_id: Str, supplier_id: Str) -> Bid? {
-  stored = try state.bids.row((tender_id, supplier_id))
-  stored.read(private_rows.read_as(stored.owner))
-}
-
-pub spec fn stored_card(
-  state: State,
-  tender_id: Str,
-  evaluator: Str,
-  supplier_id: Str,
-) -> Scorecard? {
-  stored = try state.scores.row((tender_id, evaluator, supplier_id))
-  stored.read(private_rows.read_as(stored.owner))
-}
-
-spec fn firm(state: State, account: Str) -> Str { state.firms.row(account) else account }
-
-pub spec fn are_one_firm(state: State, a: Str, b: Str) -> Bool { firm(state, a) == firm(state, b) }
-
-// It only depends on the supplier's firm, so a conflict with one account is a conflict with all.
-pub spec fn is_conflicted(state: State, evaluator: Str, supplier_id: Str) -> Bool {
-  state.conflicts.row((evaluator, firm(state, supplier_id))) is not none
-}
-
-pub spec fn keeps_firms(before: State, after: State) -> Bool {
-  every a: Text {
-    every b: Text {
-      if are_one_firm(before, a, b) { are_one_firm(after, a, b) }
-    }
-  }
-}
-
-pub spec fn keeps_conflicts(before: State, after: State) -> Bool {
-  every evaluator: Text {
-    every supplier: Text {
-      if is_conflicted(before, evaluator, supplier) { is_conflicted(after, evaluator, supplier) }
-    }
-  }
-}
 
 pub spec fn is_judge(state: State, tender_id: Str, evaluator: Str, supplier_id: Str) -> Bool {
   state.panels.row((tender_id, evaluator)) is not none
-    and not is_conflicted(state, evaluator, supplier_id)
+    and not firm_rules.is_conflicted(state, evaluator, supplier_id)
 }
 
 // These are the saved scorecards of everyone on the panel who has no conflict with the supplier,
@@ -64,7 +25,7 @@ pub spec fn are_counted(
   cards.all_distinct(counted => counted.0)
     and (every (evaluator, card) in cards {
       is_judge(state, tender_id, evaluator, supplier_id)
-        and stored_card(state, tender_id, evaluator, supplier_id) == some(card)
+        and stored_rows.card(state, tender_id, evaluator, supplier_id) == some(card)
     })
     and (every evaluator: Text {
       if is_judge(state, tender_id, evaluator, supplier_id) {
@@ -101,20 +62,10 @@ pub spec fn has_mean_quality(tender: Terms, entry: Entry, cards: [(Text, Scoreca
   }
 }
 
-pub spec fn stored_reason(state: State, tender_id: Str, supplier_id: Str) -> Text? {
-  (try state.exclusions.row((tender_id, supplier_id))).reason.read(
-    private_rows.read_as(supplier_id)
-  )
-}
-
-pub spec fn is_excluded(state: State, tender_id: Str, supplier_id: Str, lot: Int) -> Bool {
-  state.exclusions.row((tender_id, supplier_id)) is some(exclusion)
-    and any each in exclusion.lots { each == lot }
-}
-
 pub spec fn are_excluded(state: State, tender_id: Str, supplier_id: Str, lots: LotSet) -> Bool {
   every index in 0..16 {
-    award_rules.has(lots, index) == is_excluded(state, tender_id, supplier_id, index + 1)
+    award_rules.has(lots, index)
+      == stored_rows.is_excluded(state, tender_id, supplier_id, index + 1)
   }
 }
 
@@ -153,7 +104,7 @@ pub spec fn is_scored_bid(
   contender: Contender,
 ) -> Bool {
   opaque
-  stored_bid(state, tender_id, contender.supplier) is some(bid)
+  stored_rows.bid(state, tender_id, contender.supplier) is some(bid)
     and award_rules.states_offer(contender.entry, bid.offer)
     and are_excluded(state, tender_id, contender.supplier, contender.excluded)
     and (is_wholly_excluded(contender) or any cards: [(Text, Scorecard)] {
@@ -164,7 +115,7 @@ pub spec fn is_scored_bid(
 }
 
 pub spec fn receipt(state: State, tender_id: Str, contender: Contender) -> Text {
-  stored_bid(state, tender_id, contender.supplier)?.receipt else ""
+  stored_rows.bid(state, tender_id, contender.supplier)?.receipt else ""
 }
 
 // The contest has the published terms, and every bid that was lodged, once each and in order of
@@ -204,57 +155,6 @@ pub spec fn names_winners(judged: Contest, shares: [LotSet], winners: [Text?]) -
     }
 }
 
-// The debrief has each lot of the bid, and says that just those in `won` were won. Each price is
-// the quote, less the discount that those lots earn.
-pub spec fn states_prices(debrief: Debrief, entry: Entry, won: LotSet) -> Bool {
-  opaque
-  (every index in 0..16 {
-    if award_rules.has(entry.quoted, index) {
-      any each in debrief.lots { each.lot == index + 1 }
-    }
-  })
-    and every each in debrief.lots {
-      index = each.lot - 1
-      is_won = award_rules.has(won, index)
-      award_rules.has(entry.quoted, index)
-        and (each.outcome is :won) == is_won
-        and each.price_cents
-          == if is_won { award_rules.paid(entry, won, index) } else { entry.lines[index].price }
-    }
-}
-
-// The lot's winner earned more on it than this bidder could have, with any of its discounts.
-pub spec fn is_outscored(judged: Contest, shares: [LotSet], bidder: Int, index: Int) -> Bool {
-  any at, winner in judged.contenders {
-    shares.get(at) is some(share)
-      and award_rules.has(share, index)
-      and judged.contenders.get(bidder) is some(own)
-      and falls_short(
-        judged.terms,
-        own.entry,
-        index,
-        award_rules.value(judged.terms, winner.entry, share, index),
-      )
-  }
-}
-
-pub spec fn falls_short(tender: Terms, entry: Entry, index: Int, target: Int) -> Bool {
-  every won: LotSet {
-    if award_rules.has(won, index) and award_rules.is_subset(won, entry.lots) {
-      award_rules.value(tender, entry, won, index) < target
-    }
-  }
-}
-
-pub spec fn stored_debrief(state: State, tender_id: Str, supplier_id: Str) -> Debrief? {
-  (try state.debriefs.row((tender_id, supplier_id))).read(private_rows.read_as(supplier_id))
-}
-
-pub spec fn is_debriefed(state: State, tender_id: Str, contender: Contender, won: LotSet) -> Bool {
-  stored_debrief(state, tender_id, contender.supplier) is some(debrief)
-    and states_prices(debrief, contender.entry, won)
-}
-
 // The winners are the best combination of the bids and the marks that were stored before the
 // change, and after it each bidder has a debrief that agrees with them.
 pub spec fn is_right_award(before: State, after: State, tender_id: Str, winners: [Text?]) -> Bool {
@@ -264,7 +164,7 @@ pub spec fn is_right_award(before: State, after: State, tender_id: Str, winners:
       is_decided(judged, shares)
         and names_winners(judged, shares, winners)
         and every at, contender in judged.contenders {
-          is_debriefed(after, tender_id, contender, shares[at])
+          debrief_rules.is_debriefed(after, tender_id, contender, shares[at])
         }
     }
   }

@@ -4,7 +4,7 @@ import format { Flat }
 import json { Json }
 import server/store
 import ./contest { Contest }
-import ./contest_rules
+import ./debrief_rules
 import ./merit { Entry, LotIndex, LotSet, Merit }
 import ./offers { TwoPlaces }
 import ./terms { Terms, Tiebreak }
@@ -69,10 +69,10 @@ pub fn Debrief.view(self, tender: Terms, exclusion_reason: Text?) -> DebriefView
 data Standing { entry: read Entry, won: LotSet }
 
 pub fn debrief(judged: Contest, shares: [LotSet], bidder: Int) -> Debrief {
-  claim contest_rules.states_prices(result, judged.contenders[bidder].entry, shares[bidder])
+  claim debrief_rules.states_prices(result, judged.contenders[bidder].entry, shares[bidder])
   claim every each in result.lots {
     if each.outcome is :outscored {
-      contest_rules.is_outscored(judged, shares, bidder, each.lot - 1)
+      debrief_rules.is_outscored(judged, shares, bidder, each.lot - 1)
     }
   }
 
@@ -137,7 +137,7 @@ fn Standing.points(self, tender: Terms, index: LotIndex) -> TwoPlaces {
 fn Standing.shortfall(self, tender: Terms, index: LotIndex, winner: Standing) -> Outcome? {
   claim result != some(:won)
   claim if result == some(:outscored) {
-    contest_rules.falls_short(tender, @entry, index, winner.value(tender, index))
+    debrief_rules.falls_short(tender, @entry, index, winner.value(tender, index))
       and winner.points(tender, index) > @points(tender, index)
   }
 

@@ -6,10 +6,10 @@ import server/private_rows { Private }
 import server/saved_state { Tx }
 import server/verbs { Verbs }
 import ./access { Viewer }
-import ./contest_rules
 import ./lookups
 import ./offers { LotNumber, Offer }
 import ./state { database, Exclusion, State }
+import ./stored_rows
 import ./terms { max_lots }
 
 pub fn add_routes(edit router: http.Router<Text>) {
@@ -57,9 +57,9 @@ pub fn save_exclusion(
   // Just the lots that were asked for are now excluded, whatever was before.
   claim if succeeds {
     state.id_of(:supplier, supplier_name) is some(bidder)
-      and contest_rules.stored_bid(state, id, bidder) is some(lodged)
+      and stored_rows.bid(state, id, bidder) is some(lodged)
       and every lot in 1..=max_lots {
-        contest_rules.is_excluded(state, id, bidder, lot) == match ruling.lots {
+        stored_rows.is_excluded(state, id, bidder, lot) == match ruling.lots {
           some(listed) => listed.has(lot)
           none => lodged.offer.quotes.any(quote => quote.lot == lot)
         }

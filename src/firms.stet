@@ -4,7 +4,7 @@ import server/http { Request, Response, Staff }
 import server/saved_state { Tx }
 import server/verbs { Verbs }
 import ./access
-import ./contest_rules { are_one_firm }
+import ./firm_rules { are_one_firm }
 import ./lookups
 import ./state { accounts_of, Conflicts, database, firm_of, Firms, State }
 
@@ -57,8 +57,8 @@ spec fn joins_only(was: State, state: State, first: Str, second: Str) -> Bool {
 // This and `copy_conflicts` take just their table, so that secrecy.stet needn't follow their loops.
 fn move_accounts(edit firms: Firms, absorbed: Str, firm: Str) {
   claim every account: Text {
-    was = (old firms).row(account) else account
-    (firms.row(account) else account) == if was == absorbed { firm } else { was }
+    was = firm_rules.firm(old firms, account)
+    firm_rules.firm(firms, account) == if was == absorbed { firm } else { was }
   }
 
   accounts = accounts_of(firms, absorbed)

@@ -5,7 +5,7 @@ import server/http { Request, Response, SignedIn, Staff }
 import server/saved_state { Tx }
 import server/verbs { Verbs }
 import ./access
-import ./contest_rules
+import ./firm_rules
 import ./lookups
 import ./state { Conflicts, database, firm_of, Firms, State }
 
@@ -80,7 +80,7 @@ pub fn save_declaration(edit state: State, edit tx: Tx, id: Str, names: [Text]) 
   claim if succeeds {
     every name in names {
       state.id_of(:supplier, name) is some(supplier)
-        and contest_rules.is_conflicted(state, old tx.user_id, supplier)
+        and firm_rules.is_conflicted(state, old tx.user_id, supplier)
     }
   }
 
@@ -112,7 +112,7 @@ fn add_conflicts(
   now: Moment,
 ) {
   claim every supplier in suppliers {
-    conflicts.row((evaluator, firms.row(supplier) else supplier)) is not none
+    conflicts.row((evaluator, firm_rules.firm(firms, supplier))) is not none
   }
 
   for supplier in suppliers {

@@ -16,6 +16,7 @@ import ./merit { LotSet }
 import ./offers { LotNumber }
 import ./paging { PageQuery }
 import ./state { database, Stage, State, Tender, TenderIndexes }
+import ./stored_rows
 
 pub fn add_routes(edit router: http.Router<Text>) { router.read("GET /suppliers/:name", show) }
 
@@ -123,7 +124,7 @@ spec fn agrees_with_debrief(state: State, supplier_id: Str, entry: BidEntry) -> 
     return entry.won.is_empty() and entry.won_cents == 0
   }
 
-  contest_rules.stored_debrief(state, entry.tender, supplier_id) is some(debrief)
+  stored_rows.debrief(state, entry.tender, supplier_id) is some(debrief)
     and (every lot: Int {
       entry.won.has(lot) == any each in debrief.lots { each.lot == lot and each.outcome is :won }
     })

@@ -7,9 +7,9 @@ import server/saved_state { Tx }
 import server/store
 import server/verbs { Verbs }
 import ./access { Viewer }
-import ./contest_rules
 import ./lookups
 import ./state { database, Exclusion, Scorecard, Seat, State }
+import ./stored_rows
 
 pub fn add_routes(edit router: http.Router<Text>) {
   // allow(mass-assignment): a scorecard has only the marks, which are all the evaluator's to set
@@ -37,7 +37,7 @@ pub fn save_scorecard(
 ) -> Response {
   claim if succeeds {
     state.id_of(:supplier, supplier_name) is some(scored)
-      and contest_rules.stored_card(state, id, tx.user_id, scored) == some(card)
+      and stored_rows.card(state, id, tx.user_id, scored) == some(card)
   }
 
   supplier_id = lookups.supplier(state, supplier_name)

@@ -14,13 +14,13 @@ import ./contest { Contest }
 import ./exclusions
 import ./firms
 import ./offers { Offer }
+import ./paging { PageQuery }
 import ./panels
 import ./records
 import ./scores
 import ./state { Bid, Scorecard, State }
 import ./tenders
 import ./terms { Terms }
-import ./paging { PageQuery }
 
 // A supplier's bid in a tender, or none for no bid, as it might have been.
 pub data OtherBid { tender_id: Text, supplier: Text, bid: Private<Bid>? }

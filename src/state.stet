@@ -11,6 +11,7 @@ import server/saved_state { Tx }
 import server/store
 import ./contest_rules
 import ./debriefs { Debrief }
+import ./firm_rules
 import ./offers { LotNumber, Offer }
 import ./policy { Policy }
 import ./terms { Mark, Terms }
@@ -69,8 +70,8 @@ pub State is saved_state.Stored {
     // Checking these would take another search, or a look at every account, so they're only proved.
     if not tx.skips_proof {
       proved require contest_rules.has_right_awards(before, after)
-      proved require contest_rules.keeps_firms(before, after)
-      proved require contest_rules.keeps_conflicts(before, after)
+      proved require firm_rules.keeps_firms(before, after)
+      proved require firm_rules.keeps_conflicts(before, after)
     }
   }
 }

@@ -6,10 +6,10 @@ import server/http { Anyone, Created, Reply, Request, Response, Staff }
 import server/jobs
 import server/saved_state { Tx }
 import server/verbs { Verbs }
+import ./paging { PageQuery }
 import ./policy { Policy }
 import ./state { database, Method, Stage, State, Tender }
 import ./terms { Terms }
-import ./paging { PageQuery }
 
 pub fn add_routes(edit router: http.Router<Text>) {
   router.write("POST /tenders", publish)

@@ -1,6 +1,8 @@
 // Why a record agrees with the award: it agrees with the debrief, which was saved with the award.
 part of records
 
+import ../debrief_rules
+
 // `State.rules` requires `is_right_award` of the change that saves an award and its debriefs, and
 // lets neither change afterward.
 pub proof fn agrees_with_award(
@@ -24,7 +26,7 @@ pub proof fn agrees_with_award(
             and contest_rules.is_contest(before, entry.tender, judged)
             and contest_rules.is_decided(judged, shares)
             and contest_rules.names_winners(judged, shares, winners)
-            and contest_rules.is_debriefed(state, entry.tender, contender, shares[at]) {
+            and debrief_rules.is_debriefed(state, entry.tender, contender, shares[at]) {
           has_awarded_lots(entry, supplier_id, winners)
         }
       }
@@ -50,7 +52,7 @@ proof fn agrees_with_share(
   require contest_rules.is_contest(before, entry.tender, judged)
   require contest_rules.is_decided(judged, shares)
   require contest_rules.names_winners(judged, shares, winners), 0 <= at < shares.size
-  require contest_rules.is_debriefed(state, entry.tender, judged.contenders[at], shares[at])
+  require debrief_rules.is_debriefed(state, entry.tender, judged.contenders[at], shares[at])
   require state.tenders.row(entry.tender)?.stage == some(:awarded)
   require agrees_with_debrief(state, judged.contenders[at].supplier, entry)
 

@@ -14,7 +14,7 @@ pub fn firm_of(firms: Firms, account: Str) -> Text { firms.get(account) else Tex
 
 pub fn accounts_of(firms: Firms, firm: Str) -> List<Text> {
   claim every account: Text {
-    result.has(account) == ((firms.row(account) else account) == firm)
+    result.has(account) == (firm_rules.firm(firms, account) == firm)
   }
 
   var accounts = firms.all_with_key(it => it.firm, firm).keys()
