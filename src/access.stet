@@ -129,22 +129,20 @@ pub fn proposals(state: State, viewer: Viewer, tender_id: Str, supplier_id: Str)
       }
   }
 
-  if seat(state, viewer, tender_id) is not :declared {
-    fail error.forbidden("declare your conflicts first", code: "undeclared")
-  }
-
-  require_no_conflict(state, viewer, supplier_id)
+  require_may_score(state, viewer, tender_id, supplier_id)
   stored = error.found(state.bids.get((tender_id, supplier_id)))
   bid = error.found(stored.read(private_rows.read_as(supplier_id)))
   bid.offer.quotes.map(quote => Proposal { lot: quote.lot, proposal: quote.proposal })
 }
 
 pub fn own_scorecard(state: State, viewer: Viewer, tender_id: Str, supplier_id: Str) -> Scorecard {
+  claim if succeeds { state.panels.row((tender_id, viewer.id)) == some(:declared) }
+  claim if succeeds { not firm_rules.is_conflicted(state, viewer.id, supplier_id) }
   claim if succeeds {
     stored_rows.card(state, tender_id, viewer.id, supplier_id) == some(result)
   }
 
-  _ = proposals(state, viewer, tender_id, supplier_id)
+  require_may_score(state, viewer, tender_id, supplier_id)
   stored = error.found(state.scores.get((tender_id, viewer.id, supplier_id)))
   error.found(stored.read(private_rows.read_as(viewer.id)))
 }
@@ -225,6 +223,15 @@ pub fn debrief(state: State, viewer: Viewer, tender_id: Str, supplier_id: Str) -
   require_no_conflict(state, viewer, supplier_id)
   stored = error.found(state.debriefs.get((tender_id, supplier_id)))
   error.found(stored.read(private_rows.read_as(supplier_id)))
+}
+
+// This guards both a bid's proposals and the viewer's own marks for it.
+fn require_may_score(state: State, viewer: Viewer, tender_id: Str, supplier_id: Str) {
+  if seat(state, viewer, tender_id) is not :declared {
+    fail error.forbidden("declare your conflicts first", code: "undeclared")
+  }
+
+  require_no_conflict(state, viewer, supplier_id)
 }
 
 fn require_no_conflict(state: State, viewer: Viewer, supplier_id: Str) {

@@ -128,7 +128,7 @@ pub spec fn beats(tender: Terms, entries: [Entry], a: [LotSet], b: [LotSet]) -> 
 
 // The entry bid for all of these lots, they're on offer, and they're within the cap.
 pub spec fn may_take(tender: Terms, entry: Entry, on_offer: LotSet, won: LotSet) -> Bool {
-  is_subset(won, entry.lots)
+  is_subset(won, entry.standing_lots)
     and is_subset(won, on_offer)
     and won.count_ones() <= tender.max_lots_per_supplier
 }

@@ -11,7 +11,8 @@ import ./offers { Offer }
 import ./state { Bid, database, State, Tender }
 import ./stored_rows
 
-// This keeps the search for the award to about a minute.
+// The search for the award takes longer with each bid. With this many, each for all of 16 lots, it
+// has taken 65 to 195 seconds.
 const max_bids_per_tender = 500
 
 pub fn add_routes(edit router: http.Router<Text>) {

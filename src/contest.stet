@@ -9,6 +9,7 @@ import ./offers { Offer }
 import ./scores
 import ./search
 import ./state { Scorecard, State }
+import ./stored_rows
 import ./terms { max_lots, Terms }
 
 // `mean_marks` is by lot and then by criterion, in hundredths of a mark. `failures` is by lot, and
@@ -67,7 +68,11 @@ fn contender_for(
     failures: blank,
   }
 
-  if unscored.lots == 0 { return (bid.receipt, contender) }
+  // This has to agree with `Exclusion.is_whole_bid`, which tells the panel that the bid needs no
+  // marks. `save_exclusion` claims the same of that.
+  needs_no_marks = unscored.standing_lots == 0
+  prove needs_no_marks == stored_rows.is_every_quote_excluded(state, tender_id, supplier_id)
+  if needs_no_marks { return (bid.receipt, contender) }
 
   cards = access.counted_scorecards(state, officer, tender_id, supplier_id)
   scored = scored_entry(tender, bid.offer, cards).without(excluded)
@@ -75,9 +80,9 @@ fn contender_for(
     bid.receipt,
     Contender {
       ..contender,
-      entry: scored.without(below_minimum(tender, cards, scored.lots)),
-      mean_marks: by_lot(tender, scored.lots, lot => mean_marks(tender, cards, lot)),
-      failures: by_lot(tender, scored.lots, lot => failures(tender, cards, lot)),
+      entry: scored.without(below_minimum(tender, cards, scored.standing_lots)),
+      mean_marks: by_lot(tender, scored.standing_lots, lot => mean_marks(tender, cards, lot)),
+      failures: by_lot(tender, scored.standing_lots, lot => failures(tender, cards, lot)),
     },
   )
 }

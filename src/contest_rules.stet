@@ -83,7 +83,7 @@ pub spec fn has_standing_quotes(
   cards: [(Text, Scorecard)],
 ) -> Bool {
   every index in 0..16 {
-    award_rules.has(contender.entry.lots, index)
+    award_rules.has(contender.entry.standing_lots, index)
       == (award_rules.has(contender.entry.quoted, index)
         and not award_rules.has(contender.excluded, index)
         and meets_minimums(tender, cards, index + 1))
@@ -92,7 +92,8 @@ pub spec fn has_standing_quotes(
 
 // Such a bid needs no marks.
 pub spec fn is_wholly_excluded(contender: Contender) -> Bool {
-  award_rules.is_subset(contender.entry.quoted, contender.excluded) and contender.entry.lots == 0
+  award_rules.is_subset(contender.entry.quoted, contender.excluded)
+    and contender.entry.standing_lots == 0
 }
 
 // The contender has its supplier's bid as it was lodged and the marks that count for it, and

@@ -43,7 +43,7 @@ pub spec fn is_outscored(judged: Contest, shares: [LotSet], bidder: Int, index: 
 
 pub spec fn falls_short(tender: Terms, entry: Entry, index: Int, target: Int) -> Bool {
   every won: LotSet {
-    if award_rules.has(won, index) and award_rules.is_subset(won, entry.lots) {
+    if award_rules.has(won, index) and award_rules.is_subset(won, entry.standing_lots) {
       award_rules.value(tender, entry, won, index) < target
     }
   }

@@ -143,7 +143,7 @@ fn Standing.shortfall(self, tender: Terms, index: LotIndex, winner: Standing) ->
 
   target = winner.value(tender, index)
   if @value(tender, index) >= target { return none }
-  with_every_discount = Standing { entry: @entry, won: @entry.lots }
+  with_every_discount = Standing { entry: @entry, won: @entry.standing_lots }
   if with_every_discount.value(tender, index) >= target { return :incomplete_bundle }
   if winner.points(tender, index) > @points(tender, index) {
     :outscored
@@ -162,7 +162,7 @@ fn outcome_of(
 ) -> Outcome {
   if merit.holds(own.won, index) { return :won }
   if merit.holds(excluded, index) { return :excluded }
-  if not merit.holds(own.entry.lots, index) { return :below_minimum }
+  if not merit.holds(own.entry.standing_lots, index) { return :below_minimum }
   shortfall = if winner is some(other) { own.shortfall(tender, index, other) } else { none }
   if own.won.count_ones() >= tender.max_lots_per_supplier { return shortfall else :cap_reached }
 

@@ -66,6 +66,13 @@ pub fn save_exclusion(
       }
   }
 
+  // contest.stet lets a bid go without marks on just the same condition.
+  claim if succeeds {
+    state.id_of(:supplier, supplier_name) is some(bidder)
+      and state.exclusions.row((id, bidder))?.is_whole_bid
+        == some(stored_rows.is_every_quote_excluded(state, id, bidder))
+  }
+
   access.require_closed(state, id)
   supplier_id = lookups.bidder(state, id, supplier_name)
   if state.tender(id).method is :first {
@@ -77,7 +84,7 @@ pub fn save_exclusion(
   lots = ruling.lots_in(bid.offer)
   state.exclusions.put((id, supplier_id), Exclusion {
     lots,
-    is_whole_bid: lots.size == bid.offer.quotes.size,
+    is_whole_bid: bid.offer.quotes.all(quote => lots.has(quote.lot)),
     reason: Private(supplier_id, Text(ruling.reason)),
     excluded_by: tx.user_id,
     excluded_at: tx.now,

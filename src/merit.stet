@@ -41,12 +41,12 @@ pub type Hundredths = Int where 0 <= it <= 10_000
 pub data Line { price: Cents = 0, quality: Hundredths = 0 }
 pub data Deal { lots: LotSet, discount: Hundredths }
 
-// A scored bid. It has a line for each `quoted` lot, and `lots` has those that it may still win. A
-// deal with any other lot in it can't be won whole, so its discount never counts.
-pub data Entry { quoted: LotSet, lots: LotSet, lines: [Line; max_lots], deals: List<Deal> }
+// A scored bid. It has a line for each `quoted` lot. `standing_lots` has those whose quotes weren't
+// turned down. A deal with any other lot in it can't be won whole, so its discount never counts.
+pub data Entry { quoted: LotSet, standing_lots: LotSet, lines: [Line; max_lots], deals: List<Deal> }
 
 pub fn Entry.new(offer: Offer, quality_of: fn(LotNumber) -> Hundredths) -> Entry {
-  claim award_rules.states_offer(result, offer) and result.lots == result.quoted
+  claim award_rules.states_offer(result, offer) and result.standing_lots == result.quoted
   claim every index in 0..max_lots {
     if has(result.quoted, index) { result.lines[index].quality == quality_of(index + 1) }
   }
@@ -71,11 +71,11 @@ pub fn Entry.new(offer: Offer, quality_of: fn(LotNumber) -> Hundredths) -> Entry
   })
 
   quoted = lot_set(offer.quotes.map(quote => quote.lot))
-  Entry { quoted, lots: quoted, lines, deals }
+  Entry { quoted, standing_lots: quoted, lines, deals }
 }
 
 pub fn Entry.without(self, turned_down: LotSet) -> Entry {
-  Entry { ..self, lots: @lots & ~turned_down }
+  Entry { ..self, standing_lots: @standing_lots & ~turned_down }
 }
 
 // Discounts don't stack. A lot gets the largest one among the bundles that it's in and that are won

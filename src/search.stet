@@ -66,7 +66,7 @@ fn add_entry(tender: Terms, entry: Entry, others: [Merit]) -> Round {
 }
 
 fn may_win(tender: Terms, entry: Entry, share: LotSet) -> Bool {
-  merit.is_within(share, entry.lots) and share.count_ones() <= tender.max_lots_per_supplier
+  merit.is_within(share, entry.standing_lots) and share.count_ones() <= tender.max_lots_per_supplier
 }
 
 // Tries every way to split `free` between this entry and the others.
@@ -86,7 +86,7 @@ fn best_share(
 
   claim is_best_split(tender, entry, others, free, result.0, result.1)
 
-  wanted = free & entry.lots
+  wanted = free & entry.standing_lots
   var best = others[free], chosen: LotSet = 0, share: LotSet = 0
   proof no_lots_are_worth_nothing(tender, entry)
   while share != wanted {

@@ -104,6 +104,9 @@ pub fn sealed_bid_changes_no_read(
   }
 
   after = asked.outcome(state, viewer)
+
+  // The prover can't compare all of the replies at once. So these steps take a record, which reads
+  // many tenders, apart from the rest.
   prove if asked is :record(_, _) { identical(before, after) }
   prove if asked is not :record(_, _) { identical(before, after) }
   proof_only(identical(before, after))

@@ -27,3 +27,8 @@ pub spec fn is_excluded(state: State, tender_id: Str, supplier_id: Str, lot: Int
   state.exclusions.row((tender_id, supplier_id)) is some(exclusion)
     and any each in exclusion.lots { each == lot }
 }
+
+pub spec fn is_every_quote_excluded(state: State, tender_id: Str, supplier_id: Str) -> Bool {
+  bid(state, tender_id, supplier_id) is some(lodged)
+    and every quote in lodged.offer.quotes { is_excluded(state, tender_id, supplier_id, quote.lot) }
+}

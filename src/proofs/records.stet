@@ -61,7 +61,7 @@ proof fn agrees_with_share(
   (own, share) = (judged.contenders[at], shares[at])
 
   prove every index in 0..16 {
-    if award_rules.has(own.entry.lots, index) { award_rules.has(own.entry.quoted, index) }
+    if award_rules.has(own.entry.standing_lots, index) { award_rules.has(own.entry.quoted, index) }
   }
 
   prove every index in 0..16 { entry.won.has(index + 1) == award_rules.has(share, index) }

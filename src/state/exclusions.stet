@@ -4,6 +4,8 @@ part of state
 // The quotes of one bid that an officer has turned down.
 pub data Exclusion {
   lots: List<LotNumber>,
+  // It spares the panel's page from opening each bid. The award goes by `lots`, so the two have to
+  // agree, or the page would call the scoring complete while the award still needed marks.
   is_whole_bid: Bool,
   // It belongs to the bid's supplier.
   reason: Private<Text>,
