@@ -68,9 +68,10 @@ fn contender_for(
     failures: blank,
   }
 
+  needs_no_marks = unscored.standing_lots == 0
+
   // This has to agree with `Exclusion.is_whole_bid`, which tells the panel that the bid needs no
   // marks. `save_exclusion` claims the same of that.
-  needs_no_marks = unscored.standing_lots == 0
   prove needs_no_marks == stored_rows.is_every_quote_excluded(state, tender_id, supplier_id)
   if needs_no_marks { return (bid.receipt, contender) }
 
