@@ -18,7 +18,7 @@ fn after_conflict_with_acme() -> Trial {
   _ = earlier.bid("acme", [80_000])
   earlier.close()
   expect declare(earlier.eve, earlier.path, ["acme"]).status() == 200
-  Trial()
+  earlier.next()
 }
 
 test "a conflict follows a firm to its new account" {

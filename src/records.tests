@@ -148,7 +148,10 @@ fn scored_meals() -> Trial {
     `[{"lots": [1, 2], "discount_percent": 7.5}, {"lots": [1, 2, 3], "discount_percent": 10}]`
   _ = trial.lodge("acme", offer([(3, 90_000), (1, 90_001), (2, 70_000)], bundles))
   _ = trial.lodge("bolt", offer([(1, 95_000), (3, 60_000)]))
-  trial.score_evenly()
+  trial.close()
+  trial.mark(trial.eve, "acme", [[50], [50], [50]])
+  card = scenes.scorecard([1, 3], [50])
+  expect trial.eve.put("{trial.path}/bids/bolt/scores", card).status() == 204
   trial
 }
 

@@ -1,9 +1,9 @@
 // The steps that the scenes share. A scene runs the real server on a simulated network, disk and
 // clock. `Trial` takes a tender through those steps, for scenes that aren't about one of them.
 import json
-import time
 import server/scenarios { Reply, TestClient, anonymous, as_user, checkpoint, day, move_clock, wait }
 import ./main
+import ./terms { Terms }
 
 pub fn with_settings(settings: List<Text>, scene: fn()) {
   all: List<Text> = settings + ["ADMIN_NAME=admin", "ADMIN_PASSWORD=admin has a password"]
@@ -113,9 +113,10 @@ pub fn skip(duration: Duration) {
   wait(min(duration, 2s) + 100ms)
 }
 
+fn closing_time(terms: Str) -> Moment { json.decode<Terms>(terms).closes_at }
+
 pub fn wait_for_closing(tender: Str) {
-  closes_at = anonymous().get(tender).text_at("terms.closes_at")
-  skip((time.parse(closes_at) else panic("a tender shows when it closes")) - now())
+  skip(closing_time(anonymous().get(tender).json_at("terms")) - now())
 }
 
 pub fn declare(evaluator: TestClient, tender: Str, conflicts: [Text] = []) -> Reply {
@@ -147,20 +148,26 @@ pub fn summary(debrief: Reply, lot: Int) -> Text {
   fields.map(field => debrief.json_at("lots.{lot - 1}.{field}")).join(" ").replace(`"`, "")
 }
 
-// A tender that olga has published, with eve on its panel.
-pub data Trial { path: Text, olga: TestClient, eve: TestClient }
+// A tender that olga has published, with eve on its panel. A simulation repeats its whole scene for
+// each order that it tries, so these steps make few requests, and a plain tender closes soon.
+pub data Trial { path: Text, closes_at: Moment, olga: TestClient, eve: TestClient }
 
-pub fn Trial.under(terms: Str) -> Trial {
-  (olga, eve) = (approved_officer("olga"), approved_evaluator("eve"))
+fn Trial.start(take olga: TestClient, take eve: TestClient, terms: Str) -> Trial {
   path = publish(olga, terms)
   expect olga.put("{path}/panel/eve", "").status() == 204
-  Trial { path, olga, eve }
+  Trial { path, closes_at: closing_time(terms), olga, eve }
 }
 
-// It closes soon, because a simulation repeats the whole scene for each order that it tries.
+pub fn Trial.under(terms: Str) -> Trial {
+  Trial.start(approved_officer("olga"), approved_evaluator("eve"), terms)
+}
+
 pub fn Trial.new(criteria: Str = taste, lots: Int = 1, cap: Int = 1) -> Trial {
   Trial.under(plain_terms(criteria, lots, cap, open_for: 2s))
 }
+
+// Another plain tender, with the same officer and evaluator.
+pub fn Trial.next(self) -> Trial { Trial.start(@olga, @eve, plain_terms(open_for: 2s)) }
 
 // acme and bolt have bid for the school meals, and eli has joined eve on the panel. It's still
 // open.
@@ -192,7 +199,7 @@ pub fn Trial.bid(self, name: Str, prices: [Int], bundles: Str = "[]") -> TestCli
 
 // Waits for the closing, and has eve declare that she has no conflicts.
 pub fn Trial.close(self) {
-  wait_for_closing(@path)
+  skip(@closes_at - now())
   expect declare(@eve, @path).status() == 200
 }
 
@@ -211,7 +218,7 @@ pub fn Trial.mark(self, evaluator: TestClient, supplier: Str, marks: [List<Int>]
 
 // Waits for the closing, and has the whole panel declare no conflicts and give 50 for everything.
 pub fn Trial.score_evenly(self) {
-  wait_for_closing(@path)
+  skip(@closes_at - now())
   marks = List.filled(anonymous().get(@path).int_at("terms.criteria.size"), 50)
   panel = @olga.get("{@path}/panel")
   for at in 0..panel.int_at("evaluators.size") {
